@@ -100,6 +100,23 @@ pub fn Lots.total(self, group: Group) -> Quantity {
   @list.sum(lot => if group.has(lot.stage) { lot.quantity } else { 0 })
 }
 
+// Adds each traveling unit to the count for its load.
+pub fn Lots.count_by_load(self, edit counts: Map<Load, Quantity>) {
+  claim counts.values().sum() == (old counts).values().sum() + @units(:traveling)
+  claim every load: Load {
+    (counts.get(load) else 0) == ((old counts).get(load) else 0) + @units(:only(:traveling(load)))
+  }
+
+  for at, lot in @list {
+    invariant every load: Load {
+      (counts.get(load) else 0) == ((old counts).get(load) else 0)
+        + dated_by(@list[..at], :only(:traveling(load)), end_of_time)
+    }
+
+    if lot.stage is :traveling(load) { counts.get_or_insert(load, 0) += lot.quantity }
+  }
+}
+
 pub fn Lots.add(edit self, since: Moment, quantity: Quantity, stage: Stage) {
   claim every group: Group, date: Int {
     @by(group, date)

@@ -1,5 +1,5 @@
 // What one site needs of one item, and what has become of each unit that it asked for.
-import ./lots { Lots, Quantity, Stage }
+import ./lots { Group, Load, Lots, Quantity, Stage }
 
 pub type Need {
   pub readonly requested: Quantity = 0,
@@ -8,10 +8,16 @@ pub type Need {
   pub readonly withdrawn: Quantity = 0,
   // What the site lacks, and the declined units that it may still restate.
   pub readonly lots: Lots,
+  // Goods on their way that no need is waiting for. They meet the next need that opens.
+  spare: Map<Load, Quantity> = Map(),
+  // Goods that arrived beyond what the site lacked.
+  pub readonly surplus: Quantity = 0,
 }
   claim @requested
     == @received + @lots.units(:traveling) + @declined + @withdrawn + @lots.units(:open)
   claim @lots.units(:only(:declined)) <= @declined
+  // Nothing is open while goods that could meet it are already on their way.
+  claim @lots.units(:open) == max(@lacking() - @on_the_way(), 0)
 
 pub fn Need.new() -> Need { Need { lots: Lots.new() } }
 
@@ -21,6 +27,28 @@ pub spec fn Need.lacking(self) -> Int { @lots.units(:lacking) }
 // The part of that which was asked for at `date` or earlier.
 pub spec fn Need.lacking_by(self, date: Int) -> Int { @lots.by(:lacking, date) }
 
+// All the goods that have left for the site and have neither arrived nor been lost.
+pub spec fn Need.on_the_way(self) -> Int { @lots.units(:traveling) + @spare.values().sum() }
+
+// The part of those that is in one load.
+pub spec fn Need.aboard(self, load: Load) -> Int {
+  @lots.units(:only(:traveling(load))) + (@spare.get(load) else 0)
+}
+
+// No goods have left, arrived or been lost since `before`.
+pub spec fn Need.has_same_goods(self, before: Need) -> Bool {
+  @received == before.received
+    and @surplus == before.surplus
+    and @on_the_way() == before.on_the_way()
+    and every load: Load { @aboard(load) == before.aboard(load) }
+}
+
+pub fn Need.spare_total(self) -> Quantity {
+  claim result == @on_the_way() - @lots.units(:traveling)
+
+  @spare.values().sum()
+}
+
 // Records a need on top of all that the site has asked for before.
 pub fn Need.add(edit self, at: Moment, quantity: Quantity) {
   claim @requested == old @requested + quantity
@@ -29,8 +57,11 @@ pub fn Need.add(edit self, at: Moment, quantity: Quantity) {
       == (old self).lacking_by(date) + if at.micros() <= date { quantity } else { 0 }
   }
 
+  claim @has_same_goods(old self)
+
   @requested += quantity
   @lots.add(at, quantity, :pending)
+  cover_open(edit @lots, edit @spare)
 }
 
 // Approves the oldest units that await a decision, and returns how many there were to approve.
@@ -38,6 +69,7 @@ pub fn Need.approve(edit self, quantity: Quantity) -> Quantity {
   claim result == min(quantity, (old @lots).units(:only(:pending)))
   claim @lots.units(:only(:approved)) == (old @lots).units(:only(:approved)) + result
   claim every date: Int { @lacking_by(date) == (old self).lacking_by(date) }
+  claim @has_same_goods(old self)
 
   advance(edit @lots, :pending, :approved, quantity)
 }
@@ -47,6 +79,7 @@ pub fn Need.approve(edit self, quantity: Quantity) -> Quantity {
 pub fn Need.decline(edit self, quantity: Quantity) -> Quantity {
   claim result == min(quantity, (old @lots).units(:open))
   claim @declined == old @declined + result and @lacking() == (old self).lacking() - result
+  claim @has_same_goods(old self)
 
   pending = set_back(edit @lots, :pending, :declined, quantity)
   approved = set_back(edit @lots, :approved, :declined, quantity - pending)
@@ -62,16 +95,136 @@ pub fn Need.withdraw(edit self, quantity: Quantity) -> Quantity {
     @lacking_by(date) == min((old self).lacking() - result, (old self).lacking_by(date))
   }
 
-  withdrawn = @lots.remove_newest(:lacking, quantity).total(:lacking)
-  @withdrawn += withdrawn
+  claim @has_same_goods(old self)
 
-  // The site no longer wants these either, so a later need mustn't inherit their dates.
-  _ = @lots.remove_newest(:only(:declined), quantity - withdrawn)
+  removed = @lots.remove_newest(:lacking, quantity)
+  withdrawn = close(removed, quantity, edit @lots, edit @spare)
+  @withdrawn += withdrawn
   withdrawn
+}
+
+// Records goods that have left. They cover what is approved and then what is undecided, oldest
+// first. Returns how many of them are spare.
+pub fn Need.dispatch(edit self, load: Load, quantity: Quantity) -> Quantity {
+  claim result == max(quantity - (old @lots).units(:open), 0)
+  claim @on_the_way() == (old self).on_the_way() + quantity
+  claim @aboard(load) == (old self).aboard(load) + quantity
+  claim every date: Int { @lacking_by(date) == (old self).lacking_by(date) }
+
+  spare = max(quantity - @lots.total(:open), 0)
+  @spare.get_or_insert(load, 0) += quantity
+  cover_open(edit @lots, edit @spare)
+  spare
+}
+
+// Records goods that have arrived. They meet the units that they were covering, oldest first.
+pub fn Need.receive(edit self, load: Load, quantity: Quantity) {
+  require quantity <= @lots.total(:only(:traveling(load))) + (@spare.get(load) else 0)
+  claim @received == old @received + min(quantity, (old self).lacking())
+  claim @received + @surplus == old @received + old @surplus + quantity
+  claim @lacking() == max((old self).lacking() - quantity, 0)
+  claim @on_the_way() == (old self).on_the_way() - quantity
+  claim @aboard(load) == (old self).aboard(load) - quantity
+
+  covered = @lots.remove_oldest(:only(:traveling(load)), quantity).total(:lacking)
+  @received += covered
+  extra = quantity - covered
+  if extra == 0 { return }
+
+  // Spare goods that overtake another load meet its need, so losing that load reopens nothing.
+  @spare[load] -= extra
+  overtaken = @lots.remove_oldest(:lacking, extra)
+  met = close(overtaken, extra, edit @lots, edit @spare)
+  @received += met
+  @surplus += extra - met
+}
+
+// Records goods that won't arrive. What is left of the load serves its oldest units, and the
+// others open again, as approved.
+pub fn Need.lose(edit self, load: Load, quantity: Quantity) {
+  require quantity <= @lots.total(:only(:traveling(load))) + (@spare.get(load) else 0)
+  claim @requested == old @requested and @received == old @received
+  claim @on_the_way() == (old self).on_the_way() - quantity
+  claim @aboard(load) == (old self).aboard(load) - quantity
+  claim every date: Int { @lacking_by(date) == (old self).lacking_by(date) }
+
+  // With nothing spare to stand in, the units that reopen have the dates that the load carried.
+  claim if (old self).on_the_way() <= (old self).lacking() {
+    every date: Int {
+      @lots.by(:open, date)
+        == (old @lots).by(:open, date)
+          + max((old @lots).by(:only(:traveling(load)), date) - @aboard(load), 0)
+    }
+  }
+
+  unneeded = min(quantity, @spare.get(load) else 0)
+  if unneeded > 0 { @spare[load] -= unneeded }
+  _ = set_back(edit @lots, :traveling(load), :approved, quantity - unneeded)
+  cover_open(edit @lots, edit @spare)
+}
+
+// Finishes taking `quantity` units off a need, of which the site lacked those in `removed`.
+// Returns how many that is.
+fn close(
+  removed: Lots,
+  quantity: Quantity,
+  edit lots: Lots,
+  edit spare: Map<Load, Quantity>,
+) -> Quantity {
+  lacked = removed.total(:lacking)
+  removed.count_by_load(edit spare)
+  cover_open(edit lots, edit spare)
+
+  // The rest settles what was declined, so that a later need doesn't inherit those dates.
+  _ = lots.remove_newest(:only(:declined), quantity - lacked)
+  lacked
+}
+
+// Assigns spare goods to open units until one or the other runs out, earliest load first.
+fn cover_open(edit lots: Lots, edit spare: Map<Load, Quantity>) {
+  claim lots.units(:open) == 0 or spare.values().sum() == 0
+  claim is_reassigned(lots, spare, old lots, old spare)
+
+  while lots.total(:open) > 0 and spare.keys().min() is some(load) {
+    invariant is_reassigned(lots, spare, old lots, old spare)
+
+    var left = spare.swap_remove(load) else panic("the key came from the map")
+    left -= advance(edit lots, :approved, :traveling(load), left)
+    left -= advance(edit lots, :pending, :traveling(load), left)
+    if left > 0 { spare[load] = left }
+  }
+}
+
+// Some spare goods may now cover open units, and nothing else has changed.
+spec fn is_reassigned(
+  lots: Lots,
+  spare: Map<Load, Quantity>,
+  old_lots: Lots,
+  old_spare: Map<Load, Quantity>,
+) -> Bool {
+  lots.units(:traveling) + spare.values().sum()
+      == old_lots.units(:traveling) + old_spare.values().sum()
+    and lots.units(:only(:declined)) == old_lots.units(:only(:declined))
+    and (every load: Load {
+      lots.units(:only(:traveling(load))) + (spare.get(load) else 0)
+        == old_lots.units(:only(:traveling(load))) + (old_spare.get(load) else 0)
+    })
+    and every date: Int {
+      lots.by(:lacking, date) == old_lots.by(:lacking, date)
+        and if old_spare.values().sum() == 0 { lots.by(:open, date) == old_lots.by(:open, date) }
+    }
 }
 
 // Moves up to `amount` of the oldest units from one stage to another, and returns how many.
 fn advance(edit lots: Lots, from: Stage, to: Stage, amount: Quantity) -> Quantity {
+  claim result == min(amount, (old lots).units(:only(from)))
+  claim every group: Group, date: Int {
+    lots.by(group, date)
+      == (old lots).by(group, date)
+        + (if group.has(to) { min(amount, (old lots).by(:only(from), date)) } else { 0 })
+        - (if group.has(from) { min(amount, (old lots).by(:only(from), date)) } else { 0 })
+  }
+
   moved = lots.remove_oldest(:only(from), amount)
   lots.add_all(moved, to)
   moved.total(:any_stage)

@@ -37,3 +37,60 @@ test "a withdrawal takes the newest units" {
   expect need.open() == (1, day(1))
   expect need.withdraw(5) == 1
 }
+
+test "a dispatch covers what is approved, and the rest of it is spare" {
+  var need = asked_for(100)
+  _ = need.approve(60)
+  expect need.dispatch(0, 50) == 0
+  expect (need.lots.total(:only(:approved)), need.lots.total(:only(:pending))) == (10, 40)
+  expect need.dispatch(1, 80) == 30
+  need.receive(0, 50)
+  need.receive(1, 80)
+  expect (need.received, need.surplus, need.spare_total()) == (100, 30, 0)
+}
+
+test "a loss reopens the date of the lost goods, even after later goods have arrived" {
+  var need = asked_for(100)
+  _ = need.dispatch(0, 100)
+  need.add(day(5), 100)
+  _ = need.dispatch(1, 100)
+  need.receive(1, 100)
+  need.lose(0, 40)
+  expect need.open() == (40, day(1))
+  expect need.lots.total(:only(:approved)) == 40
+}
+
+test "losing goods that were withdrawn reopens nothing" {
+  var need = asked_for(100)
+  _ = need.dispatch(0, 100)
+  _ = need.withdraw(70)
+  need.lose(0, 80)
+  expect need.open() == (10, day(1))
+}
+
+test "spare goods meet the next request" {
+  var need = asked_for(10)
+  _ = need.dispatch(0, 25)
+  need.add(day(2), 20)
+  expect need.open() == (5, day(2))
+}
+
+test "a load that was overtaken by its replacement is spare" {
+  var need = asked_for(100)
+  _ = need.dispatch(0, 100)
+  _ = need.dispatch(1, 100)
+  need.receive(1, 100)
+  expect (need.received, need.spare_total()) == (100, 100)
+  need.lose(0, 100)
+  expect need.open() == (0, none)
+}
+
+test "withdrawing a later need frees its goods for an earlier one" {
+  var need = asked_for(50)
+  _ = need.dispatch(0, 50)
+  need.add(day(5), 50)
+  _ = need.dispatch(1, 50)
+  need.lose(0, 50)
+  _ = need.withdraw(50)
+  expect (need.open().0, need.lots.oldest(:traveling)) == (0, day(1))
+}
