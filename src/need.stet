@@ -27,6 +27,9 @@ pub spec fn Need.lacking(self) -> Int { @lots.units(:lacking) }
 // The part of that which was asked for at `date` or earlier.
 pub spec fn Need.lacking_by(self, date: Int) -> Int { @lots.by(:lacking, date) }
 
+// What the site has asked for and could be restating.
+pub spec fn Need.outstanding(self) -> Int { @lacking() + @lots.units(:only(:declined)) }
+
 // All the goods that have left for the site and have neither arrived nor been lost.
 pub spec fn Need.on_the_way(self) -> Int { @lots.units(:traveling) + @spare.values().sum() }
 
@@ -62,6 +65,45 @@ pub fn Need.add(edit self, at: Moment, quantity: Quantity) {
   @requested += quantity
   @lots.add(at, quantity, :pending)
   cover_open(edit @lots, edit @spare)
+}
+
+// Records a count: at this time the site is short of `total`, whatever is on its way.
+pub fn Need.restate(edit self, at: Moment, total: Quantity) {
+  // The need isn't doubled: only what the goods on their way won't cover is left to send, and only
+  // what the site hadn't asked for yet counts as requested.
+  claim @lacking() == total
+  claim @lots.units(:open) == max(total - (old self).on_the_way(), 0)
+  claim @requested == old @requested + max(total - (old self).outstanding(), 0)
+
+  // Its age isn't reset: up to the total, as many units as before date from any given day.
+  claim every date: Int { @lacking_by(date) >= min(total, (old self).lacking_by(date)) }
+  claim @has_same_goods(old self)
+
+  lacking = @lots.total(:lacking)
+  if total < lacking { _ = @withdraw(lacking - total) } else { @raise_to(at, total) }
+
+  // The site has stopped counting whatever is still declined, so a later need starts afresh.
+  _ = @lots.remove_newest(:only(:declined), @declined)
+}
+
+// Records that the site is short of at least `total`. If it's counting units that were declined,
+// they go back for a decision with the dates that they had.
+pub fn Need.raise_to(edit self, at: Moment, total: Quantity) {
+  claim @lacking() == max(total, (old self).lacking())
+  claim @requested == old @requested + max(total - (old self).outstanding(), 0)
+  claim every date: Int {
+    @lacking_by(date)
+      >= (old self).lacking_by(date)
+        + min(max(total - (old self).lacking(), 0), (old @lots).by(:only(:declined), date))
+  }
+
+  claim @has_same_goods(old self)
+
+  missing = max(total - @lots.total(:lacking), 0)
+  revived = advance(edit @lots, :declined, :pending, missing)
+  @declined -= revived
+  cover_open(edit @lots, edit @spare)
+  @add(at, missing - revived)
 }
 
 // Approves the oldest units that await a decision, and returns how many there were to approve.
