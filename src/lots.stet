@@ -109,8 +109,9 @@ pub fn Lots.count_by_load(self, edit counts: Map<Load, Quantity>) {
 
   for at, lot in @list {
     invariant every load: Load {
-      (counts.get(load) else 0) == ((old counts).get(load) else 0)
-        + dated_by(@list[..at], :only(:traveling(load)), end_of_time)
+      (counts.get(load) else 0)
+        == ((old counts).get(load) else 0)
+          + dated_by(@list[..at], :only(:traveling(load)), end_of_time)
     }
 
     if lot.stage is :traveling(load) { counts.get_or_insert(load, 0) += lot.quantity }

@@ -1,4 +1,4 @@
-fn day(number: Int) -> Moment { Moment.epoch() + 24h * number }
+import ./samples { day }
 
 fn three_lots() -> Lots {
   var lots = Lots.new()

@@ -1,4 +1,4 @@
-fn day(number: Int) -> Moment { Moment.epoch() + 24h * number }
+import ./samples { day }
 
 fn asked_for(quantity: Quantity) -> Need {
   var need = Need.new()

@@ -1,0 +1,134 @@
+// What the supply officer provides: the names in use, kit contents, accepted substitutes and
+// escalation times.
+import json { Json }
+import ./lots { Quantity }
+
+pub type Name = Text where not it.is_blank(), "can't be blank"
+pub type Positive = Int where it >= 1
+
+// Quantities by the name of an item or a kit.
+pub type Goods = Map<Text, Quantity> where it.size > 0, "has to name an item or a kit"
+
+// Sites and items are listed so that a misspelled repeat is refused, and not supplied as new.
+pub data Setup {
+  sites: List<Name>,
+  items: List<Name>,
+  kits: Map<Text, Map<Text, Positive>> = Map(),
+  substitutes: List<Substitute> = [],
+  escalations: List<Escalation> = [],
+}
+
+// Each `quantity` of `item` is accepted in place of `replaces` of `wanted`.
+pub data Substitute { item: Text, quantity: Positive = 1, wanted: Text, replaces: Positive = 1 }
+
+// Whom to alert once a site has waited so long. An empty list stands for every site or item.
+pub data Escalation {
+  after_hours: Quantity,
+  alert: Name,
+  sites: List<Text> = [],
+  items: List<Text> = [],
+}
+
+pub Setup is Json
+pub Substitute is Json { wanted as "for" }
+
+pub type Problem =
+  | unknown_site(Text)
+  | unknown_item(Text)
+  | kit_is_item(Text)
+  | empty_kit(Text)
+  | replaces_itself(Text)
+  | two_rates(item: Text, wanted: Text)
+  | not_accepted(item: Text, wanted: Text)
+  | too_many(Text)
+
+pub Problem is Shown {
+  fn text(self) -> Text {
+    match self {
+      :unknown_site(name) => "'{name}' isn't one of the setup's sites"
+      :unknown_item(name) => "'{name}' isn't one of the setup's items"
+      :kit_is_item(name) => "'{name}' is both a kit and an item"
+      :empty_kit(name) => "the kit '{name}' is empty"
+      :replaces_itself(name) => "'{name}' is listed as its own substitute"
+      :two_rates(item, wanted) => "'{item}' is listed twice as a substitute for '{wanted}'"
+      :not_accepted(item, wanted) => "'{item}' isn't an accepted substitute for '{wanted}'"
+      :too_many(name) => "the quantities of '{name}' are too large to add up"
+    }
+  }
+}
+
+// A setup that has been checked.
+pub type Catalog {
+  sites: Set<Text>,
+  items: Set<Text>,
+  kits: Map<Text, Map<Text, Positive>>,
+  substitutes: Map<(Text, Text), Substitute> = Map(),
+}
+
+pub fn Catalog.new(setup: Setup) -> Catalog {
+  var catalog = Catalog { sites: Set(), items: Set(), kits: setup.kits }
+  for site in setup.sites { catalog.sites.add(site) }
+  for item in setup.items { catalog.items.add(item) }
+
+  for kit, contents in setup.kits {
+    if catalog.items.has(kit) { fail Problem.kit_is_item(kit) }
+    if contents.is_empty() { fail Problem.empty_kit(kit) }
+    for item, _ in contents { catalog.check_item(item) }
+  }
+
+  for substitute in setup.substitutes {
+    Substitute { item, wanted, .. } = substitute
+    catalog.check_item(item)
+    catalog.check_item(wanted)
+    if item == wanted { fail Problem.replaces_itself(item) }
+    if catalog.substitutes.put((item, wanted), substitute) is not none {
+      fail Problem.two_rates(item, wanted)
+    }
+  }
+
+  for escalation in setup.escalations {
+    for site in escalation.sites { catalog.check_site(site) }
+    for item in escalation.items { catalog.check_item(item) }
+  }
+
+  catalog
+}
+
+pub fn Catalog.check_site(self, site: Str) {
+  if not @sites.has(site) { fail Problem.unknown_site(site) }
+}
+
+fn Catalog.check_item(self, item: Str) {
+  if not @items.has(item) { fail Problem.unknown_item(item) }
+}
+
+pub fn Catalog.substitute(self, item: Text, wanted: Text) -> Substitute {
+  @substitutes.get((item, wanted)) else fail Problem.not_accepted(item, wanted)
+}
+
+// How much of one item some goods come to, and under which names: its own, or those of kits.
+pub data Amount { quantity: Quantity = 0, names: Set<Text> = Set() }
+
+// Opens the kits among `goods`, and adds up each item.
+pub fn Catalog.unpack(self, goods: Goods) -> Map<Text, Amount> {
+  var amounts = Map<Text, Amount>()
+  for name, quantity in goods {
+    if @kits.get(name) is some(contents) {
+      for item, per_kit in contents {
+        units = quantity.checked_mul(per_kit) else fail Problem.too_many(item)
+        add_amount(edit amounts, item, units, name)
+      }
+    } else {
+      @check_item(name)
+      add_amount(edit amounts, name, quantity, name)
+    }
+  }
+
+  amounts
+}
+
+fn add_amount(edit amounts: Map<Text, Amount>, item: Str, units: Quantity, name: Str) {
+  edit amount = amounts.get_or_insert(item, Amount {})
+  amount.quantity = amount.quantity.checked_add(units) else fail Problem.too_many(item)
+  amount.names.add(name)
+}

@@ -1,0 +1,44 @@
+import ./samples { sample_setup, setup_json }
+
+fn catalog_with(text: Str, replacement: Str) -> Catalog {
+  Catalog.new(json.decode_strict<Setup>(setup_json.replace(text, replacement)))
+}
+
+test "kits are opened, and added to the loose items" {
+  amounts = Catalog.new(sample_setup()).unpack(Map.of_pairs([("hygiene", 10), ("soap", 7)]))
+  expect amounts.keys() == ["soap", "bucket"]
+  expect (amounts["soap"].quantity, amounts["soap"].names.keys()) == (57, ["hygiene", "soap"])
+  expect amounts["bucket"].quantity == 10
+}
+
+test "a misspelled name or a quantity that can't be held is refused" {
+  catalog = Catalog.new(sample_setup())
+  expect catalog.check_site("North") fails :unknown_site("North")
+  expect catalog.unpack(Map.of_pairs([("blankets", 1)])) fails :unknown_item("blankets")
+  expect catalog.unpack(Map.of_pairs([("hygiene", Int.max_value())])) fails :too_many("soap")
+  expect catalog.unpack(Map.of_pairs([("hygiene", 1), ("soap", Int.max_value())])) fails :too_many(
+    "soap"
+  )
+}
+
+test "a substitute is accepted in one direction" {
+  catalog = Catalog.new(sample_setup())
+  expect catalog.substitute("tarp", "tent").quantity == 2
+  expect catalog.substitute("tent", "tarp") fails :not_accepted("tent", "tarp")
+}
+
+test "a setup that doesn't make sense is refused" {
+  expect catalog_with(`"hygiene"`, `"soap"`) fails Problem.kit_is_item("soap")
+  expect catalog_with(`"soap": 5, "bucket": 1`, "") fails Problem.empty_kit("hygiene")
+  expect catalog_with(`"soap": 5`, `"hygiene": 5`) fails Problem.unknown_item("hygiene")
+  expect catalog_with(`"for": "tent"`, `"for": "tarp"`) fails Problem.replaces_itself("tarp")
+  expect catalog_with(`"for": "tent"`, `"for": "hut"`) fails Problem.unknown_item("hut")
+  expect catalog_with(`"quantity": 2,`, `"for": "tent"}, {"item": "tarp",`) fails Problem.two_rates(
+    "tarp",
+    "tent",
+  )
+  expect catalog_with(`["north"]`, `["east"]`) fails Problem.unknown_site("east")
+  expect catalog_with(`["tent"]`, `["hut"]`) fails Problem.unknown_item("hut")
+  expect catalog_with(`"quantity": 2`, `"quantity": 0`) fails json.Error { .. }
+  expect catalog_with(`"escalations"`, `"escalation"`) fails json.Error { .. }
+}
