@@ -1,0 +1,56 @@
+// The entries of the log, and their form as lines of JSON.
+import format
+import json { Json }
+import ./setup { Goods, Name }
+
+// `at` is when the thing happened, and not when it was reported: for a count, when it was made.
+pub data Entry { id: Name, at: Moment, event: format.Flat<Event> }
+
+pub type Event =
+  | request(SiteGoods)     // the site needs these on top of what it has asked for
+  | count(SiteGoods)       // the site is short of these in all, whatever is on its way
+  | approval(SiteGoods)    // the agency will send these
+  | decline(SiteGoods)     // the agency won't
+  | withdrawal(SiteGoods)  // the site no longer needs these
+  | dispatch(Dispatch)     // a shipment has left, and the entry's id names it
+  | receipt(Settlement)    // goods of a shipment have arrived
+  | loss(Settlement)       // goods of a shipment never will
+
+pub data SiteGoods { site: Text, goods: Goods }
+
+// `in_place_of` gives, for a wanted item, the substitutes that were sent for it.
+pub data Dispatch { site: Text, goods: Goods? = none, in_place_of: Map<Text, Goods> = Map() }
+  where goods is not none or in_place_of.size > 0, "a dispatch needs goods or in_place_of"
+
+// Without `goods`, it's about everything in the shipment that is still on its way.
+pub data Settlement { shipment: Text, goods: Goods? = none }
+
+pub Entry is Json
+pub Event is Json { tag = :member("type") }
+pub Settlement is Json { null_is_none = false }
+
+pub fn Entry.new(id: Name, at: Moment, event: Event) -> Entry {
+  Entry { id, at, event: format.Flat(event) }
+}
+
+pub data BadLine { number: Int, reason: Text }
+
+pub BadLine is Shown {
+  fn text(self) -> Text { "line {@number}: {@reason}" }
+}
+
+// Reads a log with an entry on each line. An unknown field is refused, since a misspelled "goods"
+// would otherwise turn a partial receipt into a full one.
+pub fn parse_log(text: Str) -> List<Entry> {
+  var log = List<Entry>()
+  for index, line in text.lines() {
+    if line.is_blank() { continue }
+    entry = json.decode_strict<Entry>(line) catch e {
+      fail BadLine { number: index + 1, reason: "{e}" }
+    }
+
+    log.push(entry)
+  }
+
+  log
+}

@@ -1,0 +1,34 @@
+import ./samples { day }
+
+fn line(fields: Str) -> Text { `{"id":"a","at":"1970-01-02T03:00:00+03:00",` + fields + "}" }
+
+fn reason(text: Str) -> Text {
+  _ = parse_log(text) catch e { return "{e}" }
+  "accepted"
+}
+
+test "a line is an entry, and blank lines are skipped" {
+  text = line(`"type":"count","site":"north","goods":{"soap":0}`)
+    + "\r\n\n"
+    + line(`"shipment":"d","type":"loss"`)
+  expect parse_log(text) == [
+    Entry.new("a", day(1), :count(SiteGoods { site: "north", goods: Map.of_pairs([("soap", 0)]) })),
+    Entry.new("a", day(1), :loss(Settlement { shipment: "d" })),
+  ]
+}
+
+test "a line that could be misread is refused, with its number" {
+  fields = each(
+    `"type":"receipt","shipment":"d","good":{"soap":1}`,
+    `"type":"receipt","shipment":"d","goods":null`,
+    `"type":"receipt","shipment":"d","goods":{}`,
+    `"type":"request","site":"north","goods":{"soap":-1}`,
+    `"type":"request","site":"north","goods":{"soap":1.5}`,
+    `"type":"request","site":"north","goods":{"soap":1,"soap":2}`,
+    `"type":"request","site":"north"`,
+    `"type":"dispatch","site":"north"`,
+    `"type":"wish","site":"north","goods":{"soap":1}`,
+  )
+
+  expect reason("\n" + line(fields)).starts_with("line 2: ")
+}
