@@ -1,6 +1,8 @@
 // What the tests of several modules share.
 import json
-import ./setup { Setup }
+import ./entries { Dispatch, Entry, Event, Settlement, SiteGoods }
+import ./lots { Quantity }
+import ./setup { Goods, Setup }
 
 pub const setup_json = """
   \{
@@ -20,3 +22,35 @@ pub fn sample_setup() -> Setup { json.decode_strict<Setup>(setup_json) }
 
 // Day 1 is 1970-01-02.
 pub fn day(number: Int) -> Moment { Moment.epoch() + 24h * number }
+
+// Makes a log from short lines such as "d1 3 dispatch north soap=5 tent/tarp=4": an id, a day, a
+// type, a site or a shipment, and the goods. Before a slash is the item that a substitute is for.
+pub fn log_of(lines: [Str]) -> List<Entry> { lines.map(line => entry_of(line)) }
+
+fn entry_of(line: Str) -> Entry {
+  words = line.words().list()
+  var goods = Map<Text, Quantity>(), in_place_of = Map<Text, Goods>()
+  for word in words[4..] {
+    (name, some(digits)) = word.cut('=') else panic("goods need a quantity")
+    quantity = digits.to_int() else panic("a quantity is a number")
+    match name.cut('/') {
+      (wanted, some(item)) => in_place_of[wanted] = Map.of_pairs([(item, quantity)])
+      else => goods[name] = quantity
+    }
+  }
+
+  target = words[3]
+  event: Event = match words[2] {
+    "request" => :request(SiteGoods { site: target, goods })
+    "count" => :count(SiteGoods { site: target, goods })
+    "approval" => :approval(SiteGoods { site: target, goods })
+    "decline" => :decline(SiteGoods { site: target, goods })
+    "withdrawal" => :withdrawal(SiteGoods { site: target, goods })
+    "dispatch" => :dispatch(Dispatch { site: target, goods: Goods.of(goods), in_place_of })
+    "receipt" => :receipt(Settlement { shipment: target, goods: Goods.of(goods) })
+    "loss" => :loss(Settlement { shipment: target, goods: Goods.of(goods) })
+    else => panic("there's no such type of entry")
+  }
+
+  Entry.new(words[0], day(words[1].to_int() else panic("a day is a number")), event)
+}

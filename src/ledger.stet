@@ -1,0 +1,196 @@
+// Folds a log into an account for each site and item.
+import json { Json }
+import ./entries { Dispatch, Entry, Event, Settlement, SiteGoods }
+import ./lots { Load, Quantity }
+import ./need { Need }
+import ./setup { Catalog, Goods, Problem, Substitute }
+import ./shipment { Outcome, Part, Settled, Shipment }
+
+pub type Account {
+  pub readonly need: Need,
+  pub readonly sent: Quantity = 0,
+  pub readonly lost: Quantity = 0,
+}
+
+pub type Ledger {
+  // By site and item.
+  pub readonly accounts: Map<(Text, Text), Account> = Map(),
+  pub readonly notices: List<Notice> = [],
+  shipments: Map<Text, Shipment> = Map(),
+  next_load: Load = 0,
+}
+
+// Something that the officer should know about an entry that was accepted.
+pub data Notice { entry: Text, message: Text }
+
+pub Notice is Json
+
+// An entry that can't be true, or can't be understood.
+pub data Refused { entry: Text, reason: Reason }
+
+pub type Reason =
+  | bad_goods(Problem)
+  | unknown_shipment(Text)
+  | already_settled(Text)
+  | not_aboard(item: Text, aboard: Quantity)
+
+pub Refused is Shown {
+  fn text(self) -> Text {
+    "entry '{@entry}': " + match @reason {
+      :bad_goods(problem) => "{problem}"
+      :unknown_shipment(id) => "no shipment '{id}' had been dispatched by then"
+      :already_settled(id) => "all of shipment '{id}' had already arrived or been lost"
+      :not_aboard(item, aboard) => "the shipment had only {aboard} of '{item}' on the way"
+    }
+  }
+}
+
+// Entries take effect in the order in which they happened, whatever order they were logged in. So a
+// count that is reported late is set against what was traveling when it was made, and a receipt
+// that came after it still comes off it.
+pub fn fold(catalog: Catalog, log: [Entry]) -> Ledger fails Refused {
+  var ledger = Ledger {}
+  for entry in log.sorted_by(entry => entry.at) {
+    ledger.record(catalog, entry) catch e {
+      fail Refused {
+        entry: entry.id,
+        reason: match e {
+          Reason(reason) => reason
+          Problem(problem) => :bad_goods(problem)
+          shipment.NotAboard(short) => :not_aboard(short.item, short.aboard)
+        },
+      }
+    }
+  }
+
+  ledger
+}
+
+fn Ledger.record(edit self, catalog: Catalog, entry: Entry) {
+  match entry.event.value {
+    :request(asked) => @request(catalog, entry, asked)
+    :count(counted) => @count(catalog, entry, counted)
+    :approval(approved) => @decide(catalog, entry, approved, :approve)
+    :decline(declined) => @decide(catalog, entry, declined, :decline)
+    :withdrawal(withdrawn) => @decide(catalog, entry, withdrawn, :withdraw)
+    :dispatch(dispatch) => @dispatch(catalog, entry, dispatch)
+    :receipt(settlement) => @settle(catalog, settlement, :arrived)
+    :loss(settlement) => @settle(catalog, settlement, :lost)
+  }
+}
+
+fn Account.new() -> Account { Account { need: Need.new() } }
+
+fn Ledger.notify(edit self, entry: Entry, take message: Text) {
+  @notices.push(Notice { entry: entry.id, message })
+}
+
+// Every other total of requested units is a part of `requested`, so it fits if that does.
+fn check_room(need: Need, item: Str, quantity: Quantity) {
+  if need.requested.checked_add(quantity) is none { fail Problem.too_many(item) }
+}
+
+fn Ledger.request(edit self, catalog: Catalog, entry: Entry, asked: SiteGoods) {
+  catalog.check_site(asked.site)
+  for item, amount in catalog.unpack(asked.goods) {
+    edit account = @accounts.get_or_insert_by((asked.site, item), Account.new)
+    check_room(account.need, item, amount.quantity)
+    account.need.add(entry.at, amount.quantity)
+  }
+}
+
+fn Ledger.count(edit self, catalog: Catalog, entry: Entry, counted: SiteGoods) {
+  catalog.check_site(counted.site)
+  for item, amount in catalog.unpack(counted.goods) {
+    edit account = @accounts.get_or_insert_by((counted.site, item), Account.new)
+    check_room(account.need, item, max(amount.quantity - account.need.lots.total(:lacking), 0))
+    account.need.restate(entry.at, amount.quantity)
+  }
+}
+
+type Decision = approve | decline | withdraw
+
+// A decision on more than is there isn't refused. It may answer a repeat of a request, or a count
+// that came in late may have lowered the need since it was made.
+fn Ledger.decide(edit self, catalog: Catalog, entry: Entry, about: SiteGoods, decision: Decision) {
+  catalog.check_site(about.site)
+  for item, amount in catalog.unpack(about.goods) {
+    edit account = @accounts.get_or_insert_by((about.site, item), Account.new)
+    matched = match decision {
+      :approve => account.need.approve(amount.quantity)
+      :decline => account.need.decline(amount.quantity)
+      :withdraw => account.need.withdraw(amount.quantity)
+    }
+
+    if matched < amount.quantity {
+      @notify(
+        entry,
+        "{about.site} had only {matched} of {amount.quantity} {item} to {decision.name}",
+      )
+    }
+  }
+}
+
+// A dispatch beyond the need isn't refused either, since the goods have left.
+fn Ledger.dispatch(edit self, catalog: Catalog, entry: Entry, dispatch: Dispatch) {
+  catalog.check_site(dispatch.site)
+  var parts = List<Part>()
+  for (rate, quantity) in manifest(catalog, dispatch) {
+    part = Part.new(rate, @next_load, quantity)
+    @next_load += 1
+
+    edit account = @accounts.get_or_insert_by((dispatch.site, rate.wanted), Account.new)
+    units = part.expected()
+    account.sent = account.sent.checked_add(units) else fail Problem.too_many(rate.wanted)
+    spare = account.need.dispatch(part.load, units)
+    if spare > 0 {
+      @notify(entry, "sent {spare} {rate.wanted} more than was open at {dispatch.site}")
+    }
+
+    parts.push(part)
+  }
+
+  @shipments[entry.id] = Shipment { site: dispatch.site, parts }
+}
+
+// Lists a dispatch's items, each with the need that it's for. Substitutes come last.
+fn manifest(catalog: Catalog, dispatch: Dispatch) -> List<(Substitute, Quantity)> {
+  var lines = List<(Substitute, Quantity)>()
+  if dispatch.goods is some(goods) {
+    for item, amount in catalog.unpack(goods) {
+      lines.push((Substitute { item, wanted: item }, amount.quantity))
+    }
+  }
+
+  for wanted, goods in dispatch.in_place_of {
+    for item, quantity in goods { lines.push((catalog.substitute(item, wanted), quantity)) }
+  }
+
+  lines
+}
+
+fn Ledger.settle(edit self, catalog: Catalog, settlement: Settlement, outcome: Outcome) {
+  id = settlement.shipment
+  edit sent = @shipments.get(id) else fail Reason.unknown_shipment(id)
+  if sent.is_settled() { fail Reason.already_settled(id) }
+
+  var settled = List<Settled>()
+  if settlement.goods is some(goods) {
+    for item, amount in catalog.unpack(goods) {
+      settled.append(sent.settle(outcome, item, amount.quantity))
+    }
+  } else {
+    settled = sent.settle_rest(outcome)
+  }
+
+  for Settled { wanted, load, units } in settled {
+    edit account = @accounts.get((sent.site, wanted)) else panic("its dispatch opened the account")
+    match outcome {
+      :arrived => account.need.receive(load, units)
+      :lost => {
+        account.need.lose(load, units)
+        account.lost += units
+      }
+    }
+  }
+}

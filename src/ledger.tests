@@ -1,0 +1,119 @@
+import ./samples { day, log_of, sample_setup }
+
+fn folded(lines: [Str]) -> Ledger { fold(Catalog.new(sample_setup()), log_of(lines)) }
+
+fn Ledger.north(self, item: Text) -> Need { @accounts[("north", item)].need }
+
+fn Ledger.open(self, item: Text) -> (Int, Moment?) {
+  lots = @north(item).lots
+  (lots.total(:open), lots.oldest(:open))
+}
+
+fn Ledger.messages(self) -> List<Text> {
+  @notices.map(notice => "{notice.entry}: {notice.message}")
+}
+
+test "a count that is reported after the goods arrive doesn't order them again" {
+  ledger = folded([
+    "r 1 request north blanket=100",
+    "d 2 dispatch north blanket=100",
+    "a 4 receipt d",
+    "c 3 count north blanket=120",
+  ])
+
+  expect ledger.open("blanket") == (20, day(3))
+  expect (ledger.north("blanket").requested, ledger.north("blanket").received) == (120, 100)
+}
+
+test "a count that is made after the goods arrive is a new need" {
+  ledger = folded([
+    "r 1 request north blanket=100",
+    "d 2 dispatch north blanket=100",
+    "a 4 receipt d",
+    "c 4 count north blanket=120",
+  ])
+
+  expect ledger.open("blanket") == (120, day(4))
+}
+
+test "a late count doesn't undo a request that was made after it" {
+  ledger =
+    folded(["r 1 request north soap=9", "s 3 request north soap=5", "c 2 count north soap=9"])
+  expect ledger.open("soap") == (14, day(1))
+}
+
+test "a kit is supplied item by item, and only to its own site" {
+  ledger = folded([
+    "r 1 request north hygiene=10",
+    "s 1 request south hygiene=10",
+    "d 2 dispatch north hygiene=4 soap=30",
+    "e 2 dispatch south hygiene=10",
+    "l 3 loss d bucket=1",
+    "a 3 receipt d",
+  ])
+
+  expect (ledger.open("soap"), ledger.open("bucket")) == ((0, none), (7, day(1)))
+}
+
+test "a substitute meets the need that it was sent for, and its loss reopens that need" {
+  ledger = folded([
+    "r 1 request north tent=10",
+    "d 2 dispatch north tent/tarp=20",
+    "a 5 receipt d tarp=15",
+    "l 6 loss d",
+  ])
+
+  expect (ledger.north("tent").received, ledger.open("tent")) == (7, (3, day(1)))
+  expect ledger.accounts[("north", "tent")].lost == 3
+  expect not ledger.accounts.has(("north", "tarp"))
+}
+
+test "approving or sending a restated request again is pointed out" {
+  ledger = folded([
+    "r 1 request north tent=10",
+    "a 1 approval north tent=10",
+    "d 2 dispatch north tent=10",
+    "c 3 count north tent=12",
+    "b 3 approval north tent=12",
+    "e 4 dispatch north tent=12",
+  ])
+
+  expect ledger.messages()
+    == ["b: north had only 2 of 12 tent to approve", "e: sent 10 tent more than was open at north"]
+}
+
+fn refusal(lines: [Str]) -> Text {
+  _ = fold(
+    Catalog.new(sample_setup()) catch _ { panic("the sample is valid") },
+    log_of(lines),
+  ) catch e {
+    return "{e}"
+  }
+
+  "accepted"
+}
+
+test "an entry that can't be true is refused" {
+  sent = "d 2 dispatch north soap=5"
+  expect refusal([sent, "a 1 receipt d"])
+    == "entry 'a': no shipment 'd' had been dispatched by then"
+  expect refusal([sent, "a 3 receipt d soap=6"])
+    == "entry 'a': the shipment had only 5 of 'soap' on the way"
+  expect refusal([sent, "l 3 loss d", "a 4 receipt d"])
+    == "entry 'a': all of shipment 'd' had already arrived or been lost"
+  expect refusal(["d 1 dispatch north tent/soap=5"])
+    == "entry 'd': 'soap' isn't an accepted substitute for 'tent'"
+
+  kind = each("request", "count", "approval", "decline", "withdrawal", "dispatch")
+  expect refusal(["x 1 {kind} east soap=1"]) == "entry 'x': 'east' isn't one of the setup's sites"
+}
+
+test "totals that can't be held are refused" {
+  most = "soap={Int.max_value()}"
+  message = "entry 'b': the quantities of 'soap' are too large to add up"
+  expect refusal(["a 1 request north {most}", "b 2 count north {most}"]) == "accepted"
+  expect refusal(["a 1 request north {most}", "b 2 request north soap=1"]) == message
+  expect refusal(["a 1 dispatch north {most}", "b 2 dispatch north soap=1"]) == message
+  expect refusal(["a 1 count north {most}", "w 2 count north soap=0", "b 3 count north soap=1"])
+    == message
+}
