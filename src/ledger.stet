@@ -18,6 +18,7 @@ pub type Ledger {
   pub readonly notices: List<Notice> = [],
   shipments: Map<Text, Shipment> = Map(),
   next_load: Load = 0,
+  seen: Map<Text, Entry> = Map(),
 }
 
 // Something that the officer should know about an entry that was accepted.
@@ -30,6 +31,7 @@ pub data Refused { entry: Text, reason: Reason }
 
 pub type Reason =
   | bad_goods(Problem)
+  | id_reused
   | unknown_shipment(Text)
   | already_settled(Text)
   | not_aboard(item: Text, aboard: Quantity)
@@ -38,6 +40,7 @@ pub Refused is Shown {
   fn text(self) -> Text {
     "entry '{@entry}': " + match @reason {
       :bad_goods(problem) => "{problem}"
+      :id_reused => "a different entry has the same id"
       :unknown_shipment(id) => "no shipment '{id}' had been dispatched by then"
       :already_settled(id) => "all of shipment '{id}' had already arrived or been lost"
       :not_aboard(item, aboard) => "the shipment had only {aboard} of '{item}' on the way"
@@ -67,6 +70,12 @@ pub fn fold(catalog: Catalog, log: [Entry]) -> Ledger fails Refused {
 }
 
 fn Ledger.record(edit self, catalog: Catalog, entry: Entry) {
+  if @seen.get(entry.id) is some(first) {
+    if not is_repeat(entry, first) { fail Reason.id_reused }
+    return @notify(entry, "was logged again, and counts once")
+  }
+
+  @seen[entry.id] = entry
   match entry.event.value {
     :request(asked) => @request(catalog, entry, asked)
     :count(counted) => @count(catalog, entry, counted)
@@ -77,6 +86,13 @@ fn Ledger.record(edit self, catalog: Catalog, entry: Entry) {
     :receipt(settlement) => @settle(catalog, settlement, :arrived)
     :loss(settlement) => @settle(catalog, settlement, :lost)
   }
+}
+
+// A site may send the same request or count again later. But a later dispatch under an old id may
+// be a real second shipment, so the other types repeat only if their time is the same too.
+fn is_repeat(entry: Entry, first: Entry) -> Bool {
+  entry.event == first.event
+    and (entry.at == first.at or entry.event.value is :request(_) | :count(_))
 }
 
 fn Account.new() -> Account { Account { need: Need.new() } }

@@ -117,3 +117,24 @@ test "totals that can't be held are refused" {
   expect refusal(["a 1 count north {most}", "w 2 count north soap=0", "b 3 count north soap=1"])
     == message
 }
+
+test "a request or a count that is sent again under its id counts once, from its first date" {
+  kind = each("request", "count")
+  ledger = folded([
+    "r 5 {kind} north soap=9",
+    "r 1 {kind} north soap=9",
+    "d 2 dispatch north soap=4",
+    "d 2 dispatch north soap=4",
+    "a 3 receipt d",
+  ])
+
+  expect ledger.open("soap") == (5, day(1))
+  expect ledger.messages()
+    == ["d: was logged again, and counts once", "r: was logged again, and counts once"]
+}
+
+test "an id can't name two different things" {
+  message = "entry 'x': a different entry has the same id"
+  expect refusal(["x 1 request north soap=1", "x 1 request north soap=2"]) == message
+  expect refusal(["x 1 dispatch north soap=1", "x 2 dispatch north soap=1"]) == message
+}
