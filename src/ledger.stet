@@ -3,13 +3,15 @@ import json { Json }
 import ./entries { Dispatch, Entry, Event, Settlement, SiteGoods }
 import ./lots { Load, Quantity }
 import ./need { Need }
-import ./setup { Catalog, Goods, Problem, Substitute }
+import ./setup { Amount, Catalog, Goods, Problem, Substitute }
 import ./shipment { Outcome, Part, Settled, Shipment }
 
 pub type Account {
   pub readonly need: Need,
   pub readonly sent: Quantity = 0,
   pub readonly lost: Quantity = 0,
+  // The names that the present need was asked for under: the item's own, and those of kits.
+  asked_as: Set<Text> = Set(),
 }
 
 pub type Ledger {
@@ -111,6 +113,8 @@ fn Ledger.request(edit self, catalog: Catalog, entry: Entry, asked: SiteGoods) {
   for item, amount in catalog.unpack(asked.goods) {
     edit account = @accounts.get_or_insert_by((asked.site, item), Account.new)
     check_room(account.need, item, amount.quantity)
+    account.forget_names_if_met()
+    account.note_names(amount, asked.goods)
     account.need.add(entry.at, amount.quantity)
   }
 }
@@ -120,7 +124,32 @@ fn Ledger.count(edit self, catalog: Catalog, entry: Entry, counted: SiteGoods) {
   for item, amount in catalog.unpack(counted.goods) {
     edit account = @accounts.get_or_insert_by((counted.site, item), Account.new)
     check_room(account.need, item, max(amount.quantity - account.need.lots.total(:lacking), 0))
-    account.need.restate(entry.at, amount.quantity)
+    account.forget_names_if_met()
+
+    // A site that asked for kits and for loose soap, and restates only one of them, hasn't
+    // withdrawn the other.
+    left_out = account.asked_as.difference(amount.names).keys()
+    if left_out.is_empty() {
+      account.asked_as.clear()
+      account.need.restate(entry.at, amount.quantity)
+    } else {
+      account.need.raise_to(entry.at, amount.quantity)
+    }
+
+    account.note_names(amount, counted.goods)
+    for name in left_out {
+      @notify(entry, "leaves out the request for {name}, so {amount.quantity} {item} is a minimum")
+    }
+  }
+}
+
+fn Account.forget_names_if_met(edit self) {
+  if @need.lots.total(:any_stage) == 0 { @asked_as.clear() }
+}
+
+fn Account.note_names(edit self, amount: Amount, goods: Goods) {
+  for name in amount.names {
+    if goods[name] > 0 { @asked_as.add(name) }
   }
 }
 

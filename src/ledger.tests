@@ -138,3 +138,42 @@ test "an id can't name two different things" {
   expect refusal(["x 1 request north soap=1", "x 1 request north soap=2"]) == message
   expect refusal(["x 1 dispatch north soap=1", "x 2 dispatch north soap=1"]) == message
 }
+
+test "restating the kits or the loose items alone drops nothing and doubles nothing" {
+  ledger = folded([
+    "r 1 request north hygiene=10 soap=20",
+    each("c 2 count north hygiene=10", "c 2 count north soap=20", "c 2 count north soap=70"),
+  ])
+
+  expect (ledger.open("soap"), ledger.open("bucket")) == ((70, day(1)), (10, day(1)))
+  expect ledger.notices.size == 1
+}
+
+test "kits that are restated as items aren't doubled" {
+  ledger = folded(["r 1 request north hygiene=10", "c 2 count north soap=60"])
+  expect ledger.open("soap") == (60, day(1))
+  expect ledger.messages() == ["c: leaves out the request for hygiene, so 60 soap is a minimum"]
+}
+
+test "a count lowers an item if it names each way that the item was asked for" {
+  ledger = folded([
+    "r 1 request north hygiene=10 soap=20",
+    "c 2 count north hygiene=4 soap=0",
+    "d 3 count north hygiene=3",
+  ])
+
+  expect (ledger.open("soap"), ledger.open("bucket")) == ((15, day(1)), (3, day(1)))
+  expect ledger.notices.is_empty()
+}
+
+test "a need that has been met doesn't bind later counts" {
+  ledger = folded([
+    "r 1 request north hygiene=10",
+    "d 2 dispatch north hygiene=10",
+    "a 3 receipt d",
+    "s 4 request north soap=20",
+    "c 5 count north soap=5",
+  ])
+
+  expect ledger.open("soap") == (5, day(4))
+}
