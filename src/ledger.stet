@@ -231,8 +231,10 @@ fn Ledger.settle(edit self, catalog: Catalog, settlement: Settlement, outcome: O
   for Settled { wanted, load, units } in settled {
     edit account = @accounts.get((sent.site, wanted)) else panic("its dispatch opened the account")
     match outcome {
+      // allow(slow-guard): the call reads all of the need's lots anyway.
       :arrived => account.need.receive(load, units)
       :lost => {
+        // allow(slow-guard): so does this one.
         account.need.lose(load, units)
         account.lost += units
       }

@@ -1,0 +1,120 @@
+// Where one site stands on one item, how long it has waited, and who should hear of it.
+import json { Json }
+import ./ledger { Account }
+import ./lots { Quantity }
+import ./setup { Escalation }
+
+pub type Balance {
+  pub readonly site: Text,
+  pub readonly item: Text,
+  pub readonly requested: Quantity,
+  pub readonly received: Quantity,
+  pub readonly traveling: Quantity,
+  pub readonly declined: Quantity,
+  pub readonly withdrawn: Quantity,
+  // The true unmet need, which nothing on its way will cover.
+  pub readonly open: Quantity,
+  // The part of `open` that is approved. The rest awaits a decision.
+  pub readonly to_send: Quantity,
+  // These three are about goods and not about requests, so they're outside the sum.
+  pub readonly lost: Quantity,
+  pub readonly spare_traveling: Quantity,
+  pub readonly surplus_received: Quantity,
+  // The date of the oldest unit that hasn't arrived, and of the oldest that is open.
+  pub readonly waiting_since: Moment?,
+  pub readonly open_since: Moment?,
+  // Whole hours since `waiting_since`.
+  pub readonly hours_waited: Int?,
+  pub readonly alert: List<Text>,
+}
+  claim @requested == @received + @traveling + @declined + @withdrawn + @open
+  claim @open == 0 or @spare_traveling == 0
+  claim @to_send <= @open
+
+pub Balance is Json { writes_null = true }
+
+const micros_per_hour = 3_600_000_000
+
+pub fn Balance.new(
+  site: Str,
+  item: Str,
+  account: Account,
+  escalations: [Escalation],
+  now: Moment,
+) -> Balance {
+  spec need = account.need
+
+  claim result.requested == need.requested and result.received == need.received
+  claim result.declined == need.declined and result.withdrawn == need.withdrawn
+  claim result.open == max(need.lacking() - need.on_the_way(), 0)
+  claim (result.waiting_since is none) == (need.lacking() == 0)
+  claim if result.waiting_since is some(since) {
+    every date: Int { (need.lacking_by(date) > 0) == (since.micros() <= date) }
+  }
+
+  // A person is alerted exactly when something that was asked for that long ago hasn't arrived.
+  claim every person: Text {
+    result.alert.has(person) == any rule in escalations {
+      rule.alert == person
+        and (rule.sites.is_empty() or rule.sites.has(site))
+        and (rule.items.is_empty() or rule.items.has(item))
+        and need.lacking_by(now.micros() - rule.after_hours * 60 * 60 * 1_000_000) > 0
+    }
+  }
+
+  lots = account.need.lots
+  waiting_since = lots.oldest(:lacking)
+  hours_waited = waiting_since.map(since => (now - since).micros().floor_div(micros_per_hour))
+  Balance {
+    site,
+    item,
+    requested: account.need.requested,
+    received: account.need.received,
+    traveling: lots.total(:traveling),
+    declined: account.need.declined,
+    withdrawn: account.need.withdrawn,
+    open: lots.total(:open),
+    to_send: lots.total(:only(:approved)),
+    lost: account.lost,
+    spare_traveling: account.need.spare_total(),
+    surplus_received: account.need.surplus,
+    waiting_since,
+    open_since: lots.oldest(:open),
+    hours_waited,
+    alert: if hours_waited is some(hours) {
+      people_to_alert(escalations, site, item, hours)
+    } else {
+      []
+    },
+  }
+}
+
+// What the site is short of on the ground.
+pub fn Balance.lacking(self) -> Quantity { @traveling + @open }
+
+fn is_due(rule: Escalation, site: Str, item: Str, hours_waited: Int) -> Bool {
+  hours_waited >= rule.after_hours
+    and (rule.sites.is_empty() or rule.sites.has(site))
+    and (rule.items.is_empty() or rule.items.has(item))
+}
+
+// Names each person once, in the order of the setup.
+fn people_to_alert(
+  escalations: [Escalation],
+  site: Str,
+  item: Str,
+  hours_waited: Int,
+) -> List<Text> {
+  claim every person: Text {
+    result.has(person) == any rule in escalations {
+      rule.alert == person and is_due(rule, site, item, hours_waited)
+    }
+  }
+
+  var people = List<Text>()
+  for rule in escalations {
+    if is_due(rule, site, item, hours_waited) { people.push_unique(rule.alert) }
+  }
+
+  people
+}
