@@ -6,6 +6,8 @@
   reading would let one decline hide a real shortage for ever.
 - **Does a site's count include goods on the way?** Here a count is the shortage on the ground, and
   the site subtracts nothing for what it expects. A site that does subtract it gets too little.
+- **Who says whether a message is an added need or a restated total?** Here the log does, by its
+  type. Nothing is guessed, so a repeat that is logged as a `request` under a new id is an added need.
 - **Is a site still waiting while its goods travel?** Here it is, and alerts go on until they
   arrive, since otherwise nobody would hear of a shipment that is stuck.
 
@@ -18,3 +20,31 @@
 5. Nothing is shown as open while goods that could meet it are already on their way to that site.
 6. Once a site has waited as long as an escalation time, the person named for it is alerted, and
    not before.
+
+## Other rules
+- Entries with the same time take effect in the order of the log.
+- Entries dated after the report's time are left out, and the report says how many.
+- A request or a count that repeats an earlier one's id and goods counts once, from the earlier
+  time. Other entries may be repeated only exactly. Any other reuse of an id is refused.
+- A count says nothing about the items that it doesn't name. What it adds dates from the count, and
+  what it takes off counts as withdrawn.
+- A count lowers an item only if it names each way that the present need was asked for: loose, and
+  by each kit, with 0 where none is needed. Otherwise it's a minimum, and the report has a notice.
+- An approval takes the oldest undecided units. A decline takes the newest undecided ones, and then
+  approved ones that haven't left. A withdrawal takes the newest, even if they're traveling.
+- An approval, a decline or a withdrawal of more than is there applies to what is, with a notice.
+- A declined unit can't be restated with its old date once a full count has left it out, or the site
+  has withdrawn or received it anyway.
+- A dispatch needs no approval. It covers approved units and then undecided ones, oldest first.
+- Goods sent beyond the need get a notice. They're spare, as are traveling goods whose need is
+  withdrawn or is met by a faster shipment, and they cover that site's next open need for the item.
+  If they arrive unneeded they're surplus, which is shown outside the sum and isn't set against
+  later requests.
+- If part of a shipment is lost, the rest serves its oldest units. The others reopen as approved.
+- Substitutes are counted in whole units of the item that they replace, rounded down. A receipt or a
+  loss names the goods themselves. If one item went for several needs, what arrives serves its own
+  need first, and then the others in the order of the dispatch.
+- A kit holds only items, and a substitute is one item for another.
+- One bad entry stops the report, such as a receipt for more than was on the way. If goods that were
+  logged as lost turn up, correct the loss in the log.
+- Every escalation that is due stays on the report, and not just the highest.
