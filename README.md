@@ -75,7 +75,7 @@ module in src/:
 ## What's proved and what's tested
 These are proved of one site's need for one item, in any state that it can reach:
 - After a restated total, the site lacks exactly that total, and only the part that goods on their way
-  won't cover is open. Only what it hadn't already asked for is added to the amount requested.
+  won't cover is open. The amount requested grows only by what exceeds its outstanding request.
 - A restatement resets no age: up to the new total, at least as many units date from any given time
   or earlier as did before.
 - A loss changes neither what the site lacks nor any unit's date. Unless spare goods stand in, the
