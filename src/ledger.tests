@@ -139,6 +139,26 @@ test "an id can't name two different things" {
   expect refusal(["x 1 dispatch north soap=1", "x 2 dispatch north soap=1"]) == message
 }
 
+test "only a request or a count may be sent again at a later time" {
+  words = each(
+    "approval north",
+    "decline north",
+    "withdrawal north",
+    "dispatch north",
+    "receipt d",
+    "loss d",
+  )
+
+  start: List<Str> = ["r 1 request north soap=9", "d 1 dispatch north soap=4"]
+  first = "x 2 {words} soap=1"
+  expect refusal(start + [first, "x 3 {words} soap=1"])
+    == "entry 'x': a different entry has the same id"
+
+  twice = folded(start + [first, first])
+  expect twice.accounts == folded(start + [first]).accounts
+  expect twice.messages() == ["x: was logged again, and counts once"]
+}
+
 test "restating the kits or the loose items alone drops nothing and doubles nothing" {
   ledger = folded([
     "r 1 request north hygiene=10 soap=20",
@@ -176,4 +196,45 @@ test "a need that has been met doesn't bind later counts" {
   ])
 
   expect ledger.open("soap") == (5, day(4))
+}
+
+test "what a minimum adds dates from the count" {
+  ledger = folded([
+    "r 1 request north hygiene=10",
+    "d 2 dispatch north hygiene=10",
+    "c 3 count north soap=60",
+  ])
+
+  expect ledger.open("soap") == (10, day(3))
+}
+
+test "a count of a loose item doesn't withdraw what was first asked for by a count in kits" {
+  ledger = folded(["c 1 count north hygiene=10", "d 2 count north soap=5"])
+  expect ledger.open("soap") == (50, day(1))
+  expect ledger.messages() == ["d: leaves out the request for hygiene, so 5 soap is a minimum"]
+}
+
+test "a need that has been met doesn't bind one that begins with a count" {
+  ledger = folded([
+    "r 1 request north hygiene=10",
+    "d 2 dispatch north hygiene=10",
+    "a 3 receipt d",
+    "b 4 count north soap=20",
+    "c 5 count north soap=5",
+  ])
+
+  expect ledger.open("soap") == (5, day(4))
+  expect ledger.notices.is_empty()
+}
+
+test "kits that were declined keep their date through a count of a loose item" {
+  ledger = folded([
+    "r 1 request north hygiene=10",
+    "n 2 decline north hygiene=10",
+    "b 3 count north soap=0",
+    "c 4 count north hygiene=10",
+  ])
+
+  expect (ledger.north("soap").requested, ledger.open("soap")) == (50, (50, day(1)))
+  expect ledger.messages() == ["b: leaves out the request for hygiene, so 0 soap is a minimum"]
 }
