@@ -34,7 +34,12 @@ fn entry_of(line: Str) -> Entry {
     (name, some(digits)) = word.cut('=') else panic("goods need a quantity")
     quantity = digits.to_int() else panic("a quantity is a number")
     match name.cut('/') {
-      (wanted, some(item)) => in_place_of[wanted] = Map.of_pairs([(item, quantity)])
+      (wanted, some(item)) => {
+        var sent = Map<Text, Quantity>()
+        if in_place_of.get(wanted) is some(earlier) { sent = earlier }
+        sent[item] = quantity
+        in_place_of[wanted] = sent
+      }
       else => goods[name] = quantity
     }
   }

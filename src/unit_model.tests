@@ -161,6 +161,11 @@ pub fn UnitModel.is_blank(self) -> Bool {
   @units.is_empty() and @trucks.all(truck => truck.sent * truck.worth < truck.batch)
 }
 
+// There's nothing left to deliver or to restate.
+pub fn UnitModel.is_closed(self) -> Bool {
+  @number(state => is_lacking(state) or state is :declined) == 0
+}
+
 pub fn UnitModel.has_waited(self, today: Int, days: Int) -> Bool {
   @units.any(unit => is_lacking(unit.state) and today - unit.day >= days)
 }

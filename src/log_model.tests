@@ -1,0 +1,170 @@
+// A slow model of a whole log, written from NOTES.md. It reads the library's setup and entries, and
+// calls none of its code.
+import ./entries { Dispatch, Entry, Settlement, SiteGoods }
+import ./samples { day }
+import ./setup { Goods, Setup }
+import ./unit_model { Truck, UnitModel }
+
+pub data ModelAccount { need: UnitModel = UnitModel {}, asked_as: List<Text> = [] }
+
+// The goods of one item that a shipment carries for one need, and that need's truck for them.
+pub data Cargo { shipment: Text, site: Text, item: Text, wanted: Text, truck: Int }
+
+pub data LogModel {
+  setup: Setup,
+  accounts: Map<(Text, Text), ModelAccount> = Map(),
+  cargo: List<Cargo> = [],
+  accepted: List<Entry> = [],
+  notices: List<Text> = [],
+}
+
+pub type Fault = id_reused | unknown_shipment | already_settled | not_aboard
+pub data BadEntry { id: Text, fault: Fault }
+
+// Every entry has to be at the start of a day, and to use only the setup's names.
+pub fn replay(setup: Setup, log: [Entry], last_day: Int) -> LogModel fails BadEntry {
+  var model = LogModel { setup }
+  for site in setup.sites {
+    for item in setup.items { model.accounts[(site, item)] = ModelAccount {} }
+  }
+
+  for today in 0..=last_day {
+    for entry in log.filter(entry => entry.at == day(today)) {
+      model.play(entry, today) catch fault { fail BadEntry { id: entry.id, fault } }
+    }
+  }
+
+  model
+}
+
+fn LogModel.play(edit self, entry: Entry, today: Int) fails Fault {
+  event = entry.event.value
+  if @accepted.first_where(earlier => earlier.id == entry.id) is some(first) {
+    if event != first.event.value { fail :id_reused }
+    if entry.at != first.at and event is not :request(_) | :count(_) { fail :id_reused }
+    return @notices.push("{entry.id}: was logged again, and counts once")
+  }
+
+  @accepted.push(entry)
+  match event {
+    :request(asked) => @ask(entry.id, asked, today, false)
+    :count(counted) => @ask(entry.id, counted, today, true)
+    :approval(about) => @decide(entry.id, about, "approve")
+    :decline(about) => @decide(entry.id, about, "decline")
+    :withdrawal(about) => @decide(entry.id, about, "withdraw")
+    :dispatch(dispatch) => @dispatch(entry.id, dispatch)
+    :receipt(settlement) => @settle(settlement, false)
+    :loss(settlement) => @settle(settlement, true)
+  }
+}
+
+// How many of `item` there are in one of `name`.
+fn per_name(setup: Setup, name: Text, item: Text) -> Int {
+  if name == item { 1 } else { setup.kits.get(name)?.get(item) else 0 }
+}
+
+// Each item that the goods name, with its quantity.
+fn items_in(setup: Setup, goods: Goods) -> List<(Text, Int)> {
+  var found = List<(Text, Int)>()
+  for item in setup.items {
+    if goods.keys().any(name => per_name(setup, name, item) > 0) {
+      found.push((item, goods.keys().sum(name => goods[name] * per_name(setup, name, item))))
+    }
+  }
+
+  found
+}
+
+fn LogModel.ask(edit self, id: Str, asked: SiteGoods, today: Int, is_count: Bool) {
+  for (item, units) in items_in(@setup, asked.goods) {
+    edit account = @accounts[(asked.site, item)]
+    if account.need.is_closed() { account.asked_as = [] }
+    left_out = account.asked_as.filter(name => not asked.goods.has(name))
+    if not is_count {
+      account.need.request(today, units)
+    } else if left_out.is_empty() {
+      account.need.count(today, units)
+      account.asked_as = []
+    } else {
+      account.need.count_at_least(today, units)
+      for name in left_out {
+        @notices.push("{id}: leaves out the request for {name}, so {units} {item} is a minimum")
+      }
+    }
+
+    for name, quantity in asked.goods {
+      if quantity * per_name(@setup, name, item) > 0 { account.asked_as.push_unique(name) }
+    }
+  }
+}
+
+fn LogModel.decide(edit self, id: Str, about: SiteGoods, verb: Str) {
+  for (item, units) in items_in(@setup, about.goods) {
+    edit need = @accounts[(about.site, item)].need
+    matched = match verb {
+      "approve" => need.approve(units)
+      "decline" => need.decline(units)
+      else => need.withdraw(units)
+    }
+
+    if matched < units {
+      @notices.push("{id}: {about.site} had only {matched} of {units} {item} to {verb}")
+    }
+  }
+}
+
+fn LogModel.dispatch(edit self, id: Str, dispatch: Dispatch) {
+  var loads = List<(Text, Text, Truck)>()
+  if dispatch.goods is some(goods) {
+    for (item, sent) in items_in(@setup, goods) { loads.push((item, item, Truck { sent })) }
+  }
+
+  for wanted, goods in dispatch.in_place_of {
+    for item, sent in goods {
+      rate = @setup.substitutes.first_where(rate => rate.item == item and rate.wanted == wanted)
+        else panic("the log has only accepted substitutes")
+      loads.push((item, wanted, Truck { batch: rate.quantity, worth: rate.replaces, sent }))
+    }
+  }
+
+  site = dispatch.site
+  for (item, wanted, truck) in loads {
+    edit need = @accounts[(site, wanted)].need
+    @cargo.push(Cargo { shipment: id, site, item, wanted, truck: need.trucks.size })
+    spare = need.dispatch(truck)
+    if spare > 0 {
+      @notices.push("{id}: sent {spare} {wanted} more than was open at {site}")
+    }
+  }
+}
+
+pub fn LogModel.goods_aboard(self, cargo: Cargo) -> Int {
+  @accounts[(cargo.site, cargo.wanted)].need.trucks[cargo.truck].goods_aboard()
+}
+
+fn LogModel.settle(edit self, settlement: Settlement, is_loss: Bool) fails Fault {
+  var aboard = @cargo.filter(cargo => cargo.shipment == settlement.shipment)
+  if aboard.is_empty() { fail :unknown_shipment }
+  if aboard.all(cargo => @goods_aboard(cargo) == 0) { fail :already_settled }
+
+  goods = settlement.goods else {
+    for cargo in aboard { @unload(cargo, is_loss, @goods_aboard(cargo)) }
+    return
+  }
+
+  if is_loss { aboard.reverse() }
+  for (item, quantity) in items_in(@setup, goods) {
+    var left = quantity
+    for cargo in aboard.filter(cargo => cargo.item == item) {
+      share = min(left, @goods_aboard(cargo))
+      @unload(cargo, is_loss, share)
+      left -= share
+    }
+
+    if left > 0 { fail :not_aboard }
+  }
+}
+
+fn LogModel.unload(edit self, cargo: Cargo, is_loss: Bool, goods: Int) {
+  @accounts[(cargo.site, cargo.wanted)].need.settle(is_loss, cargo.truck, goods)
+}

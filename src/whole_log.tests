@@ -1,0 +1,153 @@
+// Compares the library with the model of a whole log: two sites, kits that overlap, substitutes,
+// repeated ids, entries at the same time, late entries and entries that have to be refused.
+import json
+import random { Rng }
+import ./ledger { Refused }
+import ./log_model { BadEntry, LogModel, replay }
+import ./relief
+import ./samples { day, log_of }
+import ./setup { Setup }
+
+// Tarps go as themselves, in a kit and for two other items, and tents have two substitutes.
+const busy_setup = """
+  \{
+    "sites": ["north", "south"],
+    "items": ["blanket", "soap", "tarp", "tent"],
+    "kits": \{"hygiene": \{"soap": 2}, "family": \{"soap": 1, "tarp": 2}},
+    "substitutes": [
+      \{"item": "tarp", "quantity": 2, "for": "tent"},
+      \{"item": "tarp", "quantity": 2, "for": "blanket", "replaces": 3},
+      \{"item": "blanket", "quantity": 3, "for": "tent"}
+    ],
+    "escalations": [
+      \{"after_hours": 48, "alert": "coordinator"},
+      \{"after_hours": 24, "alert": "shelter lead", "sites": ["north"], "items": ["tarp", "tent"]}
+    ]
+  }
+  """
+
+const names: List<Text> = ["soap", "hygiene", "family", "tarp", "tent", "blanket"]
+const substitutes: List<Text> = ["tent/tarp", "blanket/tarp", "tent/blanket"]
+
+fn pick(edit rng: Rng, choices: [Text]) -> Text { choices[rng.below(choices.size)] }
+
+fn some_goods(edit rng: Rng, choices: [Text], limit: Int) -> Text {
+  var words = List<Text>()
+  for _ in 0..=rng.below(3) { words.push("{pick(edit rng, choices)}={rng.below(limit)}") }
+  words.join(" ")
+}
+
+// Makes up the words that follow an entry's id and day.
+fn some_event(edit rng: Rng, model: LogModel) -> Text {
+  site = if rng.below(4) == 0 { "south" } else { "north" }
+  kind = pick(edit rng, ["request", "count", "count", "decision", "dispatch", "settle", "settle"])
+  if kind == "dispatch" {
+    return "dispatch {site} {some_goods(edit rng, names + substitutes + substitutes, 8)}"
+  }
+
+  if kind == "settle" and not model.cargo.is_empty() {
+    shipment = model.cargo[model.cargo.size - 1 - rng.below(min(model.cargo.size, 8))].shipment
+    aboard = model.cargo.filter(cargo => cargo.shipment == shipment).map(cargo => cargo.item)
+    goods = match rng.below(8) {
+      0 | 1 => ""
+      2 => some_goods(edit rng, names, 2)
+      else => some_goods(edit rng, aboard, 5)
+    }
+
+    return "{pick(edit rng, ["receipt", "loss"])} {shipment} {goods}"
+  }
+
+  decision = pick(edit rng, ["approval", "decline", "withdrawal"])
+  "{if kind is "request" | "count" { kind } else { decision }} {site} {some_goods(edit rng, names, 5)}"
+}
+
+// Returns the model, or fails as it does.
+fn expect_agreement(setup: Setup, lines: [Text], today: Int) -> LogModel fails BadEntry {
+  log = log_of(lines.map(line => line[..]))
+  model = replay(setup, log, today) catch bad {
+    _ = relief.reconcile(setup, log, day(today)) catch e {
+      expect e is Refused(refused) and refused.entry == bad.id and match bad.fault {
+        :id_reused => refused.reason is :id_reused
+        :unknown_shipment => refused.reason is :unknown_shipment(_)
+        :already_settled => refused.reason is :already_settled(_)
+        :not_aboard => refused.reason is :not_aboard(_, _)
+      }
+
+      fail bad
+    }
+
+    panic("the library accepted entry {bad.id} of {lines}")
+  }
+
+  report = relief.reconcile(setup, log, day(today)) catch e { panic("{e}, in {lines}") }
+  expect report.later_entries == log.count(entry => entry.at > day(today))
+  expect report.notices.map(notice => "{notice.entry}: {notice.message}").sorted()
+    == model.notices.sorted()
+  expect report.balances.map(row => (row.site, row.item)).sorted()
+    == model.accounts.keys().filter(key => not model.accounts[key].need.is_blank()).sorted()
+
+  for row in report.balances {
+    need = model.accounts[(row.site, row.item)].need
+    need.expect_amounts_and_dates(row)
+    expect row.alert.has("coordinator") == need.has_waited(today, 2)
+    expect row.alert.has("shelter lead")
+      == (row.site == "north" and row.item is "tarp" | "tent" and need.has_waited(today, 1))
+  }
+
+  model
+}
+
+// Grows a log an entry at a time, and compares after each. An entry that spoils the log is taken
+// out again. Returns the notices and the faults that came up.
+fn compare_on_random_log(seed: u64, size: Int) -> List<Text> {
+  setup = json.decode_strict<Setup>(busy_setup)
+  var rng = random.new(seed), model = LogModel { setup }, today = 2
+  var lines = List<Text>(), faults = List<Text>()
+  for number in 0..size {
+    if rng.below(3) == 0 { today += 1 }
+    date = if rng.below(5) == 0 { today - rng.below(3) } else { today }
+    var line = "e{number} {date} {some_event(edit rng, model)}"
+    if not lines.is_empty() and rng.below(6) == 0 {
+      earlier = pick(edit rng, lines)
+      words = earlier.words().list()
+      line = match rng.below(5) {
+        0 | 1 => earlier
+        2 | 3 => "{words[0]} {date} {words[2..].join(" ")}"
+        else => "{words[0]} {date} {some_event(edit rng, model)}"
+      }
+    }
+
+    model = expect_agreement(setup, lines + [line], today) catch bad {
+      faults.push(bad.fault.name)
+      continue
+    }
+
+    lines.push(line)
+  }
+
+  _ = expect_agreement(setup, lines, rng.below(today))
+  model.notices + faults
+}
+
+test "the report agrees with the model of a whole log" (seed: u64) {
+  _ = compare_on_random_log(seed, 20)
+}
+
+test "the report agrees with that model on long logs, which meet every notice and refusal" {
+  var met = List<Text>()
+  for seed in 0..40 { met.append(compare_on_random_log(u64(seed), 60)) }
+  for words in [
+    "counts once",
+    "is a minimum",
+    "to approve",
+    "to decline",
+    "to withdraw",
+    "more than was open",
+    "id_reused",
+    "unknown_shipment",
+    "already_settled",
+    "not_aboard",
+  ] {
+    expect met.any(line => line.contains(words))
+  }
+}
