@@ -30,6 +30,18 @@ pub spec fn Need.lacking_by(self, date: Int) -> Int { @lots.by(:lacking, date) }
 // What the site has asked for and could be restating.
 pub spec fn Need.outstanding(self) -> Int { @lacking() + @lots.units(:only(:declined)) }
 
+// The declined units that it may still restate, of those that it asked for at `date` or earlier.
+pub spec fn Need.declined_by(self, date: Int) -> Int { @lots.by(:only(:declined), date) }
+
+pub spec fn Need.outstanding_by(self, date: Int) -> Int { @lacking_by(date) + @declined_by(date) }
+
+// What a count of `total` adds to `lacking_by(date)`: first the declined units, which keep their
+// dates, and then new ones, which date from the count.
+pub spec fn Need.gain_by(self, at: Moment, total: Int, date: Int) -> Int {
+  min(max(total - @lacking(), 0), @declined_by(date))
+    + if at.micros() <= date { max(total - @outstanding(), 0) } else { 0 }
+}
+
 // All the goods that have left for the site and have neither arrived nor been lost.
 pub spec fn Need.on_the_way(self) -> Int { @lots.units(:traveling) + @spare.values().sum() }
 
@@ -46,6 +58,31 @@ pub spec fn Need.has_same_goods(self, before: Need) -> Bool {
     and every load: Load { @aboard(load) == before.aboard(load) }
 }
 
+// Since `before`, no unit has been added, met or decided against, and none has changed its date.
+pub spec fn Need.has_same_request(self, before: Need) -> Bool {
+  @requested == before.requested
+    and @received == before.received
+    and @declined == before.declined
+    and @withdrawn == before.withdrawn
+    and (every date: Int { @lacking_by(date) == before.lacking_by(date) })
+    and every date: Int { @declined_by(date) == before.declined_by(date) }
+}
+
+// Since `before`, the newest `settled` of the declined units can no longer be restated.
+pub spec fn Need.has_settled_declined(self, before: Need, settled: Int) -> Bool {
+  @declined == before.declined and every date: Int {
+    @declined_by(date)
+      == min(max(before.lots.units(:only(:declined)) - settled, 0), before.declined_by(date))
+  }
+}
+
+// Since `before`, one load has grown by `change`, and the others are as they were.
+pub spec fn Need.has_load_changed(self, before: Need, load: Load, change: Int) -> Bool {
+  @on_the_way() == before.on_the_way() + change
+    and @aboard(load) == before.aboard(load) + change
+    and every other: Load { other == load or @aboard(other) == before.aboard(other) }
+}
+
 pub fn Need.spare_total(self) -> Quantity {
   claim result == @on_the_way() - @lots.units(:traveling)
 
@@ -60,6 +97,8 @@ pub fn Need.add(edit self, at: Moment, quantity: Quantity) {
       == (old self).lacking_by(date) + if at.micros() <= date { quantity } else { 0 }
   }
 
+  claim every date: Int { @declined_by(date) == (old self).declined_by(date) }
+  claim @declined == old @declined and @withdrawn == old @withdrawn
   claim @has_same_goods(old self)
 
   @requested += quantity
@@ -77,6 +116,19 @@ pub fn Need.restate(edit self, at: Moment, total: Quantity) {
 
   // Its age isn't reset: up to the total, as many units as before date from any given day.
   claim every date: Int { @lacking_by(date) >= min(total, (old self).lacking_by(date)) }
+
+  // Nor is anything made older than it is, which would alert someone early.
+  claim every date: Int {
+    if date < at.micros() { @outstanding_by(date) <= (old self).outstanding_by(date) }
+  }
+
+  claim every date: Int {
+    @lacking_by(date)
+      == min(total, (old self).lacking_by(date)) + (old self).gain_by(at, total, date)
+  }
+
+  claim @withdrawn == old @withdrawn + max((old self).lacking() - total, 0)
+  claim @outstanding() == total
   claim @has_same_goods(old self)
 
   lacking = @lots.total(:lacking)
@@ -92,11 +144,17 @@ pub fn Need.raise_to(edit self, at: Moment, total: Quantity) {
   claim @lacking() == max(total, (old self).lacking())
   claim @requested == old @requested + max(total - (old self).outstanding(), 0)
   claim every date: Int {
-    @lacking_by(date)
-      >= (old self).lacking_by(date)
-        + min(max(total - (old self).lacking(), 0), (old @lots).by(:only(:declined), date))
+    @lacking_by(date) == (old self).lacking_by(date) + (old self).gain_by(at, total, date)
   }
 
+  // Whatever is older than the count had been asked for before it, and nothing is dropped.
+  claim every date: Int {
+    @outstanding_by(date)
+      == (old self).outstanding_by(date)
+        + if at.micros() <= date { @requested - old @requested } else { 0 }
+  }
+
+  claim @withdrawn == old @withdrawn
   claim @has_same_goods(old self)
 
   missing = max(total - @lots.total(:lacking), 0)
@@ -110,7 +168,11 @@ pub fn Need.raise_to(edit self, at: Moment, total: Quantity) {
 pub fn Need.approve(edit self, quantity: Quantity) -> Quantity {
   claim result == min(quantity, (old @lots).units(:only(:pending)))
   claim @lots.units(:only(:approved)) == (old @lots).units(:only(:approved)) + result
-  claim every date: Int { @lacking_by(date) == (old self).lacking_by(date) }
+  claim every date: Int {
+    @lots.by(:only(:pending), date) == max((old @lots).by(:only(:pending), date) - quantity, 0)
+  }
+
+  claim @has_same_request(old self)
   claim @has_same_goods(old self)
 
   advance(edit @lots, :pending, :approved, quantity)
@@ -121,6 +183,26 @@ pub fn Need.approve(edit self, quantity: Quantity) -> Quantity {
 pub fn Need.decline(edit self, quantity: Quantity) -> Quantity {
   claim result == min(quantity, (old @lots).units(:open))
   claim @declined == old @declined + result and @lacking() == (old self).lacking() - result
+  claim @requested == old @requested and @withdrawn == old @withdrawn
+
+  // The oldest units of each stage are left, and every unit keeps its date.
+  spec undecided = (old @lots).units(:only(:pending))
+
+  claim every date: Int {
+    @lots.by(:only(:pending), date)
+      == min(max(undecided - quantity, 0), (old @lots).by(:only(:pending), date))
+  }
+
+  claim every date: Int {
+    @lots.by(:only(:approved), date)
+      == min((old @lots).units(:open) - result, (old @lots).by(:only(:approved), date))
+  }
+
+  claim every date: Int {
+    @lots.by(:traveling, date) == (old @lots).by(:traveling, date)
+  }
+
+  claim every date: Int { @outstanding_by(date) == (old self).outstanding_by(date) }
   claim @has_same_goods(old self)
 
   pending = set_back(edit @lots, :pending, :declined, quantity)
@@ -137,6 +219,7 @@ pub fn Need.withdraw(edit self, quantity: Quantity) -> Quantity {
     @lacking_by(date) == min((old self).lacking() - result, (old self).lacking_by(date))
   }
 
+  claim @has_settled_declined(old self, quantity - result)
   claim @has_same_goods(old self)
 
   removed = @lots.remove_newest(:lacking, quantity)
@@ -149,9 +232,8 @@ pub fn Need.withdraw(edit self, quantity: Quantity) -> Quantity {
 // first. Returns how many of them are spare.
 pub fn Need.dispatch(edit self, load: Load, quantity: Quantity) -> Quantity {
   claim result == max(quantity - (old @lots).units(:open), 0)
-  claim @on_the_way() == (old self).on_the_way() + quantity
-  claim @aboard(load) == (old self).aboard(load) + quantity
-  claim every date: Int { @lacking_by(date) == (old self).lacking_by(date) }
+  claim @has_load_changed(old self, load, quantity)
+  claim @has_same_request(old self) and @surplus == old @surplus
 
   spare = max(quantity - @lots.total(:open), 0)
   @spare.get_or_insert(load, 0) += quantity
@@ -165,8 +247,23 @@ pub fn Need.receive(edit self, load: Load, quantity: Quantity) {
   claim @received == old @received + min(quantity, (old self).lacking())
   claim @received + @surplus == old @received + old @surplus + quantity
   claim @lacking() == max((old self).lacking() - quantity, 0)
-  claim @on_the_way() == (old self).on_the_way() - quantity
-  claim @aboard(load) == (old self).aboard(load) - quantity
+  claim @requested == old @requested and @withdrawn == old @withdrawn
+  claim @has_load_changed(old self, load, -quantity)
+
+  // The load's own oldest units are met, and then the oldest of any others. The rest keep their
+  // dates.
+  spec beyond = max(quantity - (old @lots).units(:only(:traveling(load))), 0)
+
+  claim every date: Int {
+    @lacking_by(date) == max(
+      (old self).lacking_by(date)
+        - min(quantity, (old @lots).by(:only(:traveling(load)), date))
+        - beyond,
+      0,
+    )
+  }
+
+  claim @has_settled_declined(old self, @surplus - old @surplus)
 
   covered = @lots.remove_oldest(:only(:traveling(load)), quantity).total(:lacking)
   @received += covered
@@ -185,10 +282,8 @@ pub fn Need.receive(edit self, load: Load, quantity: Quantity) {
 // others open again, as approved.
 pub fn Need.lose(edit self, load: Load, quantity: Quantity) {
   require quantity <= @lots.total(:only(:traveling(load))) + (@spare.get(load) else 0)
-  claim @requested == old @requested and @received == old @received
-  claim @on_the_way() == (old self).on_the_way() - quantity
-  claim @aboard(load) == (old self).aboard(load) - quantity
-  claim every date: Int { @lacking_by(date) == (old self).lacking_by(date) }
+  claim @has_load_changed(old self, load, -quantity)
+  claim @has_same_request(old self) and @surplus == old @surplus
 
   // With nothing spare to stand in, the units that reopen have the dates that the load carried.
   claim if (old self).on_the_way() <= (old self).lacking() {
@@ -246,7 +341,9 @@ spec fn is_reassigned(
 ) -> Bool {
   lots.units(:traveling) + spare.values().sum()
       == old_lots.units(:traveling) + old_spare.values().sum()
-    and lots.units(:only(:declined)) == old_lots.units(:only(:declined))
+    and (every date: Int {
+      lots.by(:only(:declined), date) == old_lots.by(:only(:declined), date)
+    })
     and (every load: Load {
       lots.units(:only(:traveling(load))) + (spare.get(load) else 0)
         == old_lots.units(:only(:traveling(load))) + (old_spare.get(load) else 0)
