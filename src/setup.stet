@@ -66,6 +66,8 @@ pub type Catalog {
 }
 
 pub fn Catalog.new(setup: Setup) -> Catalog {
+  claim if succeeds { identical(result.kits, setup.kits) }
+
   var catalog = Catalog { sites: Set(), items: Set(), kits: setup.kits }
   for site in setup.sites { catalog.sites.add(site) }
   for item in setup.items { catalog.items.add(item) }
@@ -106,25 +108,119 @@ pub fn Catalog.substitute(self, item: Text, wanted: Text) -> Substitute {
   @substitutes.get((item, wanted)) else fail Problem.not_accepted(item, wanted)
 }
 
+// How many of `item` there are in one of `name`, which is a kit or an item.
+pub spec fn Catalog.per(self, name: Text, item: Text) -> Int {
+  claim result >= 0
+
+  if @kits.get(name) is some(contents) {
+    contents.get(item) else 0
+  } else if name == item {
+    1
+  } else {
+    0
+  }
+}
+
+// Whether `goods` name the item or a kit that holds it, even with a quantity of 0.
+pub spec fn Catalog.mentions(self, goods: Goods, item: Text) -> Bool {
+  any name, _ in goods { @per(name, item) > 0 }
+}
+
+pub spec fn Catalog.units(self, goods: Goods, item: Text) -> Int {
+  claim result >= 0
+  claim @mentions(goods, item) or result == 0
+
+  goods.entry_list().sum(line => line.value * @per(line.key, item))
+}
+
 // How much of one item some goods come to, and under which names: its own, or those of kits.
 pub data Amount { quantity: Quantity = 0, names: Set<Text> = Set() }
 
 // Opens the kits among `goods`, and adds up each item.
 pub fn Catalog.unpack(self, goods: Goods) -> Map<Text, Amount> {
-  var amounts = Map<Text, Amount>()
-  for name, quantity in goods {
-    if @kits.get(name) is some(contents) {
-      for item, per_kit in contents {
-        units = quantity.checked_mul(per_kit) else fail Problem.too_many(item)
-        add_amount(edit amounts, item, units, name)
-      }
-    } else {
-      @check_item(name)
-      add_amount(edit amounts, name, quantity, name)
+  claim if succeeds {
+    every item: Text {
+      result.has(item) == @mentions(goods, item)
+        and (result.get(item)?.quantity else 0) == @units(goods, item)
     }
   }
 
+  claim if succeeds {
+    every item, amount in result {
+      every name: Text {
+        amount.names.has(name) == (goods.has(name) and @per(name, item) > 0)
+      }
+    }
+  }
+
+  var amounts = Map<Text, Amount>()
+  for name, quantity in goods {
+    invariant every item: Text {
+      quantity_of(amounts, item) + _rest.entry_list().sum(line => line.value * @per(line.key, item))
+        == @units(goods, item)
+    }
+
+    invariant every item: Text {
+      amounts.has(item) == any done, _ in goods { not _rest.has(done) and @per(done, item) > 0 }
+    }
+
+    invariant every item: Text, done: Text {
+      is_named(amounts, item, done)
+        == (goods.has(done) and not _rest.has(done) and @per(done, item) > 0)
+    }
+
+    @unpack_one(edit amounts, name, quantity)
+  }
+
   amounts
+}
+
+spec fn quantity_of(amounts: Map<Text, Amount>, item: Text) -> Int {
+  amounts.get(item)?.quantity else 0
+}
+
+spec fn is_named(amounts: Map<Text, Amount>, item: Text, name: Text) -> Bool {
+  amounts.get(item) is some(amount) and amount.names.has(name)
+}
+
+fn Catalog.unpack_one(self, edit amounts: Map<Text, Amount>, name: Text, quantity: Quantity) {
+  claim if succeeds {
+    every item: Text {
+      quantity_of(amounts, item) == quantity_of(old amounts, item) + quantity * @per(name, item)
+        and amounts.has(item) == ((old amounts).has(item) or @per(name, item) > 0)
+    }
+  }
+
+  claim if succeeds {
+    every item: Text, other: Text {
+      is_named(amounts, item, other)
+        == (is_named(old amounts, item, other) or (other == name and @per(name, item) > 0))
+    }
+  }
+
+  if @kits.get(name) is some(contents) {
+    for item, per_kit in contents {
+      invariant every part: Text {
+        quantity_of(amounts, part)
+            == quantity_of(old amounts, part)
+              + (if _rest.has(part) { 0 } else { quantity * @per(name, part) })
+          and amounts.has(part)
+            == ((old amounts).has(part) or (contents.has(part) and not _rest.has(part)))
+      }
+
+      invariant every part: Text, other: Text {
+        is_named(amounts, part, other)
+          == (is_named(old amounts, part, other)
+            or (other == name and contents.has(part) and not _rest.has(part)))
+      }
+
+      units = quantity.checked_mul(per_kit) else fail Problem.too_many(item)
+      add_amount(edit amounts, item, units, name)
+    }
+  } else {
+    @check_item(name)
+    add_amount(edit amounts, name, quantity, name)
+  }
 }
 
 fn add_amount(edit amounts: Map<Text, Amount>, item: Str, units: Quantity, name: Str) {
