@@ -1,6 +1,6 @@
 // Where one site stands on one item, how long it has waited, and who should hear of it.
 import json { Json }
-import ./ledger { Account }
+import ./account { Account }
 import ./lots { Quantity }
 import ./setup { Escalation }
 

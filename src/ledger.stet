@@ -1,18 +1,10 @@
 // Folds a log into an account for each site and item.
 import json { Json }
+import ./account { Account, Decision }
 import ./entries { Dispatch, Entry, Event, Settlement, SiteGoods }
 import ./lots { Load, Quantity }
-import ./need { Need }
-import ./setup { Amount, Catalog, Goods, Problem, Substitute }
+import ./setup { Catalog, Problem, Substitute }
 import ./shipment { Outcome, Part, Settled, Shipment }
-
-pub type Account {
-  pub readonly need: Need,
-  pub readonly sent: Quantity = 0,
-  pub readonly lost: Quantity = 0,
-  // The names that the present need was asked for under: the item's own, and those of kits.
-  asked_as: Set<Text> = Set(),
-}
 
 pub type Ledger {
   // By site and item.
@@ -97,25 +89,15 @@ fn is_repeat(entry: Entry, first: Entry) -> Bool {
     and (entry.at == first.at or entry.event.value is :request(_) | :count(_))
 }
 
-fn Account.new() -> Account { Account { need: Need.new() } }
-
 fn Ledger.notify(edit self, entry: Entry, take message: Text) {
   @notices.push(Notice { entry: entry.id, message })
-}
-
-// Every other total of requested units is a part of `requested`, so it fits if that does.
-fn check_room(need: Need, item: Str, quantity: Quantity) {
-  if need.requested.checked_add(quantity) is none { fail Problem.too_many(item) }
 }
 
 fn Ledger.request(edit self, catalog: Catalog, entry: Entry, asked: SiteGoods) {
   catalog.check_site(asked.site)
   for item, amount in catalog.unpack(asked.goods) {
     edit account = @accounts.get_or_insert_by((asked.site, item), Account.new)
-    check_room(account.need, item, amount.quantity)
-    account.forget_names_if_met()
-    account.note_names(amount, asked.goods)
-    account.need.add(entry.at, amount.quantity)
+    account.request(item, entry.at, amount, asked.goods)
   }
 }
 
@@ -123,37 +105,12 @@ fn Ledger.count(edit self, catalog: Catalog, entry: Entry, counted: SiteGoods) {
   catalog.check_site(counted.site)
   for item, amount in catalog.unpack(counted.goods) {
     edit account = @accounts.get_or_insert_by((counted.site, item), Account.new)
-    check_room(account.need, item, max(amount.quantity - account.need.lots.total(:lacking), 0))
-    account.forget_names_if_met()
-
-    // A site that asked for kits and for loose soap, and restates only one of them, hasn't
-    // withdrawn the other.
-    left_out = account.asked_as.difference(amount.names).keys()
-    if left_out.is_empty() {
-      account.asked_as.clear()
-      account.need.restate(entry.at, amount.quantity)
-    } else {
-      account.need.raise_to(entry.at, amount.quantity)
-    }
-
-    account.note_names(amount, counted.goods)
+    left_out = account.count(item, entry.at, amount, counted.goods)
     for name in left_out {
       @notify(entry, "leaves out the request for {name}, so {amount.quantity} {item} is a minimum")
     }
   }
 }
-
-fn Account.forget_names_if_met(edit self) {
-  if @need.lots.total(:any_stage) == 0 { @asked_as.clear() }
-}
-
-fn Account.note_names(edit self, amount: Amount, goods: Goods) {
-  for name in amount.names {
-    if goods[name] > 0 { @asked_as.add(name) }
-  }
-}
-
-type Decision = approve | decline | withdraw
 
 // A decision on more than is there isn't refused. It may answer a repeat of a request, or a count
 // that came in late may have lowered the need since it was made.
@@ -161,12 +118,7 @@ fn Ledger.decide(edit self, catalog: Catalog, entry: Entry, about: SiteGoods, de
   catalog.check_site(about.site)
   for item, amount in catalog.unpack(about.goods) {
     edit account = @accounts.get_or_insert_by((about.site, item), Account.new)
-    matched = match decision {
-      :approve => account.need.approve(amount.quantity)
-      :decline => account.need.decline(amount.quantity)
-      :withdraw => account.need.withdraw(amount.quantity)
-    }
-
+    matched = account.decide(decision, amount.quantity)
     if matched < amount.quantity {
       @notify(
         entry,
@@ -185,9 +137,7 @@ fn Ledger.dispatch(edit self, catalog: Catalog, entry: Entry, dispatch: Dispatch
     @next_load += 1
 
     edit account = @accounts.get_or_insert_by((dispatch.site, rate.wanted), Account.new)
-    units = part.expected()
-    account.sent = account.sent.checked_add(units) else fail Problem.too_many(rate.wanted)
-    spare = account.need.dispatch(part.load, units)
+    spare = account.dispatch(rate.wanted, part.load, part.expected())
     if spare > 0 {
       @notify(entry, "sent {spare} {rate.wanted} more than was open at {dispatch.site}")
     }
@@ -230,14 +180,6 @@ fn Ledger.settle(edit self, catalog: Catalog, settlement: Settlement, outcome: O
 
   for Settled { wanted, load, units } in settled {
     edit account = @accounts.get((sent.site, wanted)) else panic("its dispatch opened the account")
-    match outcome {
-      // allow(slow-guard): the call reads all of the need's lots anyway.
-      :arrived => account.need.receive(load, units)
-      :lost => {
-        // allow(slow-guard): so does this one.
-        account.need.lose(load, units)
-        account.lost += units
-      }
-    }
+    account.settle(outcome, load, units)
   }
 }

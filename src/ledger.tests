@@ -1,3 +1,4 @@
+import ./need { Need }
 import ./samples { day, log_of, sample_setup }
 
 fn folded(lines: [Str]) -> Ledger { fold(Catalog.new(sample_setup()), log_of(lines)) }

@@ -82,6 +82,7 @@ proof fn groups_add_up(lots: Lots, group: Group, date: Int) {
   claim lots.by(group, date) <= lots.units(group)
   claim lots.by(:open, date) == lots.by(:only(:pending), date) + lots.by(:only(:approved), date)
   claim lots.by(:lacking, date) == lots.by(:open, date) + lots.by(:traveling, date)
+  claim lots.by(:any_stage, date) == lots.by(:lacking, date) + lots.by(:only(:declined), date)
 }
 
 // When the group's oldest unit was asked for.

@@ -83,6 +83,43 @@ pub spec fn Need.has_load_changed(self, before: Need, load: Load, change: Int) -
     and every other: Load { other == load or @aboard(other) == before.aboard(other) }
 }
 
+// All that a request for `quantity` more does to the amounts and the dates.
+pub spec fn Need.is_after_request(self, before: Need, at: Moment, quantity: Int) -> Bool {
+  @requested == before.requested + quantity
+    and @declined == before.declined
+    and @withdrawn == before.withdrawn
+    and @has_same_goods(before)
+    and every date: Int {
+      @lacking_by(date)
+          == before.lacking_by(date) + (if at.micros() <= date { quantity } else { 0 })
+        and @declined_by(date) == before.declined_by(date)
+    }
+}
+
+// The same for a count of `total`. One that is only a minimum takes nothing off.
+pub spec fn Need.is_after_count(
+  self,
+  before: Need,
+  at: Moment,
+  total: Int,
+  is_minimum: Bool,
+) -> Bool {
+  lacking = if is_minimum { max(total, before.lacking()) } else { total }
+  @lacking() == lacking
+    and @requested == before.requested + max(total - before.outstanding(), 0)
+    and @withdrawn == before.withdrawn + max(before.lacking() - lacking, 0)
+    and @has_same_goods(before)
+    and every date: Int {
+      @lacking_by(date) == min(lacking, before.lacking_by(date)) + before.gain_by(at, total, date)
+        and @declined_by(date)
+          == if is_minimum {
+            max(before.declined_by(date) - (lacking - before.lacking()), 0)
+          } else {
+            0
+          }
+    }
+}
+
 pub fn Need.spare_total(self) -> Quantity {
   claim result == @on_the_way() - @lots.units(:traveling)
 

@@ -1,0 +1,126 @@
+// One site's need for one item, with the goods that were sent for it and the names that it was
+// asked for under.
+import ./lots { Load, Quantity }
+import ./need { Need }
+import ./setup { Amount, Goods, Problem }
+import ./shipment { Outcome }
+
+pub type Account {
+  pub readonly need: Need,
+  pub readonly sent: Quantity = 0,
+  pub readonly lost: Quantity = 0,
+  // The names that the present need was asked for under: the item's own, and those of kits.
+  asked_as: Set<Text> = Set(),
+}
+  // Every unit that was sent is on its way, has arrived or was lost.
+  claim @sent == @need.on_the_way() + @need.received + @need.surplus + @lost
+
+pub fn Account.new() -> Account { Account { need: Need.new() } }
+
+// A name is forgotten once the need has been met.
+pub spec fn Account.is_asked_as(self, name: Text) -> Bool {
+  @need.outstanding() > 0 and @asked_as.has(name)
+}
+
+pub fn Account.request(edit self, item: Str, at: Moment, amount: Amount, goods: Goods) {
+  claim if succeeds { @need.is_after_request(old @need, at, amount.quantity) }
+  claim if succeeds {
+    every name: Text {
+      @asked_as.has(name) == ((old self).is_asked_as(name) or is_asked_for(name, amount, goods))
+    }
+  }
+
+  check_room(@need, item, amount.quantity)
+  @forget_names_if_met()
+  @note_names(amount, goods)
+  @need.add(at, amount.quantity)
+}
+
+// A site that asked for kits and for loose soap, and restates only one of them, hasn't withdrawn
+// the other. Returns the names that the count leaves out, which make it only a minimum.
+pub fn Account.count(edit self, item: Str, at: Moment, amount: Amount, goods: Goods) -> List<Text> {
+  claim if succeeds {
+    every name: Text {
+      result.has(name) == ((old self).is_asked_as(name) and not amount.names.has(name))
+    }
+  }
+
+  claim if succeeds {
+    @need.is_after_count(old @need, at, amount.quantity, not result.is_empty())
+  }
+
+  claim if succeeds {
+    every name: Text {
+      @asked_as.has(name)
+        == ((not result.is_empty() and (old self).is_asked_as(name))
+          or is_asked_for(name, amount, goods))
+    }
+  }
+
+  check_room(@need, item, max(amount.quantity - @need.lots.total(:lacking), 0))
+  @forget_names_if_met()
+
+  left_out = @asked_as.difference(amount.names).keys()
+  if left_out.is_empty() {
+    @asked_as.clear()
+    @need.restate(at, amount.quantity)
+  } else {
+    @need.raise_to(at, amount.quantity)
+  }
+
+  @note_names(amount, goods)
+  left_out
+}
+
+// Every other total of requested units is a part of `requested`, so it fits if that does.
+fn check_room(need: Need, item: Str, quantity: Quantity) {
+  if need.requested.checked_add(quantity) is none { fail Problem.too_many(item) }
+}
+
+fn Account.forget_names_if_met(edit self) {
+  if @need.lots.total(:any_stage) == 0 { @asked_as.clear() }
+}
+
+spec fn is_asked_for(name: Text, amount: Amount, goods: Goods) -> Bool {
+  amount.names.has(name) and (goods.get(name) else 0) > 0
+}
+
+fn Account.note_names(edit self, amount: Amount, goods: Goods) {
+  claim identical(self, Account { ..old self, asked_as: @asked_as })
+  claim every name: Text {
+    @asked_as.has(name) == ((old @asked_as).has(name) or is_asked_for(name, amount, goods))
+  }
+
+  for name in amount.names {
+    if goods[name] > 0 { @asked_as.add(name) }
+  }
+}
+
+pub type Decision = approve | decline | withdraw
+
+// Returns how many of the units there were to decide on.
+pub fn Account.decide(edit self, decision: Decision, quantity: Quantity) -> Quantity {
+  match decision {
+    :approve => @need.approve(quantity)
+    :decline => @need.decline(quantity)
+    :withdraw => @need.withdraw(quantity)
+  }
+}
+
+// Returns how many of the units are spare.
+pub fn Account.dispatch(edit self, item: Str, load: Load, units: Quantity) -> Quantity {
+  @sent = @sent.checked_add(units) else fail Problem.too_many(item)
+  @need.dispatch(load, units)
+}
+
+pub fn Account.settle(edit self, outcome: Outcome, load: Load, units: Quantity) {
+  match outcome {
+    // allow(slow-guard): the call reads all of the need's lots anyway.
+    :arrived => @need.receive(load, units)
+    :lost => {
+      // allow(slow-guard): so does this one.
+      @need.lose(load, units)
+      @lost += units
+    }
+  }
+}
