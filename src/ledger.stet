@@ -1,6 +1,7 @@
 // Folds a log into an account for each site and item.
 import json { Json }
 import ./account { Account, Decision }
+import ./effects { Change }
 import ./entries { Dispatch, Entry, Event, Settlement, SiteGoods }
 import ./lots { Load, Quantity }
 import ./setup { Catalog, Problem, Substitute }
@@ -13,6 +14,15 @@ pub type Ledger {
   shipments: Map<Text, Shipment> = Map(),
   next_load: Load = 0,
   seen: Map<Text, Entry> = Map(),
+}
+
+// An account that no entry has named yet is blank.
+pub spec fn Ledger.account(self, site: Text, item: Text) -> Account {
+  @accounts.get((site, item)) else Account.new()
+}
+
+spec fn Ledger.change(self, before: Ledger, site: Text, item: Text) -> Change {
+  Change { site, item, before: before.account(site, item), after: @account(site, item) }
 }
 
 // Something that the officer should know about an entry that was accepted.
@@ -94,19 +104,54 @@ fn Ledger.notify(edit self, entry: Entry, take message: Text) {
 }
 
 fn Ledger.request(edit self, catalog: Catalog, entry: Entry, asked: SiteGoods) {
+  claim if succeeds {
+    every site: Text, item: Text {
+      @change(old self, site, item).is_request(catalog, entry.at, asked)
+    }
+  }
+
   catalog.check_site(asked.site)
-  for item, amount in catalog.unpack(asked.goods) {
+  amounts = catalog.unpack(asked.goods)
+  for item, amount in amounts {
+    invariant every site: Text, other: Text {
+      if _rest.has(other) {
+        @change(old self, site, other).is_nothing()
+      } else {
+        @change(old self, site, other).is_request(catalog, entry.at, asked)
+      }
+    }
+
     edit account = @accounts.get_or_insert_by((asked.site, item), Account.new)
     account.request(item, entry.at, amount, asked.goods)
   }
 }
 
 fn Ledger.count(edit self, catalog: Catalog, entry: Entry, counted: SiteGoods) {
+  claim if succeeds {
+    every site: Text, item: Text {
+      @change(old self, site, item).is_count(catalog, entry.at, counted)
+    }
+  }
+
   catalog.check_site(counted.site)
-  for item, amount in catalog.unpack(counted.goods) {
+  amounts = catalog.unpack(counted.goods)
+  for item, amount in amounts {
+    invariant every site: Text, other: Text {
+      if _rest.has(other) {
+        @change(old self, site, other).is_nothing()
+      } else {
+        @change(old self, site, other).is_count(catalog, entry.at, counted)
+      }
+    }
+
     edit account = @accounts.get_or_insert_by((counted.site, item), Account.new)
     left_out = account.count(item, entry.at, amount, counted.goods)
+    spec counted_accounts = @accounts
+    prove left_out.is_empty() or left_out.has(left_out[0])
+    prove @change(old self, counted.site, item).is_count(catalog, entry.at, counted)
     for name in left_out {
+      invariant identical(@accounts, counted_accounts)
+
       @notify(entry, "leaves out the request for {name}, so {amount.quantity} {item} is a minimum")
     }
   }

@@ -1,0 +1,45 @@
+// What each type of entry does to the account of any one site and item. These are terms for the
+// ledger's claims, and none of them is built.
+import ./account { Account }
+import ./entries { SiteGoods }
+import ./setup { Catalog, Goods }
+
+// An account before an entry, and after it.
+pub spec data Change { site: Text, item: Text, before: Account, after: Account }
+
+pub spec fn Change.is_nothing(self) -> Bool { identical(@after, @before) }
+
+spec fn Change.is_named_by(self, catalog: Catalog, about: SiteGoods) -> Bool {
+  about.site == @site and catalog.mentions(about.goods, @item)
+}
+
+spec fn Change.is_asked_for(self, catalog: Catalog, goods: Goods, name: Text) -> Bool {
+  catalog.per(name, @item) > 0 and (goods.get(name) else 0) > 0
+}
+
+pub spec fn Change.is_request(self, catalog: Catalog, at: Moment, asked: SiteGoods) -> Bool {
+  if not @is_named_by(catalog, asked) { return @is_nothing() }
+
+  @after.need.is_after_request(@before.need, at, catalog.units(asked.goods, @item))
+    and every name: Text {
+      @after.is_asked_as(name)
+        == (@after.need.outstanding() > 0
+          and (@before.is_asked_as(name) or @is_asked_for(catalog, asked.goods, name)))
+    }
+}
+
+pub spec fn Change.is_count(self, catalog: Catalog, at: Moment, counted: SiteGoods) -> Bool {
+  if not @is_named_by(catalog, counted) { return @is_nothing() }
+
+  is_minimum = any name: Text {
+    @before.is_asked_as(name) and not (counted.goods.has(name) and catalog.per(name, @item) > 0)
+  }
+
+  @after.need.is_after_count(@before.need, at, catalog.units(counted.goods, @item), is_minimum)
+    and every name: Text {
+      @after.is_asked_as(name)
+        == (@after.need.outstanding() > 0
+          and ((is_minimum and @before.is_asked_as(name))
+            or @is_asked_for(catalog, counted.goods, name)))
+    }
+}
