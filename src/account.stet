@@ -98,8 +98,44 @@ fn Account.note_names(edit self, amount: Amount, goods: Goods) {
 
 pub type Decision = approve | decline | withdraw
 
+// No name has been added since `before`, and none has been forgotten while the need lasts.
+pub spec fn Account.has_same_names(self, before: Account) -> Bool {
+  every name: Text {
+    @is_asked_as(name) == (@need.outstanding() > 0 and before.is_asked_as(name))
+  }
+}
+
+// A decision moves no goods, asks for nothing and changes no unit's date.
+pub spec fn Account.is_after_decision(
+  self,
+  before: Account,
+  decision: Decision,
+  units: Int,
+) -> Bool {
+  was = before.need
+  @need.requested == was.requested
+    and @need.has_same_goods(was)
+    and @has_same_names(before)
+    and match decision {
+      :approve => @need.has_same_request(was)
+        and @need.lots.units(:only(:pending)) == max(was.lots.units(:only(:pending)) - units, 0)
+      :decline => @need.declined == was.declined + min(units, was.lots.units(:open))
+        and @need.withdrawn == was.withdrawn
+        and every date: Int {
+          @need.outstanding_by(date) == was.outstanding_by(date)
+            and @need.lacking_by(date) <= was.lacking_by(date)
+        }
+      :withdraw => @need.has_settled_declined(was, max(units - was.lacking(), 0))
+        and every date: Int {
+          @need.lacking_by(date) == min(max(was.lacking() - units, 0), was.lacking_by(date))
+        }
+    }
+}
+
 // Returns how many of the units there were to decide on.
 pub fn Account.decide(edit self, decision: Decision, quantity: Quantity) -> Quantity {
+  claim @is_after_decision(old self, decision, quantity)
+
   match decision {
     :approve => @need.approve(quantity)
     :decline => @need.decline(quantity)

@@ -1,6 +1,6 @@
 // What each type of entry does to the account of any one site and item. These are terms for the
 // ledger's claims, and none of them is built.
-import ./account { Account }
+import ./account { Account, Decision }
 import ./entries { SiteGoods }
 import ./setup { Catalog, Goods }
 
@@ -42,4 +42,15 @@ pub spec fn Change.is_count(self, catalog: Catalog, at: Moment, counted: SiteGoo
           and ((is_minimum and @before.is_asked_as(name))
             or @is_asked_for(catalog, counted.goods, name)))
     }
+}
+
+pub spec fn Change.is_decision(
+  self,
+  catalog: Catalog,
+  about: SiteGoods,
+  decision: Decision,
+) -> Bool {
+  if not @is_named_by(catalog, about) { return @is_nothing() }
+
+  @after.is_after_decision(@before, decision, catalog.units(about.goods, @item))
 }

@@ -160,8 +160,23 @@ fn Ledger.count(edit self, catalog: Catalog, entry: Entry, counted: SiteGoods) {
 // A decision on more than is there isn't refused. It may answer a repeat of a request, or a count
 // that came in late may have lowered the need since it was made.
 fn Ledger.decide(edit self, catalog: Catalog, entry: Entry, about: SiteGoods, decision: Decision) {
+  claim if succeeds {
+    every site: Text, item: Text {
+      @change(old self, site, item).is_decision(catalog, about, decision)
+    }
+  }
+
   catalog.check_site(about.site)
-  for item, amount in catalog.unpack(about.goods) {
+  amounts = catalog.unpack(about.goods)
+  for item, amount in amounts {
+    invariant every site: Text, other: Text {
+      if _rest.has(other) {
+        @change(old self, site, other).is_nothing()
+      } else {
+        @change(old self, site, other).is_decision(catalog, about, decision)
+      }
+    }
+
     edit account = @accounts.get_or_insert_by((about.site, item), Account.new)
     matched = account.decide(decision, amount.quantity)
     if matched < amount.quantity {

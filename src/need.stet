@@ -83,6 +83,15 @@ pub spec fn Need.has_load_changed(self, before: Need, load: Load, change: Int) -
     and every other: Load { other == load or @aboard(other) == before.aboard(other) }
 }
 
+// Unless there were spare goods to stand in, each load still serves the oldest of the units that it
+// served `before`, as far as what is left of it goes, and serves no others.
+pub spec fn Need.has_kept_oldest_aboard(self, before: Need) -> Bool {
+  before.on_the_way() > before.lacking() or every load: Load, date: Int {
+    @lots.by(:only(:traveling(load)), date)
+      == min(before.lots.by(:only(:traveling(load)), date), @aboard(load))
+  }
+}
+
 // All that a request for `quantity` more does to the amounts and the dates.
 pub spec fn Need.is_after_request(self, before: Need, at: Moment, quantity: Int) -> Bool {
   @requested == before.requested + quantity
@@ -331,6 +340,8 @@ pub fn Need.lose(edit self, load: Load, quantity: Quantity) {
     }
   }
 
+  claim @has_kept_oldest_aboard(old self)
+
   unneeded = min(quantity, @spare.get(load) else 0)
   if unneeded > 0 { @spare[load] -= unneeded }
   _ = set_back(edit @lots, :traveling(load), :approved, quantity - unneeded)
@@ -385,10 +396,9 @@ spec fn is_reassigned(
       lots.units(:only(:traveling(load))) + (spare.get(load) else 0)
         == old_lots.units(:only(:traveling(load))) + (old_spare.get(load) else 0)
     })
-    and every date: Int {
-      lots.by(:lacking, date) == old_lots.by(:lacking, date)
-        and if old_spare.values().sum() == 0 { lots.by(:open, date) == old_lots.by(:open, date) }
-    }
+    and every date: Int { lots.by(:lacking, date) == old_lots.by(:lacking, date) }
+    and (old_spare.values().sum() > 0
+      or every group: Group, date: Int { lots.by(group, date) == old_lots.by(group, date) })
 }
 
 // Moves up to `amount` of the oldest units from one stage to another, and returns how many.
