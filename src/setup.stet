@@ -21,6 +21,9 @@ pub data Setup {
 // Each `quantity` of `item` is accepted in place of `replaces` of `wanted`.
 pub data Substitute { item: Text, quantity: Positive = 1, wanted: Text, replaces: Positive = 1 }
 
+// How many whole units of `wanted` so many goods stand in for.
+pub spec fn Substitute.worth(self, goods: Int) -> Int { goods * @replaces / @quantity }
+
 // Whom to alert once a site has waited so long. An empty list stands for every site or item.
 pub data Escalation {
   after_hours: Quantity,

@@ -16,6 +16,13 @@ pub type Part {
   claim @arrived + @lost <= @sent
 
 pub fn Part.new(take rate: Substitute, load: Load, sent: Quantity) -> Part {
+  claim if succeeds {
+    result.rate == rate
+      and result.load == load
+      and result.due() == rate.worth(sent)
+      and result.aboard() == sent
+  }
+
   if sent.mul_div(rate.replaces, rate.quantity, :floor) is none {
     fail Problem.too_many(rate.wanted)
   }
@@ -23,22 +30,34 @@ pub fn Part.new(take rate: Substitute, load: Load, sent: Quantity) -> Part {
   Part { rate, load, sent }
 }
 
+// The goods that have neither arrived nor been lost, and the wanted units that they'll make up.
+pub spec fn Part.aboard(self) -> Int { @sent - @arrived - @lost }
+pub spec fn Part.due(self) -> Int { @rate.worth(@sent - @lost) - @rate.worth(@arrived) }
+
 fn Part.unsettled(self) -> Quantity { @sent - @arrived - @lost }
 
 // A fraction of a wanted unit is worth nothing: half a tent shelters nobody.
 fn worth(rate: Substitute, goods: Quantity) -> Int {
   claim result * rate.quantity <= goods * rate.replaces < (result + 1) * rate.quantity
+  claim result == rate.worth(goods)
 
   goods.mul_div(rate.replaces, rate.quantity, :floor) else panic("all that was sent has a worth")
 }
 
 // How many wanted units this part can still deliver. It's worked out from running totals, so goods
 // that arrive a few at a time are worth as much as if they came together.
-pub fn Part.expected(self) -> Quantity { worth(@rate, @sent - @lost) - worth(@rate, @arrived) }
+pub fn Part.expected(self) -> Quantity {
+  claim result == @due()
+
+  worth(@rate, @sent - @lost) - worth(@rate, @arrived)
+}
 
 // Returns how many wanted units have now arrived or been lost.
 fn Part.settle(edit self, outcome: Outcome, goods: Quantity) -> Quantity {
   require goods <= @unsettled()
+  claim @rate == old @rate and @load == old @load and @sent == old @sent
+  claim @lost == old @lost + if outcome is :lost { goods } else { 0 }
+  claim @aboard() == (old self).aboard() - goods and @due() == (old self).due() - result
 
   before = @expected()
   match outcome {
@@ -51,8 +70,40 @@ fn Part.settle(edit self, outcome: Outcome, goods: Quantity) -> Quantity {
 
 pub data Shipment { site: Text, parts: List<Part> }
 
+// The goods of one item that are still on their way.
+pub spec fn Shipment.aboard(self, item: Text) -> Int {
+  @parts.sum(part => if part.rate.item == item { part.aboard() } else { 0 })
+}
+
+// The units of `wanted` that some parts will still deliver: in one load, or with none, in them all.
+pub spec fn due_in(parts: [Part], wanted: Text, load: Load?) -> Int {
+  parts.sum(part => if part.rate.wanted == wanted and (load is none or load == part.load) {
+    part.due()
+  } else {
+    0
+  })
+}
+
 // What a receipt or a loss comes to for one need, in that need's units.
 pub data Settled { wanted: Text, load: Load, units: Quantity }
+
+pub spec fn units_in(settled: [Settled], wanted: Text, load: Load?) -> Int {
+  claim result >= 0
+
+  settled.sum(one => if one.wanted == wanted and (load is none or load == one.load) {
+    one.units
+  } else {
+    0
+  })
+}
+
+// The shipment is now short of just the units that are in `settled`.
+pub spec fn Shipment.has_given_up(self, before: Shipment, settled: [Settled]) -> Bool {
+  @site == before.site and every wanted: Text, load: Load? {
+    due_in(@parts, wanted, load) + units_in(settled, wanted, load)
+      == due_in(before.parts, wanted, load)
+  }
+}
 
 pub data NotAboard { item: Text, aboard: Quantity }
 
@@ -60,12 +111,32 @@ pub data NotAboard { item: Text, aboard: Quantity }
 // what arrives serves the first parts and what is lost comes off the last ones, so the order of a
 // receipt and a loss makes no difference.
 pub fn Shipment.settle(edit self, outcome: Outcome, item: Str, goods: Quantity) -> List<Settled> {
+  claim fails == (goods > (old self).aboard(item))
+  claim if succeeds { @has_given_up(old self, result) }
+  claim if succeeds {
+    every other: Text {
+      @aboard(other) == (old self).aboard(other) - if other == item { goods } else { 0 }
+    }
+  }
+
   // The sum isn't bounded by an Int, since each part may be for another need.
   aboard = @parts.sum(part => i128(if part.rate.item == item { part.unsettled() } else { 0 }))
   if goods > aboard { fail NotAboard { item, aboard: Int(aboard) } }
 
   var settled = List<Settled>(), left = goods
   for step in 0..@parts.size {
+    invariant @has_given_up(old self, settled)
+    invariant every other: Text {
+      @aboard(other) == (old self).aboard(other) - if other == item { goods - left } else { 0 }
+    }
+
+    invariant left == 0 or every at, done in @parts {
+      if done.rate.item == item
+          and (if outcome is :arrived { at < step } else { at >= @parts.size - step }) {
+        done.aboard() == 0
+      }
+    }
+
     edit part = @parts[if outcome is :arrived { step } else { @parts.size - 1 - step }]
     if part.rate.item != item { continue }
     share = min(left, part.unsettled())
@@ -79,8 +150,14 @@ pub fn Shipment.settle(edit self, outcome: Outcome, item: Str, goods: Quantity) 
 
 // Settles everything that is still on its way.
 pub fn Shipment.settle_rest(edit self, outcome: Outcome) -> List<Settled> {
+  claim @has_given_up(old self, result)
+  claim every item: Text { @aboard(item) == 0 }
+
   var settled = List<Settled>()
-  for edit part in @parts {
+  for at, edit part in @parts {
+    invariant @has_given_up(old self, settled)
+    invariant every done in @parts[..at] { done.aboard() == 0 }
+
     units = part.settle(outcome, part.unsettled())
     settled.push(Settled { wanted: part.rate.wanted, load: part.load, units })
   }
