@@ -145,6 +145,14 @@ pub fn Account.decide(edit self, decision: Decision, quantity: Quantity) -> Quan
 
 // Returns how many of the units are spare.
 pub fn Account.dispatch(edit self, item: Str, load: Load, units: Quantity) -> Quantity {
+  claim if succeeds {
+    @need.has_load_changed(old @need, load, units)
+      and @need.has_same_request(old @need)
+      and @need.surplus == old @need.surplus
+      and @lost == old @lost
+      and @has_same_names(old self)
+  }
+
   @sent = @sent.checked_add(units) else fail Problem.too_many(item)
   @need.dispatch(load, units)
 }

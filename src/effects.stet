@@ -1,7 +1,7 @@
 // What each type of entry does to the account of any one site and item. These are terms for the
 // ledger's claims, and none of them is built.
 import ./account { Account, Decision }
-import ./entries { SiteGoods }
+import ./entries { Dispatch, SiteGoods }
 import ./setup { Catalog, Goods }
 
 // An account before an entry, and after it.
@@ -53,4 +53,28 @@ pub spec fn Change.is_decision(
   if not @is_named_by(catalog, about) { return @is_nothing() }
 
   @after.is_after_decision(@before, decision, catalog.units(about.goods, @item))
+}
+
+// The units of `wanted` in a dispatch: its own, loose or in kits, and what its substitutes are
+// worth.
+pub spec fn units_sent(catalog: Catalog, dispatch: Dispatch, wanted: Text) -> Int {
+  (if dispatch.goods is some(goods) { catalog.units(goods, wanted) } else { 0 })
+    + if dispatch.in_place_of.get(wanted) is some(goods) {
+      worth_of(catalog, goods, wanted)
+    } else {
+      0
+    }
+}
+
+pub spec fn worth_of(catalog: Catalog, goods: Goods, wanted: Text) -> Int {
+  goods.entry_list().sum(line => catalog.worth(line.key, wanted, line.value))
+}
+
+// So many more units are on their way, and the need is otherwise as it was.
+pub spec fn Change.is_dispatch(self, units: Int) -> Bool {
+  @after.need.on_the_way() == @before.need.on_the_way() + units
+    and @after.need.has_same_request(@before.need)
+    and @after.need.surplus == @before.need.surplus
+    and @after.lost == @before.lost
+    and @after.has_same_names(@before)
 }

@@ -1,11 +1,11 @@
 // Folds a log into an account for each site and item.
 import json { Json }
 import ./account { Account, Decision }
-import ./effects { Change }
+import ./effects { Change, units_sent, worth_of }
 import ./entries { Dispatch, Entry, Event, Settlement, SiteGoods }
 import ./lots { Load, Quantity }
 import ./setup { Catalog, Problem, Substitute }
-import ./shipment { Outcome, Part, Settled, Shipment }
+import ./shipment { Outcome, Part, Settled, Shipment, due_in }
 
 pub type Ledger {
   // By site and item.
@@ -23,6 +23,19 @@ pub spec fn Ledger.account(self, site: Text, item: Text) -> Account {
 
 spec fn Ledger.change(self, before: Ledger, site: Text, item: Text) -> Change {
   Change { site, item, before: before.account(site, item), after: @account(site, item) }
+}
+
+// The units of an item that a site's shipments will still deliver, in one load or in them all.
+pub spec fn Ledger.due(self, site: Text, item: Text, load: Load?) -> Int {
+  @shipments.values()
+    .sum(sent => if sent.site == site { due_in(sent.parts, item, load) } else { 0 })
+}
+
+// The goods that a need counts on are just those that are left in its site's shipments.
+pub spec fn Ledger.matches_shipments(self) -> Bool {
+  every site: Text, item: Text, load: Load? {
+    @account(site, item).need.carried(load) == @due(site, item, load)
+  }
 }
 
 // Something that the officer should know about an entry that was accepted.
@@ -190,9 +203,36 @@ fn Ledger.decide(edit self, catalog: Catalog, entry: Entry, about: SiteGoods, de
 
 // A dispatch beyond the need isn't refused either, since the goods have left.
 fn Ledger.dispatch(edit self, catalog: Catalog, entry: Entry, dispatch: Dispatch) {
+  claim if succeeds {
+    every site: Text, item: Text {
+      @change(old self, site, item)
+        .is_dispatch(if site == dispatch.site { units_sent(catalog, dispatch, item) } else { 0 })
+    }
+  }
+
+  claim if succeeds and (old self).matches_shipments() and not (old @shipments).has(entry.id) {
+    @matches_shipments()
+  }
+
+  claim every id: Text {
+    id == entry.id or @shipments.get(id) == (old @shipments).get(id)
+  }
+
   catalog.check_site(dispatch.site)
   var parts = List<Part>()
-  for (rate, quantity) in manifest(catalog, dispatch) {
+  lines = manifest(catalog, dispatch)
+  for at, (rate, quantity) in lines {
+    invariant every site: Text, item: Text {
+      @change(old self, site, item)
+        .is_dispatch(if site == dispatch.site { units_listed(lines[..at], item) } else { 0 })
+    }
+
+    invariant every site: Text, item: Text, load: Load? {
+      @account(site, item).need.carried(load)
+        == (old self).account(site, item).need.carried(load)
+          + if site == dispatch.site { due_in(parts, item, load) } else { 0 }
+    }
+
     part = Part.new(rate, @next_load, quantity)
     @next_load += 1
 
@@ -208,17 +248,53 @@ fn Ledger.dispatch(edit self, catalog: Catalog, entry: Entry, dispatch: Dispatch
   @shipments[entry.id] = Shipment { site: dispatch.site, parts }
 }
 
+spec fn units_listed(lines: [(Substitute, Quantity)], wanted: Text) -> Int {
+  lines.sum(((rate, quantity)) => if rate.wanted == wanted { rate.worth(quantity) } else { 0 })
+}
+
 // Lists a dispatch's items, each with the need that it's for. Substitutes come last.
 fn manifest(catalog: Catalog, dispatch: Dispatch) -> List<(Substitute, Quantity)> {
+  claim if succeeds {
+    every wanted: Text {
+      units_listed(result, wanted) == units_sent(catalog, dispatch, wanted)
+    }
+  }
+
   var lines = List<(Substitute, Quantity)>()
   if dispatch.goods is some(goods) {
-    for item, amount in catalog.unpack(goods) {
+    amounts = catalog.unpack(goods)
+    for item, amount in amounts {
+      invariant every wanted: Text {
+        units_listed(lines, wanted)
+          == if _rest.has(wanted) { 0 } else { catalog.units(goods, wanted) }
+      }
+
       lines.push((Substitute { item, wanted: item }, amount.quantity))
     }
   }
 
   for wanted, goods in dispatch.in_place_of {
-    for item, quantity in goods { lines.push((catalog.substitute(item, wanted), quantity)) }
+    invariant every other: Text {
+      units_listed(lines, other)
+        == units_sent(catalog, dispatch, other)
+          - if _rest.get(other) is some(later) { worth_of(catalog, later, other) } else { 0 }
+    }
+
+    spec earlier = lines
+    for item, quantity in goods {
+      invariant every other: Text {
+        units_listed(lines, other)
+          == units_listed(earlier, other)
+            + if other == wanted {
+              worth_of(catalog, goods, wanted)
+                - _rest.entry_list().sum(line => catalog.worth(line.key, wanted, line.value))
+            } else {
+              0
+            }
+      }
+
+      lines.push((catalog.substitute(item, wanted), quantity))
+    }
   }
 
   lines

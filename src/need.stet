@@ -50,6 +50,11 @@ pub spec fn Need.aboard(self, load: Load) -> Int {
   @lots.units(:only(:traveling(load))) + (@spare.get(load) else 0)
 }
 
+// The goods in one load, or with none, in them all.
+pub spec fn Need.carried(self, load: Load?) -> Int {
+  if load is some(number) { @aboard(number) } else { @on_the_way() }
+}
+
 // No goods have left, arrived or been lost since `before`.
 pub spec fn Need.has_same_goods(self, before: Need) -> Bool {
   @received == before.received

@@ -67,9 +67,13 @@ pub type Catalog {
   kits: Map<Text, Map<Text, Positive>>,
   substitutes: Map<(Text, Text), Substitute> = Map(),
 }
+  claim every key, rate in @substitutes { key == (rate.item, rate.wanted) }
 
 pub fn Catalog.new(setup: Setup) -> Catalog {
   claim if succeeds { identical(result.kits, setup.kits) }
+  claim if succeeds {
+    every _, rate in result.substitutes { setup.substitutes.has(rate) }
+  }
 
   var catalog = Catalog { sites: Set(), items: Set(), kits: setup.kits }
   for site in setup.sites { catalog.sites.add(site) }
@@ -105,6 +109,11 @@ pub fn Catalog.check_site(self, site: Str) {
 
 fn Catalog.check_item(self, item: Str) {
   if not @items.has(item) { fail Problem.unknown_item(item) }
+}
+
+// What so many of `item` are worth in place of `wanted`, which is nothing unless they're accepted.
+pub spec fn Catalog.worth(self, item: Text, wanted: Text, goods: Int) -> Int {
+  if @substitutes.get((item, wanted)) is some(rate) { rate.worth(goods) } else { 0 }
 }
 
 pub fn Catalog.substitute(self, item: Text, wanted: Text) -> Substitute {
