@@ -157,7 +157,37 @@ pub fn Account.dispatch(edit self, item: Str, load: Load, units: Quantity) -> Qu
   @need.dispatch(load, units)
 }
 
+// So many units have arrived or been lost since `before`.
+pub spec fn Account.is_after_settlement(
+  self,
+  before: Account,
+  outcome: Outcome,
+  units: Int,
+) -> Bool {
+  was = before.need
+  @need.on_the_way() == was.on_the_way() - units
+    and @sent == before.sent
+    and @has_same_names(before)
+    and match outcome {
+      :lost => @lost == before.lost + units
+        and @need.has_same_request(was)
+        and @need.has_kept_oldest_aboard(was)
+      :arrived => @lost == before.lost
+        and @need.requested == was.requested
+        and @need.declined == was.declined
+        and @need.withdrawn == was.withdrawn
+        and @need.lacking() == max(was.lacking() - units, 0)
+        and every date: Int {
+          was.lacking_by(date) - units <= @need.lacking_by(date) <= was.lacking_by(date)
+            and @need.declined_by(date) <= was.declined_by(date)
+        }
+    }
+}
+
 pub fn Account.settle(edit self, outcome: Outcome, load: Load, units: Quantity) {
+  claim @is_after_settlement(old self, outcome, units)
+  claim @need.has_load_changed(old @need, load, -units)
+
   match outcome {
     // allow(slow-guard): the call reads all of the need's lots anyway.
     :arrived => @need.receive(load, units)

@@ -4,8 +4,8 @@ import ./account { Account, Decision }
 import ./effects { Change, units_sent, worth_of }
 import ./entries { Dispatch, Entry, Event, Settlement, SiteGoods }
 import ./lots { Load, Quantity }
-import ./setup { Catalog, Problem, Substitute }
-import ./shipment { Outcome, Part, Settled, Shipment, due_in }
+import ./setup { Catalog, Goods, Problem, Substitute }
+import ./shipment { Outcome, Part, Settled, Shipment, due_in, units_in }
 
 pub type Ledger {
   // By site and item.
@@ -300,22 +300,94 @@ fn manifest(catalog: Catalog, dispatch: Dispatch) -> List<(Substitute, Quantity)
   lines
 }
 
+// The settlement's goods have come off its shipment, and no other. What they were worth has arrived
+// for that site's needs or been lost to them.
+spec fn Ledger.has_settled(
+  self,
+  before: Ledger,
+  catalog: Catalog,
+  settlement: Settlement,
+  outcome: Outcome,
+) -> Bool {
+  id = settlement.shipment
+  was = before.shipments.get(id) else return false
+  now = @shipments.get(id) else return false
+  is_unloaded(now, was, catalog, settlement.goods)
+    and (every other: Text {
+      other == id or @shipments.get(other) == before.shipments.get(other)
+    })
+    and every site: Text, item: Text {
+      @account(site, item).is_after_settlement(
+        before.account(site, item),
+        outcome,
+        if site == was.site {
+          due_in(was.parts, item, none) - due_in(now.parts, item, none)
+        } else {
+          0
+        },
+      )
+    }
+}
+
 fn Ledger.settle(edit self, catalog: Catalog, settlement: Settlement, outcome: Outcome) {
+  claim if succeeds { @has_settled(old self, catalog, settlement, outcome) }
+  claim if succeeds and (old self).matches_shipments() { @matches_shipments() }
+
   id = settlement.shipment
   edit sent = @shipments.get(id) else fail Reason.unknown_shipment(id)
   if sent.is_settled() { fail Reason.already_settled(id) }
 
-  var settled = List<Settled>()
-  if settlement.goods is some(goods) {
-    for item, amount in catalog.unpack(goods) {
-      settled.append(sent.settle(outcome, item, amount.quantity))
+  settled = unload(edit sent, catalog, settlement.goods, outcome)
+  for at, Settled { wanted, load, units } in settled {
+    invariant every site: Text, item: Text {
+      @account(site, item).is_after_settlement(
+        (old self).account(site, item),
+        outcome,
+        if site == sent.site { units_in(settled[..at], item, none) } else { 0 },
+      )
     }
-  } else {
-    settled = sent.settle_rest(outcome)
-  }
 
-  for Settled { wanted, load, units } in settled {
+    invariant every site: Text, item: Text, part: Load? {
+      @account(site, item).need.carried(part)
+        == (old self).account(site, item).need.carried(part)
+          - if site == sent.site { units_in(settled[..at], item, part) } else { 0 }
+    }
+
     edit account = @accounts.get((sent.site, wanted)) else panic("its dispatch opened the account")
     account.settle(outcome, load, units)
   }
+}
+
+spec fn is_unloaded(now: Shipment, was: Shipment, catalog: Catalog, listed: Goods?) -> Bool {
+  now.site == was.site and every item: Text {
+    now.aboard(item)
+      == if listed is some(goods) { was.aboard(item) - catalog.units(goods, item) } else { 0 }
+  }
+}
+
+// Takes the goods that are listed off a shipment, or else all that are left.
+fn unload(
+  edit sent: Shipment,
+  catalog: Catalog,
+  listed: Goods?,
+  outcome: Outcome,
+) -> List<Settled> {
+  claim if succeeds {
+    sent.has_given_up(old sent, result) and is_unloaded(sent, old sent, catalog, listed)
+  }
+
+  goods = listed else return sent.settle_rest(outcome)
+  var settled = List<Settled>()
+  amounts = catalog.unpack(goods)
+  for item, amount in amounts {
+    invariant sent.has_given_up(old sent, settled)
+    invariant every other: Text {
+      sent.aboard(other)
+        == (old sent).aboard(other) - if _rest.has(other) { 0 } else { catalog.units(goods, other) }
+    }
+
+    settled.append(sent.settle(outcome, item, amount.quantity))
+  }
+
+  settled
 }
