@@ -14,6 +14,8 @@ pub type Ledger {
   shipments: Map<Text, Shipment> = Map(),
   next_load: Load = 0,
   seen: Map<Text, Entry> = Map(),
+  // Every entry so far, repeats included, in the order in which they took effect.
+  pub readonly recorded: ProofOnly<List<Entry>> = proof_only([]),
 }
 
 // An account that no entry has named yet is blank.
@@ -69,8 +71,15 @@ pub Refused is Shown {
 // count that is reported late is set against what was traveling when it was made, and a receipt
 // that came after it still comes off it.
 pub fn fold(catalog: Catalog, log: [Entry]) -> Ledger fails Refused {
+  claim if succeeds { identical(result.recorded, in_time_order(log)) }
+  claim if succeeds { result.matches_shipments() }
+
   var ledger = Ledger {}
-  for entry in log.sorted_by(entry => entry.at) {
+  sorted = in_time_order(log)
+  for at, entry in sorted {
+    invariant ledger.is_consistent()
+    invariant identical(ledger.recorded, sorted[..at])
+
     ledger.record(catalog, entry) catch e {
       fail Refused {
         entry: entry.id,
@@ -86,7 +95,101 @@ pub fn fold(catalog: Catalog, log: [Entry]) -> Ledger fails Refused {
   ledger
 }
 
+pub fn in_time_order(log: [Entry]) -> List<Entry> {
+  claim is_permutation(result, log)
+  claim every later in 0..result.size {
+    every earlier in 0..later { result[earlier].at <= result[later].at }
+  }
+
+  claim keeps_ties(result, log, (a, b) => a.at < b.at)
+
+  log.sorted_by(entry => entry.at)
+}
+
+spec fn Ledger.is_consistent(self) -> Bool {
+  @matches_shipments() and every id, _ in @shipments { @seen.has(id) }
+}
+
+// What an entry with a new id does, to every site and item.
+spec fn Ledger.has_applied(self, before: Ledger, catalog: Catalog, entry: Entry) -> Bool {
+  match entry.event.value {
+    :request(asked) => @has_requested(before, catalog, entry.at, asked)
+    :count(counted) => @has_counted(before, catalog, entry.at, counted)
+    :approval(approved) => @has_decided(before, catalog, approved, :approve)
+    :decline(declined) => @has_decided(before, catalog, declined, :decline)
+    :withdrawal(withdrawn) => @has_decided(before, catalog, withdrawn, :withdraw)
+    :dispatch(dispatch) => @has_dispatched(before, catalog, dispatch)
+    :receipt(settlement) => @has_settled(before, catalog, settlement, :arrived)
+    :loss(settlement) => @has_settled(before, catalog, settlement, :lost)
+  }
+}
+
+spec fn Ledger.has_requested(
+  self,
+  before: Ledger,
+  catalog: Catalog,
+  at: Moment,
+  asked: SiteGoods,
+) -> Bool {
+  every site: Text, item: Text { @change(before, site, item).is_request(catalog, at, asked) }
+}
+
+spec fn Ledger.has_counted(
+  self,
+  before: Ledger,
+  catalog: Catalog,
+  at: Moment,
+  counted: SiteGoods,
+) -> Bool {
+  every site: Text, item: Text { @change(before, site, item).is_count(catalog, at, counted) }
+}
+
+spec fn Ledger.has_decided(
+  self,
+  before: Ledger,
+  catalog: Catalog,
+  about: SiteGoods,
+  decision: Decision,
+) -> Bool {
+  every site: Text, item: Text {
+    @change(before, site, item).is_decision(catalog, about, decision)
+  }
+}
+
+spec fn Ledger.has_dispatched(self, before: Ledger, catalog: Catalog, dispatch: Dispatch) -> Bool {
+  every site: Text, item: Text {
+    @change(before, site, item)
+      .is_dispatch(if site == dispatch.site { units_sent(catalog, dispatch, item) } else { 0 })
+  }
+}
+
 fn Ledger.record(edit self, catalog: Catalog, entry: Entry) {
+  spec first_use = (old @seen).get(entry.id)
+
+  claim if succeeds and first_use is none { @has_applied(old self, catalog, entry) }
+
+  // An entry under an old id changes nothing. It's refused unless it says what the first one said,
+  // and is at the same time or is a request or a count.
+  claim if first_use is some(first) {
+    identical(self, Ledger { ..old self, notices: @notices, recorded: @recorded })
+      and succeeds
+        == (entry.event == first.event and match entry.event.value {
+          :request(_) | :count(_) => true
+          else => entry.at == first.at
+        })
+  }
+
+  claim every id: Text {
+    identical(
+      @seen.get(id),
+      if id == entry.id and first_use is none { entry } else { (old @seen).get(id) },
+    )
+  }
+
+  claim if succeeds and (old self).is_consistent() { @is_consistent() }
+  claim identical(@recorded, old @recorded + [entry])
+
+  @recorded = proof_only(@recorded + [entry])
   if @seen.get(entry.id) is some(first) {
     if not is_repeat(entry, first) { fail Reason.id_reused }
     return @notify(entry, "was logged again, and counts once")
@@ -117,11 +220,7 @@ fn Ledger.notify(edit self, entry: Entry, take message: Text) {
 }
 
 fn Ledger.request(edit self, catalog: Catalog, entry: Entry, asked: SiteGoods) {
-  claim if succeeds {
-    every site: Text, item: Text {
-      @change(old self, site, item).is_request(catalog, entry.at, asked)
-    }
-  }
+  claim if succeeds { @has_requested(old self, catalog, entry.at, asked) }
 
   catalog.check_site(asked.site)
   amounts = catalog.unpack(asked.goods)
@@ -140,11 +239,7 @@ fn Ledger.request(edit self, catalog: Catalog, entry: Entry, asked: SiteGoods) {
 }
 
 fn Ledger.count(edit self, catalog: Catalog, entry: Entry, counted: SiteGoods) {
-  claim if succeeds {
-    every site: Text, item: Text {
-      @change(old self, site, item).is_count(catalog, entry.at, counted)
-    }
-  }
+  claim if succeeds { @has_counted(old self, catalog, entry.at, counted) }
 
   catalog.check_site(counted.site)
   amounts = catalog.unpack(counted.goods)
@@ -173,11 +268,7 @@ fn Ledger.count(edit self, catalog: Catalog, entry: Entry, counted: SiteGoods) {
 // A decision on more than is there isn't refused. It may answer a repeat of a request, or a count
 // that came in late may have lowered the need since it was made.
 fn Ledger.decide(edit self, catalog: Catalog, entry: Entry, about: SiteGoods, decision: Decision) {
-  claim if succeeds {
-    every site: Text, item: Text {
-      @change(old self, site, item).is_decision(catalog, about, decision)
-    }
-  }
+  claim if succeeds { @has_decided(old self, catalog, about, decision) }
 
   catalog.check_site(about.site)
   amounts = catalog.unpack(about.goods)
@@ -203,12 +294,7 @@ fn Ledger.decide(edit self, catalog: Catalog, entry: Entry, about: SiteGoods, de
 
 // A dispatch beyond the need isn't refused either, since the goods have left.
 fn Ledger.dispatch(edit self, catalog: Catalog, entry: Entry, dispatch: Dispatch) {
-  claim if succeeds {
-    every site: Text, item: Text {
-      @change(old self, site, item)
-        .is_dispatch(if site == dispatch.site { units_sent(catalog, dispatch, item) } else { 0 })
-    }
-  }
+  claim if succeeds { @has_dispatched(old self, catalog, dispatch) }
 
   claim if succeeds and (old self).matches_shipments() and not (old @shipments).has(entry.id) {
     @matches_shipments()
