@@ -1,7 +1,8 @@
 // What each type of entry does to the account of any one site and item. These are terms for the
 // ledger's claims, and none of them is built.
 import ./account { Account, Decision }
-import ./entries { Dispatch, SiteGoods }
+import ./entries { Dispatch, Entry, SiteGoods }
+import ./lots { end_of_time }
 import ./setup { Catalog, Goods }
 
 // An account before an entry, and after it.
@@ -77,4 +78,33 @@ pub spec fn Change.is_dispatch(self, units: Int) -> Bool {
     and @after.need.surplus == @before.need.surplus
     and @after.lost == @before.lost
     and @after.has_same_names(@before)
+}
+
+// The most that a site can have been short of by `date`, on its own word, if nothing had ever been
+// sent or taken back. Requests add up, counts don't, and an id counts once.
+pub spec fn most_asked(catalog: Catalog, log: [Entry], site: Text, item: Text, date: Int) -> Int {
+  claim result >= 0
+
+  last = log.last() else return 0
+  earlier = log[..log.size - 1]
+  so_far = most_asked(catalog, earlier, site, item, date)
+  if last.at.micros() > date or earlier.any(entry => entry.id == last.id) { return so_far }
+
+  match last.event.value {
+    :request(asked) if asked.site == site => so_far + catalog.units(asked.goods, item)
+    :count(counted) if counted.site == site => max(so_far, catalog.units(counted.goods, item))
+    else => so_far
+  }
+}
+
+pub proof fn nothing_is_asked_later(
+  catalog: Catalog,
+  log: [Entry],
+  site: Text,
+  item: Text,
+  date: Int,
+) {
+  require every entry in log { entry.at.micros() <= date }
+  claim most_asked(catalog, log, site, item, date)
+    == most_asked(catalog, log, site, item, end_of_time)
 }

@@ -1,9 +1,9 @@
 // Folds a log into an account for each site and item.
 import json { Json }
 import ./account { Account, Decision }
-import ./effects { Change, units_sent, worth_of }
+import ./effects { Change, most_asked, nothing_is_asked_later, units_sent, worth_of }
 import ./entries { Dispatch, Entry, Event, Settlement, SiteGoods }
-import ./lots { Load, Quantity }
+import ./lots { Load, Quantity, end_of_time }
 import ./setup { Catalog, Goods, Problem, Substitute }
 import ./shipment { Outcome, Part, Settled, Shipment, due_in, units_in }
 
@@ -74,12 +74,21 @@ pub fn fold(catalog: Catalog, log: [Entry]) -> Ledger fails Refused {
   claim if succeeds { identical(result.recorded, in_time_order(log)) }
   claim if succeeds { result.matches_shipments() }
 
+  // Whatever the log holds, no need is doubled, and none is older than the site's own word for it.
+  claim if succeeds { result.is_within_asked(catalog, result.recorded) }
+
   var ledger = Ledger {}
   sorted = in_time_order(log)
   for at, entry in sorted {
     invariant ledger.is_consistent()
+    invariant ledger.is_within_asked(catalog, sorted[..at])
+    invariant every id: Text {
+      ledger.seen.has(id) == sorted[..at].any(earlier => earlier.id == id)
+    }
+
     invariant identical(ledger.recorded, sorted[..at])
 
+    spec before = ledger
     ledger.record(catalog, entry) catch e {
       fail Refused {
         entry: entry.id,
@@ -90,9 +99,44 @@ pub fn fold(catalog: Catalog, log: [Entry]) -> Ledger fails Refused {
         },
       }
     }
+
+    proof stays_within_asked(ledger, before, catalog, sorted[..at + 1])
   }
 
   ledger
+}
+
+pub spec fn Ledger.is_within_asked(self, catalog: Catalog, log: [Entry]) -> Bool {
+  every site: Text, item: Text, date: Int {
+    @account(site, item).need.outstanding_by(date) <= most_asked(catalog, log, site, item, date)
+  }
+}
+
+proof fn stays_within_asked(after: Ledger, before: Ledger, catalog: Catalog, log: [Entry]) {
+  require log.size > 0
+
+  entry = log[log.size - 1]
+  earlier = log[..log.size - 1]
+
+  require every other in earlier { other.at <= entry.at }
+  require before.is_within_asked(catalog, earlier)
+  require if earlier.any(other => other.id == entry.id) {
+    identical(after.accounts, before.accounts)
+  } else {
+    after.has_applied(before, catalog, entry)
+  }
+
+  claim after.is_within_asked(catalog, log)
+
+  prove every site: Text, item: Text, date: Int {
+    after.account(site, item).need.outstanding_by(date)
+      <= most_asked(catalog, log, site, item, date)
+  } by {
+    if entry.at.micros() <= date { nothing_is_asked_later(catalog, earlier, site, item, date) }
+    prove before.account(site, item).need.outstanding()
+      <= most_asked(catalog, earlier, site, item, end_of_time)
+    cases entry.event.value
+  }
 }
 
 pub fn in_time_order(log: [Entry]) -> List<Entry> {
