@@ -1,7 +1,8 @@
 // Where one site stands on one item, how long it has waited, and who should hear of it.
 import json { Json }
 import ./account { Account }
-import ./lots { Quantity }
+import ./lots { Group, Lots, Quantity }
+import ./need { Need }
 import ./setup { Escalation }
 
 pub type Balance {
@@ -35,6 +36,54 @@ pub Balance is Json { writes_null = true }
 
 const micros_per_hour = 3_600_000_000
 
+pub spec fn Balance.shows(self, account: Account, escalations: [Escalation], now: Moment) -> Bool {
+  need = account.need
+  @has_amounts_of(account)
+    and is_oldest(@waiting_since, need.lots, :lacking)
+    and is_oldest(@open_since, need.lots, :open)
+    and @has_whole_hours_until(now)
+    and @has_alerts_for(need, escalations, now)
+}
+
+spec fn Balance.has_amounts_of(self, account: Account) -> Bool {
+  need = account.need
+  @requested == need.requested
+    and @received == need.received
+    and @declined == need.declined
+    and @withdrawn == need.withdrawn
+    and @open == max(need.lacking() - need.on_the_way(), 0)
+    and @to_send == need.lots.units(:only(:approved))
+    and @traveling + @spare_traveling == need.on_the_way()
+    and @lost == account.lost
+    and @surplus_received == need.surplus
+}
+
+spec fn is_oldest(oldest: Moment?, lots: Lots, group: Group) -> Bool {
+  since = oldest else return lots.units(group) == 0
+  lots.units(group) > 0
+    and every date: Int { (lots.by(group, date) > 0) == (since.micros() <= date) }
+}
+
+spec fn Balance.has_whole_hours_until(self, now: Moment) -> Bool {
+  since = @waiting_since else return @hours_waited is none
+  @hours_waited is some(hours)
+    and hours * 60 * 60 * 1_000_000
+      <= now.micros() - since.micros()
+      < (hours + 1) * 60 * 60 * 1_000_000
+}
+
+// A person is alerted exactly when something that was asked for that long ago hasn't arrived.
+spec fn Balance.has_alerts_for(self, need: Need, escalations: [Escalation], now: Moment) -> Bool {
+  every person: Text {
+    @alert.has(person) == any rule in escalations {
+      rule.alert == person
+        and (rule.sites.is_empty() or rule.sites.has(@site))
+        and (rule.items.is_empty() or rule.items.has(@item))
+        and need.lacking_by(now.micros() - rule.after_hours * 60 * 60 * 1_000_000) > 0
+    }
+  }
+}
+
 pub fn Balance.new(
   site: Str,
   item: Str,
@@ -42,25 +91,8 @@ pub fn Balance.new(
   escalations: [Escalation],
   now: Moment,
 ) -> Balance {
-  spec need = account.need
-
-  claim result.requested == need.requested and result.received == need.received
-  claim result.declined == need.declined and result.withdrawn == need.withdrawn
-  claim result.open == max(need.lacking() - need.on_the_way(), 0)
-  claim (result.waiting_since is none) == (need.lacking() == 0)
-  claim if result.waiting_since is some(since) {
-    every date: Int { (need.lacking_by(date) > 0) == (since.micros() <= date) }
-  }
-
-  // A person is alerted exactly when something that was asked for that long ago hasn't arrived.
-  claim every person: Text {
-    result.alert.has(person) == any rule in escalations {
-      rule.alert == person
-        and (rule.sites.is_empty() or rule.sites.has(site))
-        and (rule.items.is_empty() or rule.items.has(item))
-        and need.lacking_by(now.micros() - rule.after_hours * 60 * 60 * 1_000_000) > 0
-    }
-  }
+  claim result.site == site and result.item == item
+  claim result.shows(account, escalations, now)
 
   lots = account.need.lots
   waiting_since = lots.oldest(:lacking)
