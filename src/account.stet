@@ -15,7 +15,11 @@ pub type Account {
   // Every unit that was sent is on its way, has arrived or was lost.
   claim @sent == @need.on_the_way() + @need.received + @need.surplus + @lost
 
-pub fn Account.new() -> Account { Account { need: Need.new() } }
+pub fn Account.new() -> Account {
+  claim result.need.requested == 0 and result.sent == 0
+
+  Account { need: Need.new() }
+}
 
 // A name is forgotten once the need has been met.
 pub spec fn Account.is_asked_as(self, name: Text) -> Bool {

@@ -151,7 +151,13 @@ pub fn in_time_order(log: [Entry]) -> List<Entry> {
 }
 
 spec fn Ledger.is_consistent(self) -> Bool {
-  @matches_shipments() and every id, _ in @shipments { @seen.has(id) }
+  @matches_shipments() and @has_no_later_loads() and every id, _ in @shipments { @seen.has(id) }
+}
+
+spec fn Ledger.has_no_later_loads(self) -> Bool {
+  every site: Text, item: Text, load: Load {
+    load < @next_load or @account(site, item).need.aboard(load) == 0
+  }
 }
 
 // What an entry with a new id does, to every site and item.
@@ -344,6 +350,15 @@ fn Ledger.dispatch(edit self, catalog: Catalog, entry: Entry, dispatch: Dispatch
     @matches_shipments()
   }
 
+  // Its goods join no earlier load, so that losing them can't reopen another shipment's dates.
+  claim if succeeds and (old self).has_no_later_loads() {
+    @has_no_later_loads() and every site: Text, item: Text, load: Load {
+      (old self).account(site, item).need.aboard(load) == 0
+        or @account(site, item).need.aboard(load)
+          == (old self).account(site, item).need.aboard(load)
+    }
+  }
+
   claim every id: Text {
     id == entry.id or @shipments.get(id) == (old @shipments).get(id)
   }
@@ -361,6 +376,13 @@ fn Ledger.dispatch(edit self, catalog: Catalog, entry: Entry, dispatch: Dispatch
       @account(site, item).need.carried(load)
         == (old self).account(site, item).need.carried(load)
           + if site == dispatch.site { due_in(parts, item, load) } else { 0 }
+    }
+
+    invariant @next_load >= old @next_load
+    invariant every site: Text, item: Text, load: Load {
+      old @next_load <= load < @next_load
+        or @account(site, item).need.aboard(load)
+          == (old self).account(site, item).need.aboard(load)
     }
 
     part = Part.new(rate, @next_load, quantity)
@@ -462,6 +484,7 @@ spec fn Ledger.has_settled(
 fn Ledger.settle(edit self, catalog: Catalog, settlement: Settlement, outcome: Outcome) {
   claim if succeeds { @has_settled(old self, catalog, settlement, outcome) }
   claim if succeeds and (old self).matches_shipments() { @matches_shipments() }
+  claim if succeeds and (old self).has_no_later_loads() { @has_no_later_loads() }
 
   id = settlement.shipment
   edit sent = @shipments.get(id) else fail Reason.unknown_shipment(id)
@@ -481,6 +504,10 @@ fn Ledger.settle(edit self, catalog: Catalog, settlement: Settlement, outcome: O
       @account(site, item).need.carried(part)
         == (old self).account(site, item).need.carried(part)
           - if site == sent.site { units_in(settled[..at], item, part) } else { 0 }
+    }
+
+    invariant every site: Text, item: Text, part: Load {
+      @account(site, item).need.aboard(part) <= (old self).account(site, item).need.aboard(part)
     }
 
     edit account = @accounts.get((sent.site, wanted)) else panic("its dispatch opened the account")
