@@ -1,14 +1,109 @@
-// What each type of entry does to the account of any one site and item. These are terms for the
-// ledger's claims, and none of them is built.
-import ./account { Account, Decision }
-import ./entries { Dispatch, Entry, SiteGoods }
-import ./lots { end_of_time }
-import ./setup { Catalog, Goods }
+// The terms in which the ledger's claims say what an entry, and a whole log, does to the account of
+// every site and item. None of this is built.
+part of ledger
+
+// An account that no entry has named yet is blank.
+pub spec fn Ledger.account(self, site: Text, item: Text) -> Account {
+  @accounts.get((site, item)) else Account.new()
+}
+
+// What an entry with a new id does, to every site and item.
+spec fn Ledger.has_applied(self, before: Ledger, catalog: Catalog, entry: Entry) -> Bool {
+  match entry.event.value {
+    :request(asked) => @has_requested(before, catalog, entry.at, asked)
+    :count(counted) => @has_counted(before, catalog, entry.at, counted)
+    :approval(approved) => @has_decided(before, catalog, approved, :approve)
+    :decline(declined) => @has_decided(before, catalog, declined, :decline)
+    :withdrawal(withdrawn) => @has_decided(before, catalog, withdrawn, :withdraw)
+    :dispatch(dispatch) => @has_dispatched(before, catalog, dispatch)
+    :receipt(settlement) => @has_settled(before, catalog, settlement, :arrived)
+    :loss(settlement) => @has_settled(before, catalog, settlement, :lost)
+  }
+}
+
+spec fn Ledger.has_requested(
+  self,
+  before: Ledger,
+  catalog: Catalog,
+  at: Moment,
+  asked: SiteGoods,
+) -> Bool {
+  every site: Text, item: Text { @change(before, site, item).is_request(catalog, at, asked) }
+}
+
+spec fn Ledger.has_counted(
+  self,
+  before: Ledger,
+  catalog: Catalog,
+  at: Moment,
+  counted: SiteGoods,
+) -> Bool {
+  every site: Text, item: Text { @change(before, site, item).is_count(catalog, at, counted) }
+}
+
+spec fn Ledger.has_decided(
+  self,
+  before: Ledger,
+  catalog: Catalog,
+  about: SiteGoods,
+  decision: Decision,
+) -> Bool {
+  every site: Text, item: Text {
+    @change(before, site, item).is_decision(catalog, about, decision)
+  }
+}
+
+spec fn Ledger.has_dispatched(self, before: Ledger, catalog: Catalog, dispatch: Dispatch) -> Bool {
+  every site: Text, item: Text {
+    @change(before, site, item)
+      .is_dispatch(if site == dispatch.site { units_sent(catalog, dispatch, item) } else { 0 })
+  }
+}
+
+// The settlement's goods have come off its shipment, and no other. What they were worth has arrived
+// for that site's needs or been lost to them.
+spec fn Ledger.has_settled(
+  self,
+  before: Ledger,
+  catalog: Catalog,
+  settlement: Settlement,
+  outcome: Outcome,
+) -> Bool {
+  id = settlement.shipment
+  was = before.shipments.get(id) else return false
+  now = @shipments.get(id) else return false
+  is_unloaded(now, was, catalog, settlement.goods)
+    and (every other: Text {
+      other == id or @shipments.get(other) == before.shipments.get(other)
+    })
+    and every site: Text, item: Text {
+      @account(site, item).is_after_settlement(
+        before.account(site, item),
+        outcome,
+        if site == was.site {
+          due_in(was.parts, item, none) - due_in(now.parts, item, none)
+        } else {
+          0
+        },
+      )
+    }
+}
+
+spec fn is_unloaded(now: Shipment, was: Shipment, catalog: Catalog, listed: Goods?) -> Bool {
+  now.site == was.site and every item: Text {
+    now.aboard(item)
+      == if listed is some(goods) { was.aboard(item) - catalog.units(goods, item) } else { 0 }
+  }
+}
 
 // An account before an entry, and after it.
-pub spec data Change { site: Text, item: Text, before: Account, after: Account }
+spec data Change { site: Text, item: Text, before: Account, after: Account }
 
-pub spec fn Change.is_nothing(self) -> Bool { identical(@after, @before) }
+spec fn Ledger.change(self, before: Ledger, site: Text, item: Text) -> Change {
+  Change { site, item, before: before.account(site, item), after: @account(site, item) }
+}
+
+spec fn Change.is_nothing(self) -> Bool { identical(@after, @before) }
 
 spec fn Change.is_named_by(self, catalog: Catalog, about: SiteGoods) -> Bool {
   about.site == @site and catalog.mentions(about.goods, @item)
@@ -18,7 +113,7 @@ spec fn Change.is_asked_for(self, catalog: Catalog, goods: Goods, name: Text) ->
   catalog.per(name, @item) > 0 and (goods.get(name) else 0) > 0
 }
 
-pub spec fn Change.is_request(self, catalog: Catalog, at: Moment, asked: SiteGoods) -> Bool {
+spec fn Change.is_request(self, catalog: Catalog, at: Moment, asked: SiteGoods) -> Bool {
   if not @is_named_by(catalog, asked) { return @is_nothing() }
 
   @after.need.is_after_request(@before.need, at, catalog.units(asked.goods, @item))
@@ -29,7 +124,7 @@ pub spec fn Change.is_request(self, catalog: Catalog, at: Moment, asked: SiteGoo
     }
 }
 
-pub spec fn Change.is_count(self, catalog: Catalog, at: Moment, counted: SiteGoods) -> Bool {
+spec fn Change.is_count(self, catalog: Catalog, at: Moment, counted: SiteGoods) -> Bool {
   if not @is_named_by(catalog, counted) { return @is_nothing() }
 
   is_minimum = any name: Text {
@@ -45,12 +140,7 @@ pub spec fn Change.is_count(self, catalog: Catalog, at: Moment, counted: SiteGoo
     }
 }
 
-pub spec fn Change.is_decision(
-  self,
-  catalog: Catalog,
-  about: SiteGoods,
-  decision: Decision,
-) -> Bool {
+spec fn Change.is_decision(self, catalog: Catalog, about: SiteGoods, decision: Decision) -> Bool {
   if not @is_named_by(catalog, about) { return @is_nothing() }
 
   @after.is_after_decision(@before, decision, catalog.units(about.goods, @item))
@@ -58,7 +148,7 @@ pub spec fn Change.is_decision(
 
 // The units of `wanted` in a dispatch: its own, loose or in kits, and what its substitutes are
 // worth.
-pub spec fn units_sent(catalog: Catalog, dispatch: Dispatch, wanted: Text) -> Int {
+spec fn units_sent(catalog: Catalog, dispatch: Dispatch, wanted: Text) -> Int {
   (if dispatch.goods is some(goods) { catalog.units(goods, wanted) } else { 0 })
     + if dispatch.in_place_of.get(wanted) is some(goods) {
       worth_of(catalog, goods, wanted)
@@ -67,17 +157,47 @@ pub spec fn units_sent(catalog: Catalog, dispatch: Dispatch, wanted: Text) -> In
     }
 }
 
-pub spec fn worth_of(catalog: Catalog, goods: Goods, wanted: Text) -> Int {
+spec fn worth_of(catalog: Catalog, goods: Goods, wanted: Text) -> Int {
   goods.entry_list().sum(line => catalog.worth(line.key, wanted, line.value))
 }
 
 // So many more units are on their way, and the need is otherwise as it was.
-pub spec fn Change.is_dispatch(self, units: Int) -> Bool {
+spec fn Change.is_dispatch(self, units: Int) -> Bool {
   @after.need.on_the_way() == @before.need.on_the_way() + units
     and @after.need.has_same_request(@before.need)
     and @after.need.surplus == @before.need.surplus
     and @after.lost == @before.lost
     and @after.has_same_names(@before)
+}
+
+// What holds after every entry that is accepted.
+spec fn Ledger.is_consistent(self) -> Bool {
+  @matches_shipments() and @has_no_later_loads() and every id, _ in @shipments { @seen.has(id) }
+}
+
+// The goods that a need counts on are just those that are left in its site's shipments.
+pub spec fn Ledger.matches_shipments(self) -> Bool {
+  every site: Text, item: Text, load: Load? {
+    @account(site, item).need.carried(load) == @due(site, item, load)
+  }
+}
+
+// The units of an item that a site's shipments will still deliver, in one load or in them all.
+pub spec fn Ledger.due(self, site: Text, item: Text, load: Load?) -> Int {
+  @shipments.values()
+    .sum(sent => if sent.site == site { due_in(sent.parts, item, load) } else { 0 })
+}
+
+spec fn Ledger.has_no_later_loads(self) -> Bool {
+  every site: Text, item: Text, load: Load {
+    load < @next_load or @account(site, item).need.aboard(load) == 0
+  }
+}
+
+pub spec fn Ledger.is_within_asked(self, catalog: Catalog, log: [Entry]) -> Bool {
+  every site: Text, item: Text, date: Int {
+    @account(site, item).need.outstanding_by(date) <= most_asked(catalog, log, site, item, date)
+  }
 }
 
 // The most that a site can have been short of by `date`, on its own word, if nothing had ever been
@@ -97,14 +217,35 @@ pub spec fn most_asked(catalog: Catalog, log: [Entry], site: Text, item: Text, d
   }
 }
 
-pub proof fn nothing_is_asked_later(
-  catalog: Catalog,
-  log: [Entry],
-  site: Text,
-  item: Text,
-  date: Int,
-) {
+proof fn nothing_is_asked_later(catalog: Catalog, log: [Entry], site: Text, item: Text, date: Int) {
   require every entry in log { entry.at.micros() <= date }
   claim most_asked(catalog, log, site, item, date)
     == most_asked(catalog, log, site, item, end_of_time)
+}
+
+proof fn stays_within_asked(after: Ledger, before: Ledger, catalog: Catalog, log: [Entry]) {
+  require log.size > 0
+
+  entry = log[log.size - 1]
+  earlier = log[..log.size - 1]
+
+  require every other in earlier { other.at <= entry.at }
+  require before.is_within_asked(catalog, earlier)
+  require if earlier.any(other => other.id == entry.id) {
+    identical(after.accounts, before.accounts)
+  } else {
+    after.has_applied(before, catalog, entry)
+  }
+
+  claim after.is_within_asked(catalog, log)
+
+  prove every site: Text, item: Text, date: Int {
+    after.account(site, item).need.outstanding_by(date)
+      <= most_asked(catalog, log, site, item, date)
+  } by {
+    if entry.at.micros() <= date { nothing_is_asked_later(catalog, earlier, site, item, date) }
+    prove before.account(site, item).need.outstanding()
+      <= most_asked(catalog, earlier, site, item, end_of_time)
+    cases entry.event.value
+  }
 }

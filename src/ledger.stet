@@ -1,11 +1,12 @@
 // Folds a log into an account for each site and item.
 import json { Json }
 import ./account { Account, Decision }
-import ./effects { Change, most_asked, nothing_is_asked_later, units_sent, worth_of }
 import ./entries { Dispatch, Entry, Event, Settlement, SiteGoods }
 import ./lots { Load, Quantity, end_of_time }
 import ./setup { Catalog, Goods, Problem, Substitute }
 import ./shipment { Outcome, Part, Settled, Shipment, due_in, units_in }
+
+part effects
 
 pub type Ledger {
   // By site and item.
@@ -16,28 +17,6 @@ pub type Ledger {
   seen: Map<Text, Entry> = Map(),
   // Every entry so far, repeats included, in the order in which they took effect.
   pub readonly recorded: ProofOnly<List<Entry>> = proof_only([]),
-}
-
-// An account that no entry has named yet is blank.
-pub spec fn Ledger.account(self, site: Text, item: Text) -> Account {
-  @accounts.get((site, item)) else Account.new()
-}
-
-spec fn Ledger.change(self, before: Ledger, site: Text, item: Text) -> Change {
-  Change { site, item, before: before.account(site, item), after: @account(site, item) }
-}
-
-// The units of an item that a site's shipments will still deliver, in one load or in them all.
-pub spec fn Ledger.due(self, site: Text, item: Text, load: Load?) -> Int {
-  @shipments.values()
-    .sum(sent => if sent.site == site { due_in(sent.parts, item, load) } else { 0 })
-}
-
-// The goods that a need counts on are just those that are left in its site's shipments.
-pub spec fn Ledger.matches_shipments(self) -> Bool {
-  every site: Text, item: Text, load: Load? {
-    @account(site, item).need.carried(load) == @due(site, item, load)
-  }
 }
 
 // Something that the officer should know about an entry that was accepted.
@@ -106,39 +85,6 @@ pub fn fold(catalog: Catalog, log: [Entry]) -> Ledger fails Refused {
   ledger
 }
 
-pub spec fn Ledger.is_within_asked(self, catalog: Catalog, log: [Entry]) -> Bool {
-  every site: Text, item: Text, date: Int {
-    @account(site, item).need.outstanding_by(date) <= most_asked(catalog, log, site, item, date)
-  }
-}
-
-proof fn stays_within_asked(after: Ledger, before: Ledger, catalog: Catalog, log: [Entry]) {
-  require log.size > 0
-
-  entry = log[log.size - 1]
-  earlier = log[..log.size - 1]
-
-  require every other in earlier { other.at <= entry.at }
-  require before.is_within_asked(catalog, earlier)
-  require if earlier.any(other => other.id == entry.id) {
-    identical(after.accounts, before.accounts)
-  } else {
-    after.has_applied(before, catalog, entry)
-  }
-
-  claim after.is_within_asked(catalog, log)
-
-  prove every site: Text, item: Text, date: Int {
-    after.account(site, item).need.outstanding_by(date)
-      <= most_asked(catalog, log, site, item, date)
-  } by {
-    if entry.at.micros() <= date { nothing_is_asked_later(catalog, earlier, site, item, date) }
-    prove before.account(site, item).need.outstanding()
-      <= most_asked(catalog, earlier, site, item, end_of_time)
-    cases entry.event.value
-  }
-}
-
 pub fn in_time_order(log: [Entry]) -> List<Entry> {
   claim is_permutation(result, log)
   claim every later in 0..result.size {
@@ -148,69 +94,6 @@ pub fn in_time_order(log: [Entry]) -> List<Entry> {
   claim keeps_ties(result, log, (a, b) => a.at < b.at)
 
   log.sorted_by(entry => entry.at)
-}
-
-spec fn Ledger.is_consistent(self) -> Bool {
-  @matches_shipments() and @has_no_later_loads() and every id, _ in @shipments { @seen.has(id) }
-}
-
-spec fn Ledger.has_no_later_loads(self) -> Bool {
-  every site: Text, item: Text, load: Load {
-    load < @next_load or @account(site, item).need.aboard(load) == 0
-  }
-}
-
-// What an entry with a new id does, to every site and item.
-spec fn Ledger.has_applied(self, before: Ledger, catalog: Catalog, entry: Entry) -> Bool {
-  match entry.event.value {
-    :request(asked) => @has_requested(before, catalog, entry.at, asked)
-    :count(counted) => @has_counted(before, catalog, entry.at, counted)
-    :approval(approved) => @has_decided(before, catalog, approved, :approve)
-    :decline(declined) => @has_decided(before, catalog, declined, :decline)
-    :withdrawal(withdrawn) => @has_decided(before, catalog, withdrawn, :withdraw)
-    :dispatch(dispatch) => @has_dispatched(before, catalog, dispatch)
-    :receipt(settlement) => @has_settled(before, catalog, settlement, :arrived)
-    :loss(settlement) => @has_settled(before, catalog, settlement, :lost)
-  }
-}
-
-spec fn Ledger.has_requested(
-  self,
-  before: Ledger,
-  catalog: Catalog,
-  at: Moment,
-  asked: SiteGoods,
-) -> Bool {
-  every site: Text, item: Text { @change(before, site, item).is_request(catalog, at, asked) }
-}
-
-spec fn Ledger.has_counted(
-  self,
-  before: Ledger,
-  catalog: Catalog,
-  at: Moment,
-  counted: SiteGoods,
-) -> Bool {
-  every site: Text, item: Text { @change(before, site, item).is_count(catalog, at, counted) }
-}
-
-spec fn Ledger.has_decided(
-  self,
-  before: Ledger,
-  catalog: Catalog,
-  about: SiteGoods,
-  decision: Decision,
-) -> Bool {
-  every site: Text, item: Text {
-    @change(before, site, item).is_decision(catalog, about, decision)
-  }
-}
-
-spec fn Ledger.has_dispatched(self, before: Ledger, catalog: Catalog, dispatch: Dispatch) -> Bool {
-  every site: Text, item: Text {
-    @change(before, site, item)
-      .is_dispatch(if site == dispatch.site { units_sent(catalog, dispatch, item) } else { 0 })
-  }
 }
 
 fn Ledger.record(edit self, catalog: Catalog, entry: Entry) {
@@ -271,6 +154,7 @@ fn Ledger.notify(edit self, entry: Entry, take message: Text) {
 
 fn Ledger.request(edit self, catalog: Catalog, entry: Entry, asked: SiteGoods) {
   claim if succeeds { @has_requested(old self, catalog, entry.at, asked) }
+  claim if succeeds and (old self).is_consistent() { @is_consistent() }
 
   catalog.check_site(asked.site)
   amounts = catalog.unpack(asked.goods)
@@ -290,6 +174,7 @@ fn Ledger.request(edit self, catalog: Catalog, entry: Entry, asked: SiteGoods) {
 
 fn Ledger.count(edit self, catalog: Catalog, entry: Entry, counted: SiteGoods) {
   claim if succeeds { @has_counted(old self, catalog, entry.at, counted) }
+  claim if succeeds and (old self).is_consistent() { @is_consistent() }
 
   catalog.check_site(counted.site)
   amounts = catalog.unpack(counted.goods)
@@ -319,6 +204,7 @@ fn Ledger.count(edit self, catalog: Catalog, entry: Entry, counted: SiteGoods) {
 // that came in late may have lowered the need since it was made.
 fn Ledger.decide(edit self, catalog: Catalog, entry: Entry, about: SiteGoods, decision: Decision) {
   claim if succeeds { @has_decided(old self, catalog, about, decision) }
+  claim if succeeds and (old self).is_consistent() { @is_consistent() }
 
   catalog.check_site(about.site)
   amounts = catalog.unpack(about.goods)
@@ -452,35 +338,6 @@ fn manifest(catalog: Catalog, dispatch: Dispatch) -> List<(Substitute, Quantity)
   lines
 }
 
-// The settlement's goods have come off its shipment, and no other. What they were worth has arrived
-// for that site's needs or been lost to them.
-spec fn Ledger.has_settled(
-  self,
-  before: Ledger,
-  catalog: Catalog,
-  settlement: Settlement,
-  outcome: Outcome,
-) -> Bool {
-  id = settlement.shipment
-  was = before.shipments.get(id) else return false
-  now = @shipments.get(id) else return false
-  is_unloaded(now, was, catalog, settlement.goods)
-    and (every other: Text {
-      other == id or @shipments.get(other) == before.shipments.get(other)
-    })
-    and every site: Text, item: Text {
-      @account(site, item).is_after_settlement(
-        before.account(site, item),
-        outcome,
-        if site == was.site {
-          due_in(was.parts, item, none) - due_in(now.parts, item, none)
-        } else {
-          0
-        },
-      )
-    }
-}
-
 fn Ledger.settle(edit self, catalog: Catalog, settlement: Settlement, outcome: Outcome) {
   claim if succeeds { @has_settled(old self, catalog, settlement, outcome) }
   claim if succeeds and (old self).matches_shipments() { @matches_shipments() }
@@ -512,13 +369,6 @@ fn Ledger.settle(edit self, catalog: Catalog, settlement: Settlement, outcome: O
 
     edit account = @accounts.get((sent.site, wanted)) else panic("its dispatch opened the account")
     account.settle(outcome, load, units)
-  }
-}
-
-spec fn is_unloaded(now: Shipment, was: Shipment, catalog: Catalog, listed: Goods?) -> Bool {
-  now.site == was.site and every item: Text {
-    now.aboard(item)
-      == if listed is some(goods) { was.aboard(item) - catalog.units(goods, item) } else { 0 }
   }
 }
 
