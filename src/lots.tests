@@ -33,6 +33,13 @@ test "of one date's units, those that are furthest along are given up last" {
   expect lots.remove_newest(:lacking, 1).total(:only(:approved)) == 1
 }
 
+test "of one date's traveling units, those in the latest load are given up first" {
+  var lots = Lots.new()
+  lots.add(day(1), 1, :traveling(1))
+  lots.add(day(1), 1, :traveling(0))
+  expect lots.remove_newest(:lacking, 1).total(:only(:traveling(1))) == 1
+}
+
 test "units keep their dates at a new stage" {
   var lots = three_lots()
   moved = lots.remove_oldest(:only(:declined), 5)

@@ -67,6 +67,15 @@ test "a mistake is named, and no report is printed" with scenarios {
   })
 }
 
+test "a misspelled field of the setup is refused, since it could switch off every alert"
+    with scenarios {
+  with_example(() => {
+    write_file("setup", `{"sites":[],"items":[],"escalation":[]}`)
+    expect run_command("setup -", input: "")
+      == failure(1, "setup: line 1: escalation isn't allowed here. Did you mean escalations?")
+  })
+}
+
 // Changes one byte of a valid log, or truncates it there.
 test "a damaged log neither hangs nor crashes the program" (position: u16, new_byte: u8?) {
   var input = copy example_log

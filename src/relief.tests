@@ -52,3 +52,13 @@ test "the longest wait comes first, and later entries are counted but left out" 
   expect report.later_entries == 1
   expect report_at(day(1), []).balances.is_empty()
 }
+
+test "equal waits go by site and then item, and even a wait of no time comes before a met need" {
+  report = report_at(day(1), [
+    "a 1 request south soap=1",
+    "b 1 request north tent=1 blanket=1",
+    "c 1 withdrawal north blanket=1",
+  ])
+
+  expect report.balances.map(row => row.item) == ["tent", "soap", "blanket"]
+}

@@ -33,6 +33,7 @@ test "a setup that doesn't make sense is refused" {
   expect catalog_with(`"soap": 5`, `"hygiene": 5`) fails Problem.unknown_item("hygiene")
   expect catalog_with(`"for": "tent"`, `"for": "tarp"`) fails Problem.replaces_itself("tarp")
   expect catalog_with(`"for": "tent"`, `"for": "hut"`) fails Problem.unknown_item("hut")
+  expect catalog_with(`"item": "tarp"`, `"item": "hut"`) fails Problem.unknown_item("hut")
   expect catalog_with(`"quantity": 2,`, `"for": "tent"}, {"item": "tarp",`) fails Problem.two_rates(
     "tarp",
     "tent",
@@ -40,5 +41,6 @@ test "a setup that doesn't make sense is refused" {
   expect catalog_with(`["north"]`, `["east"]`) fails Problem.unknown_site("east")
   expect catalog_with(`["tent"]`, `["hut"]`) fails Problem.unknown_item("hut")
   expect catalog_with(`"quantity": 2`, `"quantity": 0`) fails json.Error { .. }
+  expect catalog_with(`"after_hours": 48`, `"after_hours": -1`) fails json.Error { .. }
   expect catalog_with(`"escalations"`, `"escalation"`) fails json.Error { .. }
 }
