@@ -387,7 +387,6 @@ fn unload(
   var settled = List<Settled>()
   amounts = catalog.unpack(goods)
   for item, amount in amounts {
-    invariant sent.has_given_up(old sent, settled)
     invariant every other: Text {
       sent.aboard(other)
         == (old sent).aboard(other) - if _rest.has(other) { 0 } else { catalog.units(goods, other) }

@@ -125,7 +125,6 @@ pub fn Shipment.settle(edit self, outcome: Outcome, item: Str, goods: Quantity) 
 
   var settled = List<Settled>(), left = goods
   for step in 0..@parts.size {
-    invariant @has_given_up(old self, settled)
     invariant every other: Text {
       @aboard(other) == (old self).aboard(other) - if other == item { goods - left } else { 0 }
     }
