@@ -73,20 +73,43 @@ module in src/:
     }
 
 ## What's proved and what's tested
-These are proved of one site's need for one item, in any state that it can reach:
-- After a restated total, the site lacks exactly that total, and only the part that goods on their way
-  won't cover is open. The amount requested grows only by what exceeds its outstanding request.
-- A restatement resets no age: up to the new total, at least as many units date from any given time
-  or earlier as did before.
-- A loss changes neither what the site lacks nor any unit's date. Unless spare goods stand in, the
-  units that reopen have the dates that the lost goods carried.
-- In every balance, requested equals received, traveling, declined, withdrawn and open, and nothing is
-  open while spare goods are on their way.
-- A person is on a balance's alert list exactly when one of their escalations applies, and something
-  that was asked for at least that long ago hasn't arrived.
+**Proved** for every setup and log that `reconcile` accepts, and for every site and item:
+- **Nothing is doubled.** After a count, the site lacks exactly that total, or if the count is only a
+  minimum, the larger of that and what it lacked. The amount requested grows only by what exceeds its
+  outstanding request. A count is a minimum exactly when it leaves out a name that the present need
+  was asked for under. However long the log, a site never lacks more than it would if its requests
+  were added up, each count only raised that total to its own, and nothing had been sent.
+- **No age is reset, and none is made up.** A count keeps the oldest units with their dates. It brings
+  declined ones back with theirs, and what it adds dates from the count itself. Nothing that a site
+  lacks is older than its own requests and counts allow.
+- **A loss keeps its dates.** It changes neither what the site lacks nor any unit's date. Unless spare
+  goods stand in, what is left of the lost load serves its oldest units, and its others reopen.
+- **The sums hold.** Requested equals received, traveling, declined, withdrawn and open. Every unit
+  that was sent is on its way, has arrived or was lost.
+- **Nothing is open while goods could meet it.** What is open is what the site lacks beyond what is
+  left in its shipments, in whole units, with kits opened and substitutes at the setup's rates.
+- **Each entry counts once, where it belongs.** Entries up to the report's time take effect in time
+  order, and in the log's order where times are equal. A request, a count or a decision changes only
+  the items that it names at its own site. A receipt or a loss takes just its goods off its own
+  shipment. An entry under an old id changes nothing, and is refused unless it's a repeat.
+- **The report shows it.** Each site and item that anything was requested or sent for has one balance,
+  with its true amounts and wait. A person is on its alert list exactly when one of their escalations
+  applies, and something that was asked for at least that long ago hasn't arrived.
 
-Getting each entry to the right need is only tested: reading the files, ordering the log, spotting
-repeated ids, opening kits, telling a total from a minimum, and sharing a receipt or a loss among
-substitutes. So is printing the report. Generated logs are compared with a model that follows each
-unit by itself, and the built program is run on a log of 120,000 entries. Names, quantities and
-shipments are checked at run time.
+src/effects.stet says what each type of entry does, in the terms that these claims use. The proofs
+begin at a parsed setup and log, and end at the `Report`. They say nothing of a run that panics.
+
+**Only tested:**
+- That a valid log is accepted, and that a bad setup or entry is refused, apart from reused ids and
+  more goods than are aboard.
+- Which units a dispatch or spare goods cover, which of one date's units a count or a withdrawal
+  takes off, and that lost units reopen as approved.
+- How a receipt or a loss is shared when one item went for several needs.
+- The notices, the order of the balances, reading the files, printing the report and the exit codes.
+
+Generated logs are compared with a model that follows each unit by itself. They have two sites, kits
+that overlap, substitutes, repeated ids, and entries that are late, at the same time or wrong. The
+built program is run on a log of 120,000 entries.
+
+**Checked at run time:** names, the sizes of quantities, and that a receipt or a loss takes no more
+from a need than its load holds.

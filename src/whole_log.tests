@@ -58,7 +58,8 @@ fn some_event(edit rng: Rng, model: LogModel) -> Text {
   }
 
   decision = pick(edit rng, ["approval", "decline", "withdrawal"])
-  "{if kind is "request" | "count" { kind } else { decision }} {site} {some_goods(edit rng, names, 5)}"
+  name = if kind is "request" | "count" { kind } else { decision }
+  "{name} {site} {some_goods(edit rng, names, 5)}"
 }
 
 // Returns the model, or fails as it does.
