@@ -172,6 +172,7 @@ spec fn Change.is_dispatch(self, units: Int) -> Bool {
 
 // What holds after every entry that is accepted.
 spec fn Ledger.is_consistent(self) -> Bool {
+  opaque
   @matches_shipments() and @has_no_later_loads() and every id, _ in @shipments { @seen.has(id) }
 }
 

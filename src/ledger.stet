@@ -129,6 +129,9 @@ fn Ledger.record(edit self, catalog: Catalog, entry: Entry) {
   }
 
   @seen[entry.id] = entry
+
+  // This step only makes the proof quicker.
+  prove if (old self).is_consistent() { @is_consistent() and not @shipments.has(entry.id) }
   match entry.event.value {
     :request(asked) => @request(catalog, entry, asked)
     :count(counted) => @count(catalog, entry, counted)
@@ -232,8 +235,11 @@ fn Ledger.decide(edit self, catalog: Catalog, entry: Entry, about: SiteGoods, de
 fn Ledger.dispatch(edit self, catalog: Catalog, entry: Entry, dispatch: Dispatch) {
   claim if succeeds { @has_dispatched(old self, catalog, dispatch) }
 
-  claim if succeeds and (old self).matches_shipments() and not (old @shipments).has(entry.id) {
-    @matches_shipments()
+  claim if succeeds
+      and (old self).is_consistent()
+      and @seen.has(entry.id)
+      and not (old @shipments).has(entry.id) {
+    @is_consistent()
   }
 
   // Its goods join no earlier load, so that losing them can't reopen another shipment's dates.
@@ -340,8 +346,7 @@ fn manifest(catalog: Catalog, dispatch: Dispatch) -> List<(Substitute, Quantity)
 
 fn Ledger.settle(edit self, catalog: Catalog, settlement: Settlement, outcome: Outcome) {
   claim if succeeds { @has_settled(old self, catalog, settlement, outcome) }
-  claim if succeeds and (old self).matches_shipments() { @matches_shipments() }
-  claim if succeeds and (old self).has_no_later_loads() { @has_no_later_loads() }
+  claim if succeeds and (old self).is_consistent() { @is_consistent() }
 
   id = settlement.shipment
   edit sent = @shipments.get(id) else fail Reason.unknown_shipment(id)
