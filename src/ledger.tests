@@ -239,3 +239,18 @@ test "kits that were declined keep their date through a count of a loose item" {
   expect (ledger.north("soap").requested, ledger.open("soap")) == (50, (50, day(1)))
   expect ledger.messages() == ["b: leaves out the request for hygiene, so 0 soap is a minimum"]
 }
+
+test "a site that counts its kits and its loose items apart can still lower its need" {
+  ledger = folded([
+    "r 1 request north hygiene=10 soap=20",
+    each("b 2 count north hygiene=0", "b 2 withdrawal north hygiene=10"),
+    "c 3 count north soap=5",
+  ])
+
+  expect ledger.open("soap") == (5, day(1))
+}
+
+test "a few loose items don't keep alive the kits that a site no longer needs" {
+  ledger = folded(["r 1 request north hygiene=10 soap=1", "c 2 count north hygiene=2"])
+  expect ledger.open("soap") == (11, day(1))
+}
