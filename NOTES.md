@@ -20,6 +20,7 @@
 5. Nothing is shown as open while goods that could meet it are already on their way to that site.
 6. Once a site has waited as long as an escalation time, the person named for it is alerted, and
    not before.
+7. A site never lacks more than all that it last said it needs, loose and in each kit.
 
 ## Other rules
 - Entries with the same time take effect in the order of the log.
@@ -28,13 +29,15 @@
   time. Other entries may be repeated only exactly. Any other reuse of an id is refused.
 - A count says nothing about the items that it doesn't name. What it adds dates from the count, and
   what it takes off counts as withdrawn.
-- A count lowers an item only if it names each way that the present need was asked for: loose, and
-  by each kit, with 0 where none is needed. Otherwise it's a minimum, and the report has a notice.
+- An item may be asked for under several names: loose, and in each kit. A name's share is what the
+  site last said of it, by its requests, counts and withdrawals, and is never more than the whole
+  need. A count that leaves out a name with a share is a minimum, and gets a notice. It lowers the
+  item only to its own total plus the shares that it left out.
 - An approval takes the oldest undecided units. A decline takes the newest undecided ones, and then
   approved ones that haven't left. A withdrawal takes the newest, even if they're traveling.
 - An approval, a decline or a withdrawal of more than is there applies to what is, with a notice.
-- A declined unit can't be restated with its old date once a full count has left it out, or the site
-  has withdrawn or received it anyway.
+- A declined unit can't be restated with its old date once a count has no room for it, even with the
+  shares that it leaves out, or once the site has withdrawn or received it anyway.
 - A dispatch needs no approval. It covers approved units and then undecided ones, oldest first.
 - Goods sent beyond the need get a notice. They're spare, as are traveling goods whose need is
   withdrawn or is met by a faster shipment, and they cover that site's next open need for the item.

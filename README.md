@@ -74,11 +74,13 @@ module in src/:
 
 ## What's proved and what's tested
 **Proved** for every setup and log that `reconcile` accepts, and for every site and item:
-- **Nothing is doubled.** After a count, the site lacks exactly that total, or if the count is only a
-  minimum, the larger of that and what it lacked. The amount requested grows only by what exceeds its
-  outstanding request. A count is a minimum exactly when it leaves out a name that the present need
-  was asked for under. However long the log, a site never lacks more than it would if its requests
-  were added up, each count only raised that total to its own, and nothing had been sent.
+- **Nothing is doubled.** After a count, the site lacks exactly that total. If the count leaves out a
+  kit or a loose item that the site also asked for, it keeps what it lacked, but no less than the
+  total, and no more than the total plus the shares of those names. The amount requested grows only by
+  what exceeds its outstanding request. However long the log, a site never lacks more than it would if
+  its requests were added up, each count only raised that total to its own, and nothing had been sent.
+- **No need outlasts the site's word for it.** A site never lacks more than its shares add up to. A
+  request adds to a name's share, a count sets it, a withdrawal lowers it, and nothing else raises it.
 - **No age is reset, and none is made up.** A count keeps the oldest units with their dates. It brings
   declined ones back with theirs, and what it adds dates from the count itself. Nothing that a site
   lacks is older than its own requests and counts allow.

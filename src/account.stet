@@ -2,77 +2,82 @@
 // asked for under.
 import ./lots { Load, Quantity }
 import ./need { Need }
-import ./setup { Amount, Goods, Problem }
+import ./setup { Amount, Problem }
+import ./shares { Shares }
 import ./shipment { Outcome }
 
 pub type Account {
   pub readonly need: Need,
   pub readonly sent: Quantity = 0,
   pub readonly lost: Quantity = 0,
-  // The names that the present need was asked for under: the item's own, and those of kits.
-  asked_as: Set<Text> = Set(),
+  shares: Shares,
 }
   // Every unit that was sent is on its way, has arrived or was lost.
   claim @sent == @need.on_the_way() + @need.received + @need.surplus + @lost
+  // No need outlasts the site's word for it.
+  claim @need.outstanding() <= @shares.total()
 
 pub fn Account.new() -> Account {
   claim result.need.requested == 0 and result.sent == 0
 
-  Account { need: Need.new() }
+  Account { need: Need.new(), shares: Shares.new() }
 }
 
-// A name is forgotten once the need has been met.
-pub spec fn Account.is_asked_as(self, name: Text) -> Bool {
-  @need.outstanding() > 0 and @asked_as.has(name)
+// Goods that arrive may have served any name, so a name's share falls only once the whole need is
+// smaller than it.
+pub spec fn Account.share(self, name: Text) -> Int { min(@shares.under(name), @need.outstanding()) }
+
+// How much of the need may be under the names that a count leaves out.
+pub spec fn Account.left_out(self, is_counted: fn(Text) -> Bool) -> Int {
+  min(@shares.total_except(is_counted), @need.outstanding())
 }
 
-pub fn Account.request(edit self, item: Str, at: Moment, amount: Amount, goods: Goods) {
+pub fn Account.request(edit self, item: Str, at: Moment, amount: Amount) {
   claim if succeeds { @need.is_after_request(old @need, at, amount.quantity) }
   claim if succeeds {
-    every name: Text {
-      @asked_as.has(name) == ((old self).is_asked_as(name) or is_asked_for(name, amount, goods))
-    }
+    every name: Text { @share(name) == (old self).share(name) + amount.under(name) }
   }
 
   check_room(@need, item, amount.quantity)
-  @forget_names_if_met()
-  @note_names(amount, goods)
+
+  // A share that has been met mustn't grow back with the need.
+  @shares.limit_to(@need.lots.total(:any_stage))
+  @shares.add(amount)
   @need.add(at, amount.quantity)
 }
 
 // A site that asked for kits and for loose soap, and restates only one of them, hasn't withdrawn
 // the other. Returns the names that the count leaves out, which make it only a minimum.
-pub fn Account.count(edit self, item: Str, at: Moment, amount: Amount, goods: Goods) -> List<Text> {
+pub fn Account.count(edit self, item: Str, at: Moment, amount: Amount) -> List<Text> {
   claim if succeeds {
     every name: Text {
-      result.has(name) == ((old self).is_asked_as(name) and not amount.names.has(name))
+      result.has(name) == ((old self).share(name) > 0 and not amount.by_name.has(name))
     }
   }
 
   claim if succeeds {
-    @need.is_after_count(old @need, at, amount.quantity, not result.is_empty())
+    @need.is_after_count(
+      old @need,
+      at,
+      amount.quantity,
+      (old self).left_out(name => amount.by_name.has(name)),
+    )
   }
 
   claim if succeeds {
     every name: Text {
-      @asked_as.has(name)
-        == ((not result.is_empty() and (old self).is_asked_as(name))
-          or is_asked_for(name, amount, goods))
+      @share(name) == (amount.by_name.get(name) else (old self).share(name))
     }
   }
 
   check_room(@need, item, max(amount.quantity - @need.lots.total(:lacking), 0))
-  @forget_names_if_met()
+  outstanding = @need.lots.total(:any_stage)
+  @shares.forget(amount)
+  @need.restate(at, amount.quantity, @shares.total_up_to(outstanding))
 
-  left_out = @asked_as.difference(amount.names).keys()
-  if left_out.is_empty() {
-    @asked_as.clear()
-    @need.restate(at, amount.quantity)
-  } else {
-    @need.raise_to(at, amount.quantity)
-  }
-
-  @note_names(amount, goods)
+  @shares.limit_to(outstanding)
+  left_out = @shares.names()
+  @shares.add(amount)
   left_out
 }
 
@@ -81,32 +86,11 @@ fn check_room(need: Need, item: Str, quantity: Quantity) {
   if need.requested.checked_add(quantity) is none { fail Problem.too_many(item) }
 }
 
-fn Account.forget_names_if_met(edit self) {
-  if @need.lots.total(:any_stage) == 0 { @asked_as.clear() }
-}
-
-spec fn is_asked_for(name: Text, amount: Amount, goods: Goods) -> Bool {
-  amount.names.has(name) and (goods.get(name) else 0) > 0
-}
-
-fn Account.note_names(edit self, amount: Amount, goods: Goods) {
-  claim identical(self, Account { ..old self, asked_as: @asked_as })
-  claim every name: Text {
-    @asked_as.has(name) == ((old @asked_as).has(name) or is_asked_for(name, amount, goods))
-  }
-
-  for name in amount.names {
-    if goods[name] > 0 { @asked_as.add(name) }
-  }
-}
-
 pub type Decision = approve | decline | withdraw
 
-// No name has been added since `before`, and none has been forgotten while the need lasts.
-pub spec fn Account.has_same_names(self, before: Account) -> Bool {
-  every name: Text {
-    @is_asked_as(name) == (@need.outstanding() > 0 and before.is_asked_as(name))
-  }
+// Since `before`, no name's share has changed, except to stay within the need.
+pub spec fn Account.has_same_shares(self, before: Account) -> Bool {
+  every name: Text { @share(name) == min(before.share(name), @need.outstanding()) }
 }
 
 // A decision moves no goods, asks for nothing and changes no unit's date.
@@ -119,7 +103,7 @@ pub spec fn Account.is_after_decision(
   was = before.need
   @need.requested == was.requested
     and @need.has_same_goods(was)
-    and @has_same_names(before)
+    and (decision is :withdraw or @has_same_shares(before))
     and match decision {
       :approve => @need.has_same_request(was)
         and @need.lots.units(:only(:pending)) == max(was.lots.units(:only(:pending)) - units, 0)
@@ -137,14 +121,25 @@ pub spec fn Account.is_after_decision(
 }
 
 // Returns how many of the units there were to decide on.
-pub fn Account.decide(edit self, decision: Decision, quantity: Quantity) -> Quantity {
-  claim @is_after_decision(old self, decision, quantity)
+pub fn Account.decide(edit self, decision: Decision, amount: Amount) -> Quantity {
+  claim @is_after_decision(old self, decision, amount.quantity)
+  claim if decision is :withdraw {
+    every name: Text { @has_withdrawn_as(old self, name, amount.under(name)) }
+  }
 
   match decision {
-    :approve => @need.approve(quantity)
-    :decline => @need.decline(quantity)
-    :withdraw => @need.withdraw(quantity)
+    :approve => @need.approve(amount.quantity)
+    :decline => @need.decline(amount.quantity)
+    :withdraw => {
+      @shares.limit_to(@need.lots.total(:any_stage))
+      @shares.subtract(amount)
+      @need.withdraw(amount.quantity)
+    }
   }
+}
+
+pub spec fn Account.has_withdrawn_as(self, before: Account, name: Text, units: Int) -> Bool {
+  @share(name) == min(max(before.share(name) - units, 0), @need.outstanding())
 }
 
 // Returns how many of the units are spare.
@@ -154,7 +149,7 @@ pub fn Account.dispatch(edit self, item: Str, load: Load, units: Quantity) -> Qu
       and @need.has_same_request(old @need)
       and @need.surplus == old @need.surplus
       and @lost == old @lost
-      and @has_same_names(old self)
+      and @has_same_shares(old self)
   }
 
   @sent = @sent.checked_add(units) else fail Problem.too_many(item)
@@ -171,7 +166,7 @@ pub spec fn Account.is_after_settlement(
   was = before.need
   @need.on_the_way() == was.on_the_way() - units
     and @sent == before.sent
-    and @has_same_names(before)
+    and @has_same_shares(before)
     and match outcome {
       :lost => @lost == before.lost + units
         and @need.has_same_request(was)

@@ -109,34 +109,23 @@ spec fn Change.is_named_by(self, catalog: Catalog, about: SiteGoods) -> Bool {
   about.site == @site and catalog.mentions(about.goods, @item)
 }
 
-spec fn Change.is_asked_for(self, catalog: Catalog, goods: Goods, name: Text) -> Bool {
-  catalog.per(name, @item) > 0 and (goods.get(name) else 0) > 0
-}
-
 spec fn Change.is_request(self, catalog: Catalog, at: Moment, asked: SiteGoods) -> Bool {
   if not @is_named_by(catalog, asked) { return @is_nothing() }
 
   @after.need.is_after_request(@before.need, at, catalog.units(asked.goods, @item))
     and every name: Text {
-      @after.is_asked_as(name)
-        == (@after.need.outstanding() > 0
-          and (@before.is_asked_as(name) or @is_asked_for(catalog, asked.goods, name)))
+      @after.share(name)
+        == @before.share(name) + (catalog.units_as(asked.goods, name, @item) else 0)
     }
 }
 
 spec fn Change.is_count(self, catalog: Catalog, at: Moment, counted: SiteGoods) -> Bool {
   if not @is_named_by(catalog, counted) { return @is_nothing() }
 
-  is_minimum = any name: Text {
-    @before.is_asked_as(name) and not (counted.goods.has(name) and catalog.per(name, @item) > 0)
-  }
-
-  @after.need.is_after_count(@before.need, at, catalog.units(counted.goods, @item), is_minimum)
+  left_out = @before.left_out(name => catalog.units_as(counted.goods, name, @item) is not none)
+  @after.need.is_after_count(@before.need, at, catalog.units(counted.goods, @item), left_out)
     and every name: Text {
-      @after.is_asked_as(name)
-        == (@after.need.outstanding() > 0
-          and ((is_minimum and @before.is_asked_as(name))
-            or @is_asked_for(catalog, counted.goods, name)))
+      @after.share(name) == (catalog.units_as(counted.goods, name, @item) else @before.share(name))
     }
 }
 
@@ -144,6 +133,9 @@ spec fn Change.is_decision(self, catalog: Catalog, about: SiteGoods, decision: D
   if not @is_named_by(catalog, about) { return @is_nothing() }
 
   @after.is_after_decision(@before, decision, catalog.units(about.goods, @item))
+    and (decision is not :withdraw or every name: Text {
+      @after.has_withdrawn_as(@before, name, catalog.units_as(about.goods, name, @item) else 0)
+    })
 }
 
 // The units of `wanted` in a dispatch: its own, loose or in kits, and what its substitutes are
@@ -167,7 +159,7 @@ spec fn Change.is_dispatch(self, units: Int) -> Bool {
     and @after.need.has_same_request(@before.need)
     and @after.need.surplus == @before.need.surplus
     and @after.lost == @before.lost
-    and @after.has_same_names(@before)
+    and @after.has_same_shares(@before)
 }
 
 // What holds after every entry that is accepted.

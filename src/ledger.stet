@@ -171,7 +171,7 @@ fn Ledger.request(edit self, catalog: Catalog, entry: Entry, asked: SiteGoods) {
     }
 
     edit account = @accounts.get_or_insert_by((asked.site, item), Account.new)
-    account.request(item, entry.at, amount, asked.goods)
+    account.request(item, entry.at, amount)
   }
 }
 
@@ -191,7 +191,7 @@ fn Ledger.count(edit self, catalog: Catalog, entry: Entry, counted: SiteGoods) {
     }
 
     edit account = @accounts.get_or_insert_by((counted.site, item), Account.new)
-    left_out = account.count(item, entry.at, amount, counted.goods)
+    left_out = account.count(item, entry.at, amount)
     spec counted_accounts = @accounts
     prove left_out.is_empty() or left_out.has(left_out[0])
     prove @change(old self, counted.site, item).is_count(catalog, entry.at, counted)
@@ -221,7 +221,7 @@ fn Ledger.decide(edit self, catalog: Catalog, entry: Entry, about: SiteGoods, de
     }
 
     edit account = @accounts.get_or_insert_by((about.site, item), Account.new)
-    matched = account.decide(decision, amount.quantity)
+    matched = account.decide(decision, amount)
     if matched < amount.quantity {
       @notify(
         entry,

@@ -254,3 +254,27 @@ test "a few loose items don't keep alive the kits that a site no longer needs" {
   ledger = folded(["r 1 request north hygiene=10 soap=1", "c 2 count north hygiene=2"])
   expect ledger.open("soap") == (11, day(1))
 }
+
+test "kits that have mostly arrived account for no more than was left of them" {
+  ledger = folded([
+    "r 1 request north hygiene=10",
+    "d 2 dispatch north hygiene=9",
+    "a 3 receipt d",
+    each("s 4 request north soap=100", "s 4 count north soap=100"),
+    "c 5 count north soap=0",
+  ])
+
+  expect ledger.open("soap") == (5, day(1))
+}
+
+test "shares that overlap may add up to more than can be held" {
+  var setup = sample_setup()
+  setup.kits["bar"] = Map.of_pairs([("soap", 1)])
+  most = Int.max_value()
+  log = log_of([
+    "a 1 count north soap={most}",
+    "b 2 count north bar={most}",
+    "c 3 count north hygiene=1",
+  ])
+  expect fold(Catalog.new(setup), log).open("soap") == (most, day(1))
+}

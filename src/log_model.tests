@@ -5,7 +5,7 @@ import ./samples { day }
 import ./setup { Goods, Setup }
 import ./unit_model { Truck, UnitModel }
 
-pub data ModelAccount { need: UnitModel = UnitModel {}, asked_as: List<Text> = [] }
+pub data ModelAccount { need: UnitModel = UnitModel {}, asked_as: Map<Text, Int> = Map() }
 
 // The goods of one item that a shipment carries for one need, and that need's truck for them.
 pub data Cargo { shipment: Text, site: Text, item: Text, wanted: Text, truck: Int }
@@ -56,6 +56,10 @@ fn LogModel.play(edit self, entry: Entry, today: Int) fails Fault {
     :receipt(settlement) => @settle(settlement, false)
     :loss(settlement) => @settle(settlement, true)
   }
+
+  for _, edit account in @accounts {
+    for _, edit asked in account.asked_as { asked = min(asked, account.need.outstanding()) }
+  }
 }
 
 // How many of `item` there are in one of `name`.
@@ -75,25 +79,23 @@ fn items_in(setup: Setup, goods: Goods) -> List<(Text, Int)> {
   found
 }
 
-fn LogModel.ask(edit self, id: Str, asked: SiteGoods, today: Int, is_count: Bool) {
-  for (item, units) in items_in(@setup, asked.goods) {
-    edit account = @accounts[(asked.site, item)]
-    if account.need.is_closed() { account.asked_as = [] }
-    left_out = account.asked_as.filter(name => not asked.goods.has(name))
-    if not is_count {
-      account.need.request(today, units)
-    } else if left_out.is_empty() {
-      account.need.count(today, units)
-      account.asked_as = []
-    } else {
-      account.need.count_at_least(today, units)
-      for name in left_out {
+fn LogModel.ask(edit self, id: Str, about: SiteGoods, today: Int, is_count: Bool) {
+  for (item, units) in items_in(@setup, about.goods) {
+    edit account = @accounts[(about.site, item)]
+    if is_count {
+      left_out = account.asked_as.filter((name, asked) => asked > 0 and not about.goods.has(name))
+      account.need.count(today, units, left_out.values().sum())
+      for name, _ in left_out {
         @notices.push("{id}: leaves out the request for {name}, so {units} {item} is a minimum")
       }
+
+      account.asked_as = left_out
+    } else {
+      account.need.request(today, units)
     }
 
-    for name, quantity in asked.goods {
-      if quantity * per_name(@setup, name, item) > 0 { account.asked_as.push_unique(name) }
+    for name, quantity in about.goods {
+      account.asked_as.get_or_insert(name, 0) += quantity * per_name(@setup, name, item)
     }
   }
 }
@@ -105,6 +107,12 @@ fn LogModel.decide(edit self, id: Str, about: SiteGoods, verb: Str) {
       "approve" => need.approve(units)
       "decline" => need.decline(units)
       else => need.withdraw(units)
+    }
+
+    if verb == "withdraw" {
+      for name, edit asked in @accounts[(about.site, item)].asked_as {
+        asked = max(asked - (about.goods.get(name) else 0) * per_name(@setup, name, item), 0)
+      }
     }
 
     if matched < units {

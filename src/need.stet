@@ -110,27 +110,19 @@ pub spec fn Need.is_after_request(self, before: Need, at: Moment, quantity: Int)
     }
 }
 
-// The same for a count of `total`. One that is only a minimum takes nothing off.
-pub spec fn Need.is_after_count(
-  self,
-  before: Need,
-  at: Moment,
-  total: Int,
-  is_minimum: Bool,
-) -> Bool {
-  lacking = if is_minimum { max(total, before.lacking()) } else { total }
+// The same for a count of `total`, which says nothing of up to `left_out` more units.
+pub spec fn Need.is_after_count(self, before: Need, at: Moment, total: Int, left_out: Int) -> Bool {
+  lacking = min(max(before.lacking(), total), total + left_out)
   @lacking() == lacking
     and @requested == before.requested + max(total - before.outstanding(), 0)
     and @withdrawn == before.withdrawn + max(before.lacking() - lacking, 0)
     and @has_same_goods(before)
     and every date: Int {
       @lacking_by(date) == min(lacking, before.lacking_by(date)) + before.gain_by(at, total, date)
-        and @declined_by(date)
-          == if is_minimum {
-            max(before.declined_by(date) - (lacking - before.lacking()), 0)
-          } else {
-            0
-          }
+        and @declined_by(date) == min(
+          max(before.declined_by(date) - max(total - before.lacking(), 0), 0),
+          total + left_out - lacking,
+        )
     }
 }
 
@@ -157,41 +149,39 @@ pub fn Need.add(edit self, at: Moment, quantity: Quantity) {
   cover_open(edit @lots, edit @spare)
 }
 
-// Records a count: at this time the site is short of `total`, whatever is on its way.
-pub fn Need.restate(edit self, at: Moment, total: Quantity) {
+// Records a count: at this time the site is short of `total`, whatever is on its way. It may also
+// be short of up to `left_out` units that it didn't count.
+pub fn Need.restate(edit self, at: Moment, total: Quantity, left_out: Quantity = 0) {
+  claim @is_after_count(old self, at, total, left_out)
+
   // The need isn't doubled: only what the goods on their way won't cover is left to send, and only
   // what the site hadn't asked for yet counts as requested.
-  claim @lacking() == total
-  claim @lots.units(:open) == max(total - (old self).on_the_way(), 0)
+  claim total <= @lacking() <= @outstanding() <= total + left_out
+  claim @lots.units(:open) == max(@lacking() - (old self).on_the_way(), 0)
   claim @requested == old @requested + max(total - (old self).outstanding(), 0)
 
   // Its age isn't reset: up to the total, as many units as before date from any given day.
-  claim every date: Int { @lacking_by(date) >= min(total, (old self).lacking_by(date)) }
+  claim every date: Int {
+    @lacking_by(date) >= min(total + left_out, (old self).lacking_by(date))
+  }
 
   // Nor is anything made older than it is, which would alert someone early.
   claim every date: Int {
     if date < at.micros() { @outstanding_by(date) <= (old self).outstanding_by(date) }
   }
 
-  claim every date: Int {
-    @lacking_by(date)
-      == min(total, (old self).lacking_by(date)) + (old self).gain_by(at, total, date)
-  }
+  @raise_to(at, total)
+  uncounted = @lots.total(:lacking) - total
+  if uncounted > left_out { _ = @withdraw(uncounted - left_out) }
 
-  claim @withdrawn == old @withdrawn + max((old self).lacking() - total, 0)
-  claim @outstanding() == total
-  claim @has_same_goods(old self)
-
-  lacking = @lots.total(:lacking)
-  if total < lacking { _ = @withdraw(lacking - total) } else { @raise_to(at, total) }
-
-  // The site has stopped counting whatever is still declined, so a later need starts afresh.
-  _ = @lots.remove_newest(:only(:declined), @declined)
+  // The site has stopped counting the other declined units, so a later need starts afresh.
+  dropped = max(@lots.total(:any_stage) - total - left_out, 0)
+  _ = @lots.remove_newest(:only(:declined), dropped)
 }
 
 // Records that the site is short of at least `total`. If it's counting units that were declined,
 // they go back for a decision with the dates that they had.
-pub fn Need.raise_to(edit self, at: Moment, total: Quantity) {
+fn Need.raise_to(edit self, at: Moment, total: Quantity) {
   claim @lacking() == max(total, (old self).lacking())
   claim @requested == old @requested + max(total - (old self).outstanding(), 0)
   claim every date: Int {

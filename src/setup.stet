@@ -145,8 +145,20 @@ pub spec fn Catalog.units(self, goods: Goods, item: Text) -> Int {
   goods.entry_list().sum(line => line.value * @per(line.key, item))
 }
 
-// How much of one item some goods come to, and under which names: its own, or those of kits.
-pub data Amount { quantity: Quantity = 0, names: Set<Text> = Set() }
+// How much of one item some goods come to, in all and under each name: its own, or that of a kit.
+pub type Amount {
+  pub readonly quantity: Quantity = 0,
+  pub readonly by_name: Map<Text, Quantity> = Map(),
+}
+  claim @by_name.values().sum() == @quantity
+
+pub spec fn Amount.under(self, name: Text) -> Int { @by_name.get(name) else 0 }
+
+// How many of `item` the goods have under one name, or none if they don't name it that way.
+pub spec fn Catalog.units_as(self, goods: Goods, name: Text, item: Text) -> Int? {
+  quantity = try goods.get(name)
+  if @per(name, item) > 0 { quantity * @per(name, item) } else { none }
+}
 
 // Opens the kits among `goods`, and adds up each item.
 pub fn Catalog.unpack(self, goods: Goods) -> Map<Text, Amount> {
@@ -159,9 +171,7 @@ pub fn Catalog.unpack(self, goods: Goods) -> Map<Text, Amount> {
 
   claim if succeeds {
     every item, amount in result {
-      every name: Text {
-        amount.names.has(name) == (goods.has(name) and @per(name, item) > 0)
-      }
+      every name: Text { amount.by_name.get(name) == @units_as(goods, name, item) }
     }
   }
 
@@ -177,8 +187,8 @@ pub fn Catalog.unpack(self, goods: Goods) -> Map<Text, Amount> {
     }
 
     invariant every item: Text, done: Text {
-      is_named(amounts, item, done)
-        == (goods.has(done) and not _rest.has(done) and @per(done, item) > 0)
+      quantity_as(amounts, done, item)
+        == if _rest.has(done) { none } else { @units_as(goods, done, item) }
     }
 
     @unpack_one(edit amounts, name, quantity)
@@ -191,8 +201,8 @@ spec fn quantity_of(amounts: Map<Text, Amount>, item: Text) -> Int {
   amounts.get(item)?.quantity else 0
 }
 
-spec fn is_named(amounts: Map<Text, Amount>, item: Text, name: Text) -> Bool {
-  amounts.get(item) is some(amount) and amount.names.has(name)
+spec fn quantity_as(amounts: Map<Text, Amount>, name: Text, item: Text) -> Int? {
+  amounts.get(item)?.by_name.get(name)
 }
 
 fn Catalog.unpack_one(self, edit amounts: Map<Text, Amount>, name: Text, quantity: Quantity) {
@@ -205,8 +215,12 @@ fn Catalog.unpack_one(self, edit amounts: Map<Text, Amount>, name: Text, quantit
 
   claim if succeeds {
     every item: Text, other: Text {
-      is_named(amounts, item, other)
-        == (is_named(old amounts, item, other) or (other == name and @per(name, item) > 0))
+      quantity_as(amounts, other, item)
+        == if other == name and @per(name, item) > 0 {
+          (quantity_as(old amounts, name, item) else 0) + quantity * @per(name, item)
+        } else {
+          quantity_as(old amounts, other, item)
+        }
     }
   }
 
@@ -221,9 +235,12 @@ fn Catalog.unpack_one(self, edit amounts: Map<Text, Amount>, name: Text, quantit
       }
 
       invariant every part: Text, other: Text {
-        is_named(amounts, part, other)
-          == (is_named(old amounts, part, other)
-            or (other == name and contents.has(part) and not _rest.has(part)))
+        quantity_as(amounts, other, part)
+          == if other == name and contents.has(part) and not _rest.has(part) {
+            (quantity_as(old amounts, name, part) else 0) + quantity * @per(name, part)
+          } else {
+            quantity_as(old amounts, other, part)
+          }
       }
 
       units = quantity.checked_mul(per_kit) else fail Problem.too_many(item)
@@ -238,5 +255,5 @@ fn Catalog.unpack_one(self, edit amounts: Map<Text, Amount>, name: Text, quantit
 fn add_amount(edit amounts: Map<Text, Amount>, item: Str, units: Quantity, name: Str) {
   edit amount = amounts.get_or_insert(item, Amount {})
   amount.quantity = amount.quantity.checked_add(units) else fail Problem.too_many(item)
-  amount.names.add(name)
+  amount.by_name.get_or_insert(name, 0) += units
 }

@@ -7,7 +7,8 @@ fn catalog_with(text: Str, replacement: Str) -> Catalog {
 test "kits are opened, and added to the loose items" {
   amounts = Catalog.new(sample_setup()).unpack(Map.of_pairs([("hygiene", 10), ("soap", 7)]))
   expect amounts.keys() == ["soap", "bucket"]
-  expect (amounts["soap"].quantity, amounts["soap"].names.keys()) == (57, ["hygiene", "soap"])
+  expect amounts["soap"].quantity == 57
+  expect amounts["soap"].by_name.map((name, units) => "{name} {units}") == ["hygiene 50", "soap 7"]
   expect amounts["bucket"].quantity == 10
 }
 

@@ -85,7 +85,12 @@ pub fn UnitModel.request(edit self, today: Int, units: Int) {
   @assign_spare()
 }
 
-pub fn UnitModel.count_at_least(edit self, today: Int, total: Int) {
+// The site may be short of up to `left_out` more than `total`.
+pub fn UnitModel.count(edit self, today: Int, total: Int, left_out: Int = 0) {
+  while @outstanding() > total + left_out {
+    _ = @change(:newest, :dropped, state => state is :declined) or @close(:newest, :withdrawn)
+  }
+
   while @number(is_lacking) < total {
     if not @change(:oldest, :undecided, state => state is :declined) {
       @units.push(Unit { day: today, state: :undecided })
@@ -93,12 +98,6 @@ pub fn UnitModel.count_at_least(edit self, today: Int, total: Int) {
   }
 
   @assign_spare()
-}
-
-pub fn UnitModel.count(edit self, today: Int, total: Int) {
-  while @number(is_lacking) > total { _ = @close(:newest, :withdrawn) }
-  @count_at_least(today, total)
-  while @change(:newest, :dropped, state => state is :declined) {}
 }
 
 // This and the next two return how many units there were to decide on.
@@ -161,9 +160,9 @@ pub fn UnitModel.is_blank(self) -> Bool {
   @units.is_empty() and @trucks.all(truck => truck.sent * truck.worth < truck.batch)
 }
 
-// There's nothing left to deliver or to restate.
-pub fn UnitModel.is_closed(self) -> Bool {
-  @number(state => is_lacking(state) or state is :declined) == 0
+// What is left to deliver or to restate.
+pub fn UnitModel.outstanding(self) -> Int {
+  @number(state => is_lacking(state) or state is :declined)
 }
 
 pub fn UnitModel.has_waited(self, today: Int, days: Int) -> Bool {
