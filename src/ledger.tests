@@ -278,3 +278,16 @@ test "shares that overlap may add up to more than can be held" {
   ])
   expect fold(Catalog.new(setup), log).open("soap") == (most, day(1))
 }
+
+test "spare goods stand in for the oldest lost units, whichever goods the loss lists first" {
+  ledger = folded([
+    "r 1 request north tent=5",
+    "s 5 request north tent=5",
+    "d 6 dispatch north tent=5 tent/tarp=10",
+    "e 6 dispatch north tent=5",
+    each("l 7 loss d", "l 7 loss d tent=5 tarp=10", "l 7 loss d tarp=10 tent=5"),
+    "a 8 receipt e",
+  ])
+
+  expect ledger.open("tent") == (5, day(5))
+}
