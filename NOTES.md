@@ -43,7 +43,9 @@
   withdrawn or is met by a faster shipment, and they cover that site's next open need for the item.
   If they arrive unneeded they're surplus, which is shown outside the sum and isn't set against
   later requests.
-- If part of a shipment is lost, the rest serves its oldest units. The others reopen as approved.
+- If part of an item in a shipment is lost, the rest of that item serves the oldest units that it
+  was covering. The others reopen as approved. An item and its substitutes each cover their own units.
+- The order in which an entry lists its `goods` changes no balance.
 - Substitutes are counted in whole units of the item that they replace, rounded down. A receipt or a
   loss names the goods themselves. If one item went for several needs, what arrives serves its own
   need first, and then the others in the order of the dispatch.

@@ -400,5 +400,7 @@ fn unload(
     settled.append(sent.settle(outcome, item, amount.quantity))
   }
 
-  settled
+  // Spare goods cover whatever reopens first, so the order has to be the shipment's own, as it is
+  // when nothing is listed.
+  settled.sorted_by(one => one.load)
 }

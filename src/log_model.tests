@@ -151,7 +151,7 @@ pub fn LogModel.goods_aboard(self, cargo: Cargo) -> Int {
 }
 
 fn LogModel.settle(edit self, settlement: Settlement, is_loss: Bool) fails Fault {
-  var aboard = @cargo.filter(cargo => cargo.shipment == settlement.shipment)
+  aboard = @cargo.filter(cargo => cargo.shipment == settlement.shipment)
   if aboard.is_empty() { fail :unknown_shipment }
   if aboard.all(cargo => @goods_aboard(cargo) == 0) { fail :already_settled }
 
@@ -160,17 +160,20 @@ fn LogModel.settle(edit self, settlement: Settlement, is_loss: Bool) fails Fault
     return
   }
 
-  if is_loss { aboard.reverse() }
+  var shares = List.filled(aboard.size, 0)
   for (item, quantity) in items_in(@setup, goods) {
     var left = quantity
-    for cargo in aboard.filter(cargo => cargo.item == item) {
-      share = min(left, @goods_aboard(cargo))
-      @unload(cargo, is_loss, share)
-      left -= share
+    for step in 0..aboard.size {
+      at = if is_loss { aboard.size - 1 - step } else { step }
+      if aboard[at].item != item { continue }
+      shares[at] = min(left, @goods_aboard(aboard[at]))
+      left -= shares[at]
     }
 
     if left > 0 { fail :not_aboard }
   }
+
+  for at, cargo in aboard { @unload(cargo, is_loss, shares[at]) }
 }
 
 fn LogModel.unload(edit self, cargo: Cargo, is_loss: Bool, goods: Int) {
