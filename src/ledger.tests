@@ -291,3 +291,9 @@ test "spare goods stand in for the oldest lost units, whichever goods the loss l
 
   expect ledger.open("tent") == (5, day(5))
 }
+
+test "a count that only restates declined units needs no more room" {
+  most = "soap={Int.max_value()}"
+  expect refusal(["r 1 request north {most}", "n 2 decline north soap=1", "c 3 count north {most}"])
+    == "accepted"
+}
