@@ -33,6 +33,7 @@ pub spec fn Account.left_out(self, is_counted: fn(Text) -> Bool) -> Int {
 }
 
 pub fn Account.request(edit self, item: Str, at: Moment, amount: Amount) {
+  claim fails == (old @need.requested + amount.quantity > Int.max_value())
   claim if succeeds { @need.is_after_request(old @need, at, amount.quantity) }
   claim if succeeds {
     every name: Text { @share(name) == (old self).share(name) + amount.under(name) }
@@ -49,6 +50,9 @@ pub fn Account.request(edit self, item: Str, at: Moment, amount: Amount) {
 // A site that asked for kits and for loose soap, and restates only one of them, hasn't withdrawn
 // the other. Returns the names that the count leaves out, which make it only a minimum.
 pub fn Account.count(edit self, item: Str, at: Moment, amount: Amount) -> List<Text> {
+  spec added = max(amount.quantity - (old @need).outstanding(), 0)
+
+  claim fails == (old @need.requested + added > Int.max_value())
   claim if succeeds {
     every name: Text {
       result.has(name) == ((old self).share(name) > 0 and not amount.by_name.has(name))
@@ -144,6 +148,7 @@ pub spec fn Account.has_withdrawn_as(self, before: Account, name: Text, units: I
 
 // Returns how many of the units are spare.
 pub fn Account.dispatch(edit self, item: Str, load: Load, units: Quantity) -> Quantity {
+  claim fails == (old @sent + units > Int.max_value())
   claim if succeeds {
     @need.has_load_changed(old @need, load, units)
       and @need.has_same_request(old @need)
