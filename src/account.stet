@@ -74,8 +74,8 @@ pub fn Account.count(edit self, item: Str, at: Moment, amount: Amount) -> List<T
     }
   }
 
-  check_room(@need, item, max(amount.quantity - @need.lots.total(:lacking), 0))
   outstanding = @need.lots.total(:any_stage)
+  check_room(@need, item, max(amount.quantity - outstanding, 0))
   @shares.forget(amount)
   @need.restate(at, amount.quantity, @shares.total_up_to(outstanding))
 
