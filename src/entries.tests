@@ -32,3 +32,8 @@ test "a line that could be misread is refused, with its number" {
 
   expect reason("\n" + line(fields)).starts_with("line 2: ")
 }
+
+test "a field that isn't known is blamed on its own line, and no other" {
+  text = "\n\n" + line(`"type":"receipt","shipment":"d","site":"north"`)
+  expect reason(text) == "line 3: the name at column 76 isn't allowed here"
+}
