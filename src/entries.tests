@@ -37,3 +37,10 @@ test "a field that isn't known is blamed on its own line, and no other" {
   text = "\n\n" + line(`"type":"receipt","shipment":"d","site":"north"`)
   expect reason(text) == "line 3: the name at column 76 isn't allowed here"
 }
+
+test "whatever is wrong with a line, the message names that line alone" {
+  good = line(`"type":"dispatch","site":"n","goods":{"soap":1},"in_place_of":{"tent":{"tarp":2}}`)
+  at = each(0..good.size)
+  message = reason("{good}\n\n{good[..at]}{each("", "x", "0", `"`)}{good[at + 1..]}")
+  expect message == "accepted" or (message.starts_with("line 3: ") and message.count("line ") == 1)
+}
