@@ -46,7 +46,8 @@ pub fn parse_log(text: Str) -> List<Entry> {
   for index, line in text.lines() {
     if line.is_blank() { continue }
     entry = json.decode_strict<Entry>(line) catch e {
-      fail BadLine { number: index + 1, reason: "{e}" }
+      // The decoder sees only this line, and some of its messages call it the first.
+      fail BadLine { number: index + 1, reason: "{e}".trim_prefix("line 1: ") }
     }
 
     log.push(entry)
