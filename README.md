@@ -58,17 +58,15 @@ was reported. `goods` gives whole quantities of items or kits.
 [NOTES.md](NOTES.md) has the finer rules.
 
 ## The library
-`reconcile`, in src/relief.stet, takes a setup, a log and a time, and touches no file or clock. From a
-module in src/:
+`reconcile`, in relief.stet, takes a setup, a log and a time, and touches no file or clock. In another
+project, run `stet add THIS_FOLDER aid/relief`, and then:
 
     import json
-    import ./entries
-    import ./relief
-    import ./setup { Setup }
+    import aid/relief { Setup }
 
     pub fn print_open_needs(setup_json: Str, log_lines: Str) {
       rules = json.decode_strict<Setup>(setup_json)
-      report = relief.reconcile(rules, entries.parse_log(log_lines), Clock.now())
+      report = relief.reconcile(rules, relief.parse_log(log_lines), Clock.now())
       for row in report.balances { Console.print("{row.site} {row.item} {row.open}") }
     }
 

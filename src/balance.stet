@@ -36,13 +36,19 @@ pub Balance is Json { writes_null = true }
 
 const micros_per_hour = 3_600_000_000
 
-pub spec fn Balance.shows(self, account: Account, escalations: [Escalation], now: Moment) -> Bool {
+// This and `balance_of` aren't methods, since the library exports Balance and not Account.
+pub spec fn is_balance_of(
+  row: Balance,
+  account: Account,
+  escalations: [Escalation],
+  now: Moment,
+) -> Bool {
   need = account.need
-  @has_amounts_of(account)
-    and is_oldest(@waiting_since, need.lots, :lacking)
-    and is_oldest(@open_since, need.lots, :open)
-    and @has_whole_hours_until(now)
-    and @has_alerts_for(need, escalations, now)
+  row.has_amounts_of(account)
+    and is_oldest(row.waiting_since, need.lots, :lacking)
+    and is_oldest(row.open_since, need.lots, :open)
+    and row.has_whole_hours_until(now)
+    and row.has_alerts_for(need, escalations, now)
 }
 
 spec fn Balance.has_amounts_of(self, account: Account) -> Bool {
@@ -84,7 +90,7 @@ spec fn Balance.has_alerts_for(self, need: Need, escalations: [Escalation], now:
   }
 }
 
-pub fn Balance.new(
+pub fn balance_of(
   site: Str,
   item: Str,
   account: Account,
@@ -92,7 +98,7 @@ pub fn Balance.new(
   now: Moment,
 ) -> Balance {
   claim result.site == site and result.item == item
-  claim result.shows(account, escalations, now)
+  claim is_balance_of(result, account, escalations, now)
 
   lots = account.need.lots
   waiting_since = lots.oldest(:lacking)

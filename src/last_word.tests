@@ -1,7 +1,7 @@
 // Sets what a site is shown to lack against its own last word on each kit and loose item. It uses
 // neither the library's rules nor the models', so that it can't share a mistake with them.
 import random
-import ./relief
+import ../relief
 import ./samples { day, log_of, sample_setup }
 
 // The ways to ask for soap, and how much is in one of each.

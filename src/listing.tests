@@ -1,6 +1,6 @@
 // An entry's goods are a JSON object, so the order in which they're listed means nothing.
 import random { Rng }
-import ./relief
+import ../relief
 import ./samples { day, log_of, sample_setup }
 import ./setup { Substitute }
 

@@ -4,10 +4,8 @@ import io
 import json
 import system
 import time
-import ./entries { Entry }
-import ./relief
+import ../relief { Entry, Problem, Setup }
 import ./render { render }
-import ./setup { Problem, Setup }
 
 // Reports what each site still lacks, how long it has waited and who should be alerted.
 data Options {
@@ -32,7 +30,7 @@ fn read_setup(file: cli.File) -> Setup {
 fn read_log(file: cli.FileOrDash) -> List<Entry> {
   source = io.reader_or_stdin(file.path()).read_all() catch e { fail Failure.read_failed("{e}") }
   text = source.utf8() else fail Failure.invalid("log: it isn't UTF-8")
-  entries.parse_log(text) catch e { fail Failure.invalid("log: {e}") }
+  relief.parse_log(text) catch e { fail Failure.invalid("log: {e}") }
 }
 
 fn run(options: Options) {

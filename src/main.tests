@@ -1,7 +1,7 @@
 // These tests run the real main on a simulated machine.
 import tasks
 import server/scenarios { CommandResult, run_command, start_command, write_file }
-import ./relief { Report }
+import ../relief { Report }
 
 const example_setup: [u8] = embed "../example/setup.json"
 const example_log: [u8] = embed "../example/log.jsonl"
@@ -35,7 +35,7 @@ test "the report can be read as JSON" with scenarios {
 
 test "the log can come from standard input, and the time from the clock" with scenarios {
   with_example(() => {
-    line = Entry.new("a", Clock.now() - 30h, :count(entries.SiteGoods {
+    line = Entry.new("a", Clock.now() - 30h, :count(relief.SiteGoods {
       site: "Hilltop",
       goods: Map.of_pairs([("tent", 1)]),
     }))
@@ -83,7 +83,7 @@ test "a damaged log neither hangs nor crashes the program" (position: u16, new_b
   if new_byte is some(byte) { input[index] = byte } else { input.truncate(index) }
   rules = json.decode<Setup>(example_setup)
   _ = tasks.isolated(limits: tasks.Limits { cpu: :total(1s), memory: 1 << 28 }, () => {
-    log = entries.parse_log(input.utf8_lossy()) catch _ { return 0 }
+    log = relief.parse_log(input.utf8_lossy()) catch _ { return 0 }
     report = relief.reconcile(rules, log, Moment.from_seconds(1 << 32)) catch _ { return 0 }
     render(report).size
   })

@@ -1,6 +1,6 @@
 // Compares the library with the model of one need, on logs about one site's tents.
 import random
-import ./relief
+import ../relief
 import ./samples { day, log_of, sample_setup }
 import ./unit_model { Truck, UnitModel }
 

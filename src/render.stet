@@ -3,7 +3,7 @@ import printf
 import time
 import unicode { Align }
 import ./balance { Balance }
-import ./relief { Report }
+import ../relief { Report }
 
 pub fn render(report: Report) -> Text {
   var text = "As of {time.Timestamp.of(report.as_of)}\n"

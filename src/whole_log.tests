@@ -4,7 +4,7 @@ import json
 import random { Rng }
 import ./ledger { Refused }
 import ./log_model { BadEntry, LogModel, replay }
-import ./relief
+import ../relief
 import ./samples { day, log_of }
 import ./setup { Setup }
 

@@ -1,5 +1,5 @@
-import ./samples { day, log_of, sample_setup }
-import ./setup { Escalation }
+import ./src/samples { day, log_of, sample_setup }
+import ./src/setup { Escalation }
 
 fn report_at(as_of: Moment, lines: [Str]) -> Report {
   reconcile(sample_setup(), log_of(lines), as_of)

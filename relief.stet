@@ -1,10 +1,40 @@
 // The library: folds a log of requests and shipments into each site's true unmet need.
+
+pub module
+
 import json { Json }
-import ./account { Account }
-import ./balance { Balance }
-import ./entries { Entry }
-import ./ledger { Ledger, Notice, Refused }
-import ./setup { Catalog, Escalation, Problem, Setup }
+import ./src/account { Account }
+import ./src/balance { balance_of, is_balance_of }
+import ./src/entries
+import ./src/ledger { Ledger }
+import ./src/lots
+import ./src/setup as setups { Catalog }
+
+// What the officer provides.
+pub type Setup = setups.Setup
+pub type Substitute = setups.Substitute
+pub type Escalation = setups.Escalation
+pub type Name = setups.Name
+pub type Positive = setups.Positive
+
+// The log.
+pub type Entry = entries.Entry
+pub type Event = entries.Event
+pub type SiteGoods = entries.SiteGoods
+pub type Dispatch = entries.Dispatch
+pub type Settlement = entries.Settlement
+pub type Goods = setups.Goods
+pub type Quantity = lots.Quantity
+
+// Failures.
+pub type BadLine = entries.BadLine
+pub type Problem = setups.Problem
+pub type Refused = ledger.Refused
+pub type Reason = ledger.Reason
+
+// The report.
+pub type Balance = balance.Balance
+pub type Notice = ledger.Notice
 
 pub data Report {
   as_of: Moment,
@@ -16,6 +46,9 @@ pub data Report {
 }
 
 pub Report is Json
+
+// Reads a log that has a JSON entry on each line.
+pub fn parse_log(text: Str) -> List<Entry> fails BadLine { entries.parse_log(text) }
 
 // Reports how things stood at `as_of`. The log may be in any order. It fails with a Problem for a
 // bad setup, and with Refused for the earliest bad entry, since a report that skipped one could
@@ -33,7 +66,7 @@ pub fn reconcile(setup: Setup, log: [Entry], as_of: Moment) -> Report fails Prob
   var balances = List<Balance>()
   for (site, item), account in folded.accounts {
     invariant every row in balances {
-      row.shows(folded.account(row.site, row.item), setup.escalations, as_of)
+      is_balance_of(row, folded.account(row.site, row.item), setup.escalations, as_of)
     }
 
     invariant every place: Text, name: Text {
@@ -46,7 +79,7 @@ pub fn reconcile(setup: Setup, log: [Entry], as_of: Moment) -> Report fails Prob
     }
 
     if account.need.requested == 0 and account.sent == 0 { continue }
-    balances.push(Balance.new(site, item, account, setup.escalations, as_of))
+    balances.push(balance_of(site, item, account, setup.escalations, as_of))
   }
 
   balances.sort_by(
@@ -65,7 +98,7 @@ fn known_at(log: [Entry], as_of: Moment) -> List<Entry> {
 spec fn Report.shows(self, folded: Ledger, escalations: [Escalation], as_of: Moment) -> Bool {
   @as_of == as_of
     and (every row in @balances {
-      row.shows(folded.account(row.site, row.item), escalations, as_of)
+      is_balance_of(row, folded.account(row.site, row.item), escalations, as_of)
     })
     and every site: Text, item: Text {
       rows_for(@balances, site, item) == if is_listed(folded.account(site, item)) { 1 } else { 0 }
