@@ -3,13 +3,29 @@
 ## Open questions about the spec
 - **Does a restated total overturn a decline?** The spec doesn't say. Here, if a site still counts
   what was declined, it goes back to the officer for a decision, with its original date. The other
-  reading would let one decline hide a real shortage for ever.
+  reading would let one decline hide a real shortage for ever. The cost is that a decline doesn't
+  lapse: if 5 tents are declined, and are asked for anew and delivered, the next count of 2 still dates
+  from the first request, and may alert someone at once.
 - **Does a site's count include goods on the way?** Here a count is the shortage on the ground, and
   the site subtracts nothing for what it expects. A site that does subtract it gets too little.
 - **Who says whether a message is an added need or a restated total?** Here the log does, by its
   type. Nothing is guessed, so a repeat that is logged as a `request` under a new id is an added need.
 - **Is a site still waiting while its goods travel?** Here it is, and alerts go on until they
   arrive, since otherwise nobody would hear of a shipment that is stuck.
+- **Should parts of a substitute add up across shipments?** Here each shipment is rounded down by
+  itself, with no notice. At two tarps for a tent, shipments of 15 and 5 tarps leave 1 of 10 tents
+  open, and one tarp that is sent to replace a lost one counts for nothing. The other way is to carry
+  each site's odd goods over to its next shipment.
+- **Should a delivered kit close the request for that kit?** Here goods serve an item, under any name.
+  If a site asks for 10 kits and 20 loose soap, gets the kits and counts 0 soap, 20 stay open, with a
+  notice, until it counts 0 kits too. The other way is to set goods against the name that they were
+  sent under.
+- **Which comes first, when a count has the same time as a receipt or a request?** Here the earlier
+  line does. If times are rounded to the day, a count that was made before that day's delivery, and
+  logged after it, orders the goods again. The other way is a fixed order of types, which would hide a
+  shortage that was counted just after a delivery.
+- **Should a loss of 0 after a full receipt stop the report?** Here any receipt or loss for a shipment
+  with nothing left does, since it may name the wrong shipment. It could be a notice instead.
 
 ## What must always hold
 1. Restating a need never doubles it, even if goods were traveling when the site counted.
@@ -49,6 +65,7 @@
 - Substitutes are counted in whole units of the item that they replace, rounded down. A receipt or a
   loss names the goods themselves. If one item went for several needs, what arrives serves its own
   need first, and then the others in the order of the dispatch.
+- Goods count as a substitute only if the dispatch lists them under `in_place_of`.
 - A kit holds only items, and a substitute is one item for another.
 - One bad entry stops the report, such as a receipt for more than was on the way. If goods that were
   logged as lost turn up, correct the loss in the log.

@@ -44,7 +44,8 @@ One JSON object, as in [example/setup.json](example/setup.json). The last three 
 ## The log
 One JSON object on each line, in any order, as in [example/log.jsonl](example/log.jsonl). Each has an
 `id`, a `type`, and the time `at` which it **happened**: for a count, when it was made and not when it
-was reported. `goods` gives whole quantities of items or kits.
+was reported. Only entries with the same time have to be in the order in which they happened. `goods`
+gives whole quantities of items or kits.
 
 | `type` | Fields | Meaning |
 |-|-|-|
@@ -87,14 +88,15 @@ project, run `stet add THIS_FOLDER aid/relief`, and then:
 - **The sums hold.** Requested equals received, traveling, declined, withdrawn and open. Every unit
   that was sent is on its way, has arrived or was lost.
 - **Nothing is open while goods could meet it.** What is open is what the site lacks beyond what is
-  left in its shipments, in whole units, with kits opened and substitutes at the setup's rates.
+  left in its shipments, with kits opened and substitutes at the setup's rates, rounded down to whole
+  units in each shipment.
 - **Each entry counts once, where it belongs.** Entries up to the report's time take effect in time
   order, and in the log's order where times are equal. A request, a count or a decision changes only
   the items that it names at its own site. A receipt or a loss takes just its goods off its own
   shipment. An entry under an old id changes nothing, and is refused unless it's a repeat.
-- **The report shows it.** Each site and item that anything was requested or sent for has one balance,
-  with its true amounts and wait. A person is on its alert list exactly when one of their escalations
-  applies, and something that was asked for at least that long ago hasn't arrived.
+- **The report shows it.** Each site and item that a whole unit was requested or sent for has one
+  balance, with its true amounts and wait. A person is on its alert list exactly when one of their
+  escalations applies, and the site still lacks something that it asked for at least that long ago.
 
 src/effects.stet says what each type of entry does, in the terms that these claims use. The proofs
 begin at a parsed setup and log, and end at the `Report`. They say nothing of a run that panics.
@@ -104,12 +106,14 @@ begin at a parsed setup and log, and end at the `Report`. They say nothing of a 
   more goods than are aboard.
 - Which units a dispatch or spare goods cover, which of one date's units a count or a withdrawal
   takes off, and that lost units reopen as approved.
-- How a receipt or a loss is shared when one item went for several needs.
+- How a receipt or a loss is shared when one item went for several needs, and that the order of an
+  entry's `goods` changes no balance.
 - The notices, the order of the balances, reading the files, printing the report and the exit codes.
 
 Generated logs are compared with a model that follows each unit by itself. They have two sites, kits
 that overlap, substitutes, repeated ids, and entries that are late, at the same time or wrong. The
-built program is run on a log of 120,000 entries.
+built program is run on a log of 120,000 entries. Other logs are set against what the site last said,
+with no model.
 
 **Checked at run time:** names, the sizes of quantities, and that a receipt or a loss takes no more
 from a need than its load holds.
