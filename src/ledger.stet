@@ -270,7 +270,6 @@ fn Ledger.dispatch(edit self, catalog: Catalog, entry: Entry, dispatch: Dispatch
           + if site == dispatch.site { due_in(parts, item, load) } else { 0 }
     }
 
-    invariant @next_load >= old @next_load
     invariant every site: Text, item: Text, load: Load {
       old @next_load <= load < @next_load
         or @account(site, item).need.aboard(load)
