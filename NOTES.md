@@ -1,29 +1,10 @@
 # Notes
 
 ## Open questions about the spec
-- **Does a restated total overturn a decline?** The spec doesn't say. Here, if a site still counts
-  what was declined, it goes back to the officer for a decision, with its original date. The other
-  reading would let one decline hide a real shortage for ever. The cost is that a decline doesn't
-  lapse: if 5 tents are declined, and are asked for anew and delivered, the next count of 2 still dates
-  from the first request, and may alert someone at once.
-- **Does a site's count include goods on the way?** Here a count is the shortage on the ground, and
-  the site subtracts nothing for what it expects. A site that does subtract it gets too little.
-- **Who says whether a message is an added need or a restated total?** Here the log does, by its
-  type. Nothing is guessed, so a repeat that is logged as a `request` under a new id is an added need.
-- **Is a site still waiting while its goods travel?** Here it is, and alerts go on until they
-  arrive, since otherwise nobody would hear of a shipment that is stuck.
-- **Should parts of a substitute add up across shipments?** Here each shipment is rounded down by
-  itself, with no notice. At two tarps for a tent, shipments of 15 and 5 tarps leave 1 of 10 tents
-  open, and one tarp that is sent to replace a lost one counts for nothing. The other way is to carry
-  each site's odd goods over to its next shipment.
 - **Should a delivered kit close the request for that kit?** Here goods serve an item, under any name.
   If a site asks for 10 kits and 20 loose soap, gets the kits and counts 0 soap, 20 stay open, with a
   notice, until it counts 0 kits too. The other way is to set goods against the name that they were
   sent under.
-- **Which comes first, when a count has the same time as a receipt or a request?** Here the earlier
-  line does. If times are rounded to the day, a count that was made before that day's delivery, and
-  logged after it, orders the goods again. The other way is a fixed order of types, which would hide a
-  shortage that was counted just after a delivery.
 - **Should a loss of 0 after a full receipt stop the report?** Here any receipt or loss for a shipment
   with nothing left does, since it may name the wrong shipment. It could be a notice instead.
 
@@ -39,10 +20,14 @@
 7. A site never lacks more than all that it last said it needs, loose and in each kit.
 
 ## Other rules
-- Entries with the same time take effect in the order of the log.
+- Entries with the same time take effect in the order of the log, whatever their types. So a count
+  that is logged after a receipt with the same time is taken as made after those goods arrived.
 - Entries dated after the report's time are left out, and the report says how many.
+- An entry's type says whether it adds to a need or restates it. Nothing is guessed, so a repeat that
+  is logged as a `request` under a new id is an added need.
 - A request or a count that repeats an earlier one's id and goods counts once, from the earlier
   time. Other entries may be repeated only exactly. Any other reuse of an id is refused.
+- A count is the shortage on the ground. The site subtracts nothing for goods that are on their way.
 - A count says nothing about the items that it doesn't name. What it adds dates from the count, and
   what it takes off counts as withdrawn.
 - An item may be asked for under several names: loose, and in each kit. A name's share is what the
@@ -52,6 +37,8 @@
 - An approval takes the oldest undecided units. A decline takes the newest undecided ones, and then
   approved ones that haven't left. A withdrawal takes the newest, even if they're traveling.
 - An approval, a decline or a withdrawal of more than is there applies to what is, with a notice.
+- A count that includes declined units sends them back for a decision, with their original dates. A
+  decline doesn't lapse with time.
 - A declined unit can't be restated with its old date once a count has no room for it, even with the
   shares that it leaves out, or once the site has withdrawn or received it anyway.
 - A dispatch needs no approval. It covers approved units and then undecided ones, oldest first.
@@ -62,11 +49,14 @@
 - If part of an item in a shipment is lost, the rest of that item serves the oldest units that it
   was covering. The others reopen as approved. An item and its substitutes each cover their own units.
 - The order in which an entry lists its `goods` changes no balance.
-- Substitutes are counted in whole units of the item that they replace, rounded down. A receipt or a
-  loss names the goods themselves. If one item went for several needs, what arrives serves its own
-  need first, and then the others in the order of the dispatch.
+- Substitutes are counted in whole units of the item that they replace, rounded down in each shipment.
+  Each one that a dispatch rounds down, even to 0, gets a notice on that dispatch, just before any
+  notice that the same goods were more than was open.
+- A receipt or a loss names the goods themselves. If one item went for several needs, what arrives
+  serves its own need first, and then the others in the order of the dispatch.
 - Goods count as a substitute only if the dispatch lists them under `in_place_of`.
 - A kit holds only items, and a substitute is one item for another.
 - One bad entry stops the report, such as a receipt for more than was on the way. If goods that were
   logged as lost turn up, correct the loss in the log.
+- A site is still waiting while its goods travel, so alerts go on until they arrive.
 - Every escalation that is due stays on the report, and not just the highest.
