@@ -279,8 +279,14 @@ fn Ledger.dispatch(edit self, catalog: Catalog, entry: Entry, dispatch: Dispatch
     part = Part.new(rate, @next_load, quantity)
     @next_load += 1
 
+    units = part.expected()
+    if rate.rounds_down(quantity) {
+      goods = "{quantity} {rate.item} in place of {rate.wanted}"
+      @notify(entry, "{goods} is rounded down to {units} {rate.wanted}")
+    }
+
     edit account = @accounts.get_or_insert_by((dispatch.site, rate.wanted), Account.new)
-    spare = account.dispatch(rate.wanted, part.load, part.expected())
+    spare = account.dispatch(rate.wanted, part.load, units)
     if spare > 0 {
       @notify(entry, "sent {spare} {rate.wanted} more than was open at {dispatch.site}")
     }

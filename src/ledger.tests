@@ -297,3 +297,43 @@ test "a count that only restates declined units needs no more room" {
   expect refusal(["r 1 request north {most}", "n 2 decline north soap=1", "c 3 count north {most}"])
     == "accepted"
 }
+
+test "each shipment's substitutes are rounded down by themselves, with a notice" {
+  ledger = folded([
+    "r 1 request north tent=10",
+    "d 2 dispatch north tent/tarp=15",
+    "e 3 dispatch north tent/tarp=5",
+    "a 4 receipt d",
+    "b 5 receipt e",
+  ])
+
+  expect (ledger.north("tent").received, ledger.open("tent")) == (9, (1, day(1)))
+  expect ledger.messages() == [
+    "d: 15 tarp in place of tent is rounded down to 7 tent",
+    "e: 5 tarp in place of tent is rounded down to 2 tent",
+  ]
+}
+
+test "a substitute that is rounded down to nothing gets a notice, and a whole one gets none" {
+  expect folded(["d 1 dispatch north tent/tarp=1"]).messages()
+    == ["d: 1 tarp in place of tent is rounded down to 0 tent"]
+
+  whole = "d 2 dispatch north tent/tarp={each(0, 2, 20)}"
+  expect folded(["r 1 request north tent=10", whole]).notices.is_empty()
+}
+
+test "the notice of rounding comes just before the one that the same goods are spare" {
+  expect folded(["d 1 dispatch north tent=1 tent/tarp=5"]).messages() == [
+    "d: sent 1 tent more than was open at north",
+    "d: 5 tarp in place of tent is rounded down to 2 tent",
+    "d: sent 2 tent more than was open at north",
+  ]
+}
+
+test "the largest quantity of a substitute is rounded down exactly" {
+  var setup = sample_setup()
+  setup.substitutes.push(Substitute { item: "tarp", quantity: 4, wanted: "blanket", replaces: 2 })
+  most = Int.max_value()
+  expect fold(Catalog.new(setup), log_of(["d 1 dispatch north blanket/tarp={most}"])).messages()[0]
+    == "d: {most} tarp in place of blanket is rounded down to {most / 2} blanket"
+}

@@ -140,6 +140,13 @@ fn LogModel.dispatch(edit self, id: Str, dispatch: Dispatch) {
     edit need = @accounts[(site, wanted)].need
     @cargo.push(Cargo { shipment: id, site, item, wanted, truck: need.trucks.size })
     spare = need.dispatch(truck)
+    whole = truck.sent * truck.worth / truck.batch
+    if whole * truck.batch != truck.sent * truck.worth {
+      @notices.push(
+        "{id}: {truck.sent} {item} in place of {wanted} is rounded down to {whole} {wanted}"
+      )
+    }
+
     if spare > 0 {
       @notices.push("{id}: sent {spare} {wanted} more than was open at {site}")
     }

@@ -24,6 +24,13 @@ pub data Substitute { item: Text, quantity: Positive = 1, wanted: Text, replaces
 // How many whole units of `wanted` so many goods stand in for.
 pub spec fn Substitute.worth(self, goods: Int) -> Int { goods * @replaces / @quantity }
 
+// Whether so many goods come to more than the whole units that they stand in for.
+pub fn Substitute.rounds_down(self, goods: Quantity) -> Bool {
+  claim result == (@worth(goods) * @quantity < goods * @replaces)
+
+  i128(goods) * i128(@replaces) % i128(@quantity) != 0
+}
+
 // Whom to alert once a site has waited so long. An empty list stands for every site or item.
 pub data Escalation {
   after_hours: Quantity,

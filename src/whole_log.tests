@@ -144,6 +144,7 @@ test "the report agrees with that model on long logs, which meet every notice an
     "to decline",
     "to withdraw",
     "more than was open",
+    "is rounded down",
     "id_reused",
     "unknown_shipment",
     "already_settled",
