@@ -96,3 +96,26 @@ test "a reader that goes away ends the tool with 141" with scenarios {
     expect process.wait_for_exit(1m) == 141
   })
 }
+
+test "a loss of 0 after a full receipt leaves the report as it was" with scenarios {
+  delivered = [
+    `{"id":"r","at":"2027-01-01T01:00:00Z","type":"request","site":"Hilltop","goods":{"tent":10}}`,
+    `{"id":"d","at":"2027-01-01T02:00:00Z","type":"dispatch","site":"Hilltop","goods":{"tent":10}}`,
+    `{"id":"a","at":"2027-01-01T03:00:00Z","type":"receipt","shipment":"d","goods":{"tent":10}}`,
+  ].join("\n")
+  loss = delivered + "\n" + `{"id":"l","at":"2027-01-01T04:00:00Z","type":"loss","shipment":"d"`
+  command = "setup - --at 2027-01-02T00:00:00Z"
+
+  with_example(() => {
+    without = run_command(command, input: delivered)
+    expect without.exit_code == 0
+    expect run_command(command, input: loss + `,"goods":{"tent":0}}`) == without
+    expect run_command(command, input: loss + `,"goods":{"tnet":0}}`)
+      == failure(1, "log: entry 'l': 'tnet' isn't one of the setup's items")
+
+    for ending in [`,"goods":{"tent":1}}`, `,"goods":{"tent":0,"soap":1}}`, `}`] {
+      expect run_command(command, input: loss + ending)
+        == failure(1, "log: entry 'l': all of shipment 'd' had already arrived or been lost")
+    }
+  })
+}
