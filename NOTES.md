@@ -5,8 +5,6 @@
   If a site asks for 10 kits and 20 loose soap, gets the kits and counts 0 soap, 20 stay open, with a
   notice, until it counts 0 kits too. The other way is to set goods against the name that they were
   sent under.
-- **Should a loss of 0 after a full receipt stop the report?** Here any receipt or loss for a shipment
-  with nothing left does, since it may name the wrong shipment. It could be a notice instead.
 
 ## What must always hold
 1. Restating a need never doubles it, even if goods were traveling when the site counted.
@@ -58,5 +56,8 @@
 - A kit holds only items, and a substitute is one item for another.
 - One bad entry stops the report, such as a receipt for more than was on the way. If goods that were
   logged as lost turn up, correct the loss in the log.
+- A receipt or a loss whose quantities are all 0 changes nothing and gets no notice, even if its
+  shipment has nothing left. Its shipment and names must still be known. Any other receipt or loss for
+  a shipment with nothing left is refused, since it may name the wrong shipment.
 - A site is still waiting while its goods travel, so alerts go on until they arrive.
 - Every escalation that is due stays on the report, and not just the highest.

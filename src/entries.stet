@@ -29,6 +29,10 @@ pub Entry is Json
 pub Event is Json { tag = :member("type") }
 pub Settlement is Json { null_is_none = false }
 
+pub fn Settlement.lists_only_zeros(self) -> Bool {
+  @goods is some(goods) and goods.all((_, quantity) => quantity == 0)
+}
+
 pub fn Entry.new(id: Name, at: Moment, event: Event) -> Entry {
   Entry { id, at, event: format.Flat(event) }
 }

@@ -355,7 +355,7 @@ fn Ledger.settle(edit self, catalog: Catalog, settlement: Settlement, outcome: O
 
   id = settlement.shipment
   edit sent = @shipments.get(id) else fail Reason.unknown_shipment(id)
-  if sent.is_settled() { fail Reason.already_settled(id) }
+  if sent.is_settled() and not settlement.lists_only_zeros() { fail Reason.already_settled(id) }
 
   settled = unload(edit sent, catalog, settlement.goods, outcome)
   for at, Settled { wanted, load, units } in settled {

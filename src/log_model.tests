@@ -160,7 +160,10 @@ pub fn LogModel.goods_aboard(self, cargo: Cargo) -> Int {
 fn LogModel.settle(edit self, settlement: Settlement, is_loss: Bool) fails Fault {
   aboard = @cargo.filter(cargo => cargo.shipment == settlement.shipment)
   if aboard.is_empty() { fail :unknown_shipment }
-  if aboard.all(cargo => @goods_aboard(cargo) == 0) { fail :already_settled }
+  if aboard.all(cargo => @goods_aboard(cargo) == 0) {
+    if settlement.goods?.values().sum() == 0 { return }
+    fail :already_settled
+  }
 
   goods = settlement.goods else {
     for cargo in aboard { @unload(cargo, is_loss, @goods_aboard(cargo)) }
