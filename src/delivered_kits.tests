@@ -1,11 +1,20 @@
 // What a site's count means once some of its kits have arrived.
+import random { Rng }
 import ../relief { Report }
 import ./samples { day, log_of, sample_setup }
+import ./setup { Substitute }
+
+fn report_of(lines: [Text]) -> Report {
+  var setup = sample_setup()
+  setup.kits["family"] = Map.of_pairs([("soap", 3)])
+  setup.substitutes.push(Substitute { item: "blanket", wanted: "soap" })
+  relief.reconcile(setup, log_of(lines.map(line => line[..])), day(99))
+}
 
 // Each of these logs begins with a request for 70 soap, of which 50 are in kits.
-fn after_request(lines: List<Str>) -> Report {
-  request: List<Str> = ["r 1 request north hygiene=10 soap=20"]
-  relief.reconcile(sample_setup(), log_of(request + lines), day(9))
+fn after_request(lines: List<Text>) -> Report {
+  request: List<Text> = ["r 1 request north hygiene=10 soap=20"]
+  report_of(request + lines)
 }
 
 // How much of an item is received, withdrawn and open.
@@ -89,4 +98,81 @@ test "goods that were sent loose come off no share" {
 
   expect amounts(report, "soap") == (50, 0, 20)
   expect messages(report) == ["c: leaves out the request for soap, so 0 soap is a minimum"]
+}
+
+// The rest follows the kits as the site would, with neither the library's rules nor the models'.
+
+// `awaited` is the soap that was asked for in this kit and hasn't come in one. `lacked` is the
+// same, but never more than the site lacks in all, since other soap may have met the need.
+data Kit { name: Text, soap: Int, awaited: Int = 0, lacked: Int = 0 }
+
+fn Kit.change_by(edit self, kits: Int) {
+  @awaited = max(@awaited + kits * @soap, 0)
+  @lacked = max(@lacked + kits * @soap, 0)
+}
+
+fn some_message(edit rng: Rng, edit kits: List<Kit>, today: Int) -> List<Text> {
+  kind = ["request", "request", "count", "withdrawal", "decline"][rng.below(5)]
+  var line = "e{today} {today} {kind} north soap={rng.below(20)}"
+  for edit kit in kits {
+    if rng.below(2) == 0 { continue }
+    quantity = rng.below(5)
+    line += " {kit.name}={quantity}"
+    if kind == "count" { kit = Kit { name: kit.name, soap: kit.soap } }
+    if kind is "request" | "count" { kit.change_by(quantity) }
+    if kind == "withdrawal" { kit.change_by(-quantity) }
+  }
+
+  [line]
+}
+
+// Kits travel with loose soap and a substitute. Some are lost, and the rest arrive in two parts, of
+// which the first is listed under any names.
+fn some_delivery(edit rng: Rng, edit kits: List<Kit>, today: Int) -> List<Text> {
+  var arriving = rng.below(8)
+  lost_loose = rng.below(4)
+  var sent = "soap={arriving + lost_loose} soap/blanket=1", lost = "soap={lost_loose}"
+  for edit kit in kits {
+    arrived = if rng.below(2) == 0 { kit.awaited / kit.soap } else { rng.below(3) }
+    lost_kits = rng.below(3)
+    sent += " {kit.name}={arrived + lost_kits}"
+    lost += " {kit.name}={lost_kits}"
+    arriving += arrived * kit.soap
+    kit.change_by(-arrived)
+  }
+
+  as_loose = rng.below(arriving + 1)
+  named = kits[rng.below(kits.size)]
+  [
+    "d{today} {today} dispatch north {sent}",
+    "l{today} {today} loss d{today} {lost}",
+    "a{today} {today} receipt d{today} soap={as_loose} {named.name}={(arriving - as_loose) / named.soap}",
+    "b{today} {today} receipt d{today}",
+  ]
+}
+
+fn soap_lacking(report: Report) -> Int {
+  report.balances.sum(row => if row.item == "soap" { row.lacking() } else { 0 })
+}
+
+test "a count of a loose item keeps just the kits that haven't arrived" (seed: u64) {
+  var rng = random.new(seed), lines = List<Text>()
+  var kits: List<Kit> = [Kit { name: "hygiene", soap: 5 }, Kit { name: "family", soap: 3 }]
+  for today in 0..16 {
+    lines += if rng.below(3) == 0 {
+      some_delivery(edit rng, edit kits, today)
+    } else {
+      some_message(edit rng, edit kits, today)
+    }
+
+    before = soap_lacking(report_of(lines))
+    for edit kit in kits { kit.lacked = min(kit.lacked, before) }
+
+    counted = rng.below(6)
+    report = report_of(lines + ["c {today} count north soap={counted}"])
+    awaited = kits.sum(kit => kit.awaited)
+    expect counted <= soap_lacking(report) <= counted + awaited
+    expect awaited > 0 or report.notices.all(notice => notice.entry != "c")
+    expect soap_lacking(report) >= min(kits.sum(kit => kit.lacked), before)
+  }
 }
