@@ -1,11 +1,5 @@
 # Notes
 
-## Open questions about the spec
-- **Should a delivered kit close the request for that kit?** Here goods serve an item, under any name.
-  If a site asks for 10 kits and 20 loose soap, gets the kits and counts 0 soap, 20 stay open, with a
-  notice, until it counts 0 kits too. The other way is to set goods against the name that they were
-  sent under.
-
 ## What must always hold
 1. Restating a need never doubles it, even if goods were traveling when the site counted.
 2. Restating a need never resets its age.
@@ -16,6 +10,10 @@
 6. Once a site has waited as long as an escalation time, the person named for it is alerted, and
    not before.
 7. A site never lacks more than all that it last said it needs, loose and in each kit.
+8. Once all the kits that a site asked for have arrived as kits, its count of a loose item is exactly
+   what it lacks, with no notice.
+9. A count of a loose item never cancels what the site still lacks of the kits that it asked for.
+10. The order of the names in an entry's `goods` changes no balance.
 
 ## Other rules
 - Entries with the same time take effect in the order of the log, whatever their types. So a count
@@ -32,6 +30,9 @@
   site last said of it, by its requests, counts and withdrawals, and is never more than the whole
   need. A count that leaves out a name with a share is a minimum, and gets a notice. It lowers the
   item only to its own total plus the shares that it left out.
+- An item that was dispatched in a kit comes off that kit's share as it arrives, down to 0, however
+  the receipt names it. Goods that were dispatched loose or as substitutes come off no share, and nor
+  do lost goods. README.md says which of a shipment's goods a receipt or a loss takes.
 - An approval takes the oldest undecided units. A decline takes the newest undecided ones, and then
   approved ones that haven't left. A withdrawal takes the newest, even if they're traveling.
 - An approval, a decline or a withdrawal of more than is there applies to what is, with a notice.
@@ -46,7 +47,6 @@
   later requests.
 - If part of an item in a shipment is lost, the rest of that item serves the oldest units that it
   was covering. The others reopen as approved. An item and its substitutes each cover their own units.
-- The order in which an entry lists its `goods` changes no balance.
 - Substitutes are counted in whole units of the item that they replace, rounded down in each shipment.
   Each one that a dispatch rounds down, even to 0, gets a notice on that dispatch, just before any
   notice that the same goods were more than was open.

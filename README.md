@@ -56,6 +56,17 @@ gives whole quantities of items or kits.
 | `dispatch` | `site`, and `goods` or `in_place_of` or both | A shipment left. Its name is the entry's `id`. |
 | `receipt`, `loss` | `shipment`, `goods` | These arrived, or never will. Without `goods`, all the rest did. |
 
+### Kits and loose goods
+A site may ask for an item loose and in kits. Each name has a *share* of the need, and a count that
+leaves a name out doesn't cancel its share. An item that was dispatched in a kit comes off that kit's
+share as it arrives, however the receipt names it. Lost goods come off no share. Nor do loose goods or
+substitutes, since they may replace what a kit lost. So a site whose request was met by loose goods
+may still have to count both names, the kit and the item, to lower its need.
+
+One dispatch's `goods` may hold an item under several names. What a receipt or a loss takes of those
+goods comes first from the kits that it lists, up to what it lists and what is left of each. The rest
+comes from the loose item, and then from any kit. In both steps, kits go in sorted order of their names.
+
 [NOTES.md](NOTES.md) has the finer rules.
 
 ## The library

@@ -23,8 +23,7 @@ pub fn Account.new() -> Account {
   Account { need: Need.new(), shares: Shares.new() }
 }
 
-// Goods that arrive may have served any name, so a name's share falls only once the whole need is
-// smaller than it.
+// Goods that arrive may have served any name, so no share is more than the whole need.
 pub spec fn Account.share(self, name: Text) -> Int { min(@shares.under(name), @need.outstanding()) }
 
 // How much of the need may be under the names that a count leaves out.
@@ -128,7 +127,7 @@ pub spec fn Account.is_after_decision(
 pub fn Account.decide(edit self, decision: Decision, amount: Amount) -> Quantity {
   claim @is_after_decision(old self, decision, amount.quantity)
   claim if decision is :withdraw {
-    every name: Text { @has_withdrawn_as(old self, name, amount.under(name)) }
+    every name: Text { @has_lowered_share(old self, name, amount.under(name)) }
   }
 
   match decision {
@@ -142,7 +141,7 @@ pub fn Account.decide(edit self, decision: Decision, amount: Amount) -> Quantity
   }
 }
 
-pub spec fn Account.has_withdrawn_as(self, before: Account, name: Text, units: Int) -> Bool {
+pub spec fn Account.has_lowered_share(self, before: Account, name: Text, units: Int) -> Bool {
   @share(name) == min(max(before.share(name) - units, 0), @need.outstanding())
 }
 
@@ -169,32 +168,50 @@ pub spec fn Account.is_after_settlement(
   units: Int,
 ) -> Bool {
   was = before.need
-  @need.on_the_way() == was.on_the_way() - units
-    and @sent == before.sent
-    and @has_same_shares(before)
-    and match outcome {
-      :lost => @lost == before.lost + units
-        and @need.has_same_request(was)
-        and @need.has_kept_oldest_aboard(was)
-      :arrived => @lost == before.lost
-        and @need.requested == was.requested
-        and @need.declined == was.declined
-        and @need.withdrawn == was.withdrawn
-        and @need.lacking() == max(was.lacking() - units, 0)
-        and every date: Int {
-          was.lacking_by(date) - units <= @need.lacking_by(date) <= was.lacking_by(date)
-            and @need.declined_by(date) <= was.declined_by(date)
-        }
-    }
+  @need.on_the_way() == was.on_the_way() - units and @sent == before.sent and match outcome {
+    :lost => @lost == before.lost + units
+      and @need.has_same_request(was)
+      and @need.has_kept_oldest_aboard(was)
+    :arrived => @lost == before.lost
+      and @need.requested == was.requested
+      and @need.declined == was.declined
+      and @need.withdrawn == was.withdrawn
+      and @need.lacking() == max(was.lacking() - units, 0)
+      and every date: Int {
+        was.lacking_by(date) - units <= @need.lacking_by(date) <= was.lacking_by(date)
+          and @need.declined_by(date) <= was.declined_by(date)
+      }
+  }
 }
 
-pub fn Account.settle(edit self, outcome: Outcome, load: Load, units: Quantity) {
+// So many units that were dispatched in a kit have arrived or been lost since `before`. Only those
+// that arrive come off its share.
+pub spec fn Account.has_settled_as(
+  self,
+  before: Account,
+  outcome: Outcome,
+  kit: Text,
+  units: Int,
+) -> Bool {
+  @has_lowered_share(before, kit, if outcome is :arrived { units } else { 0 })
+}
+
+// `in_kits` are those of the units that were dispatched in kits. The others come off no share,
+// since they may replace what a kit lost.
+pub fn Account.settle(edit self, outcome: Outcome, load: Load, units: Quantity, in_kits: Amount) {
+  require in_kits.quantity <= units
   claim @is_after_settlement(old self, outcome, units)
   claim @need.has_load_changed(old @need, load, -units)
+  claim every name: Text {
+    @has_settled_as(old self, outcome, name, in_kits.under(name))
+  }
 
   match outcome {
-    // allow(slow-guard): the call reads all of the need's lots anyway.
-    :arrived => @need.receive(load, units)
+    :arrived => {
+      // allow(slow-guard): the call reads all of the need's lots anyway.
+      @need.receive(load, units)
+      @shares.subtract(in_kits)
+    }
     :lost => {
       // allow(slow-guard): so does this one.
       @need.lose(load, units)

@@ -8,6 +8,7 @@ fn report_of(lines: [Text]) -> Report {
   var setup = sample_setup()
   setup.kits["family"] = Map.of_pairs([("soap", 3)])
   setup.substitutes.push(Substitute { item: "blanket", wanted: "soap" })
+  setup.substitutes.push(Substitute { item: "soap", wanted: "bucket" })
   relief.reconcile(setup, log_of(lines.map(line => line[..])), day(99))
 }
 
@@ -100,6 +101,32 @@ test "goods that were sent loose come off no share" {
   expect messages(report) == ["c: leaves out the request for soap, so 0 soap is a minimum"]
 }
 
+test "kits that an entry doesn't list go in the order of their names" {
+  report = report_of([
+    "r 1 request north hygiene=2 family=2 soap=20",
+    "d 2 dispatch north {each("hygiene=2 family=2", "family=2 hygiene=2")}",
+    "a 3 receipt d soap=7",
+    "l 4 loss d",
+    "c 5 count north soap=0",
+  ])
+
+  expect amounts(report, "soap") == (7, 20, 9)
+  expect messages(report) == [leaves_out_kit]
+}
+
+test "listed kits go in the order of their names, when a substitute takes part of the loss" {
+  report = report_of([
+    "r 1 request north hygiene=1 family=1 soap=20 bucket=5",
+    "d 2 dispatch north hygiene=1 family=1 bucket/soap=5",
+    "l 3 loss d {each("hygiene=1 family=1", "family=1 hygiene=1")}",
+    "a 4 receipt d",
+    "c 5 count north soap=0",
+  ])
+
+  expect amounts(report, "soap") == (5, 20, 3)
+  expect messages(report) == ["c: leaves out the request for family, so 0 soap is a minimum"]
+}
+
 // The rest follows the kits as the site would, with neither the library's rules nor the models'.
 
 // `awaited` is the soap that was asked for in this kit and hasn't come in one. `lacked` is the
@@ -127,7 +154,7 @@ fn some_message(edit rng: Rng, edit kits: List<Kit>, today: Int) -> List<Text> {
 }
 
 // Kits travel with loose soap and a substitute. Some are lost, and the rest arrive in two parts, of
-// which the first is listed under any names.
+// which the first is listed under any names. There are buckets enough to list any soap as kits.
 fn some_delivery(edit rng: Rng, edit kits: List<Kit>, today: Int) -> List<Text> {
   var arriving = rng.below(8)
   lost_loose = rng.below(4)
@@ -144,7 +171,7 @@ fn some_delivery(edit rng: Rng, edit kits: List<Kit>, today: Int) -> List<Text> 
   as_loose = rng.below(arriving + 1)
   named = kits[rng.below(kits.size)]
   [
-    "d{today} {today} dispatch north {sent}",
+    "d{today} {today} dispatch north {sent} bucket={arriving}",
     "l{today} {today} loss d{today} {lost}",
     "a{today} {today} receipt d{today} soap={as_loose} {named.name}={(arriving - as_loose) / named.soap}",
     "b{today} {today} receipt d{today}",

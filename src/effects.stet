@@ -15,7 +15,8 @@ spec fn Ledger.has_applied(self, before: Ledger, catalog: Catalog, entry: Entry)
     :approval(approved) => @has_decided(before, catalog, approved, :approve)
     :decline(declined) => @has_decided(before, catalog, declined, :decline)
     :withdrawal(withdrawn) => @has_decided(before, catalog, withdrawn, :withdraw)
-    :dispatch(dispatch) => @has_dispatched(before, catalog, dispatch)
+    :dispatch(dispatch) =>
+      @has_dispatched(before, catalog, dispatch) and @has_packed(catalog, entry.id, dispatch)
     :receipt(settlement) => @has_settled(before, catalog, settlement, :arrived)
     :loss(settlement) => @has_settled(before, catalog, settlement, :lost)
   }
@@ -60,8 +61,16 @@ spec fn Ledger.has_dispatched(self, before: Ledger, catalog: Catalog, dispatch: 
   }
 }
 
+// The shipment holds in each kit just what its dispatch lists.
+spec fn Ledger.has_packed(self, catalog: Catalog, id: Text, dispatch: Dispatch) -> Bool {
+  sent = @shipments.get(id) else return false
+  sent.site == dispatch.site and every item: Text, kit: Text {
+    packed_in(sent.parts, item, kit) == units_packed(catalog, dispatch, item, kit)
+  }
+}
+
 // The settlement's goods have come off its shipment, and no other. What they were worth has arrived
-// for that site's needs or been lost to them.
+// for that site's needs or been lost to them, and what arrived from a kit has come off its share.
 spec fn Ledger.has_settled(
   self,
   before: Ledger,
@@ -76,12 +85,24 @@ spec fn Ledger.has_settled(
     and (every other: Text {
       other == id or @shipments.get(other) == before.shipments.get(other)
     })
-    and every site: Text, item: Text {
+    and (every site: Text, item: Text {
       @account(site, item).is_after_settlement(
         before.account(site, item),
         outcome,
         if site == was.site {
           due_in(was.parts, item, none) - due_in(now.parts, item, none)
+        } else {
+          0
+        },
+      )
+    })
+    and every site: Text, item: Text, name: Text {
+      @account(site, item).has_settled_as(
+        before.account(site, item),
+        outcome,
+        name,
+        if site == was.site {
+          packed_in(was.parts, item, name) - packed_in(now.parts, item, name)
         } else {
           0
         },
@@ -134,7 +155,7 @@ spec fn Change.is_decision(self, catalog: Catalog, about: SiteGoods, decision: D
 
   @after.is_after_decision(@before, decision, catalog.units(about.goods, @item))
     and (decision is not :withdraw or every name: Text {
-      @after.has_withdrawn_as(@before, name, catalog.units_as(about.goods, name, @item) else 0)
+      @after.has_lowered_share(@before, name, catalog.units_as(about.goods, name, @item) else 0)
     })
 }
 
@@ -147,6 +168,12 @@ spec fn units_sent(catalog: Catalog, dispatch: Dispatch, wanted: Text) -> Int {
     } else {
       0
     }
+}
+
+// The units of `item` that a dispatch sends in one kit. Loose goods and substitutes are in none.
+spec fn units_packed(catalog: Catalog, dispatch: Dispatch, item: Text, kit: Text) -> Int {
+  goods = dispatch.goods else return 0
+  if kit == item { 0 } else { catalog.units_as(goods, kit, item) else 0 }
 }
 
 spec fn worth_of(catalog: Catalog, goods: Goods, wanted: Text) -> Int {

@@ -3,8 +3,8 @@ import json { Json }
 import ./account { Account, Decision }
 import ./entries { Dispatch, Entry, Event, Settlement, SiteGoods }
 import ./lots { Load, Quantity, end_of_time }
-import ./setup { Catalog, Goods, Problem, Substitute }
-import ./shipment { Outcome, Part, Settled, Shipment, due_in, units_in }
+import ./setup { Amount, Catalog, Goods, Problem, Substitute }
+import ./shipment { Outcome, Part, Settled, Shipment, due_in, kit_units_in, packed_in, units_in }
 
 part effects
 
@@ -234,6 +234,7 @@ fn Ledger.decide(edit self, catalog: Catalog, entry: Entry, about: SiteGoods, de
 // A dispatch beyond the need isn't refused either, since the goods have left.
 fn Ledger.dispatch(edit self, catalog: Catalog, entry: Entry, dispatch: Dispatch) {
   claim if succeeds { @has_dispatched(old self, catalog, dispatch) }
+  claim if succeeds { @has_packed(catalog, entry.id, dispatch) }
 
   claim if succeeds
       and (old self).is_consistent()
@@ -258,7 +259,7 @@ fn Ledger.dispatch(edit self, catalog: Catalog, entry: Entry, dispatch: Dispatch
   catalog.check_site(dispatch.site)
   var parts = List<Part>()
   lines = manifest(catalog, dispatch)
-  for at, (rate, quantity) in lines {
+  for at, Line { rate, quantity, in_kits } in lines {
     invariant every site: Text, item: Text {
       @change(old self, site, item)
         .is_dispatch(if site == dispatch.site { units_listed(lines[..at], item) } else { 0 })
@@ -276,7 +277,11 @@ fn Ledger.dispatch(edit self, catalog: Catalog, entry: Entry, dispatch: Dispatch
           == (old self).account(site, item).need.aboard(load)
     }
 
-    part = Part.new(rate, @next_load, quantity)
+    invariant every item: Text, kit: Text {
+      packed_in(parts, item, kit) == kit_units_listed(lines[..at], item, kit)
+    }
+
+    part = Part.new(rate, @next_load, quantity, in_kits)
     @next_load += 1
 
     units = part.expected()
@@ -297,19 +302,32 @@ fn Ledger.dispatch(edit self, catalog: Catalog, entry: Entry, dispatch: Dispatch
   @shipments[entry.id] = Shipment { site: dispatch.site, parts }
 }
 
-spec fn units_listed(lines: [(Substitute, Quantity)], wanted: Text) -> Int {
-  lines.sum(((rate, quantity)) => if rate.wanted == wanted { rate.worth(quantity) } else { 0 })
+// The goods of one item that a dispatch sends for one need, and how many of them are in each kit.
+data Line { rate: Substitute, quantity: Quantity, in_kits: Amount = Amount.new() }
+
+spec fn units_listed(lines: [Line], wanted: Text) -> Int {
+  lines.sum(line => if line.rate.wanted == wanted { line.rate.worth(line.quantity) } else { 0 })
+}
+
+spec fn kit_units_listed(lines: [Line], wanted: Text, kit: Text) -> Int {
+  lines.sum(line => if line.rate.wanted == wanted { line.in_kits.under(kit) } else { 0 })
 }
 
 // Lists a dispatch's items, each with the need that it's for. Substitutes come last.
-fn manifest(catalog: Catalog, dispatch: Dispatch) -> List<(Substitute, Quantity)> {
+fn manifest(catalog: Catalog, dispatch: Dispatch) -> List<Line> {
   claim if succeeds {
     every wanted: Text {
       units_listed(result, wanted) == units_sent(catalog, dispatch, wanted)
     }
   }
 
-  var lines = List<(Substitute, Quantity)>()
+  claim if succeeds {
+    every item: Text, kit: Text {
+      kit_units_listed(result, item, kit) == units_packed(catalog, dispatch, item, kit)
+    }
+  }
+
+  var lines = List<Line>()
   if dispatch.goods is some(goods) {
     amounts = catalog.unpack(goods)
     for item, amount in amounts {
@@ -318,7 +336,13 @@ fn manifest(catalog: Catalog, dispatch: Dispatch) -> List<(Substitute, Quantity)
           == if _rest.has(wanted) { 0 } else { catalog.units(goods, wanted) }
       }
 
-      lines.push((Substitute { item, wanted: item }, amount.quantity))
+      invariant every wanted: Text, kit: Text {
+        kit_units_listed(lines, wanted, kit)
+          == if _rest.has(wanted) { 0 } else { units_packed(catalog, dispatch, wanted, kit) }
+      }
+
+      rate = Substitute { item, wanted: item }
+      lines.push(Line { rate, quantity: amount.quantity, in_kits: amount.without(item) })
     }
   }
 
@@ -342,7 +366,7 @@ fn manifest(catalog: Catalog, dispatch: Dispatch) -> List<(Substitute, Quantity)
             }
       }
 
-      lines.push((catalog.substitute(item, wanted), quantity))
+      lines.push(Line { rate: catalog.substitute(item, wanted), quantity })
     }
   }
 
@@ -358,7 +382,7 @@ fn Ledger.settle(edit self, catalog: Catalog, settlement: Settlement, outcome: O
   if sent.is_settled() and not settlement.lists_only_zeros() { fail Reason.already_settled(id) }
 
   settled = unload(edit sent, catalog, settlement.goods, outcome)
-  for at, Settled { wanted, load, units } in settled {
+  for at, Settled { wanted, load, units, in_kits } in settled {
     invariant every site: Text, item: Text {
       @account(site, item).is_after_settlement(
         (old self).account(site, item),
@@ -377,8 +401,17 @@ fn Ledger.settle(edit self, catalog: Catalog, settlement: Settlement, outcome: O
       @account(site, item).need.aboard(part) <= (old self).account(site, item).need.aboard(part)
     }
 
+    invariant every site: Text, item: Text, name: Text {
+      @account(site, item).has_settled_as(
+        (old self).account(site, item),
+        outcome,
+        name,
+        if site == sent.site { kit_units_in(settled[..at], item, name) } else { 0 },
+      )
+    }
+
     edit account = @accounts.get((sent.site, wanted)) else panic("its dispatch opened the account")
-    account.settle(outcome, load, units)
+    account.settle(outcome, load, units, in_kits)
   }
 }
 
@@ -402,7 +435,7 @@ fn unload(
         == (old sent).aboard(other) - if _rest.has(other) { 0 } else { catalog.units(goods, other) }
     }
 
-    settled.append(sent.settle(outcome, item, amount.quantity))
+    settled.append(sent.settle(outcome, item, amount))
   }
 
   // Spare goods cover whatever reopens first, so the order has to be the shipment's own, as it is

@@ -14,6 +14,8 @@ pub data LogModel {
   setup: Setup,
   accounts: Map<(Text, Text), ModelAccount> = Map(),
   cargo: List<Cargo> = [],
+  // By shipment and item, the name in the dispatch's `goods` of each unit that is still aboard.
+  labels: Map<(Text, Text), List<Text>> = Map(),
   accepted: List<Entry> = [],
   notices: List<Text> = [],
 }
@@ -124,7 +126,11 @@ fn LogModel.decide(edit self, id: Str, about: SiteGoods, verb: Str) {
 fn LogModel.dispatch(edit self, id: Str, dispatch: Dispatch) {
   var loads = List<(Text, Text, Truck)>()
   if dispatch.goods is some(goods) {
-    for (item, sent) in items_in(@setup, goods) { loads.push((item, item, Truck { sent })) }
+    for (item, sent) in items_in(@setup, goods) {
+      loads.push((item, item, Truck { sent }))
+      @labels[(id, item)] =
+        goods.keys().flat_map(name => List.filled(goods[name] * per_name(@setup, name, item), name))
+    }
   }
 
   for wanted, goods in dispatch.in_place_of {
@@ -166,7 +172,7 @@ fn LogModel.settle(edit self, settlement: Settlement, is_loss: Bool) fails Fault
   }
 
   goods = settlement.goods else {
-    for cargo in aboard { @unload(cargo, is_loss, @goods_aboard(cargo)) }
+    for cargo in aboard { @unload(cargo, is_loss, @goods_aboard(cargo), none) }
     return
   }
 
@@ -183,9 +189,29 @@ fn LogModel.settle(edit self, settlement: Settlement, is_loss: Bool) fails Fault
     if left > 0 { fail :not_aboard }
   }
 
-  for at, cargo in aboard { @unload(cargo, is_loss, shares[at]) }
+  for at, cargo in aboard { @unload(cargo, is_loss, shares[at], goods) }
 }
 
-fn LogModel.unload(edit self, cargo: Cargo, is_loss: Bool, goods: Int) {
-  @accounts[(cargo.site, cargo.wanted)].need.settle(is_loss, cargo.truck, goods)
+fn LogModel.unload(edit self, cargo: Cargo, is_loss: Bool, goods: Int, listed: Goods?) {
+  edit account = @accounts[(cargo.site, cargo.wanted)]
+  account.need.settle(is_loss, cargo.truck, goods)
+  item = cargo.item
+  if item != cargo.wanted { return }
+
+  edit labels = @labels[(cargo.shipment, item)]
+  var taken = List<Text>()
+  for _ in 0..goods {
+    listed_kits = labels.filter(name => {
+      most = (listed?.get(name) else 0) * per_name(@setup, name, item)
+      name != item and taken.count(other => other == name) < most
+    })
+
+    label: Text = listed_kits.min() else if labels.has(item) { item } else { labels.sorted()[0] }
+    _ = labels.remove(labels.find(label) else panic("it's one of them"))
+    taken.push(label)
+  }
+
+  for name, edit asked in account.asked_as {
+    if not is_loss and name != item { asked = max(asked - taken.count(label => label == name), 0) }
+  }
 }

@@ -159,7 +159,38 @@ pub type Amount {
 }
   claim @by_name.values().sum() == @quantity
 
-pub spec fn Amount.under(self, name: Text) -> Int { @by_name.get(name) else 0 }
+pub fn Amount.new() -> Amount { Amount {} }
+
+pub fn Amount.under(self, name: Text) -> Quantity { @by_name.get(name) else 0 }
+
+pub fn Amount.without(take self, name: Text) -> Amount {
+  claim result.quantity == (old self).quantity - (old self).under(name)
+  claim every other: Text {
+    result.under(other) == if other == name { 0 } else { (old self).under(other) }
+  }
+
+  @quantity -= @by_name.swap_remove(name) else 0
+  self
+}
+
+// Moves up to `most` of what is under one name to another amount.
+pub fn Amount.move_to(edit self, edit other: Amount, name: Text, most: Quantity) {
+  spec moved = min((old self).under(name), most)
+
+  claim @quantity == old @quantity - moved and other.quantity == (old other).quantity + moved
+  claim every any_name: Text {
+    @under(any_name) == (old self).under(any_name) - (if any_name == name { moved } else { 0 })
+      and other.under(any_name)
+        == (old other).under(any_name) + if any_name == name { moved } else { 0 }
+  }
+
+  units = min(@under(name), most)
+  if units == 0 { return }
+  @by_name[name] -= units
+  @quantity -= units
+  other.by_name.get_or_insert(name, 0) += units
+  other.quantity += units
+}
 
 // How many of `item` the goods have under one name, or none if they don't name it that way.
 pub spec fn Catalog.units_as(self, goods: Goods, name: Text, item: Text) -> Int? {

@@ -1,6 +1,6 @@
 // What is physically in a shipment, and what that is worth to the needs that it was sent for.
 import ./lots { Load, Quantity }
-import ./setup { Problem, Substitute }
+import ./setup { Amount, Problem, Substitute }
 
 pub type Outcome = arrived | lost
 
@@ -12,22 +12,29 @@ pub type Part {
   sent: Quantity,
   arrived: Quantity = 0,
   lost: Quantity = 0,
+  // The goods still aboard that were dispatched in each kit. The others are loose.
+  pub readonly in_kits: Amount,
 }
-  claim @arrived + @lost <= @sent
+  claim @arrived + @lost + @in_kits.quantity <= @sent
+  // Goods in kits are worth one unit each.
+  claim @in_kits.quantity == 0 or @rate.quantity == @rate.replaces == 1
 
-pub fn Part.new(take rate: Substitute, load: Load, sent: Quantity) -> Part {
+pub fn Part.new(take rate: Substitute, load: Load, sent: Quantity, take in_kits: Amount) -> Part {
+  require in_kits.quantity <= sent
+  require in_kits.quantity == 0 or rate.quantity == rate.replaces == 1
   claim if succeeds {
     result.rate == rate
       and result.load == load
       and result.due() == rate.worth(sent)
       and result.aboard() == sent
+      and identical(result.in_kits, in_kits)
   }
 
   if sent.mul_div(rate.replaces, rate.quantity, :floor) is none {
     fail Problem.too_many(rate.wanted)
   }
 
-  Part { rate, load, sent }
+  Part { rate, load, sent, in_kits }
 }
 
 // The goods that have neither arrived nor been lost, and the wanted units that they'll make up.
@@ -52,20 +59,53 @@ pub fn Part.expected(self) -> Quantity {
   worth(@rate, @sent - @lost) - worth(@rate, @arrived)
 }
 
-// Returns how many wanted units have now arrived or been lost.
-fn Part.settle(edit self, outcome: Outcome, goods: Quantity) -> Quantity {
+// Takes `goods` from the kits that are listed, then from the `loose` ones, and then from any kit.
+// Returns those that came from kits.
+fn take_from_kits(
+  edit in_kits: Amount,
+  loose: Quantity,
+  goods: Quantity,
+  listed: Amount,
+) -> Amount {
+  require goods - loose <= in_kits.quantity
+  claim goods - loose <= result.quantity <= goods
+  claim in_kits.quantity + result.quantity == (old in_kits).quantity
+  claim every kit: Text {
+    in_kits.under(kit) + result.under(kit) == (old in_kits).under(kit)
+  }
+
+  kits = in_kits.by_name.keys().sorted()
+  var taken = Amount.new()
+  for kit in kits {
+    in_kits.move_to(edit taken, kit, min(listed.under(kit), goods - taken.quantity))
+  }
+
+  from_kits = max(taken.quantity, goods - loose)
+  for kit in kits { in_kits.move_to(edit taken, kit, from_kits - taken.quantity) }
+  taken
+}
+
+// `goods` is this part's portion of what an entry takes, and `listed` is how the entry names it
+// all.
+fn Part.settle(edit self, outcome: Outcome, goods: Quantity, listed: Amount) -> Settled {
   require goods <= @unsettled()
   claim @rate == old @rate and @load == old @load and @sent == old @sent
   claim @lost == old @lost + if outcome is :lost { goods } else { 0 }
-  claim @aboard() == (old self).aboard() - goods and @due() == (old self).due() - result
+  claim @aboard() == (old self).aboard() - goods and @due() == (old self).due() - result.units
+  claim result.wanted == @rate.wanted and result.load == @load
+  claim every kit: Text {
+    @in_kits.under(kit) + result.in_kits.under(kit) == (old @in_kits).under(kit)
+  }
 
   before = @expected()
+  loose = @unsettled() - @in_kits.quantity
+  in_kits = take_from_kits(edit @in_kits, loose, goods, listed)
   match outcome {
     :arrived => @arrived += goods
     :lost => @lost += goods
   }
 
-  before - @expected()
+  Settled { wanted: @rate.wanted, load: @load, units: before - @expected(), in_kits }
 }
 
 pub data Shipment { site: Text, parts: List<Part> }
@@ -84,8 +124,14 @@ pub spec fn due_in(parts: [Part], wanted: Text, load: Load?) -> Int {
   })
 }
 
-// What a receipt or a loss comes to for one need, in that need's units.
-pub data Settled { wanted: Text, load: Load, units: Quantity }
+// The units of `wanted` that some parts still hold in one kit.
+pub spec fn packed_in(parts: [Part], wanted: Text, kit: Text) -> Int {
+  parts.sum(part => if part.rate.wanted == wanted { part.in_kits.under(kit) } else { 0 })
+}
+
+// What a receipt or a loss comes to for one need, in that need's units, and how many of those were
+// dispatched in each kit.
+pub data Settled { wanted: Text, load: Load, units: Quantity, in_kits: Amount }
 
 pub spec fn units_in(settled: [Settled], wanted: Text, load: Load?) -> Int {
   claim result >= 0
@@ -97,12 +143,23 @@ pub spec fn units_in(settled: [Settled], wanted: Text, load: Load?) -> Int {
   })
 }
 
+pub spec fn kit_units_in(settled: [Settled], wanted: Text, kit: Text) -> Int {
+  claim result >= 0
+
+  settled.sum(one => if one.wanted == wanted { one.in_kits.under(kit) } else { 0 })
+}
+
 // The shipment is now short of just the units that are in `settled`.
 pub spec fn Shipment.has_given_up(self, before: Shipment, settled: [Settled]) -> Bool {
-  @site == before.site and every wanted: Text, load: Load? {
-    due_in(@parts, wanted, load) + units_in(settled, wanted, load)
-      == due_in(before.parts, wanted, load)
-  }
+  @site == before.site
+    and (every wanted: Text, load: Load? {
+      due_in(@parts, wanted, load) + units_in(settled, wanted, load)
+        == due_in(before.parts, wanted, load)
+    })
+    and every wanted: Text, kit: Text {
+      packed_in(@parts, wanted, kit) + kit_units_in(settled, wanted, kit)
+        == packed_in(before.parts, wanted, kit)
+    }
 }
 
 pub data NotAboard { item: Text, aboard: Quantity }
@@ -110,14 +167,16 @@ pub data NotAboard { item: Text, aboard: Quantity }
 // Settles goods as they were counted, by their own name. If an item was sent for several needs,
 // what arrives serves the first parts and what is lost comes off the last ones, so the order of a
 // receipt and a loss makes no difference.
-pub fn Shipment.settle(edit self, outcome: Outcome, item: Str, goods: Quantity) -> List<Settled> {
-  claim fails == (goods > (old self).aboard(item))
+pub fn Shipment.settle(edit self, outcome: Outcome, item: Str, listed: Amount) -> List<Settled> {
+  claim fails == (listed.quantity > (old self).aboard(item))
   claim if succeeds { @has_given_up(old self, result) }
   claim if succeeds {
     every other: Text {
-      @aboard(other) == (old self).aboard(other) - if other == item { goods } else { 0 }
+      @aboard(other) == (old self).aboard(other) - if other == item { listed.quantity } else { 0 }
     }
   }
+
+  goods = listed.quantity
 
   // The sum isn't bounded by an Int, since each part may be for another need.
   aboard = @parts.sum(part => i128(if part.rate.item == item { part.unsettled() } else { 0 }))
@@ -140,8 +199,7 @@ pub fn Shipment.settle(edit self, outcome: Outcome, item: Str, goods: Quantity) 
     if part.rate.item != item { continue }
     share = min(left, part.unsettled())
     left -= share
-    units = part.settle(outcome, share)
-    settled.push(Settled { wanted: part.rate.wanted, load: part.load, units })
+    settled.push(part.settle(outcome, share, listed))
   }
 
   settled
@@ -157,8 +215,7 @@ pub fn Shipment.settle_rest(edit self, outcome: Outcome) -> List<Settled> {
     invariant @has_given_up(old self, settled)
     invariant every done in @parts[..at] { done.aboard() == 0 }
 
-    units = part.settle(outcome, part.unsettled())
-    settled.push(Settled { wanted: part.rate.wanted, load: part.load, units })
+    settled.push(part.settle(outcome, part.unsettled(), Amount.new()))
   }
 
   settled

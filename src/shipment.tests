@@ -1,12 +1,24 @@
+import ./samples { sample_setup }
+import ./setup { Catalog }
+
 // Four tarps as themselves, and seven in place of tents at two for one.
 fn tarps() -> Shipment {
   Shipment {
     site: "north",
     parts: [
-      Part.new(Substitute { item: "tarp", wanted: "tarp" }, 0, 4),
-      Part.new(Substitute { item: "tarp", quantity: 2, wanted: "tent" }, 1, 7),
+      Part.new(Substitute { item: "tarp", wanted: "tarp" }, 0, 4, Amount.new()),
+      Part.new(Substitute { item: "tarp", quantity: 2, wanted: "tent" }, 1, 7, Amount.new()),
     ],
   }
+}
+
+fn Shipment.settle_loose(
+  edit self,
+  outcome: Outcome,
+  item: Text,
+  goods: Quantity,
+) -> List<Settled> {
+  @settle(outcome, item, Catalog.new(sample_setup()).unpack(Map.of_pairs([(item, goods)]))[item])
 }
 
 fn units(settled: [Settled]) -> List<Int> {
@@ -16,8 +28,8 @@ fn units(settled: [Settled]) -> List<Int> {
 test "substitutes that arrive one at a time add up to whole units" {
   var shipment = tarps()
   expect shipment.parts[1].expected() == 3
-  expect units(shipment.settle(:arrived, "tarp", 5)) == [4, 0]
-  expect units(shipment.settle(:arrived, "tarp", 1)) == [0, 1]
+  expect units(shipment.settle_loose(:arrived, "tarp", 5)) == [4, 0]
+  expect units(shipment.settle_loose(:arrived, "tarp", 1)) == [0, 1]
   expect not shipment.is_settled()
   expect units(shipment.settle_rest(:arrived)) == [0, 2]
   expect shipment.is_settled()
@@ -25,20 +37,20 @@ test "substitutes that arrive one at a time add up to whole units" {
 
 test "losing half of a pair loses the whole unit, and losing the odd one loses none" {
   var shipment = tarps()
-  expect units(shipment.settle(:lost, "tarp", 1)) == [0, 0]
-  expect units(shipment.settle(:lost, "tarp", 1)) == [0, 1]
+  expect units(shipment.settle_loose(:lost, "tarp", 1)) == [0, 0]
+  expect units(shipment.settle_loose(:lost, "tarp", 1)) == [0, 1]
   expect units(shipment.settle_rest(:lost)) == [4, 2]
 }
 
 test "more can't be settled than is aboard" {
   var shipment = tarps()
-  _ = shipment.settle(:lost, "tarp", 1)
-  expect shipment.settle(:arrived, "tarp", 11) fails NotAboard { item: "tarp", aboard: 10 }
-  expect shipment.settle(:arrived, "tent", 1) fails NotAboard { item: "tent", aboard: 0 }
+  _ = shipment.settle_loose(:lost, "tarp", 1)
+  expect shipment.settle_loose(:arrived, "tarp", 11) fails NotAboard { item: "tarp", aboard: 10 }
+  expect shipment.settle_loose(:arrived, "tent", 1) fails NotAboard { item: "tent", aboard: 0 }
   expect units(shipment.settle_rest(:arrived)) == [4, 3]
 }
 
 test "a substitute that is worth more than can be held is refused" {
   rate = Substitute { item: "tent", wanted: "tarp", replaces: 2 }
-  expect Part.new(rate, 0, Int.max_value()) fails Problem.too_many("tarp")
+  expect Part.new(rate, 0, Int.max_value(), Amount.new()) fails Problem.too_many("tarp")
 }
