@@ -73,6 +73,14 @@ pub fn Account.count(edit self, item: Str, at: Moment, amount: Amount) -> List<T
     }
   }
 
+  // A count is exact once the names that it leaves out have no share, and it cancels none that do.
+  claim if succeeds and result.is_empty() { @need.lacking() == amount.quantity }
+  claim if succeeds {
+    every name in result {
+      @need.lacking() >= min((old self).share(name), (old @need).lacking())
+    }
+  }
+
   outstanding = @need.lots.total(:any_stage)
   check_room(@need, item, max(amount.quantity - outstanding, 0))
   @shares.forget(amount)
@@ -177,6 +185,7 @@ pub spec fn Account.is_after_settlement(
       and @need.declined == was.declined
       and @need.withdrawn == was.withdrawn
       and @need.lacking() == max(was.lacking() - units, 0)
+      and @need.outstanding() == max(was.outstanding() - units, 0)
       and every date: Int {
         was.lacking_by(date) - units <= @need.lacking_by(date) <= was.lacking_by(date)
           and @need.declined_by(date) <= was.declined_by(date)

@@ -353,6 +353,10 @@ fn manifest(catalog: Catalog, dispatch: Dispatch) -> List<Line> {
           - if _rest.get(other) is some(later) { worth_of(catalog, later, other) } else { 0 }
     }
 
+    invariant every other: Text, kit: Text {
+      kit_units_listed(lines, other, kit) == units_packed(catalog, dispatch, other, kit)
+    }
+
     spec earlier = lines
     for item, quantity in goods {
       invariant every other: Text {
@@ -364,6 +368,10 @@ fn manifest(catalog: Catalog, dispatch: Dispatch) -> List<Line> {
             } else {
               0
             }
+      }
+
+      invariant every other: Text, kit: Text {
+        kit_units_listed(lines, other, kit) == units_packed(catalog, dispatch, other, kit)
       }
 
       lines.push(Line { rate: catalog.substitute(item, wanted), quantity })

@@ -161,7 +161,15 @@ pub type Amount {
 
 pub fn Amount.new() -> Amount { Amount {} }
 
-pub fn Amount.under(self, name: Text) -> Quantity { @by_name.get(name) else 0 }
+pub fn Amount.under(self, name: Text) -> Quantity {
+  claim result <= @quantity
+
+  @by_name.get(name) else 0
+}
+
+pub proof fn is_under_some_name(amount: Amount) {
+  claim amount.quantity == 0 or any name, _ in amount.by_name { amount.under(name) > 0 }
+}
 
 pub fn Amount.without(take self, name: Text) -> Amount {
   claim result.quantity == (old self).quantity - (old self).under(name)

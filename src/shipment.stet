@@ -74,14 +74,54 @@ fn take_from_kits(
     in_kits.under(kit) + result.under(kit) == (old in_kits).under(kit)
   }
 
+  // A kit gives less than is listed of it only if other listed kits make up all of the goods. It
+  // gives more only once the loose goods have run out.
+  claim every kit: Text {
+    result.under(kit) >= min(listed.under(kit), (old in_kits).under(kit))
+      or (result.quantity == goods
+        and every other: Text { result.under(other) <= listed.under(other) })
+  }
+
+  claim every kit: Text {
+    result.under(kit) <= listed.under(kit) or result.quantity == goods - loose
+  }
+
   kits = in_kits.by_name.keys().sorted()
   var taken = Amount.new()
-  for kit in kits {
+  for at, kit in kits {
+    invariant taken.quantity <= goods
+    invariant every other: Text {
+      in_kits.under(other) + taken.under(other) == (old in_kits).under(other)
+    }
+
+    invariant every other: Text {
+      taken.under(other) <= if kits[..at].has(other) { listed.under(other) } else { 0 }
+    }
+
+    invariant taken.quantity == goods or every done in kits[..at] {
+      taken.under(done) == min(listed.under(done), (old in_kits).under(done))
+    }
+
+    prove kits.count(other => other == kit) == 1
+    prove not kits[..at].has(kit)
     in_kits.move_to(edit taken, kit, min(listed.under(kit), goods - taken.quantity))
   }
 
   from_kits = max(taken.quantity, goods - loose)
-  for kit in kits { in_kits.move_to(edit taken, kit, from_kits - taken.quantity) }
+  spec as_listed = taken
+  for at, kit in kits {
+    invariant as_listed.quantity <= taken.quantity <= from_kits
+    invariant every other: Text {
+      0 <= taken.under(other) - as_listed.under(other) <= taken.quantity - as_listed.quantity
+    }
+
+    invariant taken.quantity == from_kits or every done in kits[..at] { in_kits.under(done) == 0 }
+
+    in_kits.move_to(edit taken, kit, from_kits - taken.quantity)
+  }
+
+  prove taken.quantity == from_kits or every kit: Text { in_kits.under(kit) == 0 }
+  proof setup.is_under_some_name(in_kits)
   taken
 }
 
@@ -132,6 +172,7 @@ pub spec fn packed_in(parts: [Part], wanted: Text, kit: Text) -> Int {
 // What a receipt or a loss comes to for one need, in that need's units, and how many of those were
 // dispatched in each kit.
 pub data Settled { wanted: Text, load: Load, units: Quantity, in_kits: Amount }
+  where in_kits.quantity <= units
 
 pub spec fn units_in(settled: [Settled], wanted: Text, load: Load?) -> Int {
   claim result >= 0
