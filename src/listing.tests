@@ -30,12 +30,32 @@ fn some_entries(edit rng: Rng) -> List<(Text, List<Text>)> {
   entries
 }
 
+// Soap travels loose, in two kits and in place of buckets. Part of it arrives, part is lost, and
+// then the site counts all but one of the names, which shows what is left of that one's share.
+fn some_kit_entries(edit rng: Rng) -> List<(Text, List<Text>)> {
+  plan: List<(Str, Str, Int, Int)> = [
+    ("r 1 request north", "soap hygiene family bucket", 0, 9),
+    ("d 2 dispatch north", "soap hygiene family bucket/soap", 4, 5),
+    ("a 10 receipt d", "soap hygiene family", 0, 2),
+    ("l 11 loss d", "soap hygiene family", 0, 1),
+    ("b 12 receipt d", "", 0, 0),
+    ("c 13 count north", "soap hygiene", 0, 1),
+  ]
+
+  plan.map(((words, names, least, most)) => {
+    ("{words}", names.words().map(name => "{name}={least + rng.below(most - least + 1)}"))
+  })
+}
+
 test "no balance depends on the order in which goods are listed" {
   var setup = sample_setup(), rng = random.new(each(0..200))
   setup.substitutes.push(Substitute { item: "blanket", wanted: "tent" })
+  setup.substitutes.push(Substitute { item: "soap", wanted: "bucket" })
+  setup.kits["family"] = Map.of_pairs([("soap", 3)])
+  entries = if each(false, true) { some_kit_entries(edit rng) } else { some_entries(edit rng) }
 
   var lines = List<Text>(), shuffled = List<Text>()
-  for (words, goods) in some_entries(edit rng) {
+  for (words, goods) in entries {
     // The order of a dispatch's substitutes does have a meaning, which NOTES.md gives.
     var loose = goods.filter(word => not word.has('/'))
     rng.shuffle(edit loose)

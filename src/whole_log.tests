@@ -153,3 +153,24 @@ test "the report agrees with that model on long logs, which meet every notice an
     expect met.any(line => line.contains(words))
   }
 }
+
+// The logs above seldom settle a shipment that holds one item under several names.
+test "the report agrees with that model when kits and loose goods travel together" (seed: u64) {
+  setup = json.decode_strict<Setup>(busy_setup)
+  overlapping: List<Text> = ["soap", "hygiene", "family", "tarp"]
+  var rng = random.new(seed), lines = List<Text>()
+  for today in 0..3 {
+    var sent = overlapping.map(name => "{name}={rng.below(5)}")
+    rng.shuffle(edit sent)
+    lines.push("r{today} {today} request north soap=9 hygiene=3 family=3 tarp=9")
+    lines.push("d{today} {today} dispatch north {sent.join(" ")} tent/tarp={rng.below(4)}")
+    for number in 0..3 {
+      kind = pick(edit rng, ["receipt", "loss"])
+      lines.push("s{today}.{number} {today} {kind} d{today} {some_goods(edit rng, overlapping, 4)}")
+      _ = expect_agreement(setup, lines, today) catch _ { _ = lines.pop() }
+    }
+
+    lines.push("c{today} {today} count north {some_goods(edit rng, overlapping, 2)}")
+    _ = expect_agreement(setup, lines, today)
+  }
+}
