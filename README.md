@@ -56,6 +56,9 @@ gives whole quantities of items or kits.
 | `dispatch` | `site`, and `goods` or `in_place_of` or both | A shipment left. Its name is the entry's `id`. |
 | `receipt`, `loss` | `shipment`, `goods` | These arrived, or never will. Without `goods`, all the rest did. |
 
+Substitutes are rounded down to whole units in each shipment, with a notice on the dispatch.
+[NOTES.md](NOTES.md) has the finer rules.
+
 ### Kits and loose goods
 A site may ask for an item loose and in kits. Each name has a *share* of the need, and a count that
 leaves a name out doesn't cancel its share. An item that was dispatched in a kit comes off that kit's
@@ -66,8 +69,6 @@ may still have to count both names, the kit and the item, to lower its need.
 One dispatch's `goods` may hold an item under several names. What a receipt or a loss takes of those
 goods comes first from the kits that it lists, up to what it lists and what is left of each. The rest
 comes from the loose item, and then from any kit. In both steps, kits go in sorted order of their names.
-
-[NOTES.md](NOTES.md) has the finer rules.
 
 ## The library
 `reconcile`, in relief.stet, takes a setup, a log and a time, and touches no file or clock. In another
@@ -91,6 +92,10 @@ project, run `stet add THIS_FOLDER aid/relief`, and then:
   its requests were added up, each count only raised that total to its own, and nothing had been sent.
 - **No need outlasts the site's word for it.** A site never lacks more than its shares add up to. A
   request adds to a name's share, a count sets it, a withdrawal lowers it, and nothing else raises it.
+- **Delivered kits close their share.** A shipment leaves with just what its dispatch lists in each
+  kit. What a receipt takes from a kit comes off that kit's share, down to 0. Loose goods, substitutes
+  and lost goods come off no share, though none stays above the whole need. A count is exact if the
+  names that it leaves out have no share, and it never cancels a share that it leaves out.
 - **No age is reset, and none is made up.** A count keeps the oldest units with their dates. It brings
   declined ones back with theirs, and what it adds dates from the count itself. Nothing that a site
   lacks is older than its own requests and counts allow.
@@ -113,8 +118,11 @@ src/effects.stet says what each type of entry does, in the terms that these clai
 begin at a parsed setup and log, and end at the `Report`. They say nothing of a run that panics.
 
 **Only tested:**
-- That a valid log is accepted, and that a bad setup or entry is refused, apart from reused ids and
-  more goods than are aboard.
+- That a valid log is accepted, including a receipt or a loss of 0, and that a bad setup or entry is
+  refused, apart from reused ids and more goods than are aboard.
+- Which of a shipment's kits and loose goods a receipt or a loss takes. The function that chooses is
+  proved to take listed kits, then loose goods, then any kit. What it's given, and the order among
+  kits, are only tested.
 - Which units a dispatch or spare goods cover, which of one date's units a count or a withdrawal
   takes off, and that lost units reopen as approved.
 - How a receipt or a loss is shared when one item went for several needs, and that the order of an
@@ -124,7 +132,7 @@ begin at a parsed setup and log, and end at the `Report`. They say nothing of a 
 Generated logs are compared with a model that follows each unit by itself. They have two sites, kits
 that overlap, substitutes, repeated ids, and entries that are late, at the same time or wrong. The
 built program is run on a log of 120,000 entries. Other logs are set against what the site last said,
-with no model.
+and which of its kits have arrived, with no model.
 
-**Checked at run time:** names, the sizes of quantities, and that a receipt or a loss takes no more
-from a need than its load holds.
+**Checked at run time:** names, the sizes of quantities, that a load's kits hold no more than the load,
+and that a receipt or a loss takes no more from a need than its load holds.
