@@ -14,6 +14,11 @@
    what it lacks, with no notice.
 9. A count of a loose item never cancels what the site still lacks of the kits that it asked for.
 10. The order of the names in an entry's `goods` changes no balance.
+11. What is at risk is exactly how much more would be open if every overdue shipment's remaining goods
+    were logged as lost now.
+12. Due times and delays change nothing in a balance except `at_risk`.
+13. A recovery never changes what a site lacks or how long it has waited, and never brings back more
+    than was lost.
 
 ## Other rules
 - Entries with the same time take effect in the order of the log, whatever their types. So a count
@@ -54,10 +59,20 @@
   serves its own need first, and then the others in the order of the dispatch.
 - Goods count as a substitute only if the dispatch lists them under `in_place_of`.
 - A kit holds only items, and a substitute is one item for another.
-- One bad entry stops the report, such as a receipt for more than was on the way. If goods that were
-  logged as lost turn up, correct the loss in the log.
+- One bad entry stops the report, such as a receipt for more than was on the way.
 - A receipt or a loss whose quantities are all 0 changes nothing and gets no notice, even if its
   shipment has nothing left. Its shipment and names must still be known. Any other receipt or loss for
   a shipment with nothing left is refused, since it may name the wrong shipment.
 - A site is still waiting while its goods travel, so alerts go on until they arrive.
 - Every escalation that is due stays on the report, and not just the highest.
+- A `due` may equal its entry's `at`. A shipment isn't overdue at its due time, but only after it.
+- A delay can give a due time to a shipment that had none. One that came while nothing was left on the
+  way doesn't apply to goods that are recovered later.
+- A shipment is listed, and can be overdue, even if what is left of it is worth no whole unit.
+- If what is left of one item in a shipment, for all its needs together, is too large for a 64-bit
+  number, its dispatch is refused, as any other such total is.
+- A recovery whose quantities are all 0 changes nothing and gets no notice. Any other is refused if
+  nothing of its shipment is still lost.
+- If one item was lost for several needs, a recovery serves its own need first, and then the others in
+  the order of the dispatch. It gets no notice of rounding.
+- Recovered goods keep their dispatch's place among spare goods, of which the earliest are used first.
