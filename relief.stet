@@ -9,11 +9,14 @@ import ./src/entries
 import ./src/ledger { Ledger }
 import ./src/lots
 import ./src/setup as setups { Catalog }
+import ./src/tracking
 
 // What the officer provides.
 pub type Setup = setups.Setup
 pub type Substitute = setups.Substitute
 pub type Escalation = setups.Escalation
+pub type Route = setups.Route
+pub type RouteHours = setups.RouteHours
 pub type Name = setups.Name
 pub type Positive = setups.Positive
 
@@ -34,12 +37,15 @@ pub type Reason = ledger.Reason
 
 // The report.
 pub type Balance = balance.Balance
+pub type ShipmentStatus = tracking.ShipmentStatus
 pub type Notice = ledger.Notice
 
 pub data Report {
   as_of: Moment,
   // The longest wait comes first, and needs that are met come last.
   balances: List<Balance>,
+  // Those with goods left. The earliest due comes first, and those with no due time come last.
+  shipments: List<ShipmentStatus>,
   notices: List<Notice>,
   // How many entries were left out because they're dated after `as_of`.
   later_entries: Int,
@@ -61,7 +67,9 @@ pub fn reconcile(setup: Setup, log: [Entry], as_of: Moment) -> Report fails Prob
   claim if succeeds { result.later_entries == log.count(entry => entry.at > as_of) }
 
   known = known_at(log, as_of)
-  folded = ledger.fold(Catalog.new(setup), known)
+  catalog = Catalog.new(setup)
+  folded = ledger.fold(catalog, known)
+  shipments = tracking.on_the_way(folded.shipments, catalog, as_of)
 
   var balances = List<Balance>()
   for (site, item), account in folded.accounts {
@@ -85,7 +93,13 @@ pub fn reconcile(setup: Setup, log: [Entry], as_of: Moment) -> Report fails Prob
   balances.sort_by(
     row => (row.waiting_since is none, row.waiting_since else as_of, row.site[..], row.item[..])
   )
-  Report { as_of, balances, notices: folded.notices, later_entries: log.size - known.size }
+  Report {
+    as_of,
+    balances,
+    shipments,
+    notices: folded.notices,
+    later_entries: log.size - known.size,
+  }
 }
 
 fn known_at(log: [Entry], as_of: Moment) -> List<Entry> {

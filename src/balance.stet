@@ -36,6 +36,10 @@ pub Balance is Json { writes_null = true }
 
 const micros_per_hour = 3_600_000_000
 
+pub fn whole_hours(since: Moment, now: Moment) -> Int {
+  (now - since).micros().floor_div(micros_per_hour)
+}
+
 // This and `balance_of` aren't methods, since the library exports Balance and not Account.
 pub spec fn is_balance_of(
   row: Balance,
@@ -102,7 +106,7 @@ pub fn balance_of(
 
   lots = account.need.lots
   waiting_since = lots.oldest(:lacking)
-  hours_waited = waiting_since.map(since => (now - since).micros().floor_div(micros_per_hour))
+  hours_waited = waiting_since.map(since => whole_hours(since, now))
   Balance {
     site,
     item,

@@ -18,9 +18,14 @@ pub type Event =
 
 pub data SiteGoods { site: Text, goods: Goods }
 
-// `in_place_of` gives, for a wanted item, the substitutes that were sent for it.
-pub data Dispatch { site: Text, goods: Goods? = none, in_place_of: Map<Text, Goods> = Map() }
-  where goods is not none or in_place_of.size > 0, "a dispatch needs goods or in_place_of"
+// `in_place_of` gives, for a wanted item, the substitutes that were sent for it. Without `due`, the
+// site's route says when the shipment is due.
+pub data Dispatch {
+  site: Text,
+  goods: Goods? = none,
+  in_place_of: Map<Text, Goods> = Map(),
+  due: Moment? = none,
+} where goods is not none or in_place_of.size > 0, "a dispatch needs goods or in_place_of"
 
 // Without `goods`, it's about everything in the shipment that is still on its way.
 pub data Settlement { shipment: Text, goods: Goods? = none }

@@ -12,7 +12,8 @@ pub type Ledger {
   // By site and item.
   pub readonly accounts: Map<(Text, Text), Account> = Map(),
   pub readonly notices: List<Notice> = [],
-  shipments: Map<Text, Shipment> = Map(),
+  // By id, in the order in which they were dispatched.
+  pub readonly shipments: Map<Text, Shipment> = Map(),
   next_load: Load = 0,
   seen: Map<Text, Entry> = Map(),
   // Every entry so far, repeats included, in the order in which they took effect.
@@ -33,6 +34,7 @@ pub type Reason =
   | unknown_shipment(Text)
   | already_settled(Text)
   | not_aboard(item: Text, aboard: Quantity)
+  | due_too_early
 
 pub Refused is Shown {
   fn text(self) -> Text {
@@ -42,6 +44,7 @@ pub Refused is Shown {
       :unknown_shipment(id) => "no shipment '{id}' had been dispatched by then"
       :already_settled(id) => "all of shipment '{id}' had already arrived or been lost"
       :not_aboard(item, aboard) => "the shipment had only {aboard} of '{item}' on the way"
+      :due_too_early => "its 'due' is before its 'at'"
     }
   }
 }
@@ -257,6 +260,7 @@ fn Ledger.dispatch(edit self, catalog: Catalog, entry: Entry, dispatch: Dispatch
   }
 
   catalog.check_site(dispatch.site)
+  due_at = due_time(catalog, entry.at, dispatch)
   var parts = List<Part>()
   lines = manifest(catalog, dispatch)
   for at, Line { rate, quantity, in_kits } in lines {
@@ -299,7 +303,18 @@ fn Ledger.dispatch(edit self, catalog: Catalog, entry: Entry, dispatch: Dispatch
     parts.push(part)
   }
 
-  @shipments[entry.id] = Shipment { site: dispatch.site, parts }
+  @shipments[entry.id] = Shipment { site: dispatch.site, dispatched_at: entry.at, due_at, parts }
+}
+
+fn due_time(catalog: Catalog, left_at: Moment, dispatch: Dispatch) -> Moment? {
+  due = dispatch.due
+    else return catalog.routes.get(dispatch.site).map(route => left_at + 1h * route.hours)
+  check_due(left_at, due)
+  due
+}
+
+fn check_due(at: Moment, due: Moment) {
+  if due < at { fail Reason.due_too_early }
 }
 
 // The goods of one item that a dispatch sends for one need, and how many of them are in each kit.

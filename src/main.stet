@@ -9,7 +9,7 @@ import ./render { render }
 
 // Reports what each site still lacks, how long it has waited and who should be alerted.
 data Options {
-  setup: cli.File,      // sites, items, kits, substitutes and escalation times, as JSON
+  setup: cli.File,      // sites, items, kits, substitutes, escalation times and routes, as JSON
   log: cli.FileOrDash,  // one JSON entry on each line, or - for standard input
   at: time.Timestamp?,  // report as of this time, such as 2027-01-07T12:00:00Z, instead of now
   is_json: Bool,        // print the report as JSON

@@ -2,7 +2,8 @@
 import json
 import ./entries { Dispatch, Entry, Event, Settlement, SiteGoods }
 import ./lots { Quantity }
-import ./setup { Goods, Setup }
+import ../relief { Report }
+import ./setup { Goods, Route, Setup }
 
 pub const setup_json = """
   \{
@@ -25,11 +26,35 @@ pub fn day(number: Int) -> Moment { Moment.epoch() + 24h * number }
 
 // Makes a log from short lines such as "d1 3 dispatch north soap=5 tent/tarp=4": an id, a day, a
 // type, a site or a shipment, and the goods. Before a slash is the item that a substitute is for.
-pub fn log_of(lines: [Str]) -> List<Entry> { lines.map(line => entry_of(line)) }
+// A word such as "due=5" gives a due time.
+pub fn log_of(lines: [Str]) -> List<Entry> { lines.map(line => entry_of(line, day)) }
 
-fn entry_of(line: Str) -> Entry {
+pub fn hour(number: Int) -> Moment { Moment.epoch() + 1h * number }
+
+// Reports at 20:00 on entries e1, e2 and so on, at 01:00, 02:00 and so on. So the lines begin with
+// their type, and give due times in hours. Hilltop has a route, and Riverside has none.
+pub fn evening_report(lines: [Str]) -> Report {
+  setup = Setup {
+    ..sample_setup(),
+    sites: ["Hilltop", "Riverside"],
+    escalations: [],
+    routes: [Route { site: "Hilltop", hours: 10, alert: "transport officer" }],
+  }
+
+  log = List.filled_by(lines.size, at => entry_of("e{at + 1} {at + 1} {lines[at]}", hour))
+  relief.reconcile(setup, log, hour(20))
+}
+
+// Hilltop signs for 6 of 10 tents.
+pub fn after_short_delivery(lines: List<Str>) -> Report {
+  start: List<Str> = ["request Hilltop tent=10", "dispatch Hilltop tent=10", "receipt e2 tent=6"]
+  evening_report(start + lines)
+}
+
+fn entry_of(line: Str, time: fn(Int) -> Moment) -> Entry {
   words = line.words().list()
   var goods = Map<Text, Quantity>(), in_place_of = Map<Text, Goods>()
+  var due: Moment? = none
   for word in words[4..] {
     (name, some(digits)) = word.cut('=') else panic("goods need a quantity")
     quantity = digits.to_int() else panic("a quantity is a number")
@@ -40,6 +65,7 @@ fn entry_of(line: Str) -> Entry {
         sent[item] = quantity
         in_place_of[wanted] = sent
       }
+      ("due", none) => due = time(quantity)
       else => goods[name] = quantity
     }
   }
@@ -51,11 +77,11 @@ fn entry_of(line: Str) -> Entry {
     "approval" => :approval(SiteGoods { site: target, goods })
     "decline" => :decline(SiteGoods { site: target, goods })
     "withdrawal" => :withdrawal(SiteGoods { site: target, goods })
-    "dispatch" => :dispatch(Dispatch { site: target, goods: Goods.of(goods), in_place_of })
+    "dispatch" => :dispatch(Dispatch { site: target, goods: Goods.of(goods), in_place_of, due })
     "receipt" => :receipt(Settlement { shipment: target, goods: Goods.of(goods) })
     "loss" => :loss(Settlement { shipment: target, goods: Goods.of(goods) })
     else => panic("there's no such type of entry")
   }
 
-  Entry.new(words[0], day(words[1].to_int() else panic("a day is a number")), event)
+  Entry.new(words[0], time(words[1].to_int() else panic("a time is a number")), event)
 }

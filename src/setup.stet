@@ -1,5 +1,5 @@
-// What the supply officer provides: the names in use, kit contents, accepted substitutes and
-// escalation times.
+// What the supply officer provides: the names in use, kit contents, accepted substitutes,
+// escalation times and routes.
 import json { Json }
 import ./lots { Quantity }
 
@@ -16,6 +16,7 @@ pub data Setup {
   kits: Map<Text, Map<Text, Positive>> = Map(),
   substitutes: List<Substitute> = [],
   escalations: List<Escalation> = [],
+  routes: List<Route> = [],
 }
 
 // Each `quantity` of `item` is accepted in place of `replaces` of `wanted`.
@@ -39,6 +40,11 @@ pub data Escalation {
   items: List<Text> = [],
 }
 
+pub type RouteHours = Int where 1 <= it <= 8_760
+
+// How long a shipment takes to reach a site, and whom to alert once one is overdue.
+pub data Route { site: Text, hours: RouteHours, alert: Name }
+
 pub Setup is Json
 pub Substitute is Json { wanted as "for" }
 
@@ -49,6 +55,7 @@ pub type Problem =
   | empty_kit(Text)
   | replaces_itself(Text)
   | two_rates(item: Text, wanted: Text)
+  | two_routes(Text)
   | not_accepted(item: Text, wanted: Text)
   | too_many(Text)
 
@@ -61,6 +68,7 @@ pub Problem is Shown {
       :empty_kit(name) => "the kit '{name}' is empty"
       :replaces_itself(name) => "'{name}' is listed as its own substitute"
       :two_rates(item, wanted) => "'{item}' is listed twice as a substitute for '{wanted}'"
+      :two_routes(site) => "'{site}' has more than one route"
       :not_accepted(item, wanted) => "'{item}' isn't an accepted substitute for '{wanted}'"
       :too_many(name) => "the quantities of '{name}' are too large to add up"
     }
@@ -73,6 +81,8 @@ pub type Catalog {
   items: Set<Text>,
   kits: Map<Text, Map<Text, Positive>>,
   substitutes: Map<(Text, Text), Substitute> = Map(),
+  // By site.
+  pub readonly routes: Map<Text, Route> = Map(),
 }
   claim every key, rate in @substitutes { key == (rate.item, rate.wanted) }
 
@@ -105,6 +115,11 @@ pub fn Catalog.new(setup: Setup) -> Catalog {
   for escalation in setup.escalations {
     for site in escalation.sites { catalog.check_site(site) }
     for item in escalation.items { catalog.check_item(item) }
+  }
+
+  for route in setup.routes {
+    catalog.check_site(route.site)
+    if catalog.routes.put(route.site, route) is not none { fail Problem.two_routes(route.site) }
   }
 
   catalog

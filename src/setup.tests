@@ -45,3 +45,23 @@ test "a setup that doesn't make sense is refused" {
   expect catalog_with(`"after_hours": 48`, `"after_hours": -1`) fails json.Error { .. }
   expect catalog_with(`"escalations"`, `"escalation"`) fails json.Error { .. }
 }
+
+fn catalog_with_routes(routes: Str) -> Catalog {
+  catalog_with(`"kits"`, `"routes": [` + routes + `], "kits"`)
+}
+
+test "a route has a known site to itself, 1 to 8,760 whole hours, and a person" {
+  route = `{"site":"north","hours":10,"alert":"ann"}`
+  hours = each(1, 8760)
+  expect catalog_with_routes(route.replace("10", "{hours}")).routes["north"].hours == hours
+  expect catalog_with_routes(route.replace("north", "east")) fails Problem.unknown_site("east")
+  expect catalog_with_routes("{route},{route}") fails Problem.two_routes("north")
+  expect catalog_with_routes(route.replace("ann", " ")) fails json.Error { .. }
+  for bad_hours in ["0", "-1", "8761", "1.5", `"10"`, "null"] {
+    expect catalog_with_routes(route.replace("10", bad_hours)) fails json.Error { .. }
+  }
+
+  for field in [`"site":"north",`, `"hours":10,`, `,"alert":"ann"`] {
+    expect catalog_with_routes(route.replace(field, "")) fails json.Error { .. }
+  }
+}

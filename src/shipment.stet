@@ -148,7 +148,7 @@ fn Part.settle(edit self, outcome: Outcome, goods: Quantity, listed: Amount) -> 
   Settled { wanted: @rate.wanted, load: @load, units: before - @expected(), in_kits }
 }
 
-pub data Shipment { site: Text, parts: List<Part> }
+pub data Shipment { site: Text, dispatched_at: Moment, due_at: Moment?, parts: List<Part> }
 
 // The goods of one item that are still on their way.
 pub spec fn Shipment.aboard(self, item: Text) -> Int {
@@ -263,3 +263,19 @@ pub fn Shipment.settle_rest(edit self, outcome: Outcome) -> List<Settled> {
 }
 
 pub fn Shipment.is_settled(self) -> Bool { @parts.all(part => part.unsettled() == 0) }
+
+pub fn Shipment.is_overdue(self, now: Moment) -> Bool {
+  @due_at is some(due) and now > due and not @is_settled()
+}
+
+// What is left of each item, in sorted order.
+pub fn Shipment.goods_left(self) -> Map<Text, Quantity> {
+  var goods = Map<Text, Quantity>()
+  for part in @parts.sorted_by(part => part.rate.item[..]) {
+    if part.unsettled() == 0 { continue }
+    edit total = goods.get_or_insert(part.rate.item, 0)
+    total = total.checked_add(part.unsettled()) else fail Problem.too_many(part.rate.item)
+  }
+
+  goods
+}

@@ -1,10 +1,12 @@
-import ./samples { sample_setup }
+import ./samples { day, sample_setup }
 import ./setup { Catalog }
 
 // Four tarps as themselves, and seven in place of tents at two for one.
 fn tarps() -> Shipment {
   Shipment {
     site: "north",
+    dispatched_at: day(1),
+    due_at: none,
     parts: [
       Part.new(Substitute { item: "tarp", wanted: "tarp" }, 0, 4, Amount.new()),
       Part.new(Substitute { item: "tarp", quantity: 2, wanted: "tent" }, 1, 7, Amount.new()),

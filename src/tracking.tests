@@ -1,0 +1,55 @@
+import ./samples { after_short_delivery, evening_report, hour }
+
+test "a shipment that arrived short is due by its route, and is listed until the rest is settled" {
+  expect json.encode(after_short_delivery([]).shipments)
+    == `[{"id":"e2","site":"Hilltop","dispatched":"1970-01-01T02:00:00.000Z",`
+      + `"due":"1970-01-01T12:00:00.000Z","hours_overdue":8,"goods":{"tent":4},`
+      + `"alert":["transport officer"]}]`
+  expect after_short_delivery([each("receipt e2", "loss e2")]).shipments.is_empty()
+}
+
+test "the earliest due comes first, and only a route's person is alerted" {
+  rows = evening_report([
+    "dispatch Riverside hygiene=2",
+    "dispatch Riverside tent=1 due=13",
+    "dispatch Hilltop tent=1",
+    "dispatch Hilltop tent=1 due=5",
+  ]).shipments
+
+  expect rows.map(row => row.id) == ["e4", "e2", "e3", "e1"]
+  expect rows.map(row => row.hours_overdue) == [15, 7, 7, none]
+  expect rows.map(row => row.alert.join(",")) == ["transport officer", "", "transport officer", ""]
+  expect json.encode(rows[3])
+    .ends_with(`"due":null,"hours_overdue":null,"goods":{"bucket":2,"soap":10},"alert":[]}`)
+}
+
+test "a shipment isn't overdue until after its due time" {
+  row = evening_report(["dispatch Hilltop tent=1 due={each(20, 21)}"]).shipments[0]
+  expect row.hours_overdue is none and row.alert.is_empty()
+}
+
+test "a dispatch may be due as it leaves, but no earlier" {
+  expect evening_report(["dispatch Hilltop tent=1 due=1"]).shipments[0].due == hour(1)
+  expect evening_report(["dispatch Hilltop tent=1 due=0"]) fails Refused {
+    entry: "e1",
+    reason: :due_too_early,
+  }
+}
+
+test "goods are added up under their own names, in sorted order and without zeros" {
+  report = evening_report([
+    "dispatch Hilltop tent=0 tarp=1 soap=2 hygiene=1 blanket=3 tent/tarp=7",
+    "receipt e1 blanket=3",
+    "dispatch Hilltop tent/tarp=1",
+    "dispatch Hilltop tent=0",
+  ])
+
+  expect report.shipments.map(row => json.encode(row.goods))
+    == [`{"bucket":1,"soap":7,"tarp":8}`, `{"tarp":1}`]
+}
+
+test "goods that are left and can't be added up are refused" {
+  sent = "dispatch Hilltop tarp={Int.max_value()} tent/tarp=2"
+  expect evening_report([sent]) fails Refused { entry: "e1", reason: :bad_goods(:too_many("tarp")) }
+  expect evening_report([sent, "loss e1 tarp=2"]).shipments[0].goods["tarp"] == Int.max_value()
+}
