@@ -11,6 +11,8 @@ import ./src/lots
 import ./src/setup as setups { Catalog }
 import ./src/tracking
 
+pub type Delay = entries.Delay
+
 // What the officer provides.
 pub type Setup = setups.Setup
 pub type Substitute = setups.Substitute

@@ -19,6 +19,7 @@ spec fn Ledger.has_applied(self, before: Ledger, catalog: Catalog, entry: Entry)
       @has_dispatched(before, catalog, dispatch) and @has_packed(catalog, entry.id, dispatch)
     :receipt(settlement) => @has_settled(before, catalog, settlement, :arrived)
     :loss(settlement) => @has_settled(before, catalog, settlement, :lost)
+    :delay(delay) => @has_delayed(before, delay)
   }
 }
 
@@ -115,6 +116,17 @@ spec fn is_unloaded(now: Shipment, was: Shipment, catalog: Catalog, listed: Good
     now.aboard(item)
       == if listed is some(goods) { was.aboard(item) - catalog.units(goods, item) } else { 0 }
   }
+}
+
+// Only the shipment's due time has changed, and not even that if it has nothing left.
+spec fn Ledger.has_delayed(self, before: Ledger, delay: Delay) -> Bool {
+  was = before.shipments.get(delay.shipment) else return false
+  now = @shipments.get(delay.shipment) else return false
+  identical(@accounts, before.accounts)
+    and identical(now, if was.is_settled() { was } else { Shipment { ..was, due_at: delay.due } })
+    and every other: Text {
+      other == delay.shipment or @shipments.get(other) == before.shipments.get(other)
+    }
 }
 
 // An account before an entry, and after it.

@@ -15,6 +15,7 @@ pub type Event =
   | dispatch(Dispatch)     // a shipment has left, and the entry's id names it
   | receipt(Settlement)    // goods of a shipment have arrived
   | loss(Settlement)       // goods of a shipment never will
+  | delay(Delay)           // a shipment is now due at another time, earlier or later
 
 pub data SiteGoods { site: Text, goods: Goods }
 
@@ -29,6 +30,8 @@ pub data Dispatch {
 
 // Without `goods`, it's about everything in the shipment that is still on its way.
 pub data Settlement { shipment: Text, goods: Goods? = none }
+
+pub data Delay { shipment: Text, due: Moment }
 
 pub Entry is Json
 pub Event is Json { tag = :member("type") }

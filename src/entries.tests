@@ -27,6 +27,9 @@ test "a line that could be misread is refused, with its number" {
     `"type":"request","site":"north","goods":{"soap":1,"soap":2}`,
     `"type":"request","site":"north"`,
     `"type":"dispatch","site":"north"`,
+    `"type":"dispatch","site":"north","goods":{"soap":1},"due":"noon"`,
+    `"type":"delay","shipment":"d"`,
+    `"type":"delay","shipment":"d","due":null`,
     `"type":"wish","site":"north","goods":{"soap":1}`,
   )
 

@@ -1,7 +1,7 @@
 // Folds a log into an account for each site and item.
 import json { Json }
 import ./account { Account, Decision }
-import ./entries { Dispatch, Entry, Event, Settlement, SiteGoods }
+import ./entries { Delay, Dispatch, Entry, Event, Settlement, SiteGoods }
 import ./lots { Load, Quantity, end_of_time }
 import ./setup { Amount, Catalog, Goods, Problem, Substitute }
 import ./shipment { Outcome, Part, Settled, Shipment, due_in, kit_units_in, packed_in, units_in }
@@ -144,6 +144,7 @@ fn Ledger.record(edit self, catalog: Catalog, entry: Entry) {
     :dispatch(dispatch) => @dispatch(catalog, entry, dispatch)
     :receipt(settlement) => @settle(catalog, settlement, :arrived)
     :loss(settlement) => @settle(catalog, settlement, :lost)
+    :delay(delay) => @delay(entry, delay)
   }
 }
 
@@ -311,6 +312,20 @@ fn due_time(catalog: Catalog, left_at: Moment, dispatch: Dispatch) -> Moment? {
     else return catalog.routes.get(dispatch.site).map(route => left_at + 1h * route.hours)
   check_due(left_at, due)
   due
+}
+
+fn Ledger.delay(edit self, entry: Entry, delay: Delay) {
+  claim if succeeds { @has_delayed(old self, delay) }
+  claim if succeeds and (old self).is_consistent() { @is_consistent() }
+
+  id = delay.shipment
+  edit sent = @shipments.get(id) else fail Reason.unknown_shipment(id)
+  check_due(entry.at, delay.due)
+  if sent.is_settled() {
+    return @notify(entry, "changes nothing, since nothing of {id} is still on the way")
+  }
+
+  sent.due_at = delay.due
 }
 
 fn check_due(at: Moment, due: Moment) {

@@ -337,3 +337,14 @@ test "the largest quantity of a substitute is rounded down exactly" {
   expect fold(Catalog.new(setup), log_of(["d 1 dispatch north blanket/tarp={most}"])).messages()[0]
     == "d: {most} tarp in place of blanket is rounded down to {most / 2} blanket"
 }
+
+test "delays take effect in time order, and may be repeated only exactly" {
+  sent = "d 1 dispatch north soap=4"
+  first = "x 2 delay d due=5"
+  expect folded([sent, "y 3 delay d due=7", first]).shipments["d"].due_at == day(7)
+  expect folded([sent, first, "y 2 delay d due=7", first]).shipments["d"].due_at == day(7)
+  expect refusal(["x 1 delay d due=5", sent])
+    == "entry 'x': no shipment 'd' had been dispatched by then"
+  expect refusal([sent, first, each("x 3 delay d due=5", "x 2 delay d due=6")])
+    == "entry 'x': a different entry has the same id"
+}

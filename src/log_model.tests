@@ -1,8 +1,10 @@
 // A slow model of a whole log, written from NOTES.md. It reads the library's setup and entries, and
 // calls none of its code.
-import ./entries { Dispatch, Entry, Settlement, SiteGoods }
+import ./entries { Delay, Dispatch, Entry, Settlement, SiteGoods }
+import ./lots { Quantity }
 import ./samples { day }
 import ./setup { Goods, Setup }
+import ./tracking { ShipmentStatus }
 import ./unit_model { Truck, UnitModel }
 
 pub data ModelAccount { need: UnitModel = UnitModel {}, asked_as: Map<Text, Int> = Map() }
@@ -10,9 +12,12 @@ pub data ModelAccount { need: UnitModel = UnitModel {}, asked_as: Map<Text, Int>
 // The goods of one item that a shipment carries for one need, and that need's truck for them.
 pub data Cargo { shipment: Text, site: Text, item: Text, wanted: Text, truck: Int }
 
+pub data Trip { site: Text, dispatched: Moment, due: Moment? }
+
 pub data LogModel {
   setup: Setup,
   accounts: Map<(Text, Text), ModelAccount> = Map(),
+  trips: Map<Text, Trip> = Map(),
   cargo: List<Cargo> = [],
   // By shipment and item, the name in the dispatch's `goods` of each unit that is still aboard.
   labels: Map<(Text, Text), List<Text>> = Map(),
@@ -20,7 +25,7 @@ pub data LogModel {
   notices: List<Text> = [],
 }
 
-pub type Fault = id_reused | unknown_shipment | already_settled | not_aboard
+pub type Fault = id_reused | unknown_shipment | already_settled | not_aboard | due_too_early
 pub data BadEntry { id: Text, fault: Fault }
 
 // Every entry has to be at the start of a day, and to use only the setup's names.
@@ -54,7 +59,11 @@ fn LogModel.play(edit self, entry: Entry, today: Int) fails Fault {
     :approval(about) => @decide(entry.id, about, "approve")
     :decline(about) => @decide(entry.id, about, "decline")
     :withdrawal(about) => @decide(entry.id, about, "withdraw")
-    :dispatch(dispatch) => @dispatch(entry.id, dispatch)
+    :dispatch(dispatch) => {
+      @schedule(entry, dispatch)
+      @dispatch(entry.id, dispatch)
+    }
+    :delay(delay) => @delay(entry, delay)
     :receipt(settlement) => @settle(settlement, false)
     :loss(settlement) => @settle(settlement, true)
   }
@@ -123,6 +132,27 @@ fn LogModel.decide(edit self, id: Str, about: SiteGoods, verb: Str) {
   }
 }
 
+fn LogModel.schedule(edit self, entry: Entry, dispatch: Dispatch) fails Fault {
+  var due = dispatch.due
+  if due is some(given) and given < entry.at { fail :due_too_early }
+  for route in @setup.routes {
+    if due is none and route.site == dispatch.site { due = entry.at + 1h * route.hours }
+  }
+
+  @trips[entry.id] = Trip { site: dispatch.site, dispatched: entry.at, due }
+}
+
+fn LogModel.delay(edit self, entry: Entry, delay: Delay) fails Fault {
+  id = delay.shipment
+  if not @trips.has(id) { fail :unknown_shipment }
+  if delay.due < entry.at { fail :due_too_early }
+  if @goods_left(id).is_empty() {
+    @notices.push("{entry.id}: changes nothing, since nothing of {id} is still on the way")
+  } else {
+    @trips[id].due = delay.due
+  }
+}
+
 fn LogModel.dispatch(edit self, id: Str, dispatch: Dispatch) {
   var loads = List<(Text, Text, Truck)>()
   if dispatch.goods is some(goods) {
@@ -161,6 +191,42 @@ fn LogModel.dispatch(edit self, id: Str, dispatch: Dispatch) {
 
 pub fn LogModel.goods_aboard(self, cargo: Cargo) -> Int {
   @accounts[(cargo.site, cargo.wanted)].need.trucks[cargo.truck].goods_aboard()
+}
+
+fn LogModel.goods_left(self, id: Text) -> Map<Text, Quantity> {
+  var goods = Map<Text, Quantity>()
+  for item in @setup.items.sorted() {
+    left = @cargo
+      .filter(cargo => cargo.shipment == id and cargo.item == item)
+      .sum(cargo => @goods_aboard(cargo))
+    if left > 0 { goods[item] = left }
+  }
+
+  goods
+}
+
+pub fn LogModel.on_the_way(self, now: Moment) -> List<ShipmentStatus> {
+  var rows = List<ShipmentStatus>()
+  for id, Trip { site, dispatched, due } in @trips {
+    goods = @goods_left(id)
+    if goods.is_empty() { continue }
+
+    var row = ShipmentStatus { id, site, dispatched, due, hours_overdue: none, goods, alert: [] }
+    var place = rows.size
+    if due is some(time) {
+      place = rows.count(earlier => earlier.due is some(other) and other <= time)
+      if time < now {
+        row.hours_overdue = (now.seconds() - time.seconds()) / 3600
+        for route in @setup.routes {
+          if route.site == site { row.alert.push(route.alert) }
+        }
+      }
+    }
+
+    rows.insert(place, row)
+  }
+
+  rows
 }
 
 fn LogModel.settle(edit self, settlement: Settlement, is_loss: Bool) fails Fault {

@@ -53,3 +53,29 @@ test "goods that are left and can't be added up are refused" {
   expect evening_report([sent]) fails Refused { entry: "e1", reason: :bad_goods(:too_many("tarp")) }
   expect evening_report([sent, "loss e1 tarp=2"]).shipments[0].goods["tarp"] == Int.max_value()
 }
+
+test "a delay sets the due time, earlier or later, even if there was none" {
+  site = each("Hilltop", "Riverside")
+  due = each(3, 19, 30)
+  report = evening_report(["dispatch {site} tent=1", "delay e1 due=15", "delay e1 due={due}"])
+  expect report.shipments[0].due == hour(due)
+}
+
+test "a delay of a shipment with nothing left changes nothing, and gets a notice" {
+  report = after_short_delivery(["receipt e2", "delay e2 due=23"])
+  expect report.balances == after_short_delivery(["receipt e2"]).balances
+  expect report.notices.map(notice => "{notice.entry}: {notice.message}")
+    == ["e5: changes nothing, since nothing of e2 is still on the way"]
+}
+
+test "a delay of an unknown shipment, or to a time that has passed, is refused" {
+  expect after_short_delivery(["delay e1 due=23"]) fails Refused {
+    entry: "e4",
+    reason: :unknown_shipment("e1"),
+  }
+
+  expect after_short_delivery([
+    each("receipt e2", "receipt e2 tent=1"),
+    "delay e2 due=4",
+  ]) fails Refused { entry: "e5", reason: :due_too_early }
+}

@@ -22,7 +22,8 @@ const busy_setup = """
     "escalations": [
       \{"after_hours": 48, "alert": "coordinator"},
       \{"after_hours": 24, "alert": "shelter lead", "sites": ["north"], "items": ["tarp", "tent"]}
-    ]
+    ],
+    "routes": [\{"site": "north", "hours": 48, "alert": "transport officer"}]
   }
   """
 
@@ -37,16 +38,24 @@ fn some_goods(edit rng: Rng, choices: [Text], limit: Int) -> Text {
   words.join(" ")
 }
 
+// Now and then it's a day that has passed.
+fn some_due(edit rng: Rng, date: Int) -> Text { "due={date - 1 + rng.below(7)}" }
+
 // Makes up the words that follow an entry's id and day.
-fn some_event(edit rng: Rng, model: LogModel) -> Text {
+fn some_event(edit rng: Rng, model: LogModel, date: Int) -> Text {
   site = if rng.below(4) == 0 { "south" } else { "north" }
-  kind = pick(edit rng, ["request", "count", "count", "decision", "dispatch", "settle", "settle"])
+  kind = pick(edit rng, [
+    "request", "count", "count", "decision", "dispatch", "settle", "settle", "delay",
+  ])
   if kind == "dispatch" {
-    return "dispatch {site} {some_goods(edit rng, names + substitutes + substitutes, 8)}"
+    due = if rng.below(3) == 0 { some_due(edit rng, date) } else { "" }
+    return "dispatch {site} {some_goods(edit rng, names + substitutes + substitutes, 8)} {due}"
   }
 
-  if kind == "settle" and not model.cargo.is_empty() {
+  if kind is "settle" | "delay" and not model.cargo.is_empty() {
     shipment = model.cargo[model.cargo.size - 1 - rng.below(min(model.cargo.size, 8))].shipment
+    if kind == "delay" { return "delay {shipment} {some_due(edit rng, date)}" }
+
     aboard = model.cargo.filter(cargo => cargo.shipment == shipment).map(cargo => cargo.item)
     goods = match rng.below(8) {
       0 | 1 => ""
@@ -72,6 +81,7 @@ fn expect_agreement(setup: Setup, lines: [Text], today: Int) -> LogModel fails B
         :unknown_shipment => refused.reason is :unknown_shipment(_)
         :already_settled => refused.reason is :already_settled(_)
         :not_aboard => refused.reason is :not_aboard(_, _)
+        :due_too_early => refused.reason is :due_too_early
       }
 
       fail bad
@@ -86,6 +96,9 @@ fn expect_agreement(setup: Setup, lines: [Text], today: Int) -> LogModel fails B
     == model.notices.sorted()
   expect report.balances.map(row => (row.site, row.item)).sorted()
     == model.accounts.keys().filter(key => not model.accounts[key].need.is_blank()).sorted()
+
+  // As JSON, since `==` would ignore the order of the goods.
+  expect json.encode(report.shipments) == json.encode(model.on_the_way(day(today)))
 
   for row in report.balances {
     need = model.accounts[(row.site, row.item)].need
@@ -107,14 +120,14 @@ fn compare_on_random_log(seed: u64, size: Int) -> List<Text> {
   for number in 0..size {
     if rng.below(3) == 0 { today += 1 }
     date = if rng.below(5) == 0 { today - rng.below(3) } else { today }
-    var line = "e{number} {date} {some_event(edit rng, model)}"
+    var line = "e{number} {date} {some_event(edit rng, model, date)}"
     if not lines.is_empty() and rng.below(6) == 0 {
       earlier = pick(edit rng, lines)
       words = earlier.words().list()
       line = match rng.below(5) {
         0 | 1 => earlier
         2 | 3 => "{words[0]} {date} {words[2..].join(" ")}"
-        else => "{words[0]} {date} {some_event(edit rng, model)}"
+        else => "{words[0]} {date} {some_event(edit rng, model, date)}"
       }
     }
 
@@ -145,10 +158,12 @@ test "the report agrees with that model on long logs, which meet every notice an
     "to withdraw",
     "more than was open",
     "is rounded down",
+    "changes nothing",
     "id_reused",
     "unknown_shipment",
     "already_settled",
     "not_aboard",
+    "due_too_early",
   ] {
     expect met.any(line => line.contains(words))
   }
