@@ -11,8 +11,6 @@ import ./src/lots
 import ./src/setup as setups { Catalog }
 import ./src/tracking
 
-pub type Delay = entries.Delay
-
 // What the officer provides.
 pub type Setup = setups.Setup
 pub type Substitute = setups.Substitute
@@ -28,6 +26,7 @@ pub type Event = entries.Event
 pub type SiteGoods = entries.SiteGoods
 pub type Dispatch = entries.Dispatch
 pub type Settlement = entries.Settlement
+pub type Delay = entries.Delay
 pub type Goods = setups.Goods
 pub type Quantity = lots.Quantity
 
@@ -72,6 +71,7 @@ pub fn reconcile(setup: Setup, log: [Entry], as_of: Moment) -> Report fails Prob
   catalog = Catalog.new(setup)
   folded = ledger.fold(catalog, known)
   shipments = tracking.on_the_way(folded.shipments, catalog, as_of)
+  units_on_time = tracking.units_on_time(folded.shipments, as_of)
 
   var balances = List<Balance>()
   for (site, item), account in folded.accounts {
@@ -89,7 +89,8 @@ pub fn reconcile(setup: Setup, log: [Entry], as_of: Moment) -> Report fails Prob
     }
 
     if account.need.requested == 0 and account.sent == 0 { continue }
-    balances.push(balance_of(site, item, account, setup.escalations, as_of))
+    on_time = units_on_time.get((site, item)) else 0
+    balances.push(balance_of(site, item, account, on_time, setup.escalations, as_of))
   }
 
   balances.sort_by(

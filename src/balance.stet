@@ -11,6 +11,8 @@ pub type Balance {
   pub readonly requested: Quantity,
   pub readonly received: Quantity,
   pub readonly traveling: Quantity,
+  // The part of `traveling` that shipments which aren't overdue couldn't meet.
+  pub readonly at_risk: Quantity,
   pub readonly declined: Quantity,
   pub readonly withdrawn: Quantity,
   // The true unmet need, which nothing on its way will cover.
@@ -31,6 +33,7 @@ pub type Balance {
   claim @requested == @received + @traveling + @declined + @withdrawn + @open
   claim @open == 0 or @spare_traveling == 0
   claim @to_send <= @open
+  claim @at_risk <= @traveling
 
 pub Balance is Json { writes_null = true }
 
@@ -94,10 +97,12 @@ spec fn Balance.has_alerts_for(self, need: Need, escalations: [Escalation], now:
   }
 }
 
+// `on_time` is the part of the goods on their way, spare or not, that isn't overdue.
 pub fn balance_of(
   site: Str,
   item: Str,
   account: Account,
+  on_time: Quantity,
   escalations: [Escalation],
   now: Moment,
 ) -> Balance {
@@ -113,6 +118,7 @@ pub fn balance_of(
     requested: account.need.requested,
     received: account.need.received,
     traveling: lots.total(:traveling),
+    at_risk: max(lots.total(:traveling) - on_time, 0),
     declined: account.need.declined,
     withdrawn: account.need.withdrawn,
     open: lots.total(:open),

@@ -26,7 +26,8 @@ test "the report can be read as JSON" with scenarios {
       == ["tent 6", "blanket 30", "bucket 0", "soap 50"]
     expect json.encode(report.balances[0])
       == `{"site":"Riverside","item":"tent","requested":30,`
-        + `"received":19,"traveling":0,"declined":5,"withdrawn":0,"open":6,"to_send":6,"lost":6,`
+        + `"received":19,"traveling":0,"at_risk":0,"declined":5,"withdrawn":0,"open":6,`
+        + `"to_send":6,"lost":6,`
         + `"spare_traveling":0,"surplus_received":0,"waiting_since":"2027-01-01T08:00:00.000Z",`
         + `"open_since":"2027-01-01T08:00:00.000Z","hours_waited":148,`
         + `"alert":["shelter lead","field coordinator","country director"]}`

@@ -9,13 +9,16 @@ test "a shipment that arrived short is due by its route, and is listed until the
 }
 
 test "the earliest due comes first, and only a route's person is alerted" {
-  rows = evening_report([
+  report = evening_report([
     "dispatch Riverside hygiene=2",
     "dispatch Riverside tent=1 due=13",
     "dispatch Hilltop tent=1",
     "dispatch Hilltop tent=1 due=5",
-  ]).shipments
+  ])
 
+  expect report.balances.map(row => row.at_risk) == [0, 0, 0, 0]
+
+  rows = report.shipments
   expect rows.map(row => row.id) == ["e4", "e2", "e3", "e1"]
   expect rows.map(row => row.hours_overdue) == [15, 7, 7, none]
   expect rows.map(row => row.alert.join(",")) == ["transport officer", "", "transport officer", ""]
@@ -78,4 +81,25 @@ test "a delay of an unknown shipment, or to a time that has passed, is refused" 
     each("receipt e2", "receipt e2 tent=1"),
     "delay e2 due=4",
   ]) fails Refused { entry: "e5", reason: :due_too_early }
+}
+
+test "overdue goods are still traveling, and are at risk until a delay gives them more time" {
+  late = after_short_delivery([]).balances[0]
+  expect (late.traveling, late.at_risk, late.open, late.hours_waited) == (4, 4, 0, 19)
+
+  delayed = after_short_delivery(["delay e2 due=20"]).balances[0]
+  expect (delayed.traveling, delayed.at_risk, delayed.open, delayed.hours_waited) == (4, 0, 0, 19)
+}
+
+test "spare goods that aren't overdue lower the risk" {
+  report = evening_report([
+    "request Hilltop tent=10",
+    "dispatch Hilltop tent=10",
+    "dispatch Hilltop tent/tarp=7 due=23",
+  ])
+
+  expect report.balances.map(row => (row.traveling, row.spare_traveling, row.at_risk))
+    == [(10, 3, 7)]
+  expect report.shipments.map(row => "{row.id} {json.encode(row.goods)}")
+    == [`e2 {"tent":10}`, `e3 {"tarp":7}`]
 }

@@ -4,7 +4,7 @@ import json
 import random { Rng }
 import ./ledger { Refused }
 import ./log_model { BadEntry, LogModel, replay }
-import ../relief
+import ../relief { Balance, Entry, Report }
 import ./samples { day, log_of }
 import ./setup { Setup }
 
@@ -71,6 +71,30 @@ fn some_event(edit rng: Rng, model: LogModel, date: Int) -> Text {
   "{name} {site} {some_goods(edit rng, names, 5)}"
 }
 
+fn expect_losses_open_what_is_at_risk(setup: Setup, log: List<Entry>, report: Report, today: Int) {
+  losses = report.shipments
+    .filter(row => row.hours_overdue is not none)
+    .map(row => "lose.{row.id} {today} loss {row.id}")
+  after = relief.reconcile(setup, log + log_of(losses.map(line => line[..])), day(today)) catch e {
+    panic("{e}")
+  }
+
+  expect after.balances.map(row => (row.site, row.item, Int(row.open)))
+    == report.balances.map(row => (row.site, row.item, row.open + row.at_risk))
+}
+
+fn without_risk(row: Balance) -> Text {
+  json.encode(row).replace(`"at_risk":` + "{row.at_risk}", "")
+}
+
+fn expect_due_times_change_only_risk(setup: Setup, lines: [Text], today: Int) {
+  undated = lines.filter(line => not line.contains(" delay ")).map(line => line.cut_text(" due=").0)
+  plain = relief.reconcile(Setup { ..setup, routes: [] }, log_of(undated), day(today))
+  dated = relief.reconcile(setup, log_of(lines.map(line => line[..])), day(today))
+  expect plain.balances.map(without_risk) == dated.balances.map(without_risk)
+  expect plain.balances.all(row => row.at_risk == 0)
+}
+
 // Returns the model, or fails as it does.
 fn expect_agreement(setup: Setup, lines: [Text], today: Int) -> LogModel fails BadEntry {
   log = log_of(lines.map(line => line[..]))
@@ -99,6 +123,7 @@ fn expect_agreement(setup: Setup, lines: [Text], today: Int) -> LogModel fails B
 
   // As JSON, since `==` would ignore the order of the goods.
   expect json.encode(report.shipments) == json.encode(model.on_the_way(day(today)))
+  expect_losses_open_what_is_at_risk(setup, log, report, today)
 
   for row in report.balances {
     need = model.accounts[(row.site, row.item)].need
@@ -140,6 +165,7 @@ fn compare_on_random_log(seed: u64, size: Int) -> List<Text> {
   }
 
   _ = expect_agreement(setup, lines, rng.below(today))
+  expect_due_times_change_only_risk(setup, lines, today)
   model.notices + faults
 }
 
