@@ -7,5 +7,6 @@
     {"after_hours": 24, "alert": "shelter lead", "items": ["tent"]},
     {"after_hours": 72, "alert": "field coordinator"},
     {"after_hours": 144, "alert": "country director"}
-  ]
+  ],
+  "routes": [{"site": "Hilltop", "hours": 10, "alert": "transport officer"}]
 }

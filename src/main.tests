@@ -120,3 +120,36 @@ test "a loss of 0 after a full receipt leaves the report as it was" with scenari
     }
   })
 }
+
+test "the example has an overdue shipment" with scenarios {
+  with_example(() => {
+    expect run_command("setup log --at 2027-01-07T12:00:00Z").stdout
+      .contains("- transport officer: D2 to Hilltop is 16h overdue\n")
+  })
+}
+
+test "a short delivery is chased, unless a delay gives it until now" with scenarios {
+  short = [
+    `{"id":"e1","at":"2027-01-01T01:00:00Z","type":"request","site":"Hilltop","goods":{"tent":10}}`,
+    `{"id":"e2","at":"2027-01-01T02:00:00Z","type":"dispatch","site":"Hilltop",`
+      + `"goods":{"tent":10}}`,
+    `{"id":"e3","at":"2027-01-01T03:00:00Z","type":"receipt","shipment":"e2","goods":{"tent":6}}`,
+  ].join("\n")
+  delay = short + "\n" + `{"id":"e4","at":"2027-01-01T04:00:00Z","type":"delay","shipment":"e2"`
+  command = "setup - --at 2027-01-01T20:00:00Z"
+
+  with_example(() => {
+    expect run_command(command, input: short).stdout.contains(
+      "4        4        0          0     19h\n\n"
+        + "Alerts\n- transport officer: e2 to Hilltop is 8h overdue\n\n"
+    )
+    expect run_command(command, input: delay + `,"due":"2027-01-01T20:00:00Z"}`).stdout
+      .contains("4        0        0          0     19h\n\nOn the way\n")
+    expect run_command(command, input: delay + `,"due":"2027-01-01T19:30:00Z"}`).stdout.contains(
+      "4        4        0          0     19h\n\n"
+        + "Alerts\n- transport officer: e2 to Hilltop is 0h overdue\n\n"
+    )
+    expect run_command(command, input: delay + `,"due":"2027-01-01T03:00:00Z"}`)
+      == failure(1, "log: entry 'e4': its 'due' is before its 'at'")
+  })
+}

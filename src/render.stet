@@ -4,6 +4,7 @@ import time
 import unicode { Align }
 import ./balance { Balance }
 import ../relief { Report }
+import ./tracking { ShipmentStatus }
 
 pub fn render(report: Report) -> Text {
   var text = "As of {time.Timestamp.of(report.as_of)}\n"
@@ -13,19 +14,39 @@ pub fn render(report: Report) -> Text {
 
   lacking = report.balances.filter(row => row.lacking() > 0)
   text += if lacking.is_empty() { "\nNo site lacks anything.\n" } else { shortages(lacking) }
-  text += bullets("Alerts", alerts(lacking))
+  text += bullets("Alerts", alerts(lacking, report.shipments))
   text += bullets("Notices", report.notices.map(notice => "{notice.entry}: {notice.message}"))
+  if not report.shipments.is_empty() { text += on_the_way(report.shipments) }
   if not report.balances.is_empty() { text += accounts(report.balances) }
   text
 }
 
 fn shortages(lacking: [Balance]) -> Text {
   rows = lacking.map(row => {
-    amounts = [row.lacking(), row.traveling, row.to_send, row.open - row.to_send]
+    amounts = [row.lacking(), row.traveling, row.at_risk, row.to_send, row.open - row.to_send]
     cells(row, amounts) + [wait(row)]
   })
 
-  section("Still lacking", ["lacks", "traveling", "to send", "to decide", "waited"], rows)
+  section(
+    "Still lacking",
+    ["lacks", "traveling", "at risk", "to send", "to decide", "waited"],
+    rows,
+  )
+}
+
+fn on_the_way(shipments: [ShipmentStatus]) -> Text {
+  var rows: List<List<Text>> = [["id", "site", "due", "overdue", "goods"]]
+  for row in shipments {
+    rows.push([
+      row.id,
+      row.site,
+      row.due.map(due => "{time.Timestamp.of(due)}") else "-",
+      row.hours_overdue.map(days_and_hours) else "-",
+      row.goods.map((item, quantity) => "{quantity} {item}").join(", "),
+    ])
+  }
+
+  "\nOn the way\n" + unicode.format_table(rows, [:left, :left, :left, :right, :left])
 }
 
 fn accounts(balances: [Balance]) -> Text {
@@ -49,8 +70,8 @@ fn accounts(balances: [Balance]) -> Text {
   )
 }
 
-// Each person's alerts are together, with the longest wait first.
-fn alerts(lacking: [Balance]) -> List<Text> {
+// Each person's alerts are together, with the longest wait first and shipments last.
+fn alerts(lacking: [Balance], shipments: [ShipmentStatus]) -> List<Text> {
   var lines = Map<Text, List<Text>>()
   for row in lacking {
     for person in row.alert {
@@ -59,11 +80,22 @@ fn alerts(lacking: [Balance]) -> List<Text> {
     }
   }
 
+  for row in shipments {
+    hours = row.hours_overdue else continue
+    for person in row.alert {
+      lines.get_or_insert(person, [])
+        .push("{person}: {row.id} to {row.site} is {days_and_hours(hours)} overdue")
+    }
+  }
+
   lines.values().flat_map(theirs => theirs)
 }
 
 fn wait(row: Balance) -> Text {
-  hours = row.hours_waited else panic("a site that lacks something is waiting")
+  days_and_hours(row.hours_waited else panic("a site that lacks something is waiting"))
+}
+
+fn days_and_hours(hours: Int) -> Text {
   if hours < 24 { "{hours}h" } else { "{hours / 24}d {hours % 24}h" }
 }
 

@@ -1,4 +1,5 @@
-import ./samples { day, log_of, sample_setup }
+import ./samples { day, evening_report, log_of, sample_setup }
+import ./setup { Route }
 
 test "a report shows shortages, alerts, notices and accounts" {
   log = log_of([
@@ -16,9 +17,9 @@ test "a report shows shortages, alerts, notices and accounts" {
     Left out: 1 entry dated later
 
     Still lacking
-    site   item     lacks  traveling  to send  to decide  waited
-    south  blanket    100         40       40         20   5d 5h
-    north  soap        30          0        0         30      5h
+    site   item     lacks  traveling  at risk  to send  to decide  waited
+    south  blanket    100         40        0       40         20   5d 5h
+    north  soap        30          0        0        0         30      5h
 
     Alerts
     - coordinator: south has waited 5d 5h for blanket
@@ -26,6 +27,11 @@ test "a report shows shortages, alerts, notices and accounts" {
 
     Notices
     - e: sent 2 tent more than was open at north
+
+    On the way
+    id  site   due  overdue  goods
+    d   south  -          -  40 blanket
+    e   north  -          -  2 tent
 
     Accounts
     site   item     requested  received  traveling  declined  withdrawn  open  (lost)  (surplus)
@@ -53,11 +59,16 @@ test "each amount is printed under its own heading" {
     As of 1970-01-02T23:00:00Z
 
     Still lacking
-    site   item  lacks  traveling  to send  to decide  waited
-    south  soap     73         25       15         33     23h
+    site   item  lacks  traveling  at risk  to send  to decide  waited
+    south  soap     73         25        0       15         33     23h
 
     Notices
     - e: sent 9 tent more than was open at north
+
+    On the way
+    id  site   due  overdue  goods
+    d   south  -          -  25 soap
+    e   north  -          -  7 tent
 
     Accounts
     site   item  requested  received  traveling  declined  withdrawn  open  (lost)  (surplus)
@@ -80,10 +91,10 @@ test "a site whose goods are all traveling is still listed, and each person's al
     As of 1970-01-08T00:00:00Z
 
     Still lacking
-    site   item     lacks  traveling  to send  to decide  waited
-    south  soap         5          5        0          0   6d 0h
-    north  blanket      1          0        0          1   5d 0h
-    north  tent         2          0        0          2   1d 0h
+    site   item     lacks  traveling  at risk  to send  to decide  waited
+    south  soap         5          5        0        0          0   6d 0h
+    north  blanket      1          0        0        0          1   5d 0h
+    north  tent         2          0        0        0          2   1d 0h
 
     Alerts
     - coordinator: south has waited 6d 0h for soap
@@ -92,7 +103,58 @@ test "a site whose goods are all traveling is still listed, and each person's al
     - director: north has waited 5d 0h for blanket
     - shelter lead: north has waited 1d 0h for tent
 
+    On the way
+    id  site   due  overdue  goods
+    d   south  -          -  5 soap
+
     """
+}
+
+test "a person's shipments follow their waits, and people with only shipments come last" {
+  var setup = sample_setup()
+  setup.routes.push(Route { site: "north", hours: 1, alert: "carrier" })
+  setup.routes.push(Route { site: "south", hours: 30, alert: "coordinator" })
+  log = log_of([
+    "r 1 request south soap=20",
+    "a 2 dispatch north tent/tarp=2",
+    "b 2 dispatch south soap=3 due=7",
+    "c 3 dispatch south hygiene=1",
+    "d 3 dispatch south soap=4 due=8",
+  ])
+
+  (top, _) = render(relief.reconcile(setup, log, day(7) + 59m)).cut_text("\nAccounts")
+  expect top == """
+    As of 1970-01-08T00:59:00Z
+
+    Still lacking
+    site   item  lacks  traveling  at risk  to send  to decide  waited
+    south  soap     20         12        8        0          8   6d 0h
+
+    Alerts
+    - coordinator: south has waited 6d 0h for soap
+    - coordinator: c to south is 2d 18h overdue
+    - coordinator: b to south is 0h overdue
+    - director: south has waited 6d 0h for soap
+    - carrier: a to north is 4d 23h overdue
+
+    Notices
+    - a: sent 1 tent more than was open at north
+    - c: sent 1 bucket more than was open at south
+
+    On the way
+    id  site   due                   overdue  goods
+    a   north  1970-01-03T01:00:00Z   4d 23h  2 tarp
+    c   south  1970-01-05T06:00:00Z   2d 18h  1 bucket, 5 soap
+    b   south  1970-01-08T00:00:00Z       0h  3 soap
+    d   south  1970-01-09T00:00:00Z        -  4 soap
+
+    """
+}
+
+test "an overdue shipment is chased even if no site lacks anything" {
+  expect render(evening_report(["dispatch Hilltop tent=1"])).contains(
+    "No site lacks anything.\n\nAlerts\n- transport officer: e1 to Hilltop is 9h overdue\n"
+  )
 }
 
 test "an empty report says so" {
