@@ -180,6 +180,7 @@ pub spec fn Account.is_after_settlement(
     :lost => @lost == before.lost + units
       and @need.has_same_request(was)
       and @need.has_kept_oldest_aboard(was)
+    :recovered => @lost == before.lost - units and @need.has_same_request(was)
     :arrived => @lost == before.lost
       and @need.requested == was.requested
       and @need.declined == was.declined
@@ -206,8 +207,14 @@ pub spec fn Account.has_settled_as(
 }
 
 // `in_kits` are those of the units that were dispatched in kits. The others come off no share,
-// since they may replace what a kit lost.
-pub fn Account.settle(edit self, outcome: Outcome, load: Load, units: Quantity, in_kits: Amount) {
+// since they may replace what a kit lost. Returns how many recovered units are spare.
+pub fn Account.settle(
+  edit self,
+  outcome: Outcome,
+  load: Load,
+  units: Quantity,
+  in_kits: Amount,
+) -> Quantity {
   require in_kits.quantity <= units
   claim @is_after_settlement(old self, outcome, units)
   claim @need.has_load_changed(old @need, load, -units)
@@ -226,5 +233,11 @@ pub fn Account.settle(edit self, outcome: Outcome, load: Load, units: Quantity, 
       @need.lose(load, units)
       @lost += units
     }
+    :recovered => {
+      @lost -= units
+      return @need.dispatch(load, units)
+    }
   }
+
+  0
 }

@@ -19,6 +19,7 @@ spec fn Ledger.has_applied(self, before: Ledger, catalog: Catalog, entry: Entry)
       @has_dispatched(before, catalog, dispatch) and @has_packed(catalog, entry.id, dispatch)
     :receipt(settlement) => @has_settled(before, catalog, settlement, :arrived)
     :loss(settlement) => @has_settled(before, catalog, settlement, :lost)
+    :recovery(settlement) => @has_settled(before, catalog, settlement, :recovered)
     :delay(delay) => @has_delayed(before, delay)
   }
 }

@@ -15,6 +15,7 @@ pub type Event =
   | dispatch(Dispatch)     // a shipment has left, and the entry's id names it
   | receipt(Settlement)    // goods of a shipment have arrived
   | loss(Settlement)       // goods of a shipment never will
+  | recovery(Settlement)   // goods that were logged as lost are on their way again
   | delay(Delay)           // a shipment is now due at another time, earlier or later
 
 pub data SiteGoods { site: Text, goods: Goods }
@@ -28,7 +29,8 @@ pub data Dispatch {
   due: Moment? = none,
 } where goods is not none or in_place_of.size > 0, "a dispatch needs goods or in_place_of"
 
-// Without `goods`, it's about everything in the shipment that is still on its way.
+// Without `goods`, it's about everything in the shipment that is still on its way, or for a
+// recovery, still lost.
 pub data Settlement { shipment: Text, goods: Goods? = none }
 
 pub data Delay { shipment: Text, due: Moment }

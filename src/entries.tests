@@ -30,6 +30,8 @@ test "a line that could be misread is refused, with its number" {
     `"type":"dispatch","site":"north","goods":{"soap":1},"due":"noon"`,
     `"type":"delay","shipment":"d"`,
     `"type":"delay","shipment":"d","due":null`,
+    `"type":"recovery","shipment":"d","goods":null`,
+    `"type":"recovery","shipment":"d","due":"1970-01-09T00:00:00Z"`,
     `"type":"wish","site":"north","goods":{"soap":1}`,
   )
 

@@ -34,6 +34,8 @@ pub type Reason =
   | unknown_shipment(Text)
   | already_settled(Text)
   | not_aboard(item: Text, aboard: Quantity)
+  | nothing_lost(Text)
+  | not_lost(item: Text, lost: Quantity)
   | due_too_early
 
 pub Refused is Shown {
@@ -44,6 +46,8 @@ pub Refused is Shown {
       :unknown_shipment(id) => "no shipment '{id}' had been dispatched by then"
       :already_settled(id) => "all of shipment '{id}' had already arrived or been lost"
       :not_aboard(item, aboard) => "the shipment had only {aboard} of '{item}' on the way"
+      :nothing_lost(id) => "shipment '{id}' had no lost goods to recover"
+      :not_lost(item, lost) => "the shipment had only {lost} of '{item}' still lost"
       :due_too_early => "its 'due' is before its 'at'"
     }
   }
@@ -78,6 +82,7 @@ pub fn fold(catalog: Catalog, log: [Entry]) -> Ledger fails Refused {
           Reason(reason) => reason
           Problem(problem) => :bad_goods(problem)
           shipment.NotAboard(short) => :not_aboard(short.item, short.aboard)
+          shipment.NotLost(short) => :not_lost(short.item, short.lost)
         },
       }
     }
@@ -142,8 +147,9 @@ fn Ledger.record(edit self, catalog: Catalog, entry: Entry) {
     :decline(declined) => @decide(catalog, entry, declined, :decline)
     :withdrawal(withdrawn) => @decide(catalog, entry, withdrawn, :withdraw)
     :dispatch(dispatch) => @dispatch(catalog, entry, dispatch)
-    :receipt(settlement) => @settle(catalog, settlement, :arrived)
-    :loss(settlement) => @settle(catalog, settlement, :lost)
+    :receipt(settlement) => @settle(catalog, entry, settlement, :arrived)
+    :loss(settlement) => @settle(catalog, entry, settlement, :lost)
+    :recovery(settlement) => @settle(catalog, entry, settlement, :recovered)
     :delay(delay) => @delay(entry, delay)
   }
 }
@@ -157,6 +163,12 @@ fn is_repeat(entry: Entry, first: Entry) -> Bool {
 
 fn Ledger.notify(edit self, entry: Entry, take message: Text) {
   @notices.push(Notice { entry: entry.id, message })
+}
+
+fn Ledger.notify_of_spare(edit self, entry: Entry, site: Str, item: Str, spare: Quantity) {
+  if spare > 0 {
+    @notify(entry, "sent {spare} {item} more than was open at {site}")
+  }
 }
 
 fn Ledger.request(edit self, catalog: Catalog, entry: Entry, asked: SiteGoods) {
@@ -297,10 +309,7 @@ fn Ledger.dispatch(edit self, catalog: Catalog, entry: Entry, dispatch: Dispatch
 
     edit account = @accounts.get_or_insert_by((dispatch.site, rate.wanted), Account.new)
     spare = account.dispatch(rate.wanted, part.load, units)
-    if spare > 0 {
-      @notify(entry, "sent {spare} {rate.wanted} more than was open at {dispatch.site}")
-    }
-
+    @notify_of_spare(entry, dispatch.site, rate.wanted, spare)
     parts.push(part)
   }
 
@@ -411,28 +420,40 @@ fn manifest(catalog: Catalog, dispatch: Dispatch) -> List<Line> {
   lines
 }
 
-fn Ledger.settle(edit self, catalog: Catalog, settlement: Settlement, outcome: Outcome) {
+fn Ledger.settle(
+  edit self,
+  catalog: Catalog,
+  entry: Entry,
+  settlement: Settlement,
+  outcome: Outcome,
+) {
   claim if succeeds { @has_settled(old self, catalog, settlement, outcome) }
   claim if succeeds and (old self).is_consistent() { @is_consistent() }
 
   id = settlement.shipment
   edit sent = @shipments.get(id) else fail Reason.unknown_shipment(id)
-  if sent.is_settled() and not settlement.lists_only_zeros() { fail Reason.already_settled(id) }
+  if not settlement.lists_only_zeros() {
+    match outcome {
+      :arrived | :lost => if sent.is_settled() { fail Reason.already_settled(id) }
+      :recovered => if not sent.has_lost_goods() { fail Reason.nothing_lost(id) }
+    }
+  }
 
-  settled = unload(edit sent, catalog, settlement.goods, outcome)
+  settled = settle_goods(edit sent, catalog, settlement.goods, outcome)
+  destination = sent.site
   for at, Settled { wanted, load, units, in_kits } in settled {
     invariant every site: Text, item: Text {
       @account(site, item).is_after_settlement(
         (old self).account(site, item),
         outcome,
-        if site == sent.site { units_in(settled[..at], item, none) } else { 0 },
+        if site == destination { units_in(settled[..at], item, none) } else { 0 },
       )
     }
 
     invariant every site: Text, item: Text, part: Load? {
       @account(site, item).need.carried(part)
         == (old self).account(site, item).need.carried(part)
-          - if site == sent.site { units_in(settled[..at], item, part) } else { 0 }
+          - if site == destination { units_in(settled[..at], item, part) } else { 0 }
     }
 
     invariant every site: Text, item: Text, part: Load {
@@ -444,17 +465,19 @@ fn Ledger.settle(edit self, catalog: Catalog, settlement: Settlement, outcome: O
         (old self).account(site, item),
         outcome,
         name,
-        if site == sent.site { kit_units_in(settled[..at], item, name) } else { 0 },
+        if site == destination { kit_units_in(settled[..at], item, name) } else { 0 },
       )
     }
 
-    edit account = @accounts.get((sent.site, wanted)) else panic("its dispatch opened the account")
-    account.settle(outcome, load, units, in_kits)
+    edit account =
+      @accounts.get((destination, wanted)) else panic("its dispatch opened the account")
+    spare = account.settle(outcome, load, units, in_kits)
+    @notify_of_spare(entry, destination, wanted, spare)
   }
 }
 
-// Takes the goods that are listed off a shipment, or else all that are left.
-fn unload(
+// Settles the goods that are listed, or else all that the outcome can apply to.
+fn settle_goods(
   edit sent: Shipment,
   catalog: Catalog,
   listed: Goods?,

@@ -348,3 +348,15 @@ test "delays take effect in time order, and may be repeated only exactly" {
   expect refusal([sent, first, each("x 3 delay d due=5", "x 2 delay d due=6")])
     == "entry 'x': a different entry has the same id"
 }
+
+test "a recovery takes effect in time order, and may be repeated only exactly" {
+  start: List<Str> = ["r 1 request north soap=9", "d 1 dispatch north soap=4", "l 2 loss d"]
+  first = "x 3 recovery d soap=1"
+  expect folded(start + ["a 4 receipt d", first, first]).open("soap") == (8, day(1))
+  expect refusal(start + [first, "x 4 recovery d soap=1"])
+    == "entry 'x': a different entry has the same id"
+  expect refusal(start + ["x 1 recovery d"])
+    == "entry 'x': shipment 'd' had no lost goods to recover"
+  expect refusal(start + [first, "y 4 recovery d soap=4"])
+    == "entry 'y': the shipment had only 3 of 'soap' still lost"
+}

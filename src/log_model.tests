@@ -21,11 +21,20 @@ pub data LogModel {
   cargo: List<Cargo> = [],
   // By shipment and item, the name in the dispatch's `goods` of each unit that is still aboard.
   labels: Map<(Text, Text), List<Text>> = Map(),
+  lost_labels: Map<(Text, Text), List<Text>> = Map(),
   accepted: List<Entry> = [],
   notices: List<Text> = [],
 }
 
-pub type Fault = id_reused | unknown_shipment | already_settled | not_aboard | due_too_early
+pub type Fault =
+  | id_reused
+  | unknown_shipment
+  | already_settled
+  | not_aboard
+  | nothing_lost
+  | not_lost
+  | due_too_early
+
 pub data BadEntry { id: Text, fault: Fault }
 
 // Every entry has to be at the start of a day, and to use only the setup's names.
@@ -66,6 +75,7 @@ fn LogModel.play(edit self, entry: Entry, today: Int) fails Fault {
     :delay(delay) => @delay(entry, delay)
     :receipt(settlement) => @settle(settlement, false)
     :loss(settlement) => @settle(settlement, true)
+    :recovery(settlement) => @recover(entry.id, settlement)
   }
 
   for _, edit account in @accounts {
@@ -264,11 +274,64 @@ fn LogModel.unload(edit self, cargo: Cargo, is_loss: Bool, goods: Int, listed: G
   item = cargo.item
   if item != cargo.wanted { return }
 
-  edit labels = @labels[(cargo.shipment, item)]
+  taken = take_labels(@setup, edit @labels[(cargo.shipment, item)], item, goods, listed)
+  if is_loss {
+    @lost_labels.get_or_insert((cargo.shipment, item), []).extend(taken)
+  }
+
+  for name, edit asked in account.asked_as {
+    if not is_loss and name != item { asked = max(asked - taken.count(label => label == name), 0) }
+  }
+}
+
+fn LogModel.goods_lost(self, cargo: Cargo) -> Int {
+  @accounts[(cargo.site, cargo.wanted)].need.trucks[cargo.truck].lost
+}
+
+fn LogModel.recover(edit self, id: Str, recovery: Settlement) fails Fault {
+  sent = @cargo.filter(cargo => cargo.shipment == recovery.shipment)
+  if sent.is_empty() { fail :unknown_shipment }
+  if recovery.goods?.values().sum() == 0 { return }
+  if sent.all(cargo => @goods_lost(cargo) == 0) { fail :nothing_lost }
+
+  var to_find = Map<Text, Int>()
+  if recovery.goods is some(goods) {
+    to_find = Map.of_pairs(items_in(@setup, goods))
+  } else {
+    for cargo in sent { to_find.get_or_insert(cargo.item, 0) += @goods_lost(cargo) }
+  }
+
+  for cargo in sent {
+    Cargo { shipment, site, item, wanted, truck } = cargo
+    found = min(to_find.get(item) else 0, @goods_lost(cargo))
+    if found == 0 { continue }
+
+    to_find[item] -= found
+    spare = @accounts[(site, wanted)].need.recover(truck, found)
+    if spare > 0 {
+      @notices.push("{id}: sent {spare} {wanted} more than was open at {site}")
+    }
+
+    if item == wanted {
+      key = (shipment, item)
+      @labels[key].append(take_labels(@setup, edit @lost_labels[key], item, found, recovery.goods))
+    }
+  }
+
+  if to_find.values().sum() > 0 { fail :not_lost }
+}
+
+fn take_labels(
+  setup: Setup,
+  edit labels: List<Text>,
+  item: Text,
+  goods: Int,
+  listed: Goods?,
+) -> List<Text> {
   var taken = List<Text>()
   for _ in 0..goods {
     listed_kits = labels.filter(name => {
-      most = (listed?.get(name) else 0) * per_name(@setup, name, item)
+      most = (listed?.get(name) else 0) * per_name(setup, name, item)
       name != item and taken.count(other => other == name) < most
     })
 
@@ -277,7 +340,5 @@ fn LogModel.unload(edit self, cargo: Cargo, is_loss: Bool, goods: Int, listed: G
     taken.push(label)
   }
 
-  for name, edit asked in account.asked_as {
-    if not is_loss and name != item { asked = max(asked - taken.count(label => label == name), 0) }
-  }
+  taken
 }

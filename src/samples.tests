@@ -80,6 +80,7 @@ fn entry_of(line: Str, time: fn(Int) -> Moment) -> Entry {
     "dispatch" => :dispatch(Dispatch { site: target, goods: Goods.of(goods), in_place_of, due })
     "receipt" => :receipt(Settlement { shipment: target, goods: Goods.of(goods) })
     "loss" => :loss(Settlement { shipment: target, goods: Goods.of(goods) })
+    "recovery" => :recovery(Settlement { shipment: target, goods: Goods.of(goods) })
     "delay" => :delay(Delay { shipment: target, due: due else panic("a delay has a due time") })
     else => panic("there's no such type of entry")
   }

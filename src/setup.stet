@@ -215,6 +215,11 @@ pub fn Amount.move_to(edit self, edit other: Amount, name: Text, most: Quantity)
   other.quantity += units
 }
 
+pub fn Amount.add(edit self, more: Amount) {
+  for name, units in more.by_name { @by_name.get_or_insert(name, 0) += units }
+  @quantity += more.quantity
+}
+
 // How many of `item` the goods have under one name, or none if they don't name it that way.
 pub spec fn Catalog.units_as(self, goods: Goods, name: Text, item: Text) -> Int? {
   quantity = try goods.get(name)

@@ -2,7 +2,8 @@
 import ./lots { Load, Quantity }
 import ./setup { Amount, Problem, Substitute }
 
-pub type Outcome = arrived | lost
+// Goods that are aboard may arrive or be lost, and lost ones that are recovered are aboard again.
+pub type Outcome = arrived | lost | recovered
 
 // The goods of one item that were sent for one need. An item that is sent as itself is its own
 // substitute, one for one.
@@ -14,10 +15,13 @@ pub type Part {
   lost: Quantity = 0,
   // The goods still aboard that were dispatched in each kit. The others are loose.
   pub readonly in_kits: Amount,
+  // The same for the goods that are lost, so that they can return to their kits.
+  lost_in_kits: Amount = Amount.new(),
 }
   claim @arrived + @lost + @in_kits.quantity <= @sent
+  claim @lost_in_kits.quantity <= @lost
   // Goods in kits are worth one unit each.
-  claim @in_kits.quantity == 0 or @rate.quantity == @rate.replaces == 1
+  claim @in_kits.quantity + @lost_in_kits.quantity == 0 or @rate.quantity == @rate.replaces == 1
 
 pub fn Part.new(take rate: Substitute, load: Load, sent: Quantity, take in_kits: Amount) -> Part {
   require in_kits.quantity <= sent
@@ -42,6 +46,10 @@ pub spec fn Part.aboard(self) -> Int { @sent - @arrived - @lost }
 pub spec fn Part.due(self) -> Int { @rate.worth(@sent - @lost) - @rate.worth(@arrived) }
 
 fn Part.unsettled(self) -> Quantity { @sent - @arrived - @lost }
+
+fn Part.available(self, outcome: Outcome) -> Quantity {
+  if outcome is :recovered { @lost } else { @unsettled() }
+}
 
 // A fraction of a wanted unit is worth nothing: half a tent shelters nobody.
 fn worth(rate: Substitute, goods: Quantity) -> Int {
@@ -128,7 +136,7 @@ fn take_from_kits(
 // `goods` is this part's portion of what an entry takes, and `listed` is how the entry names it
 // all.
 fn Part.settle(edit self, outcome: Outcome, goods: Quantity, listed: Amount) -> Settled {
-  require goods <= @unsettled()
+  require goods <= @available(outcome)
   claim @rate == old @rate and @load == old @load and @sent == old @sent
   claim @lost == old @lost + if outcome is :lost { goods } else { 0 }
   claim @aboard() == (old self).aboard() - goods and @due() == (old self).due() - result.units
@@ -138,14 +146,22 @@ fn Part.settle(edit self, outcome: Outcome, goods: Quantity, listed: Amount) -> 
   }
 
   before = @expected()
-  loose = @unsettled() - @in_kits.quantity
-  in_kits = take_from_kits(edit @in_kits, loose, goods, listed)
+  available = @available(outcome)
+  edit source = if outcome is :recovered { @lost_in_kits } else { @in_kits }
+  in_kits = take_from_kits(edit source, available - source.quantity, goods, listed)
   match outcome {
     :arrived => @arrived += goods
-    :lost => @lost += goods
+    :lost => {
+      @lost += goods
+      @lost_in_kits.add(in_kits)
+    }
+    :recovered => {
+      @lost -= goods
+      @in_kits.add(in_kits)
+    }
   }
 
-  Settled { wanted: @rate.wanted, load: @load, units: before - @expected(), in_kits }
+  Settled { wanted: @rate.wanted, load: @load, units: (before - @expected()).abs(), in_kits }
 }
 
 pub data Shipment { site: Text, dispatched_at: Moment, due_at: Moment?, parts: List<Part> }
@@ -169,8 +185,8 @@ pub spec fn packed_in(parts: [Part], wanted: Text, kit: Text) -> Int {
   parts.sum(part => if part.rate.wanted == wanted { part.in_kits.under(kit) } else { 0 })
 }
 
-// What a receipt or a loss comes to for one need, in that need's units, and how many of those were
-// dispatched in each kit.
+// What a receipt, a loss or a recovery comes to for one need, in that need's units, and how many of
+// those were dispatched in each kit.
 pub data Settled { wanted: Text, load: Load, units: Quantity, in_kits: Amount }
   where in_kits.quantity <= units
 
@@ -204,10 +220,11 @@ pub spec fn Shipment.has_given_up(self, before: Shipment, settled: [Settled]) ->
 }
 
 pub data NotAboard { item: Text, aboard: Quantity }
+pub data NotLost { item: Text, lost: Quantity }
 
 // Settles goods as they were counted, by their own name. If an item was sent for several needs,
 // what arrives serves the first parts and what is lost comes off the last ones, so the order of a
-// receipt and a loss makes no difference.
+// receipt and a loss makes no difference. A recovery chooses as a receipt does.
 pub fn Shipment.settle(edit self, outcome: Outcome, item: Str, listed: Amount) -> List<Settled> {
   claim fails == (listed.quantity > (old self).aboard(item))
   claim if succeeds { @has_given_up(old self, result) }
@@ -220,8 +237,12 @@ pub fn Shipment.settle(edit self, outcome: Outcome, item: Str, listed: Amount) -
   goods = listed.quantity
 
   // The sum isn't bounded by an Int, since each part may be for another need.
-  aboard = @parts.sum(part => i128(if part.rate.item == item { part.unsettled() } else { 0 }))
-  if goods > aboard { fail NotAboard { item, aboard: Int(aboard) } }
+  available =
+    @parts.sum(part => i128(if part.rate.item == item { part.available(outcome) } else { 0 }))
+  if goods > available {
+    if outcome is :recovered { fail NotLost { item, lost: Int(available) } }
+    fail NotAboard { item, aboard: Int(available) }
+  }
 
   var settled = List<Settled>(), left = goods
   for step in 0..@parts.size {
@@ -236,9 +257,9 @@ pub fn Shipment.settle(edit self, outcome: Outcome, item: Str, listed: Amount) -
       }
     }
 
-    edit part = @parts[if outcome is :arrived { step } else { @parts.size - 1 - step }]
+    edit part = @parts[if outcome is :lost { @parts.size - 1 - step } else { step }]
     if part.rate.item != item { continue }
-    share = min(left, part.unsettled())
+    share = min(left, part.available(outcome))
     left -= share
     settled.push(part.settle(outcome, share, listed))
   }
@@ -246,7 +267,7 @@ pub fn Shipment.settle(edit self, outcome: Outcome, item: Str, listed: Amount) -
   settled
 }
 
-// Settles everything that is still on its way.
+// Settles everything that is still on its way, or recovers everything that is still lost.
 pub fn Shipment.settle_rest(edit self, outcome: Outcome) -> List<Settled> {
   claim @has_given_up(old self, result)
   claim every item: Text { @aboard(item) == 0 }
@@ -256,13 +277,14 @@ pub fn Shipment.settle_rest(edit self, outcome: Outcome) -> List<Settled> {
     invariant @has_given_up(old self, settled)
     invariant every done in @parts[..at] { done.aboard() == 0 }
 
-    settled.push(part.settle(outcome, part.unsettled(), Amount.new()))
+    settled.push(part.settle(outcome, part.available(outcome), Amount.new()))
   }
 
   settled
 }
 
 pub fn Shipment.is_settled(self) -> Bool { @parts.all(part => part.unsettled() == 0) }
+pub fn Shipment.has_lost_goods(self) -> Bool { @parts.any(part => part.lost > 0) }
 
 pub fn Shipment.is_overdue(self, now: Moment) -> Bool {
   @due_at is some(due) and now > due and not @is_settled()

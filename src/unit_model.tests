@@ -155,6 +155,16 @@ pub fn UnitModel.settle(edit self, is_loss: Bool, truck: Int, goods: Int) {
   @assign_spare()
 }
 
+// Returns how many more of the truck's units nobody is waiting for.
+pub fn UnitModel.recover(edit self, truck: Int, goods: Int) -> Int {
+  units_before = @trucks[truck].units()
+  spare_before = @spare(truck)
+  @trucks[truck].lost -= goods
+  @lost -= @trucks[truck].units() - units_before
+  @assign_spare()
+  @spare(truck) - spare_before
+}
+
 // Nothing was ever asked for, and not one whole unit was sent.
 pub fn UnitModel.is_blank(self) -> Bool {
   @units.is_empty() and @trucks.all(truck => truck.sent * truck.worth < truck.batch)

@@ -105,6 +105,8 @@ fn expect_agreement(setup: Setup, lines: [Text], today: Int) -> LogModel fails B
         :unknown_shipment => refused.reason is :unknown_shipment(_)
         :already_settled => refused.reason is :already_settled(_)
         :not_aboard => refused.reason is :not_aboard(_, _)
+        :nothing_lost => refused.reason is :nothing_lost(_)
+        :not_lost => refused.reason is :not_lost(_, _)
         :due_too_early => refused.reason is :due_too_early
       }
 

@@ -1,0 +1,118 @@
+// Goods that were logged as lost, and turn up.
+import json
+import ../relief { Refused, Report }
+import ./samples { after_short_delivery, evening_report, hour }
+
+fn messages(report: Report) -> List<Text> {
+  report.notices.map(notice => "{notice.entry}: {notice.message}")
+}
+
+fn goods_left(report: Report) -> List<Text> {
+  report.shipments.map(row => "{row.id} {json.encode(row.goods)}")
+}
+
+test "recovered goods cover what is open, and the rest are pointed out as spare" {
+  lines: List<Str> = ["loss e2", "dispatch Hilltop tent=3 due=23", "recovery e2"]
+  report = after_short_delivery(lines)
+  tents = report.balances[0]
+  expect (tents.received, tents.traveling, tents.open, tents.lost) == (6, 4, 0, 0)
+  expect (tents.spare_traveling, tents.at_risk, tents.hours_waited) == (3, 1, 19)
+  expect messages(report) == ["e6: sent 3 tent more than was open at Hilltop"]
+
+  received = after_short_delivery(lines + ["receipt e2"])
+  expect received.balances.map(row => (row.received, row.spare_traveling)) == [(10, 3)]
+  expect goods_left(received) == [`e5 {"tent":3}`]
+}
+
+test "a recovered substitute is rounded with the rest of its shipment" {
+  lines: List<Str> = [
+    "request Hilltop tent=10",
+    "dispatch Hilltop tent/tarp=20",
+    "loss e2 tarp=5",
+    "recovery e2 tarp=1",
+  ]
+
+  report = evening_report(lines)
+  expect report.balances.map(row => (row.traveling, row.at_risk, row.to_send, row.lost))
+    == [(8, 8, 2, 2)]
+  expect report.notices.is_empty()
+  expect goods_left(report) == [`e2 {"tarp":16}`]
+  expect evening_report(lines + ["recovery e2 tarp=5"]) fails Refused {
+    entry: "e5",
+    reason: :not_lost("tarp", 4),
+  }
+}
+
+test "recovered kits close their share when they arrive, however they're named" {
+  report = evening_report([
+    "request Hilltop hygiene=10 soap=20",
+    "dispatch Hilltop hygiene=10",
+    "loss e2",
+    each("recovery e2", "recovery e2 hygiene=10", "recovery e2 soap=50 bucket=10"),
+    "receipt e2",
+    "count Hilltop soap=5",
+  ])
+
+  soap = report.balances[0]
+  expect (soap.item, soap.received, soap.withdrawn, soap.open, soap.lost) == ("soap", 50, 15, 5, 0)
+  expect report.notices.is_empty() and report.shipments.is_empty()
+}
+
+test "a recovery takes the kits that it lists, then loose goods, and then any kit" {
+  (recovered, kit_share) = each(("hygiene=1", 5), ("soap=5", 10), ("soap=7", 8))
+  report = evening_report([
+    "request Hilltop hygiene=2 soap=20",
+    "dispatch Hilltop hygiene=2 soap=5",
+    "loss e2",
+    "recovery e2 {recovered}",
+    "receipt e2",
+    "count Hilltop soap=0",
+  ])
+
+  expect report.balances.first_where(row => row.item == "soap")?.open == kit_share
+}
+
+test "an item that was lost for several needs returns to its own need first" {
+  report = evening_report([
+    "request Hilltop tarp=4 tent=3",
+    "dispatch Hilltop tarp=4 tent/tarp=6",
+    "loss e2 tarp=9",
+    "recovery e2 tarp=5",
+  ])
+
+  expect report.balances.map(row => "{row.item} {row.traveling}") == ["tarp 4", "tent 1"]
+}
+
+test "a shipment keeps its due time, even through a delay while it was all lost" {
+  report = after_short_delivery(["loss e2", "delay e2 due=23", "recovery e2"])
+  expect report.shipments.map(row => row.due) == [hour(12)]
+}
+
+test "with nothing lost, only a recovery of zeros is accepted" {
+  start: List<Str> = ["request Hilltop tent=10", "dispatch Hilltop tent=10", "receipt e2 tent=10"]
+  lines = start + ["delay e2 due=23", "recovery e2 tent=0"]
+  report = evening_report(lines)
+  expect report.balances == evening_report(start).balances
+  expect report.notices.map(notice => notice.entry) == ["e4"]
+
+  expect evening_report(lines + [each("recovery e2", "recovery e2 tent=1")]) fails Refused {
+    entry: "e6",
+    reason: :nothing_lost("e2"),
+  }
+
+  expect evening_report(lines + ["recovery e1 tent=0"]) fails Refused {
+    entry: "e6",
+    reason: :unknown_shipment("e1"),
+  }
+
+  expect evening_report(lines + ["recovery e2 tnet=0"]) fails Refused {
+    entry: "e6",
+    reason: :bad_goods(:unknown_item("tnet")),
+  }
+}
+
+test "the largest shipment can be lost and recovered again and again" {
+  sent = "dispatch Hilltop tent={Int.max_value()}"
+  expect evening_report([sent, "loss e1", "recovery e1", "loss e1", "recovery e1"]).balances
+    == evening_report([sent]).balances
+}
