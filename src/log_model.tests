@@ -284,7 +284,7 @@ fn LogModel.unload(edit self, cargo: Cargo, is_loss: Bool, goods: Int, listed: G
   }
 }
 
-fn LogModel.goods_lost(self, cargo: Cargo) -> Int {
+pub fn LogModel.goods_lost(self, cargo: Cargo) -> Int {
   @accounts[(cargo.site, cargo.wanted)].need.trucks[cargo.truck].lost
 }
 

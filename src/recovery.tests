@@ -1,5 +1,6 @@
 // Goods that were logged as lost, and turn up.
 import json
+import random
 import ../relief { Refused, Report }
 import ./samples { after_short_delivery, evening_report, hour }
 
@@ -115,4 +116,53 @@ test "the largest shipment can be lost and recovered again and again" {
   sent = "dispatch Hilltop tent={Int.max_value()}"
   expect evening_report([sent, "loss e1", "recovery e1", "loss e1", "recovery e1"]).balances
     == evening_report([sent]).balances
+}
+
+// The rest uses neither the library's rules nor the models'.
+
+type Few = Int where 0 <= it <= 4
+
+// Requests of two dates, a mixed shipment e3 of which part has arrived, and a second shipment.
+fn busy_start(tents: Few, arrived: Few, resent: Few) -> List<Text> {
+  [
+    "request Hilltop tent={tents} soap=30",
+    "request Hilltop tent=6 tarp=2 hygiene=4",
+    "dispatch Hilltop tent=4 tarp=4 hygiene=4 soap=8 tent/tarp=9",
+    "receipt e3 tarp={arrived * 2 + 1} soap={arrived}",
+    "dispatch Hilltop tent={resent} due=23",
+  ]
+}
+
+fn report_of(lines: [Text]) -> Report { evening_report(lines.map(line => line[..])) }
+
+test "a recovery undoes a loss and no more, and leaves each need and its wait alone" (
+  start: (Few, Few, Few),
+  lost: (Few, Few, Few, Few),
+) {
+  goods = "tent={lost.0} tarp={lost.1} hygiene={lost.2} soap={lost.3}"
+  var lines = busy_start(start.0, start.1, start.2)
+  never_lost = report_of(lines)
+  lines.push("loss e3 {goods}")
+  while_lost = report_of(lines)
+  lines.push("recovery e3 {each(goods, goods.words().list().reversed().join(" "))}")
+  recovered = report_of(lines)
+
+  expect recovered.balances.map(row => (row.item, row.lacking(), row.waiting_since))
+    == while_lost.balances.map(row => (row.item, row.lacking(), row.waiting_since))
+  expect recovered.balances.map(row => [row.traveling, row.at_risk, row.spare_traveling, row.lost])
+    == never_lost.balances.map(row => [row.traveling, row.at_risk, row.spare_traveling, row.lost])
+  expect recovered.shipments == never_lost.shipments
+  expect report_of(lines + ["recovery e3"]) fails Refused { entry: "e8", .. }
+}
+
+test "the order of a recovery's goods changes nothing" (start: (Few, Few, Few), seed: u64) {
+  var rng = random.new(seed)
+  var goods = ["tent", "tarp", "hygiene", "soap"].map(name => "{name}={rng.below(5)}")
+  lines = busy_start(start.0, start.1, start.2) + ["loss e3"]
+
+  // What arrives afterward shows which units each of the goods came back to.
+  receipt = "receipt e3 {goods[0]}"
+  in_order = report_of(lines + ["recovery e3 {goods.join(" ")}", receipt])
+  rng.shuffle(edit goods)
+  expect report_of(lines + ["recovery e3 {goods.join(" ")}", receipt]) == in_order
 }

@@ -45,15 +45,22 @@ fn some_due(edit rng: Rng, date: Int) -> Text { "due={date - 1 + rng.below(7)}" 
 fn some_event(edit rng: Rng, model: LogModel, date: Int) -> Text {
   site = if rng.below(4) == 0 { "south" } else { "north" }
   kind = pick(edit rng, [
-    "request", "count", "count", "decision", "dispatch", "settle", "settle", "delay",
+    "request", "count", "count", "decision", "dispatch", "settle", "settle", "delay", "recovery",
   ])
   if kind == "dispatch" {
     due = if rng.below(3) == 0 { some_due(edit rng, date) } else { "" }
     return "dispatch {site} {some_goods(edit rng, names + substitutes + substitutes, 8)} {due}"
   }
 
-  if kind is "settle" | "delay" and not model.cargo.is_empty() {
-    shipment = model.cargo[model.cargo.size - 1 - rng.below(min(model.cargo.size, 8))].shipment
+  if kind is "settle" | "delay" | "recovery" and not model.cargo.is_empty() {
+    with_losses = model.cargo.filter(cargo => model.goods_lost(cargo) > 0)
+    choices = if kind == "recovery" and not with_losses.is_empty() {
+      with_losses
+    } else {
+      model.cargo
+    }
+
+    shipment = choices[choices.size - 1 - rng.below(min(choices.size, 8))].shipment
     if kind == "delay" { return "delay {shipment} {some_due(edit rng, date)}" }
 
     aboard = model.cargo.filter(cargo => cargo.shipment == shipment).map(cargo => cargo.item)
@@ -63,6 +70,7 @@ fn some_event(edit rng: Rng, model: LogModel, date: Int) -> Text {
       else => some_goods(edit rng, aboard, 5)
     }
 
+    if kind == "recovery" { return "recovery {shipment} {goods}" }
     return "{pick(edit rng, ["receipt", "loss"])} {shipment} {goods}"
   }
 
@@ -172,7 +180,7 @@ fn compare_on_random_log(seed: u64, size: Int) -> List<Text> {
 }
 
 test "the report agrees with the model of a whole log" (seed: u64) {
-  _ = compare_on_random_log(seed, 20)
+  _ = compare_on_random_log(seed, 26)
 }
 
 test "the report agrees with that model on long logs, which meet every notice and refusal" {
@@ -191,6 +199,8 @@ test "the report agrees with that model on long logs, which meet every notice an
     "unknown_shipment",
     "already_settled",
     "not_aboard",
+    "nothing_lost",
+    "not_lost",
     "due_too_early",
   ] {
     expect met.any(line => line.contains(words))
@@ -201,6 +211,7 @@ test "the report agrees with that model on long logs, which meet every notice an
 test "the report agrees with that model when kits and loose goods travel together" (seed: u64) {
   setup = json.decode_strict<Setup>(busy_setup)
   overlapping: List<Text> = ["soap", "hygiene", "family", "tarp"]
+  has_recoveries = each(false, true)
   var rng = random.new(seed), lines = List<Text>()
   for today in 0..3 {
     var sent = overlapping.map(name => "{name}={rng.below(5)}")
@@ -211,6 +222,14 @@ test "the report agrees with that model when kits and loose goods travel togethe
       kind = pick(edit rng, ["receipt", "loss"])
       lines.push("s{today}.{number} {today} {kind} d{today} {some_goods(edit rng, overlapping, 4)}")
       _ = expect_agreement(setup, lines, today) catch _ { _ = lines.pop() }
+    }
+
+    if has_recoveries {
+      for number, kind in ["loss", "recovery", "recovery", "receipt"] {
+        goods = if kind == "recovery" { some_goods(edit rng, overlapping, 4) } else { "" }
+        lines.push("t{today}.{number} {today} {kind} d{today} {goods}")
+        _ = expect_agreement(setup, lines, today) catch _ { _ = lines.pop() }
+      }
     }
 
     lines.push("c{today} {today} count north {some_goods(edit rng, overlapping, 2)}")
