@@ -57,7 +57,7 @@ fn status_of(id: Text, sent: Shipment, catalog: Catalog, now: Moment) -> Shipmen
 pub fn units_on_time(shipments: Map<Text, Shipment>, now: Moment) -> Map<(Text, Text), Quantity> {
   var units = Map<(Text, Text), Quantity>()
   for _, sent in shipments {
-    if sent.is_overdue(now) { continue }
+    if sent.is_settled() or sent.is_overdue(now) { continue }
     for part in sent.parts {
       units.get_or_insert((sent.site, part.rate.wanted), 0) += part.expected()
     }
