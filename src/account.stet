@@ -168,7 +168,7 @@ pub fn Account.dispatch(edit self, item: Str, load: Load, units: Quantity) -> Qu
   @need.dispatch(load, units)
 }
 
-// So many units have arrived or been lost since `before`.
+// So many units have arrived, been lost or been recovered since `before`.
 pub spec fn Account.is_after_settlement(
   self,
   before: Account,
@@ -176,25 +176,29 @@ pub spec fn Account.is_after_settlement(
   units: Int,
 ) -> Bool {
   was = before.need
-  @need.on_the_way() == was.on_the_way() - units and @sent == before.sent and match outcome {
-    :lost => @lost == before.lost + units
-      and @need.has_same_request(was)
-      and @need.has_kept_oldest_aboard(was)
-    :recovered => @lost == before.lost - units and @need.has_same_request(was)
-    :arrived => @lost == before.lost
-      and @need.requested == was.requested
-      and @need.declined == was.declined
-      and @need.withdrawn == was.withdrawn
-      and @need.lacking() == max(was.lacking() - units, 0)
-      and @need.outstanding() == max(was.outstanding() - units, 0)
-      and every date: Int {
-        was.lacking_by(date) - units <= @need.lacking_by(date) <= was.lacking_by(date)
-          and @need.declined_by(date) <= was.declined_by(date)
-      }
-  }
+  @need.on_the_way() == was.on_the_way() + outcome.change_aboard(units)
+    and @sent == before.sent
+    and match outcome {
+      :lost => @lost == before.lost + units
+        and @need.has_same_request(was)
+        and @need.has_kept_oldest_aboard(was)
+      :recovered => @lost == before.lost - units
+        and @need.has_same_request(was)
+        and @need.surplus == was.surplus
+      :arrived => @lost == before.lost
+        and @need.requested == was.requested
+        and @need.declined == was.declined
+        and @need.withdrawn == was.withdrawn
+        and @need.lacking() == max(was.lacking() - units, 0)
+        and @need.outstanding() == max(was.outstanding() - units, 0)
+        and every date: Int {
+          was.lacking_by(date) - units <= @need.lacking_by(date) <= was.lacking_by(date)
+            and @need.declined_by(date) <= was.declined_by(date)
+        }
+    }
 }
 
-// So many units that were dispatched in a kit have arrived or been lost since `before`. Only those
+// So many units that were dispatched in a kit have had this outcome since `before`. Only those
 // that arrive come off its share.
 pub spec fn Account.has_settled_as(
   self,
@@ -217,7 +221,9 @@ pub fn Account.settle(
 ) -> Quantity {
   require in_kits.quantity <= units
   claim @is_after_settlement(old self, outcome, units)
-  claim @need.has_load_changed(old @need, load, -units)
+  claim @need.has_load_changed(old @need, load, outcome.change_aboard(units))
+  claim result
+    == if outcome is :recovered { max(units - (old @need).lots.units(:open), 0) } else { 0 }
   claim every name: Text {
     @has_settled_as(old self, outcome, name, in_kits.under(name))
   }

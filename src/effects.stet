@@ -16,7 +16,7 @@ spec fn Ledger.has_applied(self, before: Ledger, catalog: Catalog, entry: Entry)
     :decline(declined) => @has_decided(before, catalog, declined, :decline)
     :withdrawal(withdrawn) => @has_decided(before, catalog, withdrawn, :withdraw)
     :dispatch(dispatch) =>
-      @has_dispatched(before, catalog, dispatch) and @has_packed(catalog, entry.id, dispatch)
+      @has_dispatched(before, catalog, dispatch) and @has_packed(catalog, entry, dispatch)
     :receipt(settlement) => @has_settled(before, catalog, settlement, :arrived)
     :loss(settlement) => @has_settled(before, catalog, settlement, :lost)
     :recovery(settlement) => @has_settled(before, catalog, settlement, :recovered)
@@ -63,16 +63,31 @@ spec fn Ledger.has_dispatched(self, before: Ledger, catalog: Catalog, dispatch: 
   }
 }
 
-// The shipment holds in each kit just what its dispatch lists.
-spec fn Ledger.has_packed(self, catalog: Catalog, id: Text, dispatch: Dispatch) -> Bool {
-  sent = @shipments.get(id) else return false
-  sent.site == dispatch.site and every item: Text, kit: Text {
-    packed_in(sent.parts, item, kit) == units_packed(catalog, dispatch, item, kit)
+// The shipment holds in each kit just what its dispatch lists, has its due time, and has lost
+// nothing.
+spec fn Ledger.has_packed(self, catalog: Catalog, entry: Entry, dispatch: Dispatch) -> Bool {
+  sent = @shipments.get(entry.id) else return false
+  sent.site == dispatch.site
+    and sent.dispatched_at == entry.at
+    and is_due_time(sent.due_at, catalog, entry.at, dispatch)
+    and (every item: Text { sent.lost(item) == 0 })
+    and every item: Text, kit: Text {
+      packed_in(sent.parts, item, kit) == units_packed(catalog, dispatch, item, kit)
+    }
+}
+
+spec fn is_due_time(due: Moment?, catalog: Catalog, left_at: Moment, dispatch: Dispatch) -> Bool {
+  if dispatch.due is none and catalog.routes.get(dispatch.site) is some(route) {
+    due is some(time)
+      and time.micros() == min(left_at.micros() + route.hours * 60 * 60 * 1_000_000, end_of_time)
+  } else {
+    due == dispatch.due
   }
 }
 
-// The settlement's goods have come off its shipment, and no other. What they were worth has arrived
-// for that site's needs or been lost to them, and what arrived from a kit has come off its share.
+// The settlement's goods have come off its shipment or gone back on it, and no other has changed.
+// What they're worth has arrived for that site's needs, been lost to them or been recovered, and
+// what arrived from a kit has come off its share.
 spec fn Ledger.has_settled(
   self,
   before: Ledger,
@@ -83,7 +98,8 @@ spec fn Ledger.has_settled(
   id = settlement.shipment
   was = before.shipments.get(id) else return false
   now = @shipments.get(id) else return false
-  is_unloaded(now, was, catalog, settlement.goods)
+  has_moved_listed(now, was, catalog, settlement.goods, outcome)
+    and has_kept_kits(now, was, outcome)
     and (every other: Text {
       other == id or @shipments.get(other) == before.shipments.get(other)
     })
@@ -92,7 +108,7 @@ spec fn Ledger.has_settled(
         before.account(site, item),
         outcome,
         if site == was.site {
-          due_in(was.parts, item, none) - due_in(now.parts, item, none)
+          outcome.change_aboard(due_in(now.parts, item, none) - due_in(was.parts, item, none))
         } else {
           0
         },
@@ -104,7 +120,7 @@ spec fn Ledger.has_settled(
         outcome,
         name,
         if site == was.site {
-          packed_in(was.parts, item, name) - packed_in(now.parts, item, name)
+          outcome.change_aboard(packed_in(now.parts, item, name) - packed_in(was.parts, item, name))
         } else {
           0
         },
@@ -112,10 +128,69 @@ spec fn Ledger.has_settled(
     }
 }
 
-spec fn is_unloaded(now: Shipment, was: Shipment, catalog: Catalog, listed: Goods?) -> Bool {
-  now.site == was.site and every item: Text {
-    now.aboard(item)
-      == if listed is some(goods) { was.aboard(item) - catalog.units(goods, item) } else { 0 }
+// The units in `settled` have had this outcome for the needs of one site.
+spec fn Ledger.has_settled_accounts(
+  self,
+  before: Ledger,
+  destination: Text,
+  outcome: Outcome,
+  settled: [Settled],
+) -> Bool {
+  (every site: Text, item: Text {
+    @account(site, item).is_after_settlement(
+      before.account(site, item),
+      outcome,
+      if site == destination { units_in(settled, item, none) } else { 0 },
+    )
+  })
+    and (every site: Text, item: Text, load: Load? {
+      @account(site, item).need.carried(load)
+        == before.account(site, item).need.carried(load)
+          + if site == destination {
+            outcome.change_aboard(units_in(settled, item, load))
+          } else {
+            0
+          }
+    })
+    and (outcome is :recovered or every site: Text, item: Text, load: Load {
+      @account(site, item).need.aboard(load) <= before.account(site, item).need.aboard(load)
+    })
+    and every site: Text, item: Text, name: Text {
+      @account(site, item).has_settled_as(
+        before.account(site, item),
+        outcome,
+        name,
+        if site == destination { kit_units_in(settled, item, name) } else { 0 },
+      )
+    }
+}
+
+spec fn has_moved_listed(
+  now: Shipment,
+  was: Shipment,
+  catalog: Catalog,
+  listed: Goods?,
+  outcome: Outcome,
+) -> Bool {
+  now.has_same_trip(was) and every item: Text {
+    now.has_moved_goods(
+      was,
+      outcome,
+      item,
+      if listed is some(goods) { catalog.units(goods, item) } else { was.available(outcome, item) },
+    )
+  }
+}
+
+// Goods stay in their kit until they arrive, so a kit gets back only what was lost from it.
+spec fn has_kept_kits(now: Shipment, was: Shipment, outcome: Outcome) -> Bool {
+  every item: Text, kit: Text {
+    lost_from_kit(now.parts, item, kit) - lost_from_kit(was.parts, item, kit)
+      == if outcome is :arrived {
+        0
+      } else {
+        packed_in(was.parts, item, kit) - packed_in(now.parts, item, kit)
+      }
   }
 }
 
@@ -135,6 +210,12 @@ spec data Change { site: Text, item: Text, before: Account, after: Account }
 
 spec fn Ledger.change(self, before: Ledger, site: Text, item: Text) -> Change {
   Change { site, item, before: before.account(site, item), after: @account(site, item) }
+}
+
+spec fn Ledger.has_changed_only(self, before: Ledger, site: Text, item: Text) -> Bool {
+  every place: Text, name: Text {
+    (place == site and name == item) or @change(before, place, name).is_nothing()
+  }
 }
 
 spec fn Change.is_nothing(self) -> Bool { identical(@after, @before) }
@@ -205,7 +286,9 @@ spec fn Change.is_dispatch(self, units: Int) -> Bool {
 // What holds after every entry that is accepted.
 spec fn Ledger.is_consistent(self) -> Bool {
   opaque
-  @matches_shipments() and @has_no_later_loads() and every id, _ in @shipments { @seen.has(id) }
+  @matches_shipments()
+    and @has_no_later_loads()
+    and every id, sent in @shipments { @seen.has(id) and has_loads_below(sent.parts, @next_load) }
 }
 
 // The goods that a need counts on are just those that are left in its site's shipments.

@@ -4,7 +4,10 @@ import ./account { Account, Decision }
 import ./entries { Delay, Dispatch, Entry, Event, Settlement, SiteGoods }
 import ./lots { Load, Quantity, end_of_time }
 import ./setup { Amount, Catalog, Goods, Problem, Substitute }
-import ./shipment { Outcome, Part, Settled, Shipment, due_in, kit_units_in, packed_in, units_in }
+import ./shipment {
+  Outcome, Part, Settled, Shipment, due_in, has_loads_below, kit_units_in, lost_from_kit, packed_in,
+  units_in,
+}
 
 part effects
 
@@ -186,8 +189,16 @@ fn Ledger.request(edit self, catalog: Catalog, entry: Entry, asked: SiteGoods) {
       }
     }
 
+    prove @change(old self, asked.site, item).is_nothing()
+    prove every name: Text {
+      amount.under(name) == (catalog.units_as(asked.goods, name, item) else 0)
+    }
+
+    spec before = self
     edit account = @accounts.get_or_insert_by((asked.site, item), Account.new)
     account.request(item, entry.at, amount)
+    prove @has_changed_only(before, asked.site, item)
+    prove @change(old self, asked.site, item).is_request(catalog, entry.at, asked)
   }
 }
 
@@ -236,8 +247,16 @@ fn Ledger.decide(edit self, catalog: Catalog, entry: Entry, about: SiteGoods, de
       }
     }
 
+    prove @change(old self, about.site, item).is_nothing()
+    prove every name: Text {
+      amount.under(name) == (catalog.units_as(about.goods, name, item) else 0)
+    }
+
+    spec before = self
     edit account = @accounts.get_or_insert_by((about.site, item), Account.new)
     matched = account.decide(decision, amount)
+    prove @has_changed_only(before, about.site, item)
+    prove @change(old self, about.site, item).is_decision(catalog, about, decision)
     if matched < amount.quantity {
       @notify(
         entry,
@@ -250,7 +269,7 @@ fn Ledger.decide(edit self, catalog: Catalog, entry: Entry, about: SiteGoods, de
 // A dispatch beyond the need isn't refused either, since the goods have left.
 fn Ledger.dispatch(edit self, catalog: Catalog, entry: Entry, dispatch: Dispatch) {
   claim if succeeds { @has_dispatched(old self, catalog, dispatch) }
-  claim if succeeds { @has_packed(catalog, entry.id, dispatch) }
+  claim if succeeds { @has_packed(catalog, entry, dispatch) }
 
   claim if succeeds
       and (old self).is_consistent()
@@ -298,6 +317,9 @@ fn Ledger.dispatch(edit self, catalog: Catalog, entry: Entry, dispatch: Dispatch
       packed_in(parts, item, kit) == kit_units_listed(lines[..at], item, kit)
     }
 
+    invariant has_loads_below(parts, @next_load)
+    invariant every part in parts { part.lost == 0 }
+
     part = Part.new(rate, @next_load, quantity, in_kits)
     @next_load += 1
 
@@ -317,6 +339,9 @@ fn Ledger.dispatch(edit self, catalog: Catalog, entry: Entry, dispatch: Dispatch
 }
 
 fn due_time(catalog: Catalog, left_at: Moment, dispatch: Dispatch) -> Moment? {
+  claim fails == (dispatch.due is some(given) and given < left_at)
+  claim if succeeds { is_due_time(result, catalog, left_at, dispatch) }
+
   due = dispatch.due
     else return catalog.routes.get(dispatch.site).map(route => left_at + 1h * route.hours)
   check_due(left_at, due)
@@ -439,40 +464,39 @@ fn Ledger.settle(
     }
   }
 
+  proof shipment.later_loads_are_empty(sent.parts, @next_load)
   settled = settle_goods(edit sent, catalog, settlement.goods, outcome)
-  destination = sent.site
+  proof shipment.later_loads_are_empty(sent.parts, @next_load)
+  @settle_accounts(entry, sent.site, outcome, settled)
+}
+
+fn Ledger.settle_accounts(
+  edit self,
+  entry: Entry,
+  site: Text,
+  outcome: Outcome,
+  settled: [Settled],
+) {
+  claim @has_settled_accounts(old self, site, outcome, settled)
+  claim identical(self, Ledger { ..old self, accounts: @accounts, notices: @notices })
+
   for at, Settled { wanted, load, units, in_kits } in settled {
-    invariant every site: Text, item: Text {
-      @account(site, item).is_after_settlement(
-        (old self).account(site, item),
-        outcome,
-        if site == destination { units_in(settled[..at], item, none) } else { 0 },
-      )
-    }
+    invariant @has_settled_accounts(old self, site, outcome, settled[..at])
 
-    invariant every site: Text, item: Text, part: Load? {
-      @account(site, item).need.carried(part)
-        == (old self).account(site, item).need.carried(part)
-          - if site == destination { units_in(settled[..at], item, part) } else { 0 }
-    }
-
-    invariant every site: Text, item: Text, part: Load {
-      @account(site, item).need.aboard(part) <= (old self).account(site, item).need.aboard(part)
-    }
-
-    invariant every site: Text, item: Text, name: Text {
-      @account(site, item).has_settled_as(
-        (old self).account(site, item),
+    spec before = self
+    edit account = @accounts.get((site, wanted)) else panic("its dispatch opened the account")
+    spare = account.settle(outcome, load, units, in_kits)
+    prove @has_changed_only(before, site, wanted)
+    prove every name: Text {
+      @account(site, wanted).has_settled_as(
+        (old self).account(site, wanted),
         outcome,
         name,
-        if site == destination { kit_units_in(settled[..at], item, name) } else { 0 },
+        kit_units_in(settled[..at], wanted, name) + in_kits.under(name),
       )
     }
 
-    edit account =
-      @accounts.get((destination, wanted)) else panic("its dispatch opened the account")
-    spare = account.settle(outcome, load, units, in_kits)
-    @notify_of_spare(entry, destination, wanted, spare)
+    @notify_of_spare(entry, site, wanted, spare)
   }
 }
 
@@ -484,7 +508,8 @@ fn settle_goods(
   outcome: Outcome,
 ) -> List<Settled> {
   claim if succeeds {
-    sent.has_given_up(old sent, result) and is_unloaded(sent, old sent, catalog, listed)
+    sent.has_moved_units(old sent, outcome, result)
+      and has_moved_listed(sent, old sent, catalog, listed, outcome)
   }
 
   goods = listed else return sent.settle_rest(outcome)
@@ -492,8 +517,12 @@ fn settle_goods(
   amounts = catalog.unpack(goods)
   for item, amount in amounts {
     invariant every other: Text {
-      sent.aboard(other)
-        == (old sent).aboard(other) - if _rest.has(other) { 0 } else { catalog.units(goods, other) }
+      sent.has_moved_goods(
+        old sent,
+        outcome,
+        other,
+        if _rest.has(other) { 0 } else { catalog.units(goods, other) },
+      )
     }
 
     settled.append(sent.settle(outcome, item, amount))

@@ -216,8 +216,21 @@ pub fn Amount.move_to(edit self, edit other: Amount, name: Text, most: Quantity)
 }
 
 pub fn Amount.add(edit self, more: Amount) {
-  for name, units in more.by_name { @by_name.get_or_insert(name, 0) += units }
-  @quantity += more.quantity
+  claim @quantity == old @quantity + more.quantity
+  claim every name: Text { @under(name) == (old self).under(name) + more.under(name) }
+
+  for name, units in more.by_name {
+    invariant every other: Text {
+      @under(other)
+        == (old self).under(other) + if _rest.has(other) { 0 } else { more.under(other) }
+    }
+
+    invariant @quantity + _rest.entry_list().sum(line => line.value)
+      == old @quantity + more.quantity
+
+    @by_name.get_or_insert(name, 0) += units
+    @quantity += units
+  }
 }
 
 // How many of `item` the goods have under one name, or none if they don't name it that way.

@@ -5,6 +5,15 @@ import ./setup { Amount, Problem, Substitute }
 // Goods that are aboard may arrive or be lost, and lost ones that are recovered are aboard again.
 pub type Outcome = arrived | lost | recovered
 
+// How the amount that is aboard, and the amount that is lost, change when so much has this outcome.
+pub spec fn Outcome.change_aboard(self, amount: Int) -> Int {
+  if self is :recovered { amount } else { -amount }
+}
+
+pub spec fn Outcome.change_lost(self, amount: Int) -> Int {
+  if self is :arrived { 0 } else { -@change_aboard(amount) }
+}
+
 // The goods of one item that were sent for one need. An item that is sent as itself is its own
 // substitute, one for one.
 pub type Part {
@@ -12,7 +21,7 @@ pub type Part {
   pub readonly load: Load,
   sent: Quantity,
   arrived: Quantity = 0,
-  lost: Quantity = 0,
+  pub readonly lost: Quantity = 0,
   // The goods still aboard that were dispatched in each kit. The others are loose.
   pub readonly in_kits: Amount,
   // The same for the goods that are lost, so that they can return to their kits.
@@ -31,6 +40,7 @@ pub fn Part.new(take rate: Substitute, load: Load, sent: Quantity, take in_kits:
       and result.load == load
       and result.due() == rate.worth(sent)
       and result.aboard() == sent
+      and result.lost == 0
       and identical(result.in_kits, in_kits)
   }
 
@@ -138,11 +148,18 @@ fn take_from_kits(
 fn Part.settle(edit self, outcome: Outcome, goods: Quantity, listed: Amount) -> Settled {
   require goods <= @available(outcome)
   claim @rate == old @rate and @load == old @load and @sent == old @sent
-  claim @lost == old @lost + if outcome is :lost { goods } else { 0 }
-  claim @aboard() == (old self).aboard() - goods and @due() == (old self).due() - result.units
+  claim @lost == old @lost + outcome.change_lost(goods)
+  claim @aboard() == (old self).aboard() + outcome.change_aboard(goods)
+  claim @due() == (old self).due() + outcome.change_aboard(result.units)
   claim result.wanted == @rate.wanted and result.load == @load
   claim every kit: Text {
-    @in_kits.under(kit) + result.in_kits.under(kit) == (old @in_kits).under(kit)
+    @in_kits.under(kit)
+      == (old @in_kits).under(kit) + outcome.change_aboard(result.in_kits.under(kit))
+  }
+
+  claim every kit: Text {
+    @lost_in_kits.under(kit)
+      == (old @lost_in_kits).under(kit) + outcome.change_lost(result.in_kits.under(kit))
   }
 
   before = @expected()
@@ -171,6 +188,33 @@ pub spec fn Shipment.aboard(self, item: Text) -> Int {
   @parts.sum(part => if part.rate.item == item { part.aboard() } else { 0 })
 }
 
+// Those that were lost, and haven't been recovered.
+pub spec fn Shipment.lost(self, item: Text) -> Int {
+  claim result >= 0
+
+  @parts.sum(part => if part.rate.item == item { part.lost } else { 0 })
+}
+
+pub spec fn Shipment.available(self, outcome: Outcome, item: Text) -> Int {
+  if outcome is :recovered { @lost(item) } else { @aboard(item) }
+}
+
+// Since `before`, just so many goods of one item have had this outcome, and none have had another.
+pub spec fn Shipment.has_moved_goods(
+  self,
+  before: Shipment,
+  outcome: Outcome,
+  item: Text,
+  goods: Int,
+) -> Bool {
+  @aboard(item) == before.aboard(item) + outcome.change_aboard(goods)
+    and @lost(item) == before.lost(item) + outcome.change_lost(goods)
+}
+
+pub spec fn has_loads_below(parts: [Part], limit: Load) -> Bool {
+  every part in parts { part.load < limit }
+}
+
 // The units of `wanted` that some parts will still deliver: in one load, or with none, in them all.
 pub spec fn due_in(parts: [Part], wanted: Text, load: Load?) -> Int {
   parts.sum(part => if part.rate.wanted == wanted and (load is none or load == part.load) {
@@ -180,9 +224,22 @@ pub spec fn due_in(parts: [Part], wanted: Text, load: Load?) -> Int {
   })
 }
 
+pub proof fn later_loads_are_empty(parts: [Part], limit: Load) {
+  claim if has_loads_below(parts, limit) {
+    every wanted: Text, load: Load { load < limit or due_in(parts, wanted, load) == 0 }
+  }
+}
+
 // The units of `wanted` that some parts still hold in one kit.
 pub spec fn packed_in(parts: [Part], wanted: Text, kit: Text) -> Int {
   parts.sum(part => if part.rate.wanted == wanted { part.in_kits.under(kit) } else { 0 })
+}
+
+// The units of `wanted` that some parts have lost from one kit, and haven't recovered.
+pub spec fn lost_from_kit(parts: [Part], wanted: Text, kit: Text) -> Int {
+  claim result >= 0
+
+  parts.sum(part => if part.rate.wanted == wanted { part.lost_in_kits.under(kit) } else { 0 })
 }
 
 // What a receipt, a loss or a recovery comes to for one need, in that need's units, and how many of
@@ -206,16 +263,34 @@ pub spec fn kit_units_in(settled: [Settled], wanted: Text, kit: Text) -> Int {
   settled.sum(one => if one.wanted == wanted { one.in_kits.under(kit) } else { 0 })
 }
 
-// The shipment is now short of just the units that are in `settled`.
-pub spec fn Shipment.has_given_up(self, before: Shipment, settled: [Settled]) -> Bool {
-  @site == before.site
+pub spec fn Shipment.has_same_trip(self, before: Shipment) -> Bool {
+  @site == before.site and @dispatched_at == before.dispatched_at and @due_at == before.due_at
+}
+
+// Since `before`, just the units that are in `settled` have had this outcome.
+pub spec fn Shipment.has_moved_units(
+  self,
+  before: Shipment,
+  outcome: Outcome,
+  settled: [Settled],
+) -> Bool {
+  @has_same_trip(before)
+    and @parts.size == before.parts.size
+    and (every at, part in @parts { part.load == before.parts[at].load })
     and (every wanted: Text, load: Load? {
-      due_in(@parts, wanted, load) + units_in(settled, wanted, load)
+      due_in(@parts, wanted, load)
         == due_in(before.parts, wanted, load)
+          + outcome.change_aboard(units_in(settled, wanted, load))
+    })
+    and (every wanted: Text, kit: Text {
+      packed_in(@parts, wanted, kit)
+        == packed_in(before.parts, wanted, kit)
+          + outcome.change_aboard(kit_units_in(settled, wanted, kit))
     })
     and every wanted: Text, kit: Text {
-      packed_in(@parts, wanted, kit) + kit_units_in(settled, wanted, kit)
-        == packed_in(before.parts, wanted, kit)
+      lost_from_kit(@parts, wanted, kit)
+        == lost_from_kit(before.parts, wanted, kit)
+          + outcome.change_lost(kit_units_in(settled, wanted, kit))
     }
 }
 
@@ -226,11 +301,11 @@ pub data NotLost { item: Text, lost: Quantity }
 // what arrives serves the first parts and what is lost comes off the last ones, so the order of a
 // receipt and a loss makes no difference. A recovery chooses as a receipt does.
 pub fn Shipment.settle(edit self, outcome: Outcome, item: Str, listed: Amount) -> List<Settled> {
-  claim fails == (listed.quantity > (old self).aboard(item))
-  claim if succeeds { @has_given_up(old self, result) }
+  claim fails == (listed.quantity > (old self).available(outcome, item))
+  claim if succeeds { @has_moved_units(old self, outcome, result) }
   claim if succeeds {
     every other: Text {
-      @aboard(other) == (old self).aboard(other) - if other == item { listed.quantity } else { 0 }
+      @has_moved_goods(old self, outcome, other, if other == item { listed.quantity } else { 0 })
     }
   }
 
@@ -247,13 +322,13 @@ pub fn Shipment.settle(edit self, outcome: Outcome, item: Str, listed: Amount) -
   var settled = List<Settled>(), left = goods
   for step in 0..@parts.size {
     invariant every other: Text {
-      @aboard(other) == (old self).aboard(other) - if other == item { goods - left } else { 0 }
+      @has_moved_goods(old self, outcome, other, if other == item { goods - left } else { 0 })
     }
 
     invariant left == 0 or every at, done in @parts {
       if done.rate.item == item
-          and (if outcome is :arrived { at < step } else { at >= @parts.size - step }) {
-        done.aboard() == 0
+          and (if outcome is :lost { at >= @parts.size - step } else { at < step }) {
+        done.available(outcome) == 0
       }
     }
 
@@ -269,13 +344,23 @@ pub fn Shipment.settle(edit self, outcome: Outcome, item: Str, listed: Amount) -
 
 // Settles everything that is still on its way, or recovers everything that is still lost.
 pub fn Shipment.settle_rest(edit self, outcome: Outcome) -> List<Settled> {
-  claim @has_given_up(old self, result)
-  claim every item: Text { @aboard(item) == 0 }
+  claim @has_moved_units(old self, outcome, result)
+  claim every item: Text {
+    @has_moved_goods(old self, outcome, item, (old self).available(outcome, item))
+  }
 
   var settled = List<Settled>()
   for at, edit part in @parts {
-    invariant @has_given_up(old self, settled)
-    invariant every done in @parts[..at] { done.aboard() == 0 }
+    invariant @has_moved_units(old self, outcome, settled)
+    invariant every done in @parts[..at] { done.available(outcome) == 0 }
+    invariant every item: Text {
+      @has_moved_goods(
+        old self,
+        outcome,
+        item,
+        (old self).available(outcome, item) - @available(outcome, item),
+      )
+    }
 
     settled.push(part.settle(outcome, part.available(outcome), Amount.new()))
   }
