@@ -65,6 +65,10 @@ pub fn reconcile(setup: Setup, log: [Entry], as_of: Moment) -> Report fails Prob
     result.shows(ledger.fold(Catalog.new(setup), known_at(log, as_of)), setup.escalations, as_of)
   }
 
+  claim if succeeds {
+    result.tracks(ledger.fold(Catalog.new(setup), known_at(log, as_of)), Catalog.new(setup))
+  }
+
   claim if succeeds { result.later_entries == log.count(entry => entry.at > as_of) }
 
   known = known_at(log, as_of)
@@ -79,6 +83,7 @@ pub fn reconcile(setup: Setup, log: [Entry], as_of: Moment) -> Report fails Prob
       is_balance_of(row, folded.account(row.site, row.item), setup.escalations, as_of)
     }
 
+    invariant every row in balances { has_true_risk(row, folded, as_of) }
     invariant every place: Text, name: Text {
       rows_for(balances, place, name)
         == if is_listed(folded.account(place, name)) and not _rest.has((place, name)) {
@@ -90,6 +95,7 @@ pub fn reconcile(setup: Setup, log: [Entry], as_of: Moment) -> Report fails Prob
 
     if account.need.requested == 0 and account.sent == 0 { continue }
     on_time = units_on_time.get((site, item)) else 0
+    prove on_time <= folded.due(site, item, none) == account.need.carried(none)
     balances.push(balance_of(site, item, account, on_time, setup.escalations, as_of))
   }
 
@@ -120,6 +126,18 @@ spec fn Report.shows(self, folded: Ledger, escalations: [Escalation], as_of: Mom
     and every site: Text, item: Text {
       rows_for(@balances, site, item) == if is_listed(folded.account(site, item)) { 1 } else { 0 }
     }
+}
+
+// It lists what is on the way, and says how much of that is at risk.
+spec fn Report.tracks(self, folded: Ledger, catalog: Catalog) -> Bool {
+  tracking.is_list_of(@shipments, folded.shipments, catalog, @as_of)
+    and every row in @balances { has_true_risk(row, folded, @as_of) }
+}
+
+// What is at risk is how much more would be open if every overdue shipment were lost.
+spec fn has_true_risk(row: Balance, folded: Ledger, now: Moment) -> Bool {
+  left = tracking.left_without_overdue(folded.shipments, row.site, row.item, now)
+  row.open + row.at_risk == max(folded.account(row.site, row.item).need.lacking() - left, 0)
 }
 
 spec fn rows_for(balances: [Balance], site: Text, item: Text) -> Int {

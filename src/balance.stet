@@ -79,10 +79,11 @@ spec fn is_oldest(oldest: Moment?, lots: Lots, group: Group) -> Bool {
 
 spec fn Balance.has_whole_hours_until(self, now: Moment) -> Bool {
   since = @waiting_since else return @hours_waited is none
-  @hours_waited is some(hours)
-    and hours * 60 * 60 * 1_000_000
-      <= now.micros() - since.micros()
-      < (hours + 1) * 60 * 60 * 1_000_000
+  @hours_waited is some(hours) and is_whole_hours(hours, since, now)
+}
+
+pub spec fn is_whole_hours(hours: Int, since: Moment, now: Moment) -> Bool {
+  hours * 60 * 60 * 1_000_000 <= now.micros() - since.micros() < (hours + 1) * 60 * 60 * 1_000_000
 }
 
 // A person is alerted exactly when something that was asked for that long ago hasn't arrived.
@@ -106,8 +107,10 @@ pub fn balance_of(
   escalations: [Escalation],
   now: Moment,
 ) -> Balance {
+  proved require on_time <= account.need.on_the_way()
   claim result.site == site and result.item == item
   claim is_balance_of(result, account, escalations, now)
+  claim result.open + result.at_risk == max(account.need.lacking() - on_time, 0)
 
   lots = account.need.lots
   waiting_since = lots.oldest(:lacking)

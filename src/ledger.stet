@@ -112,6 +112,14 @@ fn Ledger.record(edit self, catalog: Catalog, entry: Entry) {
 
   claim if succeeds and first_use is none { @has_applied(old self, catalog, entry) }
 
+  claim if entry.event.value is :request(_)
+      | :count(_)
+      | :approval(_)
+      | :decline(_)
+      | :withdrawal(_) {
+    identical(@shipments, old @shipments)
+  }
+
   // An entry under an old id changes nothing. It's refused unless it says what the first one said,
   // and is at the same time or is a request or a count.
   claim if first_use is some(first) {

@@ -92,6 +92,11 @@ pub fn Catalog.new(setup: Setup) -> Catalog {
     every _, rate in result.substitutes { setup.substitutes.has(rate) }
   }
 
+  claim if succeeds {
+    (every route in setup.routes { result.routes.get(route.site) == route })
+      and every site, route in result.routes { route.site == site and setup.routes.has(route) }
+  }
+
   var catalog = Catalog { sites: Set(), items: Set(), kits: setup.kits }
   for site in setup.sites { catalog.sites.add(site) }
   for item in setup.items { catalog.items.add(item) }

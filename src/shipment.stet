@@ -53,7 +53,12 @@ pub fn Part.new(take rate: Substitute, load: Load, sent: Quantity, take in_kits:
 
 // The goods that have neither arrived nor been lost, and the wanted units that they'll make up.
 pub spec fn Part.aboard(self) -> Int { @sent - @arrived - @lost }
-pub spec fn Part.due(self) -> Int { @rate.worth(@sent - @lost) - @rate.worth(@arrived) }
+
+pub spec fn Part.due(self) -> Int {
+  claim result >= 0
+
+  @rate.worth(@sent - @lost) - @rate.worth(@arrived)
+}
 
 fn Part.unsettled(self) -> Quantity { @sent - @arrived - @lost }
 
@@ -217,6 +222,8 @@ pub spec fn has_loads_below(parts: [Part], limit: Load) -> Bool {
 
 // The units of `wanted` that some parts will still deliver: in one load, or with none, in them all.
 pub spec fn due_in(parts: [Part], wanted: Text, load: Load?) -> Int {
+  claim result >= 0
+
   parts.sum(part => if part.rate.wanted == wanted and (load is none or load == part.load) {
     part.due()
   } else {
@@ -368,17 +375,36 @@ pub fn Shipment.settle_rest(edit self, outcome: Outcome) -> List<Settled> {
   settled
 }
 
-pub fn Shipment.is_settled(self) -> Bool { @parts.all(part => part.unsettled() == 0) }
+pub fn Shipment.is_settled(self) -> Bool {
+  claim result == every part in @parts { part.aboard() == 0 }
+
+  @parts.all(part => part.unsettled() == 0)
+}
+
 pub fn Shipment.has_lost_goods(self) -> Bool { @parts.any(part => part.lost > 0) }
 
 pub fn Shipment.is_overdue(self, now: Moment) -> Bool {
   @due_at is some(due) and now > due and not @is_settled()
 }
 
+pub spec fn Shipment.has_left(self, goods: Map<Text, Quantity>) -> Bool {
+  (every _, quantity in goods { quantity > 0 })
+    and every item: Text { (goods.get(item) else 0) == @aboard(item) }
+}
+
 // What is left of each item, in sorted order.
 pub fn Shipment.goods_left(self) -> Map<Text, Quantity> {
+  claim if succeeds { @has_left(result) }
+
   var goods = Map<Text, Quantity>()
-  for part in @parts.sorted_by(part => part.rate.item[..]) {
+  sorted = @parts.sorted_by(part => part.rate.item[..])
+  for at, part in sorted {
+    invariant every _, quantity in goods { quantity > 0 }
+    invariant every item: Text {
+      (goods.get(item) else 0)
+        == sorted[..at].sum(done => if done.rate.item == item { done.aboard() } else { 0 })
+    }
+
     if part.unsettled() == 0 { continue }
     edit total = goods.get_or_insert(part.rate.item, 0)
     total = total.checked_add(part.unsettled()) else fail Problem.too_many(part.rate.item)
