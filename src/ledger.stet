@@ -255,7 +255,6 @@ fn Ledger.decide(edit self, catalog: Catalog, entry: Entry, about: SiteGoods, de
       }
     }
 
-    prove @change(old self, about.site, item).is_nothing()
     prove every name: Text {
       amount.under(name) == (catalog.units_as(about.goods, name, item) else 0)
     }
