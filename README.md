@@ -2,7 +2,7 @@
 
 A library, with a small command, that folds repeated field requests, substitutions, shipments and
 losses into each site's true unmet need. It reports what each site still lacks, how long it has
-waited and who should be alerted.
+waited and who should be alerted, and follows each shipment until it's accounted for.
 
 ## Running it
 
@@ -14,25 +14,33 @@ The report begins like this, and ends with a full account of each site and item:
     As of 2027-01-07T12:00:00Z
 
     Still lacking
-    site       item     lacks  traveling  to send  to decide  waited
-    Riverside  tent         6          0        6          0   6d 4h
-    Riverside  blanket     30          0        0         30   3d 3h
-    Hilltop    bucket      30         30        0          0  1d 20h
-    Hilltop    soap       200        150        0         50  1d 20h
+    site       item     lacks  traveling  at risk  to send  to decide  waited
+    Riverside  tent         6          0        0        6          0   6d 4h
+    Riverside  blanket     30          0        0        0         30   3d 3h
+    Hilltop    bucket      30         30       30        0          0  1d 20h
+    Hilltop    soap       200        150      150        0         50  1d 20h
 
     Alerts
     - shelter lead: Riverside has waited 6d 4h for tent
+    - field coordinator: Riverside has waited 6d 4h for tent
+    - field coordinator: Riverside has waited 3d 3h for blanket
+    - country director: Riverside has waited 6d 4h for tent
+    - transport officer: D2 to Hilltop is 16h overdue
+
+    On the way
+    id  site     due                   overdue  goods
+    D2  Hilltop  2027-01-06T20:00:00Z      16h  30 bucket, 150 soap
 
 Riverside counted 230 blankets short while 200 were on the road, and the count was logged after they
 had arrived, so only 30 are new. Its tents were sent as tarps, and those that were lost still date
-from the first request.
+from the first request. Hilltop's kits should have taken 10 hours, so they're overdue and at risk.
 
 What is *open* is `to send`, which is approved, plus `to decide`. Without `--at` the report is as of
 now, `--json` prints it as JSON, and `-` reads the log from standard input. The exit code is 1 for a
 mistake in the setup or the log, 2 for a bad option or an unreadable file, and 3 if output was lost.
 
 ## The setup
-One JSON object, as in [example/setup.json](example/setup.json). The last three fields are optional.
+One JSON object, as in [example/setup.json](example/setup.json). The last four fields are optional.
 
 | Field | Holds |
 |-|-|
@@ -40,6 +48,7 @@ One JSON object, as in [example/setup.json](example/setup.json). The last three 
 | `kits` | The items in each kit. |
 | `substitutes` | Each `quantity` of `item` `replaces` so many of the item that it's `for`. Both numbers are 1 if left out. |
 | `escalations` | Whom to `alert` `after_hours` of waiting, optionally just for certain `sites` or `items`. |
+| `routes` | How many `hours`, from 1 to 8,760, a shipment takes to a `site`, and whom to `alert` if it's overdue. A site has at most one. |
 
 ## The log
 One JSON object on each line, in any order, as in [example/log.jsonl](example/log.jsonl). Each has an
@@ -53,11 +62,29 @@ gives whole quantities of items or kits.
 | `count` | `site`, `goods` | A restated total: all that the site is short of, whatever is on its way. |
 | `approval`, `decline` | `site`, `goods` | The agency will, or won't, send these. |
 | `withdrawal` | `site`, `goods` | The site no longer needs these. |
-| `dispatch` | `site`, and `goods` or `in_place_of` or both | A shipment left. Its name is the entry's `id`. |
+| `dispatch` | `site`, and `goods` or `in_place_of` or both, and optionally `due` | A shipment left. Its name is the entry's `id`. |
 | `receipt`, `loss` | `shipment`, `goods` | These arrived, or never will. Without `goods`, all the rest did. |
+| `recovery` | `shipment`, `goods` | These were logged as lost, and are on their way again. Without `goods`, all that is still lost is. |
+| `delay` | `shipment`, `due` | The shipment is now due at this time, earlier or later. |
 
 Substitutes are rounded down to whole units in each shipment, with a notice on the dispatch.
 [NOTES.md](NOTES.md) has the finer rules.
+
+### Late and lost shipments
+A shipment is due when its dispatch says, or else its route's hours after it left. With neither, it has
+no due time. A `due` before its own entry's `at` is refused, and a delay of a shipment with nothing left
+only gets a notice. A shipment is *overdue* while it has goods left after its due time. They're still
+traveling, and what is *at risk* is the part of `traveling` that the site's other shipments, which
+aren't overdue, couldn't meet even with their spare goods.
+
+"On the way", or `shipments` in JSON, lists every shipment with goods left. The earliest due comes
+first and those with no due time last, with ties in the order of their dispatch. In JSON each has `id`,
+`site`, `dispatched`, `due`, `hours_overdue`, `goods` and `alert`. Kits are opened, and substitutes go
+under their own names.
+
+If lost goods turn up, log a `recovery`, and then a receipt when they arrive. It chooses among the lost
+goods as a receipt would, and returns them to their kit or need in the same shipment, which keeps its
+due time. Any that are more than was open get a notice, so that a replacement can be stopped.
 
 ### Kits and loose goods
 A site may ask for an item loose and in kits. Each name has a *share* of the need, and a count that
@@ -101,6 +128,9 @@ project, run `stet add THIS_FOLDER aid/relief`, and then:
   lacks is older than its own requests and counts allow.
 - **A loss keeps its dates.** It changes neither what the site lacks nor any unit's date. Unless spare
   goods stand in, what is left of the lost load serves its oldest units, and its others reopen.
+- **A recovery brings back only what was lost.** It puts just its goods back in its own shipment, and
+  no more of an item, or of an item in a kit, than is still lost. `lost` falls by what they add to the
+  shipment's worth. It changes neither what the site lacks nor any unit's date.
 - **The sums hold.** Requested equals received, traveling, declined, withdrawn and open. Every unit
   that was sent is on its way, has arrived or was lost.
 - **Nothing is open while goods could meet it.** What is open is what the site lacks beyond what is
@@ -113,26 +143,36 @@ project, run `stet add THIS_FOLDER aid/relief`, and then:
 - **The report shows it.** Each site and item that a whole unit was requested or sent for has one
   balance, with its true amounts and wait. A person is on its alert list exactly when one of their
   escalations applies, and the site still lacks something that it asked for at least that long ago.
+- **Each shipment is followed.** It's due when its dispatch says, or else by its route. Only a delay
+  changes that, if goods are left, and a delay changes no site's amounts or dates. Each shipment with
+  goods left is listed once, in order of due time, with what is left and its whole hours overdue. Its
+  route's person is alerted exactly when it's overdue.
+- **The risk is exact.** What is open and what is at risk add up to what the site lacks beyond what is
+  left in its shipments that aren't overdue. That's what would be open if the others were lost.
 
 src/effects.stet says what each type of entry does, in the terms that these claims use. The proofs
 begin at a parsed setup and log, and end at the `Report`. They say nothing of a run that panics.
 
 **Only tested:**
-- That a valid log is accepted, including a receipt or a loss of 0, and that a bad setup or entry is
-  refused, apart from reused ids and more goods than are aboard.
-- Which of a shipment's kits and loose goods a receipt or a loss takes. The function that chooses is
-  proved to take listed kits, then loose goods, then any kit. What it's given, and the order among
-  kits, are only tested.
-- Which units a dispatch or spare goods cover, which of one date's units a count or a withdrawal
-  takes off, and that lost units reopen as approved.
-- How a receipt or a loss is shared when one item went for several needs, and that the order of an
-  entry's `goods` changes no balance.
-- The notices, the order of the balances, reading the files, printing the report and the exit codes.
+- That a valid log is accepted, including a receipt, a loss or a recovery of 0, and that a bad setup
+  or entry is refused, apart from reused ids and more goods than are aboard or lost.
+- Which of a shipment's kits and loose goods a receipt, a loss or a recovery takes. The function that
+  chooses is proved to take listed kits, then loose goods, then any kit. What it's given, and the order
+  among kits, are only tested.
+- Which units a dispatch, a recovery or spare goods cover, which of one date's units a count or a
+  withdrawal takes off, and that lost units reopen as approved.
+- How a receipt, a loss or a recovery is shared when one item went for several needs, and that the
+  order of an entry's `goods` changes no balance.
+- That routes and a dispatch's `due` change nothing in a balance except `at_risk`.
+- The order of the balances, of shipments with the same due time, and of each one's goods.
+- The notices, reading the files, printing the report and the exit codes.
 
 Generated logs are compared with a model that follows each unit by itself. They have two sites, kits
-that overlap, substitutes, repeated ids, and entries that are late, at the same time or wrong. The
-built program is run on a log of 120,000 entries. Other logs are set against what the site last said,
-and which of its kits have arrived, with no model.
+that overlap, substitutes, repeated ids, and entries that are late, at the same time or wrong. Each is
+also run with its overdue shipments lost, and with no due times. The built program is run on two logs
+of 120,000 entries. Other logs are set against what the site last said, which of its kits have arrived,
+and how things stood before a loss that was recovered, with no model.
 
 **Checked at run time:** names, the sizes of quantities, that a load's kits hold no more than the load,
-and that a receipt or a loss takes no more from a need than its load holds.
+that a receipt or a loss takes no more from a need than its load holds, and that a recovery doesn't take
+a balance's `lost` below 0.
