@@ -1,5 +1,11 @@
 # Notes
 
+## Open question
+- Where do goods go that were lost before a diversion, and are recovered after it? The ticket diverts
+  only what is on the way, so they return to the old shipment and its site, and can be diverted from
+  there. Substitutes that are parted this way are rounded in each shipment, so such a recovery can add
+  a unit more or less to what is on the way than it takes off `lost`.
+
 ## What must always hold
 1. Restating a need never doubles it, even if goods were traveling when the site counted.
 2. Restating a need never resets its age.
@@ -19,6 +25,9 @@
 12. Due times and delays change nothing in a balance except `at_risk`.
 13. A recovery never changes what a site lacks or how long it has waited, and never brings back more
     than was lost.
+14. A diversion neither makes nor destroys goods. Across all shipments, just as much of each item is on
+    the way after it as before.
+15. A diversion never changes what any site has requested or received.
 
 ## Other rules
 - Entries with the same time take effect in the order of the log, whatever their types. So a count
@@ -76,3 +85,9 @@
 - If one item was lost for several needs, a recovery serves its own need first, and then the others in
   the order of the dispatch. It gets no notice of rounding.
 - Recovered goods keep their dispatch's place among spare goods, of which the earliest are used first.
+- A shipment can be diverted even if what is left of it is worth no whole unit.
+- A site keeps its balance for an item that was diverted away, even if every amount in it is 0.
+- `lost` is rounded as if diverted goods had stayed aboard. So a diversion never changes it, and it's
+  back to 0 once all the lost goods are recovered.
+- Goods that are diverted to a site add to all that was ever sent there, even if they're coming back.
+  If that total is too large for a 64-bit number, the diversion is refused, as a dispatch would be.
