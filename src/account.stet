@@ -4,16 +4,17 @@ import ./lots { Load, Quantity }
 import ./need { Need }
 import ./setup { Amount, Problem }
 import ./shares { Shares }
-import ./shipment { Outcome }
+import ./shipment { Outcome, Settled }
 
 pub type Account {
   pub readonly need: Need,
   pub readonly sent: Quantity = 0,
   pub readonly lost: Quantity = 0,
+  diverted: Quantity = 0,
   shares: Shares,
 }
-  // Every unit that was sent is on its way, has arrived or was lost.
-  claim @sent == @need.on_the_way() + @need.received + @need.surplus + @lost
+  // Every unit that was sent is on its way, has arrived, was lost or was diverted.
+  claim @sent == @need.on_the_way() + @need.received + @need.surplus + @lost + @diverted
   // No need outlasts the site's word for it.
   claim @need.outstanding() <= @shares.total()
 
@@ -168,7 +169,7 @@ pub fn Account.dispatch(edit self, item: Str, load: Load, units: Quantity) -> Qu
   @need.dispatch(load, units)
 }
 
-// So many units have arrived, been lost or been recovered since `before`.
+// So many units have had this outcome since `before`.
 pub spec fn Account.is_after_settlement(
   self,
   before: Account,
@@ -185,6 +186,10 @@ pub spec fn Account.is_after_settlement(
       :recovered => @lost == before.lost - units
         and @need.has_same_request(was)
         and @need.surplus == was.surplus
+      :diverted => @lost == before.lost
+        and @need.has_same_request(was)
+        and @need.surplus == was.surplus
+        and @need.has_kept_oldest_aboard(was)
       :arrived => @lost == before.lost
         and @need.requested == was.requested
         and @need.declined == was.declined
@@ -210,24 +215,18 @@ pub spec fn Account.has_settled_as(
   @has_lowered_share(before, kit, if outcome is :arrived { units } else { 0 })
 }
 
-// `in_kits` are those of the units that were dispatched in kits. The others come off no share,
-// since they may replace what a kit lost. Returns how many recovered units are spare.
-pub fn Account.settle(
-  edit self,
-  outcome: Outcome,
-  load: Load,
-  units: Quantity,
-  in_kits: Amount,
-) -> Quantity {
-  require in_kits.quantity <= units
-  claim @is_after_settlement(old self, outcome, units)
-  claim @need.has_load_changed(old @need, load, outcome.change_aboard(units))
+// Units that weren't dispatched in kits come off no share, since they may replace what a kit lost.
+// Returns how many recovered units are spare.
+pub fn Account.settle(edit self, outcome: Outcome, settled: Settled) -> Quantity {
+  claim @is_after_settlement(old self, outcome, settled.units)
+  claim @need.has_load_changed(old @need, settled.load, outcome.change_aboard(settled.units))
   claim result
-    == if outcome is :recovered { max(units - (old @need).lots.units(:open), 0) } else { 0 }
+    == if outcome is :recovered { max(settled.units - (old @need).lots.units(:open), 0) } else { 0 }
   claim every name: Text {
-    @has_settled_as(old self, outcome, name, in_kits.under(name))
+    @has_settled_as(old self, outcome, name, settled.in_kits.under(name))
   }
 
+  Settled { load, units, lost_units, in_kits, .. } = settled
   match outcome {
     :arrived => {
       // allow(slow-guard): the call reads all of the need's lots anyway.
@@ -237,11 +236,18 @@ pub fn Account.settle(
     :lost => {
       // allow(slow-guard): so does this one.
       @need.lose(load, units)
-      @lost += units
+      @lost += lost_units
+      @diverted += units - lost_units
     }
     :recovered => {
-      @lost -= units
+      @lost -= lost_units
+      @diverted -= units - lost_units
       return @need.dispatch(load, units)
+    }
+    :diverted => {
+      // allow(slow-guard): and this one.
+      @need.lose(load, units)
+      @diverted += units
     }
   }
 

@@ -186,7 +186,7 @@ spec fn has_moved_listed(
 spec fn has_kept_kits(now: Shipment, was: Shipment, outcome: Outcome) -> Bool {
   every item: Text, kit: Text {
     lost_from_kit(now.parts, item, kit) - lost_from_kit(was.parts, item, kit)
-      == if outcome is :arrived {
+      == if outcome is :arrived | :diverted {
         0
       } else {
         packed_in(was.parts, item, kit) - packed_in(now.parts, item, kit)

@@ -466,7 +466,7 @@ fn Ledger.settle(
   edit sent = @shipments.get(id) else fail Reason.unknown_shipment(id)
   if not settlement.lists_only_zeros() {
     match outcome {
-      :arrived | :lost => if sent.is_settled() { fail Reason.already_settled(id) }
+      :arrived | :lost | :diverted => if sent.is_settled() { fail Reason.already_settled(id) }
       :recovered => if not sent.has_lost_goods() { fail Reason.nothing_lost(id) }
     }
   }
@@ -487,19 +487,20 @@ fn Ledger.settle_accounts(
   claim @has_settled_accounts(old self, site, outcome, settled)
   claim identical(self, Ledger { ..old self, accounts: @accounts, notices: @notices })
 
-  for at, Settled { wanted, load, units, in_kits } in settled {
+  for at, one in settled {
     invariant @has_settled_accounts(old self, site, outcome, settled[..at])
 
+    wanted = one.wanted
     spec before = self
     edit account = @accounts.get((site, wanted)) else panic("its dispatch opened the account")
-    spare = account.settle(outcome, load, units, in_kits)
+    spare = account.settle(outcome, one)
     prove @has_changed_only(before, site, wanted)
     prove every name: Text {
       @account(site, wanted).has_settled_as(
         (old self).account(site, wanted),
         outcome,
         name,
-        kit_units_in(settled[..at], wanted, name) + in_kits.under(name),
+        kit_units_in(settled[..at], wanted, name) + one.in_kits.under(name),
       )
     }
 

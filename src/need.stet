@@ -42,7 +42,7 @@ pub spec fn Need.gain_by(self, at: Moment, total: Int, date: Int) -> Int {
     + if at.micros() <= date { max(total - @outstanding(), 0) } else { 0 }
 }
 
-// All the goods that have left for the site and have neither arrived nor been lost.
+// All the goods that have left for the site and haven't arrived, been lost or been diverted.
 pub spec fn Need.on_the_way(self) -> Int { @lots.units(:traveling) + @spare.values().sum() }
 
 // The part of those that is in one load.

@@ -2,8 +2,9 @@
 import ./lots { Load, Quantity }
 import ./setup { Amount, Problem, Substitute }
 
-// Goods that are aboard may arrive or be lost, and lost ones that are recovered are aboard again.
-pub type Outcome = arrived | lost | recovered
+// Goods that are aboard may arrive, be lost or be diverted into another shipment. Lost ones that
+// are recovered are aboard again.
+pub type Outcome = arrived | lost | recovered | diverted
 
 // How the amount that is aboard, and the amount that is lost, change when so much has this outcome.
 pub spec fn Outcome.change_aboard(self, amount: Int) -> Int {
@@ -11,7 +12,7 @@ pub spec fn Outcome.change_aboard(self, amount: Int) -> Int {
 }
 
 pub spec fn Outcome.change_lost(self, amount: Int) -> Int {
-  if self is :arrived { 0 } else { -@change_aboard(amount) }
+  if self is :arrived | :diverted { 0 } else { -@change_aboard(amount) }
 }
 
 // The goods of one item that were sent for one need. An item that is sent as itself is its own
@@ -22,12 +23,13 @@ pub type Part {
   sent: Quantity,
   arrived: Quantity = 0,
   pub readonly lost: Quantity = 0,
+  pub readonly diverted: Quantity = 0,
   // The goods still aboard that were dispatched in each kit. The others are loose.
   pub readonly in_kits: Amount,
   // The same for the goods that are lost, so that they can return to their kits.
   lost_in_kits: Amount = Amount.new(),
 }
-  claim @arrived + @lost + @in_kits.quantity <= @sent
+  claim @arrived + @lost + @diverted + @in_kits.quantity <= @sent
   claim @lost_in_kits.quantity <= @lost
   // Goods in kits are worth one unit each.
   claim @in_kits.quantity + @lost_in_kits.quantity == 0 or @rate.quantity == @rate.replaces == 1
@@ -51,16 +53,16 @@ pub fn Part.new(take rate: Substitute, load: Load, sent: Quantity, take in_kits:
   Part { rate, load, sent, in_kits }
 }
 
-// The goods that have neither arrived nor been lost, and the wanted units that they'll make up.
-pub spec fn Part.aboard(self) -> Int { @sent - @arrived - @lost }
+// The goods that are still on their way, and the wanted units that they'll make up.
+pub spec fn Part.aboard(self) -> Int { @sent - @arrived - @lost - @diverted }
 
 pub spec fn Part.due(self) -> Int {
   claim result >= 0
 
-  @rate.worth(@sent - @lost) - @rate.worth(@arrived)
+  @rate.worth(@sent - @lost - @diverted) - @rate.worth(@arrived)
 }
 
-fn Part.unsettled(self) -> Quantity { @sent - @arrived - @lost }
+fn Part.unsettled(self) -> Quantity { @sent - @arrived - @lost - @diverted }
 
 fn Part.available(self, outcome: Outcome) -> Quantity {
   if outcome is :recovered { @lost } else { @unsettled() }
@@ -79,8 +81,12 @@ fn worth(rate: Substitute, goods: Quantity) -> Int {
 pub fn Part.expected(self) -> Quantity {
   claim result == @due()
 
-  worth(@rate, @sent - @lost) - worth(@rate, @arrived)
+  worth(@rate, @sent - @lost - @diverted) - worth(@rate, @arrived)
 }
+
+// How many wanted units its losses have cost. Diverted goods don't change how that is rounded, so a
+// recovery takes off just what the loss added.
+fn Part.lost_units(self) -> Quantity { worth(@rate, @sent) - worth(@rate, @sent - @lost) }
 
 // Takes `goods` from the kits that are listed, then from the `loose` ones, and then from any kit.
 // Returns those that came from kits.
@@ -168,6 +174,7 @@ fn Part.settle(edit self, outcome: Outcome, goods: Quantity, listed: Amount) -> 
   }
 
   before = @expected()
+  lost_before = @lost_units()
   available = @available(outcome)
   edit source = if outcome is :recovered { @lost_in_kits } else { @in_kits }
   in_kits = take_from_kits(edit source, available - source.quantity, goods, listed)
@@ -181,9 +188,12 @@ fn Part.settle(edit self, outcome: Outcome, goods: Quantity, listed: Amount) -> 
       @lost -= goods
       @in_kits.add(in_kits)
     }
+    :diverted => @diverted += goods
   }
 
-  Settled { wanted: @rate.wanted, load: @load, units: (before - @expected()).abs(), in_kits }
+  units = (before - @expected()).abs()
+  lost_units = (lost_before - @lost_units()).abs()
+  Settled { wanted: @rate.wanted, load: @load, units, lost_units, in_kits }
 }
 
 pub data Shipment { site: Text, dispatched_at: Moment, due_at: Moment?, parts: List<Part> }
@@ -249,10 +259,16 @@ pub spec fn lost_from_kit(parts: [Part], wanted: Text, kit: Text) -> Int {
   parts.sum(part => if part.rate.wanted == wanted { part.lost_in_kits.under(kit) } else { 0 })
 }
 
-// What a receipt, a loss or a recovery comes to for one need, in that need's units, and how many of
-// those were dispatched in each kit.
-pub data Settled { wanted: Text, load: Load, units: Quantity, in_kits: Amount }
-  where in_kits.quantity <= units
+// What an outcome comes to for one need, in that need's units, and how many of those were
+// dispatched in each kit. A loss or a recovery changes what is lost by `lost_units`, which differs
+// from `units` only by rounding, once some of the load has been diverted.
+pub data Settled {
+  wanted: Text,
+  load: Load,
+  units: Quantity,
+  lost_units: Quantity,
+  in_kits: Amount,
+} where in_kits.quantity <= units
 
 pub spec fn units_in(settled: [Settled], wanted: Text, load: Load?) -> Int {
   claim result >= 0

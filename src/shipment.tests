@@ -56,3 +56,21 @@ test "a substitute that is worth more than can be held is refused" {
   rate = Substitute { item: "tent", wanted: "tarp", replaces: 2 }
   expect Part.new(rate, 0, Int.max_value(), Amount.new()) fails Problem.too_many("tarp")
 }
+
+test "diverted goods leave the shipment, and aren't lost" {
+  var shipment = tarps()
+  _ = shipment.settle_loose(:arrived, "tarp", 1)
+  diverted = shipment.settle_rest(:diverted)
+  expect diverted.map(one => (one.units, one.lost_units)) == [(3, 0), (3, 0)]
+  expect shipment.is_settled() and not shipment.has_lost_goods()
+}
+
+test "a recovered tarp makes no pair with one that was diverted, but is no longer lost" {
+  var shipment = tarps()
+  expect shipment.settle_loose(:lost, "tarp", 2).sum(one => one.lost_units) == 1
+  _ = shipment.settle_rest(:diverted)
+  first = shipment.settle_loose(:recovered, "tarp", 1)[1]
+  second = shipment.settle_loose(:recovered, "tarp", 1)[1]
+  expect (first.units, first.lost_units) == (0, 1)
+  expect (second.units, second.lost_units) == (1, 0)
+}
