@@ -27,6 +27,7 @@ pub type SiteGoods = entries.SiteGoods
 pub type Dispatch = entries.Dispatch
 pub type Settlement = entries.Settlement
 pub type Delay = entries.Delay
+pub type Diversion = entries.Diversion
 pub type Goods = setups.Goods
 pub type Quantity = lots.Quantity
 

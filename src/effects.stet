@@ -21,6 +21,7 @@ spec fn Ledger.has_applied(self, before: Ledger, catalog: Catalog, entry: Entry)
     :loss(settlement) => @has_settled(before, catalog, settlement, :lost)
     :recovery(settlement) => @has_settled(before, catalog, settlement, :recovered)
     :delay(delay) => @has_delayed(before, delay)
+    :diversion(_) => @has_same_requests(before)
   }
 }
 
@@ -69,19 +70,25 @@ spec fn Ledger.has_packed(self, catalog: Catalog, entry: Entry, dispatch: Dispat
   sent = @shipments.get(entry.id) else return false
   sent.site == dispatch.site
     and sent.dispatched_at == entry.at
-    and is_due_time(sent.due_at, catalog, entry.at, dispatch)
+    and is_due_time(sent.due_at, catalog, entry.at, dispatch.site, dispatch.due)
     and (every item: Text { sent.lost(item) == 0 })
     and every item: Text, kit: Text {
       packed_in(sent.parts, item, kit) == units_packed(catalog, dispatch, item, kit)
     }
 }
 
-spec fn is_due_time(due: Moment?, catalog: Catalog, left_at: Moment, dispatch: Dispatch) -> Bool {
-  if dispatch.due is none and catalog.routes.get(dispatch.site) is some(route) {
+spec fn is_due_time(
+  due: Moment?,
+  catalog: Catalog,
+  left_at: Moment,
+  site: Text,
+  given: Moment?,
+) -> Bool {
+  if given is none and catalog.routes.get(site) is some(route) {
     due is some(time)
       and time.micros() == min(left_at.micros() + route.hours * 60 * 60 * 1_000_000, end_of_time)
   } else {
-    due == dispatch.due
+    due == given
   }
 }
 
@@ -203,6 +210,14 @@ spec fn Ledger.has_delayed(self, before: Ledger, delay: Delay) -> Bool {
     and every other: Text {
       other == delay.shipment or @shipments.get(other) == before.shipments.get(other)
     }
+}
+
+// No site has requested or received any more or less, and no unit's date has changed.
+spec fn Ledger.has_same_requests(self, before: Ledger) -> Bool {
+  every site: Text, item: Text {
+    @account(site, item).need.has_same_request(before.account(site, item).need)
+      and @account(site, item).need.surplus == before.account(site, item).need.surplus
+  }
 }
 
 // An account before an entry, and after it.

@@ -17,6 +17,7 @@ pub type Event =
   | loss(Settlement)       // goods of a shipment never will
   | recovery(Settlement)   // goods that were logged as lost are on their way again
   | delay(Delay)           // a shipment is now due at another time, earlier or later
+  | diversion(Diversion)   // the rest of a shipment goes to another site, under the entry's id
 
 pub data SiteGoods { site: Text, goods: Goods }
 
@@ -34,6 +35,9 @@ pub data Dispatch {
 pub data Settlement { shipment: Text, goods: Goods? = none }
 
 pub data Delay { shipment: Text, due: Moment }
+
+// Without `due`, the new site's route says when the new shipment is due.
+pub data Diversion { shipment: Text, site: Text, due: Moment? = none }
 
 pub Entry is Json
 pub Event is Json { tag = :member("type") }

@@ -32,6 +32,10 @@ test "a line that could be misread is refused, with its number" {
     `"type":"delay","shipment":"d","due":null`,
     `"type":"recovery","shipment":"d","goods":null`,
     `"type":"recovery","shipment":"d","due":"1970-01-09T00:00:00Z"`,
+    `"type":"diversion","shipment":"d"`,
+    `"type":"diversion","site":"north"`,
+    `"type":"diversion","shipment":"d","site":"north","goods":{"tent":5}`,
+    `"type":"diversion","shipment":"d","site":"north","goods":null`,
     `"type":"wish","site":"north","goods":{"soap":1}`,
   )
 

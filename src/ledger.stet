@@ -1,7 +1,7 @@
 // Folds a log into an account for each site and item.
 import json { Json }
 import ./account { Account, Decision }
-import ./entries { Delay, Dispatch, Entry, Event, Settlement, SiteGoods }
+import ./entries { Delay, Dispatch, Diversion, Entry, Event, Settlement, SiteGoods }
 import ./lots { Load, Quantity, end_of_time }
 import ./setup { Amount, Catalog, Goods, Problem, Substitute }
 import ./shipment {
@@ -36,6 +36,8 @@ pub type Reason =
   | id_reused
   | unknown_shipment(Text)
   | already_settled(Text)
+  | already_diverted(Text)
+  | already_bound_for(shipment: Text, site: Text)
   | not_aboard(item: Text, aboard: Quantity)
   | nothing_lost(Text)
   | not_lost(item: Text, lost: Quantity)
@@ -48,6 +50,8 @@ pub Refused is Shown {
       :id_reused => "a different entry has the same id"
       :unknown_shipment(id) => "no shipment '{id}' had been dispatched by then"
       :already_settled(id) => "all of shipment '{id}' had already arrived or been lost"
+      :already_diverted(id) => "shipment '{id}' had been diverted, and had nothing left on the way"
+      :already_bound_for(id, site) => "shipment '{id}' was already for '{site}'"
       :not_aboard(item, aboard) => "the shipment had only {aboard} of '{item}' on the way"
       :nothing_lost(id) => "shipment '{id}' had no lost goods to recover"
       :not_lost(item, lost) => "the shipment had only {lost} of '{item}' still lost"
@@ -162,6 +166,7 @@ fn Ledger.record(edit self, catalog: Catalog, entry: Entry) {
     :loss(settlement) => @settle(catalog, entry, settlement, :lost)
     :recovery(settlement) => @settle(catalog, entry, settlement, :recovered)
     :delay(delay) => @delay(entry, delay)
+    :diversion(diversion) => @divert(catalog, entry, diversion)
   }
 }
 
@@ -285,6 +290,13 @@ fn Ledger.dispatch(edit self, catalog: Catalog, entry: Entry, dispatch: Dispatch
     @is_consistent()
   }
 
+  catalog.check_site(dispatch.site)
+  due_at = due_time(catalog, entry.at, dispatch.site, dispatch.due)
+  @send(entry, dispatch.site, due_at, manifest(catalog, dispatch))
+}
+
+// Starts a shipment, which the entry's id names.
+fn Ledger.send(edit self, entry: Entry, destination: Text, due_at: Moment?, lines: [Line]) {
   // Its goods join no earlier load, so that losing them can't reopen another shipment's dates.
   claim if succeeds and (old self).has_no_later_loads() {
     @has_no_later_loads() and every site: Text, item: Text, load: Load {
@@ -298,20 +310,17 @@ fn Ledger.dispatch(edit self, catalog: Catalog, entry: Entry, dispatch: Dispatch
     id == entry.id or @shipments.get(id) == (old @shipments).get(id)
   }
 
-  catalog.check_site(dispatch.site)
-  due_at = due_time(catalog, entry.at, dispatch)
   var parts = List<Part>()
-  lines = manifest(catalog, dispatch)
   for at, Line { rate, quantity, in_kits } in lines {
     invariant every site: Text, item: Text {
       @change(old self, site, item)
-        .is_dispatch(if site == dispatch.site { units_listed(lines[..at], item) } else { 0 })
+        .is_dispatch(if site == destination { units_listed(lines[..at], item) } else { 0 })
     }
 
     invariant every site: Text, item: Text, load: Load? {
       @account(site, item).need.carried(load)
         == (old self).account(site, item).need.carried(load)
-          + if site == dispatch.site { due_in(parts, item, load) } else { 0 }
+          + if site == destination { due_in(parts, item, load) } else { 0 }
     }
 
     invariant every site: Text, item: Text, load: Load {
@@ -336,21 +345,33 @@ fn Ledger.dispatch(edit self, catalog: Catalog, entry: Entry, dispatch: Dispatch
       @notify(entry, "{goods} is rounded down to {units} {rate.wanted}")
     }
 
-    edit account = @accounts.get_or_insert_by((dispatch.site, rate.wanted), Account.new)
+    edit account = @accounts.get_or_insert_by((destination, rate.wanted), Account.new)
     spare = account.dispatch(rate.wanted, part.load, units)
-    @notify_of_spare(entry, dispatch.site, rate.wanted, spare)
+    @notify_of_spare(entry, destination, rate.wanted, spare)
     parts.push(part)
   }
 
-  @shipments[entry.id] = Shipment { site: dispatch.site, dispatched_at: entry.at, due_at, parts }
+  @shipments[entry.id] = Shipment { site: destination, dispatched_at: entry.at, due_at, parts }
 }
 
-fn due_time(catalog: Catalog, left_at: Moment, dispatch: Dispatch) -> Moment? {
-  claim fails == (dispatch.due is some(given) and given < left_at)
-  claim if succeeds { is_due_time(result, catalog, left_at, dispatch) }
+fn Ledger.divert(edit self, catalog: Catalog, entry: Entry, diversion: Diversion) {
+  Diversion { shipment: id, site, due } = diversion
+  sent = @shipments.get(id) else fail Reason.unknown_shipment(id)
+  catalog.check_site(site)
+  check_goods_left(id, sent)
+  if sent.site == site { fail Reason.already_bound_for(id, site) }
+  due_at = due_time(catalog, entry.at, site, due)
 
-  due = dispatch.due
-    else return catalog.routes.get(dispatch.site).map(route => left_at + 1h * route.hours)
+  lines = lines_left(sent)
+  @settle(catalog, entry, Settlement { shipment: id }, :diverted)
+  @send(entry, site, due_at, lines)
+}
+
+fn due_time(catalog: Catalog, left_at: Moment, site: Text, given: Moment?) -> Moment? {
+  claim fails == (given is some(time) and time < left_at)
+  claim if succeeds { is_due_time(result, catalog, left_at, site, given) }
+
+  due = given else return catalog.routes.get(site).map(route => left_at + 1h * route.hours)
   check_due(left_at, due)
   due
 }
@@ -373,7 +394,13 @@ fn check_due(at: Moment, due: Moment) {
   if due < at { fail Reason.due_too_early }
 }
 
-// The goods of one item that a dispatch sends for one need, and how many of them are in each kit.
+fn check_goods_left(id: Text, sent: Shipment) {
+  if not sent.is_settled() { return }
+  if sent.has_diverted_goods() { fail Reason.already_diverted(id) }
+  fail Reason.already_settled(id)
+}
+
+// The goods of one item that leave for one need, and how many of them are in each kit.
 data Line { rate: Substitute, quantity: Quantity, in_kits: Amount = Amount.new() }
 
 spec fn units_listed(lines: [Line], wanted: Text) -> Int {
@@ -452,6 +479,15 @@ fn manifest(catalog: Catalog, dispatch: Dispatch) -> List<Line> {
   lines
 }
 
+// Lists what is left of a shipment, in its own order.
+fn lines_left(sent: Shipment) -> List<Line> {
+  sent.parts.map(part => Line {
+    rate: part.rate,
+    quantity: part.unsettled(),
+    in_kits: part.in_kits,
+  })
+}
+
 fn Ledger.settle(
   edit self,
   catalog: Catalog,
@@ -466,7 +502,7 @@ fn Ledger.settle(
   edit sent = @shipments.get(id) else fail Reason.unknown_shipment(id)
   if not settlement.lists_only_zeros() {
     match outcome {
-      :arrived | :lost | :diverted => if sent.is_settled() { fail Reason.already_settled(id) }
+      :arrived | :lost | :diverted => check_goods_left(id, sent)
       :recovered => if not sent.has_lost_goods() { fail Reason.nothing_lost(id) }
     }
   }

@@ -76,6 +76,7 @@ fn LogModel.play(edit self, entry: Entry, today: Int) fails Fault {
     :receipt(settlement) => @settle(settlement, false)
     :loss(settlement) => @settle(settlement, true)
     :recovery(settlement) => @recover(entry.id, settlement)
+    :diversion(_) => panic("no generated log has a diversion")
   }
 
   for _, edit account in @accounts {

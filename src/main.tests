@@ -153,3 +153,43 @@ test "a short delivery is chased, unless a delay gives it until now" with scenar
       == failure(1, "log: entry 'e4': its 'due' is before its 'at'")
   })
 }
+
+test "a diversion is reported, and one that can't be true is refused" with scenarios {
+  start = [
+    `{"id":"e1","at":"2027-01-01T01:00:00Z","type":"request","site":"Hilltop","goods":{"tent":10}}`,
+    `{"id":"e2","at":"2027-01-01T02:00:00Z","type":"dispatch","site":"Hilltop",`
+      + `"goods":{"tent":10}}`,
+    `{"id":"e3","at":"2027-01-01T03:00:00Z","type":"request","site":"Riverside",`
+      + `"goods":{"tent":10}}`,
+    `{"id":"e4","at":"2027-01-01T04:00:00Z","type":"diversion",`,
+  ].join("\n")
+  to_riverside = `"shipment":"e2","site":"Riverside"`
+  diverted = start + to_riverside + "}\n"
+  command = "setup - --at 2027-01-01T20:00:00Z"
+
+  with_example(() => {
+    expect run_command(command, input: diverted).stdout
+      .contains("goods\ne4  Riverside  -          -  10 tent\n\n")
+    expect run_command(command, input: start + `"shipment":"e2","site":"Hilltop"}`)
+      == failure(1, "log: entry 'e4': shipment 'e2' was already for 'Hilltop'")
+    expect run_command(command, input: start + `"shipment":"e2","site":"Lakeside"}`)
+      == failure(1, "log: entry 'e4': 'Lakeside' isn't one of the setup's sites")
+    expect run_command(command, input: start + `"shipment":"e9","site":"Riverside"}`)
+      == failure(1, "log: entry 'e4': no shipment 'e9' had been dispatched by then")
+    expect run_command(command, input: start + to_riverside + `,"due":"2027-01-01T03:00:00Z"}`)
+      == failure(1, "log: entry 'e4': its 'due' is before its 'at'")
+    expect run_command(command, input: start + to_riverside + `,"goods":{"tent":5}}`)
+      == failure(1, "log: line 4: the name at column 94 isn't allowed here")
+
+    next = diverted + `{"id":"e5","at":"2027-01-01T05:00:00Z","shipment":"e2",`
+    for ending in [
+      `"type":"receipt","goods":{"tent":7}}`,
+      `"type":"diversion","site":"Riverside"}`,
+    ] {
+      expect run_command(command, input: next + ending) == failure(
+        1,
+        "log: entry 'e5': shipment 'e2' had been diverted, and had nothing left on the way",
+      )
+    }
+  })
+}

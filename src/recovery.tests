@@ -1,16 +1,7 @@
 // Goods that were logged as lost, and turn up.
-import json
 import random
 import ../relief { Refused, Report }
-import ./samples { after_short_delivery, evening_report, hour }
-
-fn messages(report: Report) -> List<Text> {
-  report.notices.map(notice => "{notice.entry}: {notice.message}")
-}
-
-fn goods_left(report: Report) -> List<Text> {
-  report.shipments.map(row => "{row.id} {json.encode(row.goods)}")
-}
+import ./samples { after_short_delivery, evening_report, goods_left, hour, messages }
 
 test "recovered goods cover what is open, and the rest are pointed out as spare" {
   lines: List<Str> = ["loss e2", "dispatch Hilltop tent=3 due=23", "recovery e2"]

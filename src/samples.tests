@@ -1,6 +1,6 @@
 // What the tests of several modules share.
 import json
-import ./entries { Delay, Dispatch, Entry, Event, Settlement, SiteGoods }
+import ./entries { Delay, Dispatch, Diversion, Entry, Event, Settlement, SiteGoods }
 import ./lots { Quantity }
 import ../relief { Report }
 import ./setup { Goods, Route, Setup }
@@ -26,7 +26,7 @@ pub fn day(number: Int) -> Moment { Moment.epoch() + 24h * number }
 
 // Makes a log from short lines such as "d1 3 dispatch north soap=5 tent/tarp=4": an id, a day, a
 // type, a site or a shipment, and the goods. Before a slash is the item that a substitute is for.
-// A word such as "due=5" gives a due time.
+// A word such as "due=5" gives a due time. A diversion names its shipment and then its site.
 pub fn log_of(lines: [Str]) -> List<Entry> { lines.map(line => entry_of(line, day)) }
 
 pub fn hour(number: Int) -> Moment { Moment.epoch() + 1h * number }
@@ -51,11 +51,20 @@ pub fn after_short_delivery(lines: List<Str>) -> Report {
   evening_report(start + lines)
 }
 
+pub fn messages(report: Report) -> List<Text> {
+  report.notices.map(notice => "{notice.entry}: {notice.message}")
+}
+
+pub fn goods_left(report: Report) -> List<Text> {
+  report.shipments.map(row => "{row.id} {json.encode(row.goods)}")
+}
+
 fn entry_of(line: Str, time: fn(Int) -> Moment) -> Entry {
   words = line.words().list()
   var goods = Map<Text, Quantity>(), in_place_of = Map<Text, Goods>()
   var due: Moment? = none
-  for word in words[4..] {
+  first_pair = if words[2] == "diversion" { 5 } else { 4 }
+  for word in words[first_pair..] {
     (name, some(digits)) = word.cut('=') else panic("goods need a quantity")
     quantity = digits.to_int() else panic("a quantity is a number")
     match name.cut('/') {
@@ -82,6 +91,7 @@ fn entry_of(line: Str, time: fn(Int) -> Moment) -> Entry {
     "loss" => :loss(Settlement { shipment: target, goods: Goods.of(goods) })
     "recovery" => :recovery(Settlement { shipment: target, goods: Goods.of(goods) })
     "delay" => :delay(Delay { shipment: target, due: due else panic("a delay has a due time") })
+    "diversion" => :diversion(Diversion { shipment: target, site: words[4], due })
     else => panic("there's no such type of entry")
   }
 

@@ -62,7 +62,7 @@ pub spec fn Part.due(self) -> Int {
   @rate.worth(@sent - @lost - @diverted) - @rate.worth(@arrived)
 }
 
-fn Part.unsettled(self) -> Quantity { @sent - @arrived - @lost - @diverted }
+pub fn Part.unsettled(self) -> Quantity { @sent - @arrived - @lost - @diverted }
 
 fn Part.available(self, outcome: Outcome) -> Quantity {
   if outcome is :recovered { @lost } else { @unsettled() }
@@ -398,6 +398,8 @@ pub fn Shipment.is_settled(self) -> Bool {
 }
 
 pub fn Shipment.has_lost_goods(self) -> Bool { @parts.any(part => part.lost > 0) }
+
+pub fn Shipment.has_diverted_goods(self) -> Bool { @parts.any(part => part.diverted > 0) }
 
 pub fn Shipment.is_overdue(self, now: Moment) -> Bool {
   @due_at is some(due) and now > due and not @is_settled()
