@@ -1,5 +1,6 @@
 // Shipments that go to another site instead.
-import ../relief { Refused, Report }
+import json
+import ../relief { Balance, Refused, Report }
 import ./render { render }
 import ./samples {
   after_short_delivery, day, evening_report, goods_left, hour, log_of, messages, sample_setup,
@@ -158,4 +159,66 @@ test "a diversion takes effect in time order, and may be repeated only exactly" 
 
   reuse = each("v 3 diversion d south", "v 2 diversion d south due=5", "v 2 diversion v north")
   expect report_of([sent, diverted, reuse]) fails Refused { entry: "v", reason: :id_reused }
+}
+
+// The rest uses neither the library's rules nor the models'.
+
+type Few = Int where 0 <= it <= 4
+
+fn all_on_the_way(report: Report) -> Map<Text, Int> {
+  var totals = Map<Text, Int>()
+  for row in report.shipments {
+    for item, quantity in row.goods { totals.get_or_insert(item, 0) += quantity }
+  }
+
+  totals
+}
+
+fn requested_and_received(report: Report) -> List<(Text, Text, Int, Int, Int)> {
+  report.balances
+    .filter(row => row.requested + row.received + row.surplus_received > 0)
+    .map(
+      row => (row.site, row.item, Int(row.requested), Int(row.received), Int(row.surplus_received))
+    )
+    .sorted()
+}
+
+fn without_lost(row: Balance) -> Text { json.encode(row).replace(`"lost":` + "{row.lost}", "") }
+
+test "a diversion keeps all goods, and is a loss and a new dispatch with nothing lost" (
+  tents: Few,
+  arrived: Few,
+  lost: Few,
+  resent: Few,
+) {
+  start: List<Text> = [
+    "request Hilltop tent={tents} soap=30",
+    "request Hilltop tent=5 hygiene=4",
+    "request Riverside tent={tents} hygiene=2",
+    "dispatch Hilltop tent=4 hygiene=8 soap=8 tent/tarp=9",
+    "receipt e4 tarp={arrived} hygiene={arrived}",
+    "loss e4 tarp={lost} soap={lost}",
+    "dispatch Hilltop tent={resent}",
+  ]
+
+  left = "tent=4 hygiene={8 - arrived} soap={8 - lost} tent/tarp={9 - arrived - lost}"
+  again = "dispatch Riverside {left}"
+  lines = start.map(line => line[..])
+  before = evening_report(lines)
+  diverted = evening_report(lines + ["diversion e4 Riverside"])
+  retyped = evening_report(lines + [again[..], "loss e4"])
+
+  expect all_on_the_way(diverted) == all_on_the_way(before)
+  expect requested_and_received(diverted) == requested_and_received(before)
+  for row in diverted.balances {
+    was = before.balances.first_where(other => other.site == row.site and other.item == row.item)
+    expect row.lost == (was?.lost else 0)
+  }
+
+  expect diverted.balances.map(without_lost) == retyped.balances.map(without_lost)
+  expect diverted.shipments == retyped.shipments and diverted.notices == retyped.notices
+  if lost > 0 {
+    expect evening_report(lines + ["diversion e4 Riverside", "recovery e4"]).balances
+      .all(row => row.lost == 0)
+  }
 }

@@ -1,6 +1,6 @@
 // A slow model of a whole log, written from NOTES.md. It reads the library's setup and entries, and
 // calls none of its code.
-import ./entries { Delay, Dispatch, Entry, Settlement, SiteGoods }
+import ./entries { Delay, Dispatch, Diversion, Entry, Settlement, SiteGoods }
 import ./lots { Quantity }
 import ./samples { day }
 import ./setup { Goods, Setup }
@@ -12,7 +12,7 @@ pub data ModelAccount { need: UnitModel = UnitModel {}, asked_as: Map<Text, Int>
 // The goods of one item that a shipment carries for one need, and that need's truck for them.
 pub data Cargo { shipment: Text, site: Text, item: Text, wanted: Text, truck: Int }
 
-pub data Trip { site: Text, dispatched: Moment, due: Moment? }
+pub data Trip { site: Text, dispatched: Moment, due: Moment?, is_diverted: Bool = false }
 
 pub data LogModel {
   setup: Setup,
@@ -30,6 +30,8 @@ pub type Fault =
   | id_reused
   | unknown_shipment
   | already_settled
+  | already_diverted
+  | already_bound_for
   | not_aboard
   | nothing_lost
   | not_lost
@@ -69,14 +71,14 @@ fn LogModel.play(edit self, entry: Entry, today: Int) fails Fault {
     :decline(about) => @decide(entry.id, about, "decline")
     :withdrawal(about) => @decide(entry.id, about, "withdraw")
     :dispatch(dispatch) => {
-      @schedule(entry, dispatch)
+      @schedule(entry, dispatch.site, dispatch.due)
       @dispatch(entry.id, dispatch)
     }
     :delay(delay) => @delay(entry, delay)
     :receipt(settlement) => @settle(settlement, false)
     :loss(settlement) => @settle(settlement, true)
     :recovery(settlement) => @recover(entry.id, settlement)
-    :diversion(_) => panic("no generated log has a diversion")
+    :diversion(diversion) => @divert(entry, diversion)
   }
 
   for _, edit account in @accounts {
@@ -143,14 +145,14 @@ fn LogModel.decide(edit self, id: Str, about: SiteGoods, verb: Str) {
   }
 }
 
-fn LogModel.schedule(edit self, entry: Entry, dispatch: Dispatch) fails Fault {
-  var due = dispatch.due
+fn LogModel.schedule(edit self, entry: Entry, site: Text, stated: Moment?) fails Fault {
+  var due = stated
   if due is some(given) and given < entry.at { fail :due_too_early }
   for route in @setup.routes {
-    if due is none and route.site == dispatch.site { due = entry.at + 1h * route.hours }
+    if due is none and route.site == site { due = entry.at + 1h * route.hours }
   }
 
-  @trips[entry.id] = Trip { site: dispatch.site, dispatched: entry.at, due }
+  @trips[entry.id] = Trip { site, dispatched: entry.at, due }
 }
 
 fn LogModel.delay(edit self, entry: Entry, delay: Delay) fails Fault {
@@ -182,7 +184,35 @@ fn LogModel.dispatch(edit self, id: Str, dispatch: Dispatch) {
     }
   }
 
-  site = dispatch.site
+  @send(id, dispatch.site, loads)
+}
+
+fn LogModel.divert(edit self, entry: Entry, diversion: Diversion) fails Fault {
+  id = diversion.shipment
+  if not @trips.has(id) { fail :unknown_shipment }
+  if @goods_left(id).is_empty() { fail @why_empty(id) }
+  if @trips[id].site == diversion.site { fail :already_bound_for }
+  @schedule(entry, diversion.site, diversion.due)
+  @trips[id].is_diverted = true
+
+  var loads = List<(Text, Text, Truck)>()
+  for cargo in @cargo.filter(cargo => cargo.shipment == id and @goods_aboard(cargo) > 0) {
+    Cargo { site, item, wanted, truck, .. } = cargo
+    loads.push((item, wanted, @accounts[(site, wanted)].need.divert(truck)))
+    if item == wanted {
+      @labels[(entry.id, item)] = replace(edit @labels[(id, item)], [])
+    }
+  }
+
+  @send(entry.id, diversion.site, loads)
+}
+
+fn LogModel.why_empty(self, id: Text) -> Fault {
+  if @trips[id].is_diverted { :already_diverted } else { :already_settled }
+}
+
+// Each load is an item, the item that it's for, and its truck.
+fn LogModel.send(edit self, id: Str, site: Text, loads: [(Text, Text, Truck)]) {
   for (item, wanted, truck) in loads {
     edit need = @accounts[(site, wanted)].need
     @cargo.push(Cargo { shipment: id, site, item, wanted, truck: need.trucks.size })
@@ -218,7 +248,7 @@ fn LogModel.goods_left(self, id: Text) -> Map<Text, Quantity> {
 
 pub fn LogModel.on_the_way(self, now: Moment) -> List<ShipmentStatus> {
   var rows = List<ShipmentStatus>()
-  for id, Trip { site, dispatched, due } in @trips {
+  for id, Trip { site, dispatched, due, .. } in @trips {
     goods = @goods_left(id)
     if goods.is_empty() { continue }
 
@@ -245,7 +275,7 @@ fn LogModel.settle(edit self, settlement: Settlement, is_loss: Bool) fails Fault
   if aboard.is_empty() { fail :unknown_shipment }
   if aboard.all(cargo => @goods_aboard(cargo) == 0) {
     if settlement.goods?.values().sum() == 0 { return }
-    fail :already_settled
+    fail @why_empty(settlement.shipment)
   }
 
   goods = settlement.goods else {

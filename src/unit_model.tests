@@ -9,20 +9,25 @@ type State = aboard(Int) | approved | undecided | declined | dropped | received 
 data Unit { day: Int, state: State }
 
 // Each `batch` of a truck's goods is worth `worth` units.
-pub data Truck { batch: Int = 1, worth: Int = 1, sent: Int, arrived: Int = 0, lost: Int = 0 }
-
-pub data UnitModel {
-  units: List<Unit> = [],
-  trucks: List<Truck> = [],
-  surplus: Int = 0,
+pub data Truck {
+  batch: Int = 1,
+  worth: Int = 1,
+  sent: Int,
+  arrived: Int = 0,
   lost: Int = 0,
+  diverted: Int = 0,
 }
 
-pub fn Truck.goods_aboard(self) -> Int { @sent - @arrived - @lost }
+pub data UnitModel { units: List<Unit> = [], trucks: List<Truck> = [], surplus: Int = 0 }
+
+pub fn Truck.goods_aboard(self) -> Int { @sent - @arrived - @lost - @diverted }
 
 fn Truck.units(self) -> Int {
-  (@sent - @lost) * @worth / @batch - @arrived * @worth / @batch
+  (@arrived + @goods_aboard()) * @worth / @batch - @arrived * @worth / @batch
 }
+
+// What is lost is rounded as if nothing had been diverted.
+fn Truck.lost_units(self) -> Int { @sent * @worth / @batch - (@sent - @lost) * @worth / @batch }
 
 fn is_lacking(state: State) -> Bool { state is :aboard(_) | :approved | :undecided }
 fn is_open(state: State) -> Bool { state is :approved | :undecided }
@@ -143,7 +148,6 @@ pub fn UnitModel.settle(edit self, is_loss: Bool, truck: Int, goods: Int) {
   if is_loss { @trucks[truck].lost += goods } else { @trucks[truck].arrived += goods }
   for _ in 0..before - @trucks[truck].units() {
     if is_loss {
-      @lost += 1
       if @spare(truck) < 0 {
         _ = @change(:newest, :approved, state => state == :aboard(truck))
       }
@@ -157,12 +161,23 @@ pub fn UnitModel.settle(edit self, is_loss: Bool, truck: Int, goods: Int) {
 
 // Returns how many more of the truck's units nobody is waiting for.
 pub fn UnitModel.recover(edit self, truck: Int, goods: Int) -> Int {
-  units_before = @trucks[truck].units()
   spare_before = @spare(truck)
   @trucks[truck].lost -= goods
-  @lost -= @trucks[truck].units() - units_before
   @assign_spare()
   @spare(truck) - spare_before
+}
+
+// Empties a truck into a new one, which it returns.
+pub fn UnitModel.divert(edit self, truck: Int) -> Truck {
+  edit emptied = @trucks[truck]
+  filled = Truck { batch: emptied.batch, worth: emptied.worth, sent: emptied.goods_aboard() }
+  emptied.diverted += filled.sent
+  for edit unit in @units {
+    if unit.state == :aboard(truck) { unit.state = :approved }
+  }
+
+  @assign_spare()
+  filled
 }
 
 // Nothing was ever asked for, and not one whole unit was sent.
@@ -188,7 +203,7 @@ pub fn UnitModel.expect_amounts_and_dates(self, row: Balance) {
   expect row.open == @number(is_open)
   expect row.to_send == @number(state => state is :approved)
   expect row.traveling + row.spare_traveling == @trucks.sum(truck => truck.units())
-  expect (row.lost, row.surplus_received) == (@lost, @surplus)
+  expect (row.lost, row.surplus_received) == (@trucks.sum(truck => truck.lost_units()), @surplus)
   expect row.waiting_since == @first_day(is_lacking)
   expect row.open_since == @first_day(is_open)
 }

@@ -41,18 +41,23 @@ fn some_goods(edit rng: Rng, choices: [Text], limit: Int) -> Text {
 // Now and then it's a day that has passed.
 fn some_due(edit rng: Rng, date: Int) -> Text { "due={date - 1 + rng.below(7)}" }
 
+fn optional_due(edit rng: Rng, date: Int) -> Text {
+  if rng.below(3) == 0 { some_due(edit rng, date) } else { "" }
+}
+
 // Makes up the words that follow an entry's id and day.
 fn some_event(edit rng: Rng, model: LogModel, date: Int) -> Text {
   site = if rng.below(4) == 0 { "south" } else { "north" }
   kind = pick(edit rng, [
     "request", "count", "count", "decision", "dispatch", "settle", "settle", "delay", "recovery",
+    "diversion",
   ])
   if kind == "dispatch" {
-    due = if rng.below(3) == 0 { some_due(edit rng, date) } else { "" }
+    due = optional_due(edit rng, date)
     return "dispatch {site} {some_goods(edit rng, names + substitutes + substitutes, 8)} {due}"
   }
 
-  if kind is "settle" | "delay" | "recovery" and not model.cargo.is_empty() {
+  if kind is "settle" | "delay" | "recovery" | "diversion" and not model.cargo.is_empty() {
     with_losses = model.cargo.filter(cargo => model.goods_lost(cargo) > 0)
     choices = if kind == "recovery" and not with_losses.is_empty() {
       with_losses
@@ -62,6 +67,9 @@ fn some_event(edit rng: Rng, model: LogModel, date: Int) -> Text {
 
     shipment = choices[choices.size - 1 - rng.below(min(choices.size, 8))].shipment
     if kind == "delay" { return "delay {shipment} {some_due(edit rng, date)}" }
+    if kind == "diversion" {
+      return "diversion {shipment} {pick(edit rng, ["north", "south"])} {optional_due(edit rng, date)}"
+    }
 
     aboard = model.cargo.filter(cargo => cargo.shipment == shipment).map(cargo => cargo.item)
     goods = match rng.below(8) {
@@ -112,6 +120,8 @@ fn expect_agreement(setup: Setup, lines: [Text], today: Int) -> LogModel fails B
         :id_reused => refused.reason is :id_reused
         :unknown_shipment => refused.reason is :unknown_shipment(_)
         :already_settled => refused.reason is :already_settled(_)
+        :already_diverted => refused.reason is :already_diverted(_)
+        :already_bound_for => refused.reason is :already_bound_for(_, _)
         :not_aboard => refused.reason is :not_aboard(_, _)
         :nothing_lost => refused.reason is :nothing_lost(_)
         :not_lost => refused.reason is :not_lost(_, _)
@@ -198,6 +208,8 @@ test "the report agrees with that model on long logs, which meet every notice an
     "id_reused",
     "unknown_shipment",
     "already_settled",
+    "already_diverted",
+    "already_bound_for",
     "not_aboard",
     "nothing_lost",
     "not_lost",
@@ -234,5 +246,35 @@ test "the report agrees with that model when kits and loose goods travel togethe
 
     lines.push("c{today} {today} count north {some_goods(edit rng, overlapping, 2)}")
     _ = expect_agreement(setup, lines, today)
+  }
+}
+
+// Nor do they often go back to a shipment that was diverted.
+test "the report agrees with that model when mixed goods are diverted again and again" (seed: u64) {
+  setup = json.decode_strict<Setup>(busy_setup)
+  var rng = random.new(seed), shipments: List<Text> = ["d"]
+  var lines: List<Text> = [
+    "n 0 request north soap=9 hygiene=3 family=3 tent=5 blanket=9",
+    "s 0 request south soap=3 hygiene=2 family=4 tent=3 blanket=5",
+    "d 1 dispatch north soap=3 hygiene=2 family=2 tent/tarp=5 blanket/tarp=5 tent/blanket=7",
+  ]
+
+  for today in 2..18 {
+    kind = pick(edit rng, ["receipt", "loss", "recovery", "diversion", "count"])
+    site = pick(edit rng, ["north", "south"])
+    target = if kind == "count" { site } else { pick(edit rng, shipments) }
+    rest = if kind == "diversion" {
+      site
+    } else {
+      some_goods(edit rng, ["soap", "hygiene", "family", "tarp", "blanket"], 3)
+    }
+
+    lines.push("e{today} {today} {kind} {target} {rest}")
+    model = expect_agreement(setup, lines, today) catch _ {
+      _ = lines.pop()
+      continue
+    }
+
+    shipments = model.trips.keys()
   }
 }
