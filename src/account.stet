@@ -169,29 +169,24 @@ pub fn Account.dispatch(edit self, item: Str, load: Load, units: Quantity) -> Qu
   @need.dispatch(load, units)
 }
 
-// So many units have had this outcome since `before`.
+// So many units have had this outcome since `before`, and `lost` has changed by `lost_change`.
 pub spec fn Account.is_after_settlement(
   self,
   before: Account,
   outcome: Outcome,
   units: Int,
+  lost_change: Int,
 ) -> Bool {
   was = before.need
   @need.on_the_way() == was.on_the_way() + outcome.change_aboard(units)
     and @sent == before.sent
+    and @lost == before.lost + lost_change
     and match outcome {
-      :lost => @lost == before.lost + units
-        and @need.has_same_request(was)
-        and @need.has_kept_oldest_aboard(was)
-      :recovered => @lost == before.lost - units
-        and @need.has_same_request(was)
-        and @need.surplus == was.surplus
-      :diverted => @lost == before.lost
-        and @need.has_same_request(was)
+      :lost | :diverted => @need.has_same_request(was)
         and @need.surplus == was.surplus
         and @need.has_kept_oldest_aboard(was)
-      :arrived => @lost == before.lost
-        and @need.requested == was.requested
+      :recovered => @need.has_same_request(was) and @need.surplus == was.surplus
+      :arrived => @need.requested == was.requested
         and @need.declined == was.declined
         and @need.withdrawn == was.withdrawn
         and @need.lacking() == max(was.lacking() - units, 0)
@@ -218,7 +213,12 @@ pub spec fn Account.has_settled_as(
 // Units that weren't dispatched in kits come off no share, since they may replace what a kit lost.
 // Returns how many recovered units are spare.
 pub fn Account.settle(edit self, outcome: Outcome, settled: Settled) -> Quantity {
-  claim @is_after_settlement(old self, outcome, settled.units)
+  claim @is_after_settlement(
+    old self,
+    outcome,
+    settled.units,
+    outcome.change_lost(settled.lost_units),
+  )
   claim @need.has_load_changed(old @need, settled.load, outcome.change_aboard(settled.units))
   claim result
     == if outcome is :recovered { max(settled.units - (old @need).lots.units(:open), 0) } else { 0 }

@@ -21,7 +21,8 @@ spec fn Ledger.has_applied(self, before: Ledger, catalog: Catalog, entry: Entry)
     :loss(settlement) => @has_settled(before, catalog, settlement, :lost)
     :recovery(settlement) => @has_settled(before, catalog, settlement, :recovered)
     :delay(delay) => @has_delayed(before, delay)
-    :diversion(_) => @has_same_requests(before)
+    :diversion(diversion) => @has_same_requests(before)
+      and (before.shipments.has(entry.id) or @has_diverted(before, catalog, entry, diversion))
   }
 }
 
@@ -72,6 +73,7 @@ spec fn Ledger.has_packed(self, catalog: Catalog, entry: Entry, dispatch: Dispat
     and sent.dispatched_at == entry.at
     and is_due_time(sent.due_at, catalog, entry.at, dispatch.site, dispatch.due)
     and (every item: Text { sent.lost(item) == 0 })
+    and is_undiverted(sent.parts)
     and every item: Text, kit: Text {
       packed_in(sent.parts, item, kit) == units_packed(catalog, dispatch, item, kit)
     }
@@ -107,6 +109,7 @@ spec fn Ledger.has_settled(
   now = @shipments.get(id) else return false
   has_moved_listed(now, was, catalog, settlement.goods, outcome)
     and has_kept_kits(now, was, outcome)
+    and has_rounded_alike(now, was, outcome)
     and (every other: Text {
       other == id or @shipments.get(other) == before.shipments.get(other)
     })
@@ -119,6 +122,7 @@ spec fn Ledger.has_settled(
         } else {
           0
         },
+        if site == was.site { lost_in(now.parts, item) - lost_in(was.parts, item) } else { 0 },
       )
     })
     and every site: Text, item: Text, name: Text {
@@ -148,6 +152,7 @@ spec fn Ledger.has_settled_accounts(
       before.account(site, item),
       outcome,
       if site == destination { units_in(settled, item, none) } else { 0 },
+      if site == destination { outcome.change_lost(lost_units_in(settled, item)) } else { 0 },
     )
   })
     and (every site: Text, item: Text, load: Load? {
@@ -201,6 +206,20 @@ spec fn has_kept_kits(now: Shipment, was: Shipment, outcome: Outcome) -> Bool {
   }
 }
 
+// Until a shipment is diverted, a loss or a recovery changes what is lost by just as many units as
+// what is on the way. No other outcome changes what is lost.
+spec fn has_rounded_alike(now: Shipment, was: Shipment, outcome: Outcome) -> Bool {
+  (outcome is :diverted or is_undiverted(now.parts) == is_undiverted(was.parts))
+    and every item: Text {
+      lost_change = lost_in(now.parts, item) - lost_in(was.parts, item)
+      match outcome {
+        :arrived | :diverted => lost_change == 0
+        :lost | :recovered => not is_undiverted(was.parts)
+          or lost_change == due_in(was.parts, item, none) - due_in(now.parts, item, none)
+      }
+    }
+}
+
 // Only the shipment's due time has changed, and not even that if it has nothing left.
 spec fn Ledger.has_delayed(self, before: Ledger, delay: Delay) -> Bool {
   was = before.shipments.get(delay.shipment) else return false
@@ -212,11 +231,74 @@ spec fn Ledger.has_delayed(self, before: Ledger, delay: Delay) -> Bool {
     }
 }
 
-// No site has requested or received any more or less, and no unit's date has changed.
+// All that was left of the old shipment is in a new one, and no other has changed. What it was
+// worth has come off the old site's needs, and what it's now worth has gone to the new site's.
+spec fn Ledger.has_diverted(
+  self,
+  before: Ledger,
+  catalog: Catalog,
+  entry: Entry,
+  diversion: Diversion,
+) -> Bool {
+  id = diversion.shipment
+  was = before.shipments.get(id) else return false
+  emptied = @shipments.get(id) else return false
+  sent = @shipments.get(entry.id) else return false
+  sent.site == diversion.site
+    and sent.site != was.site
+    and sent.dispatched_at == entry.at
+    and is_due_time(sent.due_at, catalog, entry.at, diversion.site, diversion.due)
+    and holds_rest_of(sent.parts, was.parts)
+    and has_moved_listed(emptied, was, catalog, none, :diverted)
+    and (every other: Text {
+      other == id or other == entry.id or @shipments.get(other) == before.shipments.get(other)
+    })
+    and every site: Text, item: Text {
+      @account(site, item).lost == before.account(site, item).lost
+        and @account(site, item).need.on_the_way()
+          == before.account(site, item).need.on_the_way()
+            - (if site == was.site { due_in(was.parts, item, none) } else { 0 })
+            + (if site == sent.site { due_in(sent.parts, item, none) } else { 0 })
+    }
+}
+
+// The same goods are aboard, in the same order and kits and for the same needs, and none is lost.
+spec fn holds_rest_of(parts: [Part], earlier: [Part]) -> Bool {
+  parts.size == earlier.size and every at, part in parts {
+    is_new_part(part, earlier[at].rate, earlier[at].aboard(), earlier[at].in_kits)
+  }
+}
+
+spec fn holds_lines(parts: [Part], lines: [Line]) -> Bool {
+  parts.size == lines.size and every at, part in parts {
+    is_new_part(part, lines[at].rate, lines[at].quantity, lines[at].in_kits)
+  }
+}
+
+spec fn is_new_part(part: Part, rate: Substitute, goods: Int, in_kits: Amount) -> Bool {
+  part.rate == rate
+    and part.aboard() == goods
+    and part.due() == rate.worth(goods)
+    and identical(part.in_kits, in_kits)
+    and part.lost == 0
+    and part.diverted == 0
+}
+
+// The goods of one item that are on their way, in all shipments.
+spec fn Ledger.aboard(self, item: Text) -> Int {
+  @shipments.values().sum(sent => sent.aboard(item))
+}
+
+spec fn Ledger.has_same_goods(self, before: Ledger) -> Bool {
+  every item: Text { @aboard(item) == before.aboard(item) }
+}
+
+// No site has requested or received any more or less, and no date or share has changed.
 spec fn Ledger.has_same_requests(self, before: Ledger) -> Bool {
   every site: Text, item: Text {
     @account(site, item).need.has_same_request(before.account(site, item).need)
       and @account(site, item).need.surplus == before.account(site, item).need.surplus
+      and @account(site, item).has_same_shares(before.account(site, item))
   }
 }
 
@@ -304,6 +386,11 @@ spec fn Ledger.is_consistent(self) -> Bool {
   @matches_shipments()
     and @has_no_later_loads()
     and every id, sent in @shipments { @seen.has(id) and has_loads_below(sent.parts, @next_load) }
+}
+
+// What holds just before an entry starts a shipment.
+spec fn Ledger.is_ready_for(self, entry: Entry) -> Bool {
+  @is_consistent() and @seen.has(entry.id) and not @shipments.has(entry.id)
 }
 
 // The goods that a need counts on are just those that are left in its site's shipments.

@@ -5,8 +5,8 @@ import ./entries { Delay, Dispatch, Diversion, Entry, Event, Settlement, SiteGoo
 import ./lots { Load, Quantity, end_of_time }
 import ./setup { Amount, Catalog, Goods, Problem, Substitute }
 import ./shipment {
-  Outcome, Part, Settled, Shipment, due_in, has_loads_below, kit_units_in, lost_from_kit, packed_in,
-  units_in,
+  Outcome, Part, Settled, Shipment, due_in, has_loads_below, is_undiverted, kit_units_in,
+  lost_from_kit, lost_in, lost_units_in, packed_in, units_in,
 }
 
 part effects
@@ -122,6 +122,12 @@ fn Ledger.record(edit self, catalog: Catalog, entry: Entry) {
       | :decline(_)
       | :withdrawal(_) {
     identical(@shipments, old @shipments)
+  }
+
+  // A diversion neither makes nor destroys goods, and changes nothing that was requested or
+  // received.
+  claim if succeeds and entry.event.value is :diversion(_) and (old self).is_consistent() {
+    @has_same_goods(old self) and @has_same_requests(old self)
   }
 
   // An entry under an old id changes nothing. It's refused unless it says what the first one said,
@@ -282,13 +288,7 @@ fn Ledger.decide(edit self, catalog: Catalog, entry: Entry, about: SiteGoods, de
 fn Ledger.dispatch(edit self, catalog: Catalog, entry: Entry, dispatch: Dispatch) {
   claim if succeeds { @has_dispatched(old self, catalog, dispatch) }
   claim if succeeds { @has_packed(catalog, entry, dispatch) }
-
-  claim if succeeds
-      and (old self).is_consistent()
-      and @seen.has(entry.id)
-      and not (old @shipments).has(entry.id) {
-    @is_consistent()
-  }
+  claim if succeeds and (old self).is_ready_for(entry) { @is_consistent() }
 
   catalog.check_site(dispatch.site)
   due_at = due_time(catalog, entry.at, dispatch.site, dispatch.due)
@@ -297,6 +297,33 @@ fn Ledger.dispatch(edit self, catalog: Catalog, entry: Entry, dispatch: Dispatch
 
 // Starts a shipment, which the entry's id names.
 fn Ledger.send(edit self, entry: Entry, destination: Text, due_at: Moment?, lines: [Line]) {
+  claim if succeeds {
+    every site: Text, item: Text {
+      @change(old self, site, item)
+        .is_dispatch(if site == destination { units_listed(lines, item) } else { 0 })
+    }
+  }
+
+  claim if succeeds {
+    @shipments.get(entry.id) is some(sent)
+      and sent.site == destination
+      and sent.dispatched_at == entry.at
+      and sent.due_at == due_at
+      and holds_lines(sent.parts, lines)
+      and (every item: Text { due_in(sent.parts, item, none) == units_listed(lines, item) })
+      and every item: Text, kit: Text {
+        packed_in(sent.parts, item, kit) == kit_units_listed(lines, item, kit)
+      }
+  }
+
+  claim if succeeds and not (old @shipments).has(entry.id) {
+    every item: Text {
+      @aboard(item) == (old self).aboard(item) + goods_listed(lines, item)
+    }
+  }
+
+  claim if succeeds and (old self).is_ready_for(entry) { @is_consistent() }
+
   // Its goods join no earlier load, so that losing them can't reopen another shipment's dates.
   claim if succeeds and (old self).has_no_later_loads() {
     @has_no_later_loads() and every site: Text, item: Text, load: Load {
@@ -307,7 +334,7 @@ fn Ledger.send(edit self, entry: Entry, destination: Text, due_at: Moment?, line
   }
 
   claim every id: Text {
-    id == entry.id or @shipments.get(id) == (old @shipments).get(id)
+    id == entry.id or identical(@shipments.get(id), (old @shipments).get(id))
   }
 
   var parts = List<Part>()
@@ -334,7 +361,12 @@ fn Ledger.send(edit self, entry: Entry, destination: Text, due_at: Moment?, line
     }
 
     invariant has_loads_below(parts, @next_load)
-    invariant every part in parts { part.lost == 0 }
+    invariant holds_lines(parts, lines[..at])
+    invariant every item: Text { due_in(parts, item, none) == units_listed(lines[..at], item) }
+    invariant every item: Text {
+      parts.sum(part => if part.rate.item == item { part.aboard() } else { 0 })
+        == goods_listed(lines[..at], item)
+    }
 
     part = Part.new(rate, @next_load, quantity, in_kits)
     @next_load += 1
@@ -355,6 +387,14 @@ fn Ledger.send(edit self, entry: Entry, destination: Text, due_at: Moment?, line
 }
 
 fn Ledger.divert(edit self, catalog: Catalog, entry: Entry, diversion: Diversion) {
+  claim if succeeds { @has_same_requests(old self) }
+  claim if succeeds and not (old @shipments).has(entry.id) { @has_same_goods(old self) }
+  claim if succeeds and not (old @shipments).has(entry.id) {
+    @has_diverted(old self, catalog, entry, diversion)
+  }
+
+  claim if succeeds and (old self).is_ready_for(entry) { @is_consistent() }
+
   Diversion { shipment: id, site, due } = diversion
   sent = @shipments.get(id) else fail Reason.unknown_shipment(id)
   catalog.check_site(site)
@@ -362,9 +402,28 @@ fn Ledger.divert(edit self, catalog: Catalog, entry: Entry, diversion: Diversion
   if sent.site == site { fail Reason.already_bound_for(id, site) }
   due_at = due_time(catalog, entry.at, site, due)
 
+  spec was = sent
   lines = lines_left(sent)
   @settle(catalog, entry, Settlement { shipment: id }, :diverted)
+  prove every item: Text {
+    @aboard(item) == (old self).aboard(item) - goods_listed(lines, item)
+  }
+
+  proof shipment.nothing_is_due_once_empty(@shipments[id])
+  prove every place: Text, item: Text {
+    @account(place, item).need.on_the_way()
+      == (old self).account(place, item).need.on_the_way()
+        - if place == was.site { due_in(was.parts, item, none) } else { 0 }
+  }
+
+  spec emptied = self
   @send(entry, site, due_at, lines)
+  prove every place: Text, item: Text {
+    @change(emptied, place, item)
+      .is_dispatch(if place == site { due_in(@shipments[entry.id].parts, item, none) } else { 0 })
+  }
+
+  prove holds_rest_of(@shipments[entry.id].parts, was.parts)
 }
 
 fn due_time(catalog: Catalog, left_at: Moment, site: Text, given: Moment?) -> Moment? {
@@ -402,6 +461,10 @@ fn check_goods_left(id: Text, sent: Shipment) {
 
 // The goods of one item that leave for one need, and how many of them are in each kit.
 data Line { rate: Substitute, quantity: Quantity, in_kits: Amount = Amount.new() }
+
+spec fn goods_listed(lines: [Line], item: Text) -> Int {
+  lines.sum(line => if line.rate.item == item { line.quantity } else { 0 })
+}
 
 spec fn units_listed(lines: [Line], wanted: Text) -> Int {
   lines.sum(line => if line.rate.wanted == wanted { line.rate.worth(line.quantity) } else { 0 })
@@ -481,6 +544,8 @@ fn manifest(catalog: Catalog, dispatch: Dispatch) -> List<Line> {
 
 // Lists what is left of a shipment, in its own order.
 fn lines_left(sent: Shipment) -> List<Line> {
+  claim every item: Text { goods_listed(result, item) == sent.aboard(item) }
+
   sent.parts.map(part => Line {
     rate: part.rate,
     quantity: part.unsettled(),
@@ -497,6 +562,13 @@ fn Ledger.settle(
 ) {
   claim if succeeds { @has_settled(old self, catalog, settlement, outcome) }
   claim if succeeds and (old self).is_consistent() { @is_consistent() }
+  claim if succeeds
+      and (old @shipments).get(settlement.shipment) is some(was)
+      and @shipments.get(settlement.shipment) is some(now) {
+    every item: Text {
+      @aboard(item) - (old self).aboard(item) == now.aboard(item) - was.aboard(item)
+    }
+  }
 
   id = settlement.shipment
   edit sent = @shipments.get(id) else fail Reason.unknown_shipment(id)

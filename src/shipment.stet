@@ -43,6 +43,7 @@ pub fn Part.new(take rate: Substitute, load: Load, sent: Quantity, take in_kits:
       and result.due() == rate.worth(sent)
       and result.aboard() == sent
       and result.lost == 0
+      and result.diverted == 0
       and identical(result.in_kits, in_kits)
   }
 
@@ -86,7 +87,13 @@ pub fn Part.expected(self) -> Quantity {
 
 // How many wanted units its losses have cost. Diverted goods don't change how that is rounded, so a
 // recovery takes off just what the loss added.
-fn Part.lost_units(self) -> Quantity { worth(@rate, @sent) - worth(@rate, @sent - @lost) }
+spec fn Part.lost_worth(self) -> Int { @rate.worth(@sent) - @rate.worth(@sent - @lost) }
+
+fn Part.lost_units(self) -> Quantity {
+  claim result == @lost_worth()
+
+  worth(@rate, @sent) - worth(@rate, @sent - @lost)
+}
 
 // Takes `goods` from the kits that are listed, then from the `loose` ones, and then from any kit.
 // Returns those that came from kits.
@@ -162,6 +169,9 @@ fn Part.settle(edit self, outcome: Outcome, goods: Quantity, listed: Amount) -> 
   claim @lost == old @lost + outcome.change_lost(goods)
   claim @aboard() == (old self).aboard() + outcome.change_aboard(goods)
   claim @due() == (old self).due() + outcome.change_aboard(result.units)
+  claim @lost_worth() == (old self).lost_worth() + outcome.change_lost(result.lost_units)
+  claim outcome is :diverted or @diverted == old @diverted
+  claim @diverted > 0 or outcome.change_lost(result.lost_units) == outcome.change_lost(result.units)
   claim result.wanted == @rate.wanted and result.load == @load
   claim every kit: Text {
     @in_kits.under(kit)
@@ -241,10 +251,27 @@ pub spec fn due_in(parts: [Part], wanted: Text, load: Load?) -> Int {
   })
 }
 
+// The units of `wanted` that some parts have lost, and haven't recovered.
+pub spec fn lost_in(parts: [Part], wanted: Text) -> Int {
+  parts.sum(part => if part.rate.wanted == wanted { part.lost_worth() } else { 0 })
+}
+
+pub spec fn is_undiverted(parts: [Part]) -> Bool {
+  every part in parts { part.diverted == 0 }
+}
+
 pub proof fn later_loads_are_empty(parts: [Part], limit: Load) {
   claim if has_loads_below(parts, limit) {
     every wanted: Text, load: Load { load < limit or due_in(parts, wanted, load) == 0 }
   }
+}
+
+pub proof fn nothing_is_due_once_empty(sent: Shipment) {
+  require every item: Text { sent.aboard(item) == 0 }
+  claim every wanted: Text { due_in(sent.parts, wanted, none) == 0 }
+
+  prove every part in sent.parts { part.aboard() <= sent.aboard(part.rate.item) }
+  prove every part in sent.parts { part.due() == 0 }
 }
 
 // The units of `wanted` that some parts still hold in one kit.
@@ -280,6 +307,10 @@ pub spec fn units_in(settled: [Settled], wanted: Text, load: Load?) -> Int {
   })
 }
 
+pub spec fn lost_units_in(settled: [Settled], wanted: Text) -> Int {
+  settled.sum(one => if one.wanted == wanted { one.lost_units } else { 0 })
+}
+
 pub spec fn kit_units_in(settled: [Settled], wanted: Text, kit: Text) -> Int {
   claim result >= 0
 
@@ -300,6 +331,17 @@ pub spec fn Shipment.has_moved_units(
   @has_same_trip(before)
     and @parts.size == before.parts.size
     and (every at, part in @parts { part.load == before.parts[at].load })
+    and (outcome is :diverted
+      or every at, part in @parts { part.diverted == before.parts[at].diverted })
+    and (every wanted: Text {
+      lost_in(@parts, wanted)
+        == lost_in(before.parts, wanted) + outcome.change_lost(lost_units_in(settled, wanted))
+    })
+    and (if outcome is :lost | :recovered and is_undiverted(before.parts) {
+      every wanted: Text {
+        lost_units_in(settled, wanted) == units_in(settled, wanted, none)
+      }
+    })
     and (every wanted: Text, load: Load? {
       due_in(@parts, wanted, load)
         == due_in(before.parts, wanted, load)
