@@ -302,6 +302,11 @@ spec fn Ledger.has_same_requests(self, before: Ledger) -> Bool {
   }
 }
 
+proof fn requests_stay_the_same(after: Ledger, between: Ledger, before: Ledger) {
+  require between.has_same_requests(before), after.has_same_requests(between)
+  claim after.has_same_requests(before)
+}
+
 // An account before an entry, and after it.
 spec data Change { site: Text, item: Text, before: Account, after: Account }
 

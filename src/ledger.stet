@@ -297,6 +297,7 @@ fn Ledger.dispatch(edit self, catalog: Catalog, entry: Entry, dispatch: Dispatch
 
 // Starts a shipment, which the entry's id names.
 fn Ledger.send(edit self, entry: Entry, destination: Text, due_at: Moment?, lines: [Line]) {
+  claim if succeeds { @has_same_requests(old self) }
   claim if succeeds {
     every site: Text, item: Text {
       @change(old self, site, item)
@@ -418,6 +419,9 @@ fn Ledger.divert(edit self, catalog: Catalog, entry: Entry, diversion: Diversion
 
   spec emptied = self
   @send(entry, site, due_at, lines)
+
+  // This step only makes the proof quicker.
+  proof requests_stay_the_same(self, emptied, old self)
   prove every place: Text, item: Text {
     @change(emptied, place, item)
       .is_dispatch(if place == site { due_in(@shipments[entry.id].parts, item, none) } else { 0 })
@@ -561,6 +565,7 @@ fn Ledger.settle(
   outcome: Outcome,
 ) {
   claim if succeeds { @has_settled(old self, catalog, settlement, outcome) }
+  claim if succeeds and outcome is not :arrived { @has_same_requests(old self) }
   claim if succeeds and (old self).is_consistent() { @is_consistent() }
   claim if succeeds
       and (old @shipments).get(settlement.shipment) is some(was)

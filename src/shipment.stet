@@ -271,7 +271,6 @@ pub proof fn nothing_is_due_once_empty(sent: Shipment) {
   claim every wanted: Text { due_in(sent.parts, wanted, none) == 0 }
 
   prove every part in sent.parts { part.aboard() <= sent.aboard(part.rate.item) }
-  prove every part in sent.parts { part.due() == 0 }
 }
 
 // The units of `wanted` that some parts still hold in one kit.
