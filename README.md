@@ -66,6 +66,7 @@ gives whole quantities of items or kits.
 | `receipt`, `loss` | `shipment`, `goods` | These arrived, or never will. Without `goods`, all the rest did. |
 | `recovery` | `shipment`, `goods` | These were logged as lost, and are on their way again. Without `goods`, all that is still lost is. |
 | `delay` | `shipment`, `due` | The shipment is now due at this time, earlier or later. |
+| `diversion` | `shipment`, `site`, and optionally `due` | All that is left of the shipment goes to this site instead, as a new shipment. Its name is the entry's `id`. |
 
 Substitutes are rounded down to whole units in each shipment, with a notice on the dispatch.
 [NOTES.md](NOTES.md) has the finer rules.
@@ -85,6 +86,22 @@ under their own names.
 If lost goods turn up, log a `recovery`, and then a receipt when they arrive. It chooses among the lost
 goods as a receipt would, and returns them to their kit or need in the same shipment, which keeps its
 due time. Any that are more than was open get a notice, so that a replacement can be stopped.
+
+### Diverted shipments
+If Hilltop's truck goes to Riverside instead, log:
+
+    {"id":"V1","at":"2027-01-07T09:00:00Z","type":"diversion","shipment":"D2","site":"Riverside"}
+
+All that is left of D2 becomes shipment V1, as if it had been dispatched then, in its old order and with
+a dispatch's notices. Goods in kits stay in their kits, and substitutes stand in for the same item. V1 is
+due at `due`, or else its new route's hours after the diversion. With neither, it has no due time. Later
+entries about these goods name V1, which can be diverted too, even back to Hilltop.
+
+D2 has nothing left, and leaves the list. What Hilltop is now short of is open again, as approved, with
+its old dates, and isn't counted as lost. Goods that D2 had already lost return to D2 if they're recovered.
+
+A load can't be split, so `goods` is refused. So is an unknown shipment or site, a shipment that has
+nothing left or is already for that site, and a `due` before the diversion's `at`.
 
 ### Kits and loose goods
 A site may ask for an item loose and in kits. Each name has a *share* of the need, and a count that
@@ -130,9 +147,14 @@ project, run `stet add THIS_FOLDER aid/relief`, and then:
   goods stand in, what is left of the lost load serves its oldest units, and its others reopen.
 - **A recovery brings back only what was lost.** It puts just its goods back in its own shipment, and
   no more of an item, or of an item in a kit, than is still lost. `lost` falls by what they add to the
-  shipment's worth. It changes neither what the site lacks nor any unit's date.
+  shipment's worth, rounded as if any diverted goods were still aboard. It changes neither what the
+  site lacks nor any unit's date.
+- **A diversion neither makes nor destroys goods.** Across all shipments, as much of each item is on
+  the way after it as before. The old shipment is left empty, and the new one holds just what it held,
+  in the same order and kits and for the same items. Nothing changes in what any site has requested,
+  received or lost, in what it lacks, or in any unit's date.
 - **The sums hold.** Requested equals received, traveling, declined, withdrawn and open. Every unit
-  that was sent is on its way, has arrived or was lost.
+  that was sent is on its way, has arrived, was lost or is put down to a diversion.
 - **Nothing is open while goods could meet it.** What is open is what the site lacks beyond what is
   left in its shipments, with kits opened and substitutes at the setup's rates, rounded down to whole
   units in each shipment.
@@ -143,10 +165,10 @@ project, run `stet add THIS_FOLDER aid/relief`, and then:
 - **The report shows it.** Each site and item that a whole unit was requested or sent for has one
   balance, with its true amounts and wait. A person is on its alert list exactly when one of their
   escalations applies, and the site still lacks something that it asked for at least that long ago.
-- **Each shipment is followed.** It's due when its dispatch says, or else by its route. Only a delay
-  changes that, if goods are left, and a delay changes no site's amounts or dates. Each shipment with
-  goods left is listed once, in order of due time, with what is left and its whole hours overdue. Its
-  route's person is alerted exactly when it's overdue.
+- **Each shipment is followed.** It's due when its dispatch or diversion says, or else by its route.
+  Only a delay changes that, if goods are left, and a delay changes no site's amounts or dates. Each
+  shipment with goods left is listed once, in order of due time, with what is left and its whole hours
+  overdue. Its route's person is alerted exactly when it's overdue.
 - **The risk is exact.** What is open and what is at risk add up to what the site lacks beyond what is
   left in its shipments that aren't overdue. That's what would be open if the others were lost.
 
@@ -159,20 +181,21 @@ begin at a parsed setup and log, and end at the `Report`. They say nothing of a 
 - Which of a shipment's kits and loose goods a receipt, a loss or a recovery takes. The function that
   chooses is proved to take listed kits, then loose goods, then any kit. What it's given, and the order
   among kits, are only tested.
-- Which units a dispatch, a recovery or spare goods cover, which of one date's units a count or a
-  withdrawal takes off, and that lost units reopen as approved.
+- Which units a dispatch, a diversion, a recovery or spare goods cover, which of one date's units a
+  count or a withdrawal takes off, and that lost or diverted units reopen as approved.
 - How a receipt, a loss or a recovery is shared when one item went for several needs, and that the
   order of an entry's `goods` changes no balance.
-- That routes and a dispatch's `due` change nothing in a balance except `at_risk`.
+- That routes, and a dispatch's or a diversion's `due`, change nothing in a balance except `at_risk`.
 - The order of the balances, of shipments with the same due time, and of each one's goods.
 - The notices, reading the files, printing the report and the exit codes.
 
 Generated logs are compared with a model that follows each unit by itself. They have two sites, kits
 that overlap, substitutes, repeated ids, and entries that are late, at the same time or wrong. Each is
-also run with its overdue shipments lost, and with no due times. The built program is run on two logs
-of 120,000 entries. Other logs are set against what the site last said, which of its kits have arrived,
-and how things stood before a loss that was recovered, with no model.
+also run with its overdue shipments lost, and with no due times. The built program is run on three logs
+of 120,000 entries or more. Other logs are set against what the site last said, which of its kits have
+arrived, how things stood before a loss that was recovered, and a loss and a new dispatch in place of a
+diversion, with no model.
 
 **Checked at run time:** names, the sizes of quantities, that a load's kits hold no more than the load,
-that a receipt or a loss takes no more from a need than its load holds, and that a recovery doesn't take
-a balance's `lost` below 0.
+that a receipt, a loss or a diversion takes no more from a need than its load holds, and that a site's
+totals of lost and diverted units don't go below 0.
