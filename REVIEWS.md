@@ -1,0 +1,46 @@
+# Reviews
+
+## 2027-01-07, at d3bf2eb: no bug found
+
+### What was tried
+- 20,000 random logs, against a new model of the rules in README.md and NOTES.md. They had up to three
+  sites, every type of entry, overlapping kits, uneven substitute rates, ties and shuffled lines. Every
+  balance, shipment and notice agreed, and so did the 2,832 refusals. With quantities near 2^63 put
+  into the accepted ones, none panicked.
+- Diversions: each refusal, repeats, ties, diverting back, and recovering goods afterward.
+- Odd text: repeated and unknown fields, a byte order mark, CRLF, control characters, a line cut short,
+  time zones, and the years 0 and 9999.
+- The same log twice, an empty one, a link, a folder, a full disk, the report piped back in, and
+  test/library.sh, which calls the library from another project.
+- Size. Time grows with the square of one site's backlog, but stayed in seconds: 1.5 s for 10,000
+  requests waiting at one site, 16 s for 30,000, and 13 s to divert 30,000 shipments from one site.
+
+### For the owner to decide
+Each follows a written rule, or one fair reading of it, but could hurt a user. The worst is first. They
+use example/setup.json, where a kit is 5 soap and 1 bucket, and 2 tarps replace a tent.
+
+1. **Should withdrawing or declining kits cancel loose goods?** Request 10 kits and 20 soap. Dispatch
+   and receive 4 kits. Withdraw 10 kits, meaning to cancel the kit order. The report says "No site lacks
+   anything", though the 20 loose soap were neither sent nor withdrawn. The only notice is about
+   buckets. A decline of 10 kits closes them too, while a count of 0 kits leaves the 20 open.
+2. **Should a likely repeat get a notice?** Request 10 tents, dispatch 10, and log the camp's repeat as
+   a `request` with a new id. It lacks 20, with 10 to decide and no notice. The owner has ruled that the
+   type decides, but nothing points out this slip, which supplies a need twice.
+3. **Should a higher loose count add to the kits?** Request 10 kits and 20 soap, and count 60 soap. The
+   site still lacks 70, with a notice that 60 is a minimum. Once the kits arrive it lacks 20. If it
+   meant 60 loose soap, 40 have been dropped.
+4. **Should diverted substitutes meet a need for themselves?** Dispatch 20 tarps to Hilltop in place of
+   tents. Riverside requests 20 tarps. Divert the shipment there, and receive it. Riverside still lacks
+   20 tarps, and has a surplus of 10 tents. The ticket asks for this, and there's a notice about tents.
+5. **Where do goods go that were lost before a diversion?** This is the open question in NOTES.md.
+   Each site requests 10 tents. Dispatch 10 to Hilltop, lose 3, divert the rest, and recover the 3.
+   They travel to Hilltop, whose road may be closed, and it has 7 to send, with no notice. If they were
+   on the truck all along, the officer has to know to log a second diversion.
+6. **Should surplus meet a later request?** Divert 10 tents to Riverside and receive them, and then it
+   requests 10. It has 10 open beside a surplus of 10, and the request gets no notice.
+7. **Should a withdrawn request keep its date?** Request 20 soap. Eight days later, request 10 kits and
+   withdraw the 20 soap. A withdrawal takes the newest units, so the kits' soap has waited eight days,
+   and the country director is alerted.
+8. **Should substitutes that come back be rounded together?** Request 10 tents, dispatch 20 tarps for
+   them, and receive 5. Divert the rest away and back, and receive it. All 20 tarps are at Hilltop, but
+   it has 1 tent to send. Both diversions get a notice of rounding.
