@@ -129,11 +129,12 @@ project, run `stet add THIS_FOLDER aid/relief`, and then:
 
 ## What's proved and what's tested
 **Proved** for every setup and log that `reconcile` accepts, and for every site and item:
-- **Nothing is doubled.** After a count, the site lacks exactly that total. If the count leaves out a
-  kit or a loose item that the site also asked for, it keeps what it lacked, but no less than the
-  total, and no more than the total plus the shares of those names. The amount requested grows only by
-  what exceeds its outstanding request. However long the log, a site never lacks more than it would if
-  its requests were added up, each count only raised that total to its own, and nothing had been sent.
+- **A count never doubles a need.** After a count, the site lacks exactly that total. If the count leaves
+  out a kit or a loose item that still has a [share](#kits-and-loose-goods), the site keeps what it lacked,
+  but no less than the total, and no more than the total plus those shares. Only what it counts beyond
+  what it lacked, and beyond any declined units that it brings back, is newly requested. However long
+  the log, a site never lacks more than its requests add up to, with each count only raising that sum
+  to its own total. A repeat that is logged as a `request` under a new id is an added need.
 - **No need outlasts the site's word for it.** A site never lacks more than its shares add up to. A
   request adds to a name's share, a count sets it, a withdrawal lowers it, and nothing else raises it.
 - **Delivered kits close their share.** A shipment leaves with just what its dispatch lists in each
@@ -143,8 +144,9 @@ project, run `stet add THIS_FOLDER aid/relief`, and then:
 - **No age is reset, and none is made up.** A count keeps the oldest units with their dates. It brings
   declined ones back with theirs, and what it adds dates from the count itself. Nothing that a site
   lacks is older than its own requests and counts allow.
-- **A loss keeps its dates.** It changes neither what the site lacks nor any unit's date. Unless spare
-  goods stand in, what is left of the lost load serves its oldest units, and its others reopen.
+- **A loss keeps its dates.** It changes neither what the site lacks nor any unit's date. If no more of
+  an item was on the way than the site lacked, the goods that are left serve the oldest units that
+  they covered, and the others reopen.
 - **A recovery brings back only what was lost.** It puts just its goods back in its own shipment, and
   no more of an item, or of an item in a kit, than is still lost. `lost` falls by what they add to the
   shipment's worth, rounded as if any diverted goods were still aboard. It changes neither what the
@@ -153,18 +155,19 @@ project, run `stet add THIS_FOLDER aid/relief`, and then:
   the way after it as before. The old shipment is left empty, and the new one holds just what it held,
   in the same order and kits and for the same items. Nothing changes in what any site has requested,
   received or lost, in what it lacks, or in any unit's date.
-- **The sums hold.** Requested equals received, traveling, declined, withdrawn and open. Every unit
-  that was sent is on its way, has arrived, was lost or is put down to a diversion.
-- **Nothing is open while goods could meet it.** What is open is what the site lacks beyond what is
-  left in its shipments, with kits opened and substitutes at the setup's rates, rounded down to whole
-  units in each shipment.
+- **The sums hold.** Requested equals received, traveling, declined, withdrawn and open.
+- **Nothing is open while goods that were sent for it could meet it.** What is open is what the site
+  lacks beyond what its shipments will still deliver for that item, loose, in kits or as substitutes.
+  Tarps that were sent in place of tents count only as tents. Each substitute in a shipment is rounded
+  down together with any of it that has arrived. So if 2 tarps replace a tent, and 5 of 20 have
+  arrived, 8 tents are still to come.
 - **Each entry counts once, where it belongs.** Entries up to the report's time take effect in time
   order, and in the log's order where times are equal. A request, a count or a decision changes only
   the items that it names at its own site. A receipt or a loss takes just its goods off its own
   shipment. An entry under an old id changes nothing, and is refused unless it's a repeat.
 - **The report shows it.** Each site and item that a whole unit was requested or sent for has one
-  balance, with its true amounts and wait. A person is on its alert list exactly when one of their
-  escalations applies, and the site still lacks something that it asked for at least that long ago.
+  balance, with the amounts in that sum, and its wait. A person is on its alert list exactly when one of
+  their escalations applies, and the site still lacks something that it asked for at least that long ago.
 - **Each shipment is followed.** It's due when its dispatch or diversion says, or else by its route.
   Only a delay changes that, if goods are left, and a delay changes no site's amounts or dates. Each
   shipment with goods left is listed once, in order of due time, with what is left and its whole hours
@@ -181,8 +184,15 @@ begin at a parsed setup and log, and end at the `Report`. They say nothing of a 
 - Which of a shipment's kits and loose goods a receipt, a loss or a recovery takes. The function that
   chooses is proved to take listed kits, then loose goods, then any kit. What it's given, and the order
   among kits, are only tested.
-- Which units a dispatch, a diversion, a recovery or spare goods cover, which of one date's units a
-  count or a withdrawal takes off, and that lost or diverted units reopen as approved.
+- How what is open divides into `to send` and `to decide`: for example, that a new request awaits a
+  decision, and that lost or diverted units reopen as approved.
+- That goods which arrive unneeded all show as surplus, and so that the report accounts for every unit
+  that was sent.
+- That a shipment starts with the very substitutes that its dispatch lists, by name and number. What
+  they're worth to the need is proved.
+- Which units a dispatch, a diversion, a recovery or spare goods cover, which ones a loss or a diversion
+  reopens if more was on the way than the site lacked, and which of one date's units a count or a
+  withdrawal takes off.
 - How a receipt, a loss or a recovery is shared when one item went for several needs, and that the
   order of an entry's `goods` changes no balance.
 - That routes, and a dispatch's or a diversion's `due`, change nothing in a balance except `at_risk`.
@@ -191,10 +201,10 @@ begin at a parsed setup and log, and end at the `Report`. They say nothing of a 
 
 Generated logs are compared with a model that follows each unit by itself. They have two sites, kits
 that overlap, substitutes, repeated ids, and entries that are late, at the same time or wrong. Each is
-also run with its overdue shipments lost, and with no due times. The built program is run on three logs
-of 120,000 entries or more. Other logs are set against what the site last said, which of its kits have
-arrived, how things stood before a loss that was recovered, and a loss and a new dispatch in place of a
-diversion, with no model.
+also run with its overdue shipments lost, and with no due times. Other logs are checked with no model:
+that a need follows what the site last said and which of its kits have arrived, that a recovery undoes
+a loss, and that a diversion acts as a loss and a new dispatch would, with nothing lost. The built
+program is run on three logs of 120,000 entries or more.
 
 **Checked at run time:** names, the sizes of quantities, that a load's kits hold no more than the load,
 that a receipt, a loss or a diversion takes no more from a need than its load holds, and that a site's
