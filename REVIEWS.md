@@ -44,3 +44,15 @@ use example/setup.json, where a kit is 5 soap and 1 bucket, and 2 tarps replace 
 8. **Should substitutes that come back be rounded together?** Request 10 tents, dispatch 20 tarps for
    them, and receive 5. Divert the rest away and back, and receive it. All 20 tarps are at Hilltop, but
    it has 1 tent to send. Both diversions get a notice of rounding.
+
+### What is called proved
+Four slips, made in a scratch copy, left all 217 claims proved, so README.md now calls these rules only
+tested. The committed program gets each of them right.
+- New requests start as approved.
+- Goods that arrive unneeded are booked as diverted, and not as surplus.
+- A dispatch's substitutes go aboard under the wrong name.
+- A partial loss reopens the oldest units, and not the newest, if its load also had spare goods.
+
+`stet test` caught the first three. It missed the last, which `stet test --for 1m` caught, so this case
+deserves a plain test: request 5 tents and later 5 more, dispatch 12, lose 7 and receive the rest. The
+wait has to date from the second request.
