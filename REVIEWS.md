@@ -56,3 +56,54 @@ tested. The committed program gets each of them right.
 `stet test` caught the first three. It missed the last, which `stet test --for 1m` caught, so this case
 deserves a plain test: request 5 tents and later 5 more, dispatch 12, lose 7 and receive the rest. The
 wait has to date from the second request.
+
+## 2027-01-07, at 3ca60d0: no bug found in a second look
+
+### What was tried
+The first review compared the program with a model of its rules, so this one used none.
+- 5,000 random logs, each changed in ways that shouldn't matter: every count made twice, repeats with
+  their keys shuffled, goods reordered, and requests, decisions, receipts, losses and recoveries split
+  into one entry for each name. No balance changed. Swapping a waybill's receipt and loss changed
+  dates in 6 logs, and never an amount (question 14).
+- For the same logs, every row, alert and notice of the text agreed with `--json`, and a report at an
+  earlier time agreed with the log as it then stood.
+- Odd forms of times and numbers, nulls, a name twice in `goods`, items called `id` or `type`, 17 odd
+  or broken setups, bad options, and names in Arabic, Bengali and Japanese.
+- Pipes that stall for 75 s, for the setup, the log and the output.
+- From another project: entries built in code, the earliest and latest times, reading a refusal's
+  reason, and writing a setup and a log as JSON and reading them back.
+- Size. 1.5 million entries took 5 s and 2.6 GB. 2,000 sites with 100 items each took 5 s, and a
+  shipment of 10,000 items, received one at a time, took 0.6 s. One unlikely shape is cubic: n shipments
+  on the way to one site, with n counts that swing between none and all. It took 3 s for 1,000 and 23 s
+  for 2,000.
+
+### For the owner to decide
+These go on from the eight above, which still stand. Each follows a written rule, and the worst is
+first. They use example/setup.json.
+
+9. **Should a count that lowers a need get a notice while a shipment is overdue?** Hilltop requests 20
+   tents, and 10 are dispatched. They arrive, and the next day it counts 10 short. The receipt is dated
+   a day after that, when the waybill came back. The report says "No site lacks anything", with 10
+   withdrawn and no notice. The receipt's `at` is wrong, but it's an easy slip, and it drops a real need.
+10. **Should an approval undo a decline?** Request 10 tents and decline them. Then relent: approve 10,
+    dispatch 10 and lose them. Nothing reopens, and the report says "No site lacks anything". If they
+    arrive instead, it shows 0 received, 10 declined and 10 surplus. The approval and the dispatch get
+    notices, but neither says that the site has to count or ask again first.
+11. **Should declined kits keep loose goods on order?** Request 10 kits and decline them. Request and
+    approve 20 soap, and then count 0 soap. There are still 20 to send, with a notice that 0 is a
+    minimum. And if the decline is followed only by a count of 30 soap, that soap takes the kits' date,
+    and alerts people early.
+12. **Should losing a kit reopen the kit's own goods?** Add the item rope, and a shelter kit of 2 tarps
+    and 1 rope. Request 10 shelter kits and 10 tents. Dispatch the kits together with 20 tarps in place
+    of the tents, and lose `{"shelter kit":10}`. The report has 10 rope and 10 tents lost and to send,
+    and no tarps lost, with no notice. An item's own need is served first, even if the loss names a kit.
+13. **Should a decline hold for units that goods are traveling for?** Request 10 tents, dispatch 15,
+    request 5 more, decline 5, and lose the shipment. All 15 are to send, though the agency said no to
+    5. The decline gets a notice that there were 0 to decline.
+14. **Should the order of a waybill's two lines change a wait?** Request 5 tents, and 10 more eight days
+    later. Then dispatch 10 tents together with 20 tarps in place of tents. At one time, receive the
+    tarps and lose 5 tents. With the receipt logged first, the wait is 0 hours. With the loss first, it's
+    8 days, and the country director is alerted. Either way, 5 tents are still traveling.
+15. **Should the text's "(surplus)" include goods that haven't arrived?** Dispatch 10 tents with no
+    request. "Accounts" shows 0 traveling and a surplus of 10, as if the site held them. The JSON and
+    NOTES.md keep spare and surplus goods apart, and README.md doesn't say that this column adds them.
