@@ -2,7 +2,7 @@
 import json
 import ./entries { Delay, Dispatch, Diversion, Entry, Event, Settlement, SiteGoods }
 import ./lots { Quantity }
-import ../relief { Report }
+import ../relief { Balance, Report }
 import ./setup { Goods, Route, Setup }
 
 pub const setup_json = """
@@ -49,6 +49,10 @@ pub fn evening_report(lines: [Str]) -> Report {
 pub fn after_short_delivery(lines: List<Str>) -> Report {
   start: List<Str> = ["request Hilltop tent=10", "dispatch Hilltop tent=10", "receipt e2 tent=6"]
   evening_report(start + lines)
+}
+
+pub fn row_for(report: Report, item: Str) -> Balance {
+  report.balances.first_where(row => row.item == item) else panic("the item has a balance")
 }
 
 pub fn messages(report: Report) -> List<Text> {
