@@ -100,6 +100,11 @@ fn check_room(need: Need, item: Str, quantity: Quantity) {
 
 pub type Decision = approve | decline | withdraw
 
+// What so many units under one name count for in a withdrawal or a decline.
+pub spec fn Account.cancelable_as(self, item: Text, name: Text, units: Int) -> Int {
+  if name == item { units } else { min(units, @share(name)) }
+}
+
 // Since `before`, no name's share has changed, except to stay within the need.
 pub spec fn Account.has_same_shares(self, before: Account) -> Bool {
   every name: Text { @share(name) == min(before.share(name), @need.outstanding()) }

@@ -1,6 +1,7 @@
 // What a withdrawal or a decline of kits takes from a site that also asked for loose goods.
+import random
 import ../relief { Report }
-import ./samples { evening_report, messages, row_for }
+import ./samples { day, evening_report, log_of, messages, row_for, sample_setup }
 
 // Hilltop asks for 70 soap, of which 50 are in kits, and 4 of its 10 kits arrive.
 fn after_four_kits(lines: List<Str>) -> Report {
@@ -60,4 +61,36 @@ test "an approval of kits isn't limited to their share" {
 test "kits that were declined keep their share, so canceling them again takes loose goods" {
   again = each("decline Hilltop hygiene=10", "withdrawal Hilltop hygiene=10")
   expect row_for(after_four_kits(["decline Hilltop hygiene=10", again]), "soap").open == 0
+}
+
+// The rest keeps each order apart as the site would, with neither the library's rules nor the
+// models'.
+
+data KitOrder { name: Text, soap: Int, awaited: Int = 0 }
+
+test "canceling kits leaves the loose goods and the other kits on order" (seed: u64) {
+  var setup = sample_setup()
+  setup.kits["family"] = Map.of_pairs([("soap", 3)])
+
+  var rng = random.new(seed), lines = List<Text>(), loose = 0
+  var orders = [KitOrder { name: "hygiene", soap: 5 }, KitOrder { name: "family", soap: 3 }]
+  for today in 0..12 {
+    edit order = orders[rng.below(orders.size)]
+    (more_kits, more_loose, canceled) = (rng.below(6), rng.below(6), rng.below(6))
+    delivered = rng.below(order.awaited + more_kits + 1)
+    order.awaited = max(order.awaited + more_kits - delivered - canceled, 0)
+    loose += more_loose
+    lines.push("r{today} {today} request north {order.name}={more_kits} soap={more_loose}")
+    lines.push("d{today} {today} dispatch north {order.name}={delivered}")
+    lines.push("a{today} {today} receipt d{today} {order.name}={delivered}")
+
+    // Only the withdrawal stays in the log, since declined kits keep their share.
+    with_decline = lines + ["n {today} decline north {order.name}={canceled}"]
+    lines.push("w{today} {today} withdrawal north {order.name}={canceled}")
+    for log in [lines, with_decline] {
+      report = relief.reconcile(setup, log_of(log.map(line => line[..])), day(today))
+      expect report.balances.sum(row => if row.item == "soap" { row.open } else { 0 })
+        == loose + orders.sum(kit => kit.awaited * kit.soap)
+    }
+  }
 }

@@ -349,10 +349,17 @@ spec fn Change.is_count(self, catalog: Catalog, at: Moment, counted: SiteGoods) 
 spec fn Change.is_decision(self, catalog: Catalog, about: SiteGoods, decision: Decision) -> Bool {
   if not @is_named_by(catalog, about) { return @is_nothing() }
 
-  @after.is_after_decision(@before, decision, catalog.units(about.goods, @item))
+  @after.is_after_decision(@before, decision, @units_decided(catalog, about.goods, decision))
     and (decision is not :withdraw or every name: Text {
       @after.has_lowered_share(@before, name, catalog.units_as(about.goods, name, @item) else 0)
     })
+}
+
+spec fn Change.units_decided(self, catalog: Catalog, goods: Goods, decision: Decision) -> Int {
+  if decision is :approve { return catalog.units(goods, @item) }
+
+  goods.keys()
+    .sum(name => @before.cancelable_as(@item, name, catalog.units_as(goods, name, @item) else 0))
 }
 
 // The units of `wanted` in a dispatch: its own, loose or in kits, and what its substitutes are

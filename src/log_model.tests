@@ -126,15 +126,21 @@ fn LogModel.ask(edit self, id: Str, about: SiteGoods, today: Int, is_count: Bool
 
 fn LogModel.decide(edit self, id: Str, about: SiteGoods, verb: Str) {
   for (item, units) in items_in(@setup, about.goods) {
-    edit need = @accounts[(about.site, item)].need
+    edit account = @accounts[(about.site, item)]
+    var beyond_shares = 0
+    for kit, contents in @setup.kits {
+      listed = (about.goods.get(kit) else 0) * (contents.get(item) else 0)
+      beyond_shares += max(listed - (account.asked_as.get(kit) else 0), 0)
+    }
+
     matched = match verb {
-      "approve" => need.approve(units)
-      "decline" => need.decline(units)
-      else => need.withdraw(units)
+      "approve" => account.need.approve(units)
+      "decline" => account.need.decline(units - beyond_shares)
+      else => account.need.withdraw(units - beyond_shares)
     }
 
     if verb == "withdraw" {
-      for name, edit asked in @accounts[(about.site, item)].asked_as {
+      for name, edit asked in account.asked_as {
         asked = max(asked - (about.goods.get(name) else 0) * per_name(@setup, name, item), 0)
       }
     }
