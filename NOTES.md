@@ -28,6 +28,7 @@
 14. A diversion neither makes nor destroys goods. Across all shipments, just as much of each item is on
     the way after it as before.
 15. A diversion never changes what any site has requested or received.
+16. Withdrawing or declining kits never takes more of an item than those kits' shares.
 
 ## Other rules
 - Entries with the same time take effect in the order of the log, whatever their types. So a count
@@ -50,6 +51,7 @@
 - An approval takes the oldest undecided units. A decline takes the newest undecided ones, and then
   approved ones that haven't left. A withdrawal takes the newest, even if they're traveling.
 - An approval, a decline or a withdrawal of more than is there applies to what is, with a notice.
+  That compares what was taken with all that the entry listed, even if a kit's share was the limit.
 - A count that includes declined units sends them back for a decision, with their original dates. A
   decline doesn't lapse with time.
 - A declined unit can't be restated with its old date once a count has no room for it, even with the

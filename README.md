@@ -110,6 +110,11 @@ share as it arrives, however the receipt names it. Lost goods come off no share.
 substitutes, since they may replace what a kit lost. So a site whose request was met by loose goods
 may still have to count both names, the kit and the item, to lower its need.
 
+In a withdrawal or a decline, a kit counts for no more than its share of each item, even if that's 0. So
+canceling an order of kits that has partly arrived leaves the loose goods open. Loose names and approvals
+aren't limited this way. Declined units stay in a share, so declining or withdrawing kits that were
+already declined can still take loose goods. So can declining kits that are on their way.
+
 One dispatch's `goods` may hold an item under several names. What a receipt or a loss takes of those
 goods comes first from the kits that it lists, up to what it lists and what is left of each. The rest
 comes from the loose item, and then from any kit. In both steps, kits go in sorted order of their names.
@@ -141,6 +146,8 @@ project, run `stet add THIS_FOLDER aid/relief`, and then:
   kit. What a receipt takes from a kit comes off that kit's share, down to 0. Loose goods, substitutes
   and lost goods come off no share, though none stays above the whole need. A count is exact if the
   names that it leaves out have no share, and it never cancels a share that it leaves out.
+- **Canceling kits takes no more than their shares.** A withdrawal or a decline applies to the loose
+  goods that it lists, and to each kit up to that kit's share just before it.
 - **No age is reset, and none is made up.** A count keeps the oldest units with their dates. It brings
   declined ones back with theirs, and what it adds dates from the count itself. Nothing that a site
   lacks is older than its own requests and counts allow.

@@ -105,6 +105,29 @@ pub spec fn Account.cancelable_as(self, item: Text, name: Text, units: Int) -> I
   if name == item { units } else { min(units, @share(name)) }
 }
 
+// The part of `listed` that a withdrawal or a decline applies to. Beyond its share, a kit would
+// cancel what the site asked for under other names.
+pub fn Account.cancelable(self, item: Text, listed: Amount) -> Amount {
+  claim every name: Text {
+    result.under(name) == @cancelable_as(item, name, listed.under(name))
+  }
+
+  outstanding = @need.lots.total(:any_stage)
+  var rest = copy listed, part = Amount.new()
+  for name, units in listed.by_name {
+    invariant every other: Text {
+      rest.under(other) + part.under(other) == listed.under(other)
+        and part.under(other)
+          == if _rest.has(other) { 0 } else { @cancelable_as(item, other, listed.under(other)) }
+    }
+
+    most = if name == item { units } else { min(@shares.under(name), outstanding) }
+    rest.move_to(edit part, name, most)
+  }
+
+  part
+}
+
 // Since `before`, no name's share has changed, except to stay within the need.
 pub spec fn Account.has_same_shares(self, before: Account) -> Bool {
   every name: Text { @share(name) == min(before.share(name), @need.outstanding()) }

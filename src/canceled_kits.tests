@@ -63,6 +63,12 @@ test "kits that were declined keep their share, so canceling them again takes lo
   expect row_for(after_four_kits(["decline Hilltop hygiene=10", again]), "soap").open == 0
 }
 
+test "kits that are traveling keep their share, so declining them takes loose goods" {
+  soap =
+    row_for(after_four_kits(["dispatch Hilltop hygiene=6", "decline Hilltop hygiene=6"]), "soap")
+  expect (soap.traveling, soap.declined, soap.open) == (30, 20, 0)
+}
+
 // The rest keeps each order apart as the site would, with neither the library's rules nor the
 // models'.
 

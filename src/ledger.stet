@@ -272,7 +272,11 @@ fn Ledger.decide(edit self, catalog: Catalog, entry: Entry, about: SiteGoods, de
 
     spec before = self
     edit account = @accounts.get_or_insert_by((about.site, item), Account.new)
-    matched = account.decide(decision, amount)
+    decided = if decision is :approve { amount } else { account.cancelable(item, amount) }
+    proof setup.is_sum_over(decided, about.goods.keys())
+    prove decided.quantity
+      == before.change(old self, about.site, item).units_decided(catalog, about.goods, decision)
+    matched = account.decide(decision, decided)
     prove @has_changed_only(before, about.site, item)
     prove @change(old self, about.site, item).is_decision(catalog, about, decision)
     if matched < amount.quantity {

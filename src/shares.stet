@@ -7,7 +7,7 @@ pub type Shares { by_name: Map<Text, Quantity> = Map() }
 
 pub fn Shares.new() -> Shares { Shares {} }
 
-pub spec fn Shares.under(self, name: Text) -> Int {
+pub fn Shares.under(self, name: Text) -> Quantity {
   claim 0 <= result <= @total()
 
   @by_name.get(name) else 0
