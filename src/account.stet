@@ -145,8 +145,7 @@ pub spec fn Account.is_after_decision(
     and @need.has_same_goods(was)
     and (decision is :withdraw or @has_same_shares(before))
     and match decision {
-      :approve => @need.has_same_request(was)
-        and @need.lots.units(:only(:pending)) == max(was.lots.units(:only(:pending)) - units, 0)
+      :approve => @need.is_after_approval(was, units)
       :decline => @need.declined == was.declined + min(units, was.lots.units(:open))
         and @need.withdrawn == was.withdrawn
         and every date: Int {
@@ -165,6 +164,12 @@ pub fn Account.decide(edit self, decision: Decision, amount: Amount) -> Quantity
   claim @is_after_decision(old self, decision, amount.quantity)
   claim if decision is :withdraw {
     every name: Text { @has_lowered_share(old self, name, amount.under(name)) }
+  }
+
+  // What the agency says it will send, and the site still asks for, is to send or on its way.
+  claim if decision is :approve {
+    @need.lots.units(:only(:approved)) + @need.lots.units(:traveling)
+      >= min(amount.quantity, (old @need).outstanding())
   }
 
   match decision {

@@ -133,6 +133,7 @@ fn LogModel.decide(edit self, id: Str, about: SiteGoods, verb: Str) {
       beyond_shares += max(listed - (account.asked_as.get(kit) else 0), 0)
     }
 
+    undecided = account.need.undecided()
     matched = match verb {
       "approve" => account.need.approve(units)
       "decline" => account.need.decline(units - beyond_shares)
@@ -143,6 +144,10 @@ fn LogModel.decide(edit self, id: Str, about: SiteGoods, verb: Str) {
       for name, edit asked in account.asked_as {
         asked = max(asked - (about.goods.get(name) else 0) * per_name(@setup, name, item), 0)
       }
+    }
+
+    if verb == "approve" and matched > undecided {
+      @notices.push("{id}: approves {matched - undecided} {item} that had been declined")
     }
 
     if matched < units {

@@ -126,6 +126,20 @@ pub spec fn Need.is_after_count(self, before: Need, at: Moment, total: Int, left
     }
 }
 
+// The same for an approval. Every unit keeps its date, whether or not it had been declined.
+pub spec fn Need.is_after_approval(self, before: Need, quantity: Int) -> Bool {
+  beyond_undecided = max(quantity - before.lots.units(:only(:pending)), 0)
+  @requested == before.requested
+    and @declined == before.declined - min(beyond_undecided, before.lots.units(:only(:declined)))
+    and @withdrawn == before.withdrawn
+    and @has_same_goods(before)
+    and every date: Int {
+      @lots.by(:only(:pending), date) == max(before.lots.by(:only(:pending), date) - quantity, 0)
+        and @declined_by(date) == max(before.declined_by(date) - beyond_undecided, 0)
+        and @outstanding_by(date) == before.outstanding_by(date)
+    }
+}
+
 pub fn Need.spare_total(self) -> Quantity {
   claim result == @on_the_way() - @lots.units(:traveling)
 

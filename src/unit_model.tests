@@ -3,7 +3,7 @@
 import ./balance { Balance }
 import ./samples { day }
 
-// A declined unit may still be restated, and a dropped one may not.
+// A declined unit may still be restated or approved, and a dropped one may not.
 type State = aboard(Int) | approved | undecided | declined | dropped | received | withdrawn
 
 data Unit { day: Int, state: State }
@@ -109,9 +109,12 @@ pub fn UnitModel.count(edit self, today: Int, total: Int, left_out: Int = 0) {
 pub fn UnitModel.approve(edit self, units: Int) -> Int {
   var matched = 0
   for _ in 0..units {
-    if @change(:oldest, :approved, state => state is :undecided) { matched += 1 }
+    found = @change(:oldest, :approved, state => state is :undecided)
+      or @change(:oldest, :approved, state => state is :declined)
+    if found { matched += 1 }
   }
 
+  @assign_spare()
   matched
 }
 
@@ -184,6 +187,8 @@ pub fn UnitModel.divert(edit self, truck: Int) -> Truck {
 pub fn UnitModel.is_blank(self) -> Bool {
   @units.is_empty() and @trucks.all(truck => truck.sent * truck.worth < truck.batch)
 }
+
+pub fn UnitModel.undecided(self) -> Int { @number(state => state is :undecided) }
 
 // What is left to deliver or to restate.
 pub fn UnitModel.outstanding(self) -> Int {
