@@ -29,6 +29,7 @@
     the way after it as before.
 15. A diversion never changes what any site has requested or received.
 16. Withdrawing or declining kits never takes more of an item than those kits' shares.
+17. An approval never changes what a site has requested, or any unit's date.
 
 ## Other rules
 - Entries with the same time take effect in the order of the log, whatever their types. So a count
@@ -48,14 +49,15 @@
 - An item that was dispatched in a kit comes off that kit's share as it arrives, down to 0, however
   the receipt names it. Goods that were dispatched loose or as substitutes come off no share, and nor
   do lost goods. README.md says which of a shipment's goods a receipt or a loss takes.
-- An approval takes the oldest undecided units. A decline takes the newest undecided ones, and then
-  approved ones that haven't left. A withdrawal takes the newest, even if they're traveling.
+- A decline takes the newest undecided units, and then approved ones that haven't left. A withdrawal
+  takes the newest, even if they're traveling.
 - An approval, a decline or a withdrawal of more than is there applies to what is, with a notice.
   That compares what was taken with all that the entry listed, even if a kit's share was the limit.
+  A notice that declined units were approved comes just before it.
 - A count that includes declined units sends them back for a decision, with their original dates. A
   decline doesn't lapse with time.
-- A declined unit can't be restated with its old date once a count has no room for it, even with the
-  shares that it leaves out, or once the site has withdrawn or received it anyway.
+- A declined unit can't be approved, or restated with its old date, once a count has no room for it,
+  even with the shares that it leaves out, or once the site has withdrawn or received it anyway.
 - A dispatch needs no approval. It covers approved units and then undecided ones, oldest first.
 - Goods sent beyond the need get a notice. They're spare, as are traveling goods whose need is
   withdrawn or is met by a faster shipment, and they cover that site's next open need for the item.

@@ -71,6 +71,12 @@ gives whole quantities of items or kits.
 Substitutes are rounded down to whole units in each shipment, with a notice on the dispatch.
 [NOTES.md](NOTES.md) has the finer rules.
 
+### Taking back a decline
+An approval takes the oldest undecided units, and then the oldest declined ones that a count could still
+bring back. Those keep their dates and come off `declined`, with a notice, and spare goods cover them as
+usual. **An approval that is logged after its goods have left may undo a decline too,** since the units
+that it was meant for are no longer undecided. So give it the time at which it was decided.
+
 ### Late and lost shipments
 A shipment is due when its dispatch says, or else its route's hours after it left. With neither, it has
 no due time. A `due` before its own entry's `at` is refused, and a delay of a shipment with nothing left
@@ -148,6 +154,9 @@ project, run `stet add THIS_FOLDER aid/relief`, and then:
   names that it leaves out have no share, and it never cancels a share that it leaves out.
 - **Canceling kits takes no more than their shares.** A withdrawal or a decline applies to the loose
   goods that it lists, and to each kit up to that kit's share just before it.
+- **An approval can undo a decline, and adds no request.** It takes the oldest undecided units, and then
+  the oldest declined ones that a count could bring back. They're then to send or traveling. It changes
+  neither what the site has requested nor any unit's date.
 - **No age is reset, and none is made up.** A count keeps the oldest units with their dates. It brings
   declined ones back with theirs, and what it adds dates from the count itself. Nothing that a site
   lacks is older than its own requests and counts allow.

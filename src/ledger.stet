@@ -276,9 +276,15 @@ fn Ledger.decide(edit self, catalog: Catalog, entry: Entry, about: SiteGoods, de
     proof setup.is_sum_over(decided, about.goods.keys())
     prove decided.quantity
       == before.change(old self, about.site, item).units_decided(catalog, about.goods, decision)
+    was_declined = account.need.declined
     matched = account.decide(decision, decided)
+    revived = was_declined - account.need.declined
     prove @has_changed_only(before, about.site, item)
     prove @change(old self, about.site, item).is_decision(catalog, about, decision)
+    if revived > 0 {
+      @notify(entry, "approves {revived} {item} that had been declined")
+    }
+
     if matched < amount.quantity {
       @notify(
         entry,

@@ -6,7 +6,7 @@ pub type Need {
   pub readonly received: Quantity = 0,
   pub readonly declined: Quantity = 0,
   pub readonly withdrawn: Quantity = 0,
-  // What the site lacks, and the declined units that it may still restate.
+  // What the site lacks, and the declined units that a count or an approval may bring back.
   pub readonly lots: Lots,
   // Goods on their way that no need is waiting for. They meet the next need that opens.
   spare: Map<Load, Quantity> = Map(),
@@ -219,18 +219,22 @@ fn Need.raise_to(edit self, at: Moment, total: Quantity) {
   @add(at, missing - revived)
 }
 
-// Approves the oldest units that await a decision, and returns how many there were to approve.
+// Approves the oldest units that await a decision, and then the oldest declined ones. Returns how
+// many there were to approve.
 pub fn Need.approve(edit self, quantity: Quantity) -> Quantity {
-  claim result == min(quantity, (old @lots).units(:only(:pending)))
-  claim @lots.units(:only(:approved)) == (old @lots).units(:only(:approved)) + result
-  claim every date: Int {
-    @lots.by(:only(:pending), date) == max((old @lots).by(:only(:pending), date) - quantity, 0)
-  }
+  claim result
+    == min(quantity, (old @lots).units(:only(:pending)) + (old @lots).units(:only(:declined)))
+  claim @lots.units(:only(:approved)) + @lots.units(:traveling)
+    == (old @lots).units(:only(:approved)) + (old @lots).units(:traveling) + result
+  claim @is_after_approval(old self, quantity)
 
-  claim @has_same_request(old self)
-  claim @has_same_goods(old self)
+  pending = advance(edit @lots, :pending, :approved, quantity)
+  if pending == quantity or @declined == 0 { return pending }
 
-  advance(edit @lots, :pending, :approved, quantity)
+  revived = advance(edit @lots, :declined, :approved, quantity - pending)
+  @declined -= revived
+  cover_open(edit @lots, edit @spare)
+  pending + revived
 }
 
 // Declines the newest units that await a decision, and then approved ones that haven't left.
@@ -378,6 +382,7 @@ fn close(
 fn cover_open(edit lots: Lots, edit spare: Map<Load, Quantity>) {
   claim lots.units(:open) == 0 or spare.values().sum() == 0
   claim is_reassigned(lots, spare, old lots, old spare)
+  claim lots.units(:only(:pending)) <= (old lots).units(:only(:pending))
 
   while lots.total(:open) > 0 and spare.keys().min() is some(load) {
     invariant is_reassigned(lots, spare, old lots, old spare)
