@@ -1,6 +1,7 @@
 // A count that lowers a need while goods are traveling, which may mean that they had arrived.
+import random
 import ../relief { Report }
-import ./samples { evening_report, messages, row_for }
+import ./samples { day, evening_report, log_of, messages, row_for, sample_setup }
 
 // Hilltop asks for 20 tents, and 10 leave.
 fn after_dispatch(lines: List<Str>) -> Report {
@@ -44,4 +45,25 @@ test "the notice follows the count's other notices for its item" {
     "e3: lowers soap by 20 while 10 were traveling; {advice}",
     "e3: lowers bucket by 4 while 2 were traveling; {advice}",
   ]
+}
+
+// The site requests all that it needs, is sent no more than that, and counts truly. So this needs
+// neither the library's rules nor the models'.
+test "receipts that are dated late never drop a request without a notice" (seed: u64) {
+  (item, goods, batch, worth) =
+    each(("tent", "tent", 1, 1), ("tent", "tent/tarp", 2, 1), ("soap", "hygiene", 1, 5))
+  var rng = random.new(seed), lines = List<Text>(), lacks = 0
+  for today in 0..4 {
+    (batches, unsent) = (1 + rng.below(4), rng.below(9))
+    lacks += unsent
+    days_late = if rng.below(3) == 0 { 1 + rng.below(3) } else { 0 }
+    lines.push("r{today} {today} request north {item}={batches * worth + unsent}")
+    lines.push("d{today} {today} dispatch north {goods}={batches * batch}")
+    lines.push("a{today} {today + days_late} receipt d{today}")
+    if rng.below(2) == 0 { lines.push("c{today} {today} count north {item}={lacks}") }
+  }
+
+  report = relief.reconcile(sample_setup(), log_of(lines.map(line => line[..])), day(9))
+  expect row_for(report, item).lacking() >= lacks
+    or report.notices.any(notice => notice.message.ends_with(advice))
 }

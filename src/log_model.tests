@@ -108,9 +108,17 @@ fn LogModel.ask(edit self, id: Str, about: SiteGoods, today: Int, is_count: Bool
     edit account = @accounts[(about.site, item)]
     if is_count {
       left_out = account.asked_as.filter((name, asked) => asked > 0 and not about.goods.has(name))
+      before = account.need
       account.need.count(today, units, left_out.values().sum())
       for name, _ in left_out {
         @notices.push("{id}: leaves out the request for {name}, so {units} {item} is a minimum")
+      }
+
+      if account.need.lacking() < before.lacking() and before.traveling() > 0 {
+        @notices.push(
+          "{id}: lowers {item} by {before.lacking() - account.need.lacking()} "
+            + "while {before.traveling()} were traveling; check that none had arrived"
+        )
       }
 
       account.asked_as = left_out

@@ -188,6 +188,8 @@ pub fn UnitModel.is_blank(self) -> Bool {
   @units.is_empty() and @trucks.all(truck => truck.sent * truck.worth < truck.batch)
 }
 
+pub fn UnitModel.lacking(self) -> Int { @number(is_lacking) }
+pub fn UnitModel.traveling(self) -> Int { @number(state => state is :aboard(_)) }
 pub fn UnitModel.undecided(self) -> Int { @number(state => state is :undecided) }
 
 // What is left to deliver or to restate.

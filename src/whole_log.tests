@@ -199,6 +199,7 @@ test "the report agrees with that model on long logs, which meet every notice an
   for words in [
     "counts once",
     "is a minimum",
+    "were traveling",
     "had been declined",
     "to approve",
     "to decline",
