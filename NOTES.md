@@ -1,6 +1,9 @@
 # Notes
 
-## Open question
+## Open questions
+- Does rule 8's "no notice" also forbid the notice that a count lowers a need while goods are traveling?
+  It's read as being about the notice that a count is a minimum, which it was written for. So a site
+  whose kits have all arrived still gets this other notice, or a late receipt would drop its need silently.
 - Where do goods go that were lost before a diversion, and are recovered after it? The ticket diverts
   only what is on the way, so they return to the old shipment and its site, and can be diverted from
   there. Substitutes that are parted this way are rounded in each shipment, so such a recovery can add

@@ -77,6 +77,14 @@ bring back. Those keep their dates and come off `declined`, with a notice, and s
 usual. **An approval that is logged after its goods have left may undo a decline too,** since the units
 that it was meant for are no longer undecided. So give it the time at which it was decided.
 
+### Slips that get a notice
+The log can't show whether these are mistakes, so the amounts stay as logged.
+
+**A receipt that is dated late.** If a site counts after goods arrive, but their receipt is dated after
+the count, they come off its need twice. So a count that lowers what a site lacks of an item gets a notice
+if any of that item was `traveling`, overdue or not. It follows the count's other notices for that item.
+The slip isn't spotted if the need had grown enough that the count lowers nothing.
+
 ### Late and lost shipments
 A shipment is due when its dispatch says, or else its route's hours after it left. With neither, it has
 no due time. A `due` before its own entry's `at` is refused, and a delay of a shipment with nothing left

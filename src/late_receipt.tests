@@ -47,6 +47,19 @@ test "the notice follows the count's other notices for its item" {
   ]
 }
 
+test "once its kits have arrived, a site's count is exact, and still gets this notice" {
+  report = evening_report([
+    "request Hilltop hygiene=10 soap=20",
+    "dispatch Hilltop hygiene=10",
+    "receipt e2",
+    "dispatch Hilltop soap=10",
+    "count Hilltop soap=10",
+  ])
+
+  expect row_for(report, "soap").lacking() == 10
+  expect messages(report) == ["e5: lowers soap by 10 while 10 were traveling; {advice}"]
+}
+
 // The site requests all that it needs, is sent no more than that, and counts truly. So this needs
 // neither the library's rules nor the models'.
 test "receipts that are dated late never drop a request without a notice" (seed: u64) {

@@ -237,7 +237,10 @@ fn Ledger.count(edit self, catalog: Catalog, entry: Entry, counted: SiteGoods) {
     }
 
     edit account = @accounts.get_or_insert_by((counted.site, item), Account.new)
+    was_traveling = account.need.lots.total(:traveling)
+    was_withdrawn = account.need.withdrawn
     left_out = account.count(item, entry.at, amount)
+    lowered = account.need.withdrawn - was_withdrawn
     spec counted_accounts = @accounts
     prove left_out.is_empty() or left_out.has(left_out[0])
     prove @change(old self, counted.site, item).is_count(catalog, entry.at, counted)
@@ -245,6 +248,12 @@ fn Ledger.count(edit self, catalog: Catalog, entry: Entry, counted: SiteGoods) {
       invariant identical(@accounts, counted_accounts)
 
       @notify(entry, "leaves out the request for {name}, so {amount.quantity} {item} is a minimum")
+    }
+
+    // If goods had arrived and their receipt is dated late, they'll come off the need twice.
+    if lowered > 0 and was_traveling > 0 {
+      change = "lowers {item} by {lowered} while {was_traveling} were traveling"
+      @notify(entry, "{change}; check that none had arrived")
     }
   }
 }
