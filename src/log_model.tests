@@ -63,6 +63,7 @@ fn LogModel.play(edit self, entry: Entry, today: Int) fails Fault {
     return @notices.push("{entry.id}: was logged again, and counts once")
   }
 
+  if event is :request(asked) { @point_out_repeat(entry, asked) }
   @accepted.push(entry)
   match event {
     :request(asked) => @ask(entry.id, asked, today, false)
@@ -101,6 +102,17 @@ fn items_in(setup: Setup, goods: Goods) -> List<(Text, Int)> {
   }
 
   found
+}
+
+fn LogModel.point_out_repeat(edit self, entry: Entry, asked: SiteGoods) {
+  latest = @accepted.last_where(earlier => earlier.event == entry.event) else return
+  is_waiting = items_in(@setup, asked.goods).any(((item, units)) => {
+    units > 0 and @accounts[(asked.site, item)].need.lacks_unit_from(latest.at)
+  })
+
+  if is_waiting {
+    @notices.push("{entry.id}: may repeat {latest.id}, but counts as an added need")
+  }
 }
 
 fn LogModel.ask(edit self, id: Str, about: SiteGoods, today: Int, is_count: Bool) {

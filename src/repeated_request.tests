@@ -1,4 +1,5 @@
 // A request under a new id that may repeat an earlier one.
+import random
 import ../relief
 import ./samples { day, evening_report, log_of, messages, row_for, sample_setup }
 
@@ -74,4 +75,31 @@ test "an item that a request lists as 0 isn't one of its goods that the site lac
   ])
 
   expect relief.reconcile(sample_setup(), log, day(3)).notices.is_empty()
+}
+
+// Nothing arrives or is canceled here, so this needs neither the library's rules nor the models'.
+test "a request that is repeated while the site still waits is always pointed out" (seed: u64) {
+  var rng = random.new(seed)
+  var goods = ["tent", "hygiene", "soap"].map(name => "{name}={1 + rng.below(5)}")
+  rng.shuffle(edit goods)
+  goods.truncate(1 + rng.below(goods.size))
+
+  listed = goods.join(" ")
+  var lines: List<Text> = ["first 0 request north {listed}"]
+  last_day = rng.below(8)
+  for today in 1..=last_day {
+    kinds = ["approval north", "dispatch north", "request south", "request north blanket={today}"]
+    kind = kinds[rng.below(kinds.size)]
+    lines.push("e{today} {today} {kind} {listed}")
+    if kind == "dispatch north" and rng.below(2) == 0 {
+      fate = if rng.below(2) == 0 { "loss e{today}" } else { "diversion e{today} south" }
+      lines.push("f{today} {today} {fate}")
+    }
+  }
+
+  rng.shuffle(edit goods)
+  lines.push("again {last_day} request north {goods.join(" ")}")
+  report = relief.reconcile(sample_setup(), log_of(lines.map(line => line[..])), day(last_day))
+  expect messages(report).filter(message => message.starts_with("again"))
+    == [may_repeat("again", "first")]
 }

@@ -197,6 +197,10 @@ pub fn UnitModel.outstanding(self) -> Int {
   @number(state => is_lacking(state) or state is :declined)
 }
 
+pub fn UnitModel.lacks_unit_from(self, time: Moment) -> Bool {
+  @units.any(unit => is_lacking(unit.state) and day(unit.day) == time)
+}
+
 pub fn UnitModel.has_waited(self, today: Int, days: Int) -> Bool {
   @units.any(unit => is_lacking(unit.state) and today - unit.day >= days)
 }

@@ -199,6 +199,7 @@ test "the report agrees with that model on long logs, which meet every notice an
   for words in [
     "counts once",
     "is a minimum",
+    "may repeat",
     "were traveling",
     "had been declined",
     "to approve",
@@ -279,4 +280,26 @@ test "the report agrees with that model when mixed goods are diverted again and 
 
     shipments = model.trips.keys()
   }
+}
+
+// Nor do they often ask for the same goods twice.
+test "the report agrees with that model when requests are repeated under new ids" (seed: u64) {
+  setup = json.decode_strict<Setup>(busy_setup)
+  orders: List<Text> = ["family=1 tent=2", "tent=2 family=1", "soap=1", "tent=2", "tent=2 soap=0"]
+  var rng = random.new(seed), lines = List<Text>(), today = 0
+  for number in 0..30 {
+    today += rng.below(2)
+    site = if rng.below(4) == 0 { "south" } else { "north" }
+    kind = pick(edit rng, [
+      "request", "request", "request", "count", "approval", "decline", "withdrawal", "dispatch",
+    ])
+    words = "{kind} {site} {pick(edit rng, orders)}"
+    lines.push("e{number} {today} {words}")
+
+    later = today + rng.below(3)
+    if kind == "dispatch" { lines.push("a{number} {later} receipt e{number}") }
+    if kind == "request" and rng.below(4) == 0 { lines.push("e{number} {later} {words}") }
+  }
+
+  _ = expect_agreement(setup, lines, today)
 }
