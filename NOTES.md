@@ -39,7 +39,9 @@
   that is logged after a receipt with the same time is taken as made after those goods arrived.
 - Entries dated after the report's time are left out, and the report says how many.
 - An entry's type says whether it adds to a need or restates it. Nothing is guessed, so a repeat that
-  is logged as a `request` under a new id is an added need.
+  is logged as a `request` under a new id is an added need, even if it gets a notice.
+- For that notice, two requests have the same goods only if they list the same names, even those with a
+  quantity of 0. But an item of which they ask for none can't be what the site still lacks.
 - A request or a count that repeats an earlier one's id and goods counts once, from the earlier
   time. Other entries may be repeated only exactly. Any other reuse of an id is refused.
 - A count is the shortage on the ground. The site subtracts nothing for goods that are on their way.

@@ -85,6 +85,11 @@ the count, they come off its need twice. So a count that lowers what a site lack
 if any of that item was `traveling`, overdue or not. It follows the count's other notices for that item.
 The slip isn't spotted if the need had grown enough that the count lowers nothing.
 
+**A repeat under a new id.** A request is compared with that site's latest earlier one that has the same
+`goods`, in any order. An id that was logged again counts from its first time. If the site still lacks a
+unit of those goods that dates from that request's time, the new one gets a notice that it may be a
+repeat. A repeat with different goods isn't spotted.
+
 ### Late and lost shipments
 A shipment is due when its dispatch says, or else its route's hours after it left. With neither, it has
 no due time. A `due` before its own entry's `at` is refused, and a delay of a shipment with nothing left

@@ -19,6 +19,8 @@ pub type Ledger {
   pub readonly shipments: Map<Text, Shipment> = Map(),
   next_load: Load = 0,
   seen: Map<Text, Entry> = Map(),
+  // The id of the latest request, by its site and its sorted goods.
+  latest_requests: Map<(Text, List<(Text, Quantity)>), Text> = Map(),
   // Every entry so far, repeats included, in the order in which they took effect.
   pub readonly recorded: ProofOnly<List<Entry>> = proof_only([]),
 }
@@ -193,12 +195,34 @@ fn Ledger.notify_of_spare(edit self, entry: Entry, site: Str, item: Str, spare: 
   }
 }
 
+// Compares a request with the site's latest one for the same goods, and then takes that one's
+// place.
+fn Ledger.notify_of_likely_repeat(
+  edit self,
+  entry: Entry,
+  asked: SiteGoods,
+  amounts: Map<Text, Amount>,
+) {
+  goods = asked.goods.into_list().sorted()
+  earlier = @latest_requests.put((asked.site, goods), entry.id) else return
+  asked_at = @seen[earlier].at
+  is_still_waiting = amounts.any((item, amount) => {
+    amount.quantity > 0
+      and @accounts[(asked.site, item)].need.lots.has_units_from(:lacking, asked_at)
+  })
+
+  if is_still_waiting {
+    @notify(entry, "may repeat {earlier}, but counts as an added need")
+  }
+}
+
 fn Ledger.request(edit self, catalog: Catalog, entry: Entry, asked: SiteGoods) {
   claim if succeeds { @has_requested(old self, catalog, entry.at, asked) }
   claim if succeeds and (old self).is_consistent() { @is_consistent() }
 
   catalog.check_site(asked.site)
   amounts = catalog.unpack(asked.goods)
+  @notify_of_likely_repeat(entry, asked, amounts)
   for item, amount in amounts {
     invariant every site: Text, other: Text {
       if _rest.has(other) {

@@ -95,6 +95,11 @@ pub fn Lots.oldest(self, group: Group) -> Moment? {
   @list.filter(lot => group.has(lot.stage) and lot.quantity > 0).min_by(lot => lot.since)?.since
 }
 
+// Whether any of the group's units was asked for at just this time.
+pub fn Lots.has_units_from(self, group: Group, at: Moment) -> Bool {
+  @list.any(lot => lot.since == at and group.has(lot.stage) and lot.quantity > 0)
+}
+
 pub fn Lots.total(self, group: Group) -> Quantity {
   claim result == @units(group)
 

@@ -40,8 +40,17 @@ with open("log.jsonl", "w") as file:
 
 command = [os.environ["PROGRAM"], "setup.json", "log.jsonl", "--json", "--at", time(rounds * 24)]
 report = json.loads(subprocess.check_output(command))
-assert [row["id"] for row in report["shipments"]] == shipments and report["notices"] == []
+assert [row["id"] for row in report["shipments"]] == shipments
 assert all(row["goods"] == {"bucket": 2, "soap": 10} for row in report["shipments"])
+
+# The first request is for other goods. From the third, the site lacks kits from the one before.
+assert report["notices"] == [
+    {
+        "entry": f"request {site} {turn} 0",
+        "message": f"may repeat request {site} {turn - 1} 0, but counts as an added need",
+    }
+    for turn in range(2, rounds) for site in sites
+]
 
 assert len(report["balances"]) == 2 * len(sites)
 for row in report["balances"]:

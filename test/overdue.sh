@@ -38,8 +38,17 @@ with open("log.jsonl", "w") as file:
 
 command = [os.environ["PROGRAM"], "setup.json", "log.jsonl", "--at", time(rounds * 24)]
 report = json.loads(subprocess.check_output(command + ["--json"]))
-assert [row["id"] for row in report["shipments"]] == shipments and report["notices"] == []
+assert [row["id"] for row in report["shipments"]] == shipments
 assert all(row["goods"] == {"bucket": 1, "soap": 5} for row in report["shipments"])
+
+# Each request but the first comes while the site lacks kits from the one before.
+assert report["notices"] == [
+    {
+        "entry": f"request {site} {turn}",
+        "message": f"may repeat request {site} {turn - 1}, but counts as an added need",
+    }
+    for turn in range(1, rounds) for site in sites
+]
 
 # Only the last round's shipments aren't overdue.
 assert len(report["balances"]) == 2 * len(sites)

@@ -36,7 +36,16 @@ with open("log.jsonl", "w") as file:
 
 command = [os.environ["PROGRAM"], "setup.json", "log.jsonl", "--json", "--at", time(rounds * 24)]
 report = json.loads(subprocess.run(command, check=True, stdout=subprocess.PIPE).stdout)
-assert len(report["balances"]) == 2 * len(sites) and report["notices"] == []
+assert len(report["balances"]) == 2 * len(sites)
+
+# Each request but the first comes while the site lacks a kit from the one before.
+assert report["notices"] == [
+    {
+        "entry": f"request {site} {turn}",
+        "message": f"may repeat request {site} {turn - 1}, but counts as an added need",
+    }
+    for turn in range(1, rounds) for site in sites
+]
 for row in report["balances"]:
     per_kit = 5 if row["item"] == "soap" else 1
     amounts = [row[name] for name in ["requested", "received", "lost", "open"]]
