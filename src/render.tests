@@ -34,10 +34,10 @@ test "a report shows shortages, alerts, notices and accounts" {
     e   north  -          -  2 tent
 
     Accounts
-    site   item     requested  received  traveling  declined  withdrawn  open  (lost)  (surplus)
-    north  soap            30         0          0         0          0    30       0          0
-    north  tent             0         0          0         0          0     0       0          2
-    south  blanket        100         0         40         0          0    60      10          0
+    site   item     requested  received  traveling  declined  withdrawn  open  (lost)  (spare)  (surplus)
+    north  soap            30         0          0         0          0    30       0        0          0
+    north  tent             0         0          0         0          0     0       0        2          0
+    south  blanket        100         0         40         0          0    60      10        0          0
 
     """
 }
@@ -71,9 +71,19 @@ test "each amount is printed under its own heading" {
     e   north  -          -  7 tent
 
     Accounts
-    site   item  requested  received  traveling  declined  withdrawn  open  (lost)  (surplus)
-    north  tent          0         0          0         0          0     0       0          9
-    south  soap        100        20         25         3          4    48       5          0
+    site   item  requested  received  traveling  declined  withdrawn  open  (lost)  (spare)  (surplus)
+    north  tent          0         0          0         0          0     0       0        7          2
+    south  soap        100        20         25         3          4    48       5        0          0
+
+    """
+}
+
+test "unneeded goods are spare while they travel, and surplus once they arrive" {
+  (_, printed) =
+    render(evening_report(["dispatch Hilltop tent=10", "receipt e1 tent=4"])).cut_text("Accounts\n")
+  expect printed == """
+    site     item  requested  received  traveling  declined  withdrawn  open  (lost)  (spare)  (surplus)
+    Hilltop  tent          0         0          0         0          0     0       0        6          4
 
     """
 }
