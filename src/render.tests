@@ -175,3 +175,35 @@ test "an empty report says so" {
 test "an id from the field can't forge a line or steer the terminal" {
   expect bullets("Notices", ["a\nb\u{1b}[2J"]).bytes.count(byte => byte < ' ') == 3
 }
+
+type Few = Int where 0 <= it <= 9
+
+test "the accounts show every unit that was sent as arrived, on the road or lost" (
+  asked: Few,
+  arrived: Few,
+  on_the_road: Few,
+  lost: Few,
+) {
+  lines = [
+    "request Hilltop tent={asked}",
+    "dispatch Hilltop tent={arrived + on_the_road + lost}",
+    "receipt e2 tent={arrived}",
+    "loss e2 tent={lost}",
+  ]
+
+  (_, some(printed)) = render(evening_report(lines.map(line => line[..])))
+      .cut_text("Accounts\n") else {
+    expect asked + arrived + on_the_road + lost == 0
+    return
+  }
+
+  [headings, row] = printed.lines().map(line => line.words().list()) else panic("there's one row")
+  var under = Map<Text, Int>()
+  for at in 2..headings.size {
+    under[headings[at]] = row[at].to_int() else panic("it's a number")
+  }
+
+  expect under["received"] + under["(surplus)"] == arrived
+  expect under["traveling"] + under["(spare)"] == on_the_road
+  expect under["(lost)"] == lost
+}
