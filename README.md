@@ -35,9 +35,12 @@ Riverside counted 230 blankets short while 200 were on the road, and the count w
 had arrived, so only 30 are new. Its tents were sent as tarps, and those that were lost still date
 from the first request. Hilltop's kits should have taken 10 hours, so they're overdue and at risk.
 
-What is *open* is `to send`, which is approved, plus `to decide`. Without `--at` the report is as of
-now, `--json` prints it as JSON, and `-` reads the log from standard input. The exit code is 1 for a
-mistake in the setup or the log, 2 for a bad option or an unreadable file, and 3 if output was lost.
+What is *open* is `to send`, which is approved, plus `to decide`. In "Accounts", `(spare)` shows goods
+that are on the way beyond the need, and `(surplus)` those that arrived unneeded.
+
+Without `--at` the report is as of now, `--json` prints it as JSON, and `-` reads the log from standard
+input. The exit code is 1 for a mistake in the setup or the log, 2 for a bad option or an unreadable
+file, and 3 if output was lost.
 
 ## The setup
 One JSON object, as in [example/setup.json](example/setup.json). The last four fields are optional.

@@ -59,13 +59,17 @@ fn accounts(balances: [Balance]) -> Text {
       row.withdrawn,
       row.open,
       row.lost,
-      row.spare_traveling + row.surplus_received,
+      row.spare_traveling,
+      row.surplus_received,
     ])
   })
 
   section(
     "Accounts",
-    ["requested", "received", "traveling", "declined", "withdrawn", "open", "(lost)", "(surplus)"],
+    [
+      "requested", "received", "traveling", "declined", "withdrawn", "open", "(lost)", "(spare)",
+      "(surplus)",
+    ],
     rows,
   )
 }
