@@ -4,10 +4,9 @@
 - Does rule 8's "no notice" also forbid the notice that a count lowers a need while goods are traveling?
   It's read as being about the notice that a count is a minimum, which it was written for. So a site
   whose kits have all arrived still gets this other notice, or a late receipt would drop its need silently.
-- Where do goods go that were lost before a diversion, and are recovered after it? The ticket diverts
-  only what is on the way, so they return to the old shipment and its site, and can be diverted from
-  there. Substitutes that are parted this way are rounded in each shipment, so such a recovery can add
-  a unit more or less to what is on the way than it takes off `lost`.
+- Should a decline leave out kits that are traveling? They keep their share until they arrive, and a
+  decline takes only open units. So if a site asks for 10 kits and 20 soap, and 4 kits are on the road,
+  declining 10 kits declines the loose soap too. That follows rule 16.
 
 ## What must always hold
 1. Restating a need never doubles it, even if goods were traveling when the site counted.
@@ -94,6 +93,9 @@
 - If one item was lost for several needs, a recovery serves its own need first, and then the others in
   the order of the dispatch. It gets no notice of rounding.
 - Recovered goods keep their dispatch's place among spare goods, of which the earliest are used first.
+- Goods that were lost before a diversion return to the old shipment and its site if they're recovered,
+  and can be diverted from there. Substitutes that are parted this way are rounded in each shipment, so
+  such a recovery can add a unit more or less to what is on the way than it takes off `lost`.
 - A shipment can be diverted even if what is left of it is worth no whole unit.
 - A site keeps its balance for an item that was diverted away, even if every amount in it is 0.
 - `lost` is rounded as if diverted goods had stayed aboard. So a diversion never changes it, and it's

@@ -234,9 +234,10 @@ begin at a parsed setup and log, and end at the `Report`. They say nothing of a 
 Generated logs are compared with a model that follows each unit by itself. They have two sites, kits
 that overlap, substitutes, repeated ids, and entries that are late, at the same time or wrong. Each is
 also run with its overdue shipments lost, and with no due times. Other logs are checked with no model:
-that a need follows what the site last said and which of its kits have arrived, that a recovery undoes
-a loss, and that a diversion acts as a loss and a new dispatch would, with nothing lost. The built
-program is run on three logs of 120,000 entries or more.
+that a need follows what the site last said and which of its kits have arrived or been canceled, that late
+receipts and repeated requests get their notices, that a recovery undoes a loss, and that a diversion acts
+as a loss and a new dispatch would, with nothing lost. The built program is run on three logs of 120,000
+entries or more.
 
 **Checked at run time:** names, the sizes of quantities, that a load's kits hold no more than the load,
 that a receipt, a loss or a diversion takes no more from a need than its load holds, and that a site's

@@ -107,3 +107,7 @@ first. They use example/setup.json.
 15. **Should the text's "(surplus)" include goods that haven't arrived?** Dispatch 10 tents with no
     request. "Accounts" shows 0 traveling and a surplus of 10, as if the site held them. The JSON and
     NOTES.md keep spare and surplus goods apart, and README.md doesn't say that this column adds them.
+
+## The owner's answers
+Questions 1, 2, 9, 10 and 15 were faults, and are fixed. Question 5 is now a rule in NOTES.md. The others
+stay as built.
