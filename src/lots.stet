@@ -97,7 +97,8 @@ pub fn Lots.oldest(self, group: Group) -> Moment? {
 
 // Whether any of the group's units was asked for at just this time.
 pub fn Lots.has_units_from(self, group: Group, at: Moment) -> Bool {
-  @list.any(lot => lot.since == at and group.has(lot.stage) and lot.quantity > 0)
+  // A recent request's lots are usually at the end.
+  @list.last_where(lot => lot.since == at and group.has(lot.stage) and lot.quantity > 0) is not none
 }
 
 pub fn Lots.total(self, group: Group) -> Quantity {
