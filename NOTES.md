@@ -1,13 +1,5 @@
 # Notes
 
-## Open questions
-- Does rule 8's "no notice" also forbid the notice that a count lowers a need while goods are traveling?
-  It's read as being about the notice that a count is a minimum, which it was written for. So a site
-  whose kits have all arrived still gets this other notice, or a late receipt would drop its need silently.
-- Should a decline leave out kits that are traveling? They keep their share until they arrive, and a
-  decline takes only open units. So if a site asks for 10 kits and 20 soap, and 4 kits are on the road,
-  declining 10 kits declines the loose soap too. That follows rule 16.
-
 ## What must always hold
 1. Restating a need never doubles it, even if goods were traveling when the site counted.
 2. Restating a need never resets its age.
@@ -19,7 +11,7 @@
    not before.
 7. A site never lacks more than all that it last said it needs, loose and in each kit.
 8. Once all the kits that a site asked for have arrived as kits, its count of a loose item is exactly
-   what it lacks, with no notice.
+   what it lacks, with no notice that the count is a minimum.
 9. A count of a loose item never cancels what the site still lacks of the kits that it asked for.
 10. The order of the names in an entry's `goods` changes no balance.
 11. What is at risk is exactly how much more would be open if every overdue shipment's remaining goods
@@ -53,6 +45,7 @@
 - An item that was dispatched in a kit comes off that kit's share as it arrives, down to 0, however
   the receipt names it. Goods that were dispatched loose or as substitutes come off no share, and nor
   do lost goods. README.md says which of a shipment's goods a receipt or a loss takes.
+- Kits keep their share while they travel, even against a decline.
 - A decline takes the newest undecided units, and then approved ones that haven't left. A withdrawal
   takes the newest, even if they're traveling.
 - An approval, a decline or a withdrawal of more than is there applies to what is, with a notice.

@@ -135,7 +135,8 @@ may still have to count both names, the kit and the item, to lower its need.
 In a withdrawal or a decline, a kit counts for no more than its share of each item, even if that's 0. So
 canceling an order of kits that has partly arrived leaves the loose goods open. Loose names and approvals
 aren't limited this way. Declined units stay in a share, so declining or withdrawing kits that were
-already declined can still take loose goods. So can declining kits that are on their way.
+already declined can still take loose goods. So can declining kits that are on their way, so decline only
+the kits that haven't left.
 
 One dispatch's `goods` may hold an item under several names. What a receipt or a loss takes of those
 goods comes first from the kits that it lists, up to what it lists and what is left of each. The rest
