@@ -69,6 +69,43 @@ test "kits that are traveling keep their share, so declining them takes loose go
   expect (soap.traveling, soap.declined, soap.open) == (30, 20, 0)
 }
 
+// Hilltop asks for the same, and 4 of its 10 kits are on the road.
+fn while_four_kits_travel(lines: List<Str>) -> Report {
+  start: List<Str> = ["request Hilltop hygiene=10 soap=20", "dispatch Hilltop hygiene=4"]
+  evening_report(start + lines)
+}
+
+test "declining just the kits that haven't left leaves the loose goods open" {
+  report = while_four_kits_travel(["decline Hilltop hygiene=6"])
+  soap = row_for(report, "soap")
+  expect (soap.traveling, soap.declined, soap.open, soap.to_send) == (20, 30, 20, 0)
+  expect report.notices.is_empty()
+}
+
+test "declining kits that have left takes loose goods, and an approval brings those back" {
+  declined = while_four_kits_travel(["decline Hilltop hygiene=10"])
+  expect (row_for(declined, "soap").declined, row_for(declined, "soap").open) == (50, 0)
+  expect messages(declined) == ["e3: Hilltop had only 6 of 10 bucket to decline"]
+
+  approved = while_four_kits_travel(["decline Hilltop hygiene=10", "approval Hilltop soap=20"])
+  expect (row_for(approved, "soap").declined, row_for(approved, "soap").to_send) == (30, 20)
+  expect messages(approved) == messages(declined) + ["e4: approves 20 soap that had been declined"]
+}
+
+test "a withdrawal takes the newest units, whichever name they were asked for under" {
+  report = evening_report([
+    "request Hilltop soap=20",
+    "request Hilltop hygiene=10",
+    "withdrawal Hilltop soap=20",
+  ])
+
+  soap = row_for(report, "soap")
+  bucket = row_for(report, "bucket")
+  expect (soap.requested, soap.withdrawn, soap.open, soap.hours_waited) == (70, 20, 50, 19)
+  expect (bucket.open, bucket.hours_waited) == (10, 18)
+  expect report.notices.is_empty()
+}
+
 // The rest keeps each order apart as the site would, with neither the library's rules nor the
 // models'.
 

@@ -1,7 +1,7 @@
 // What a site's count means once some of its kits have arrived.
 import random { Rng }
 import ../relief { Report }
-import ./samples { day, log_of, sample_setup }
+import ./samples { day, evening_report, log_of, row_for, sample_setup }
 import ./setup { Substitute }
 
 fn report_of(lines: [Text]) -> Report {
@@ -40,6 +40,20 @@ test "delivered kits keep no loose goods on order" {
   expect amounts(report, "soap") == (50, 15, 5)
   expect report.balances[0].open_since == day(1)
   expect report.notices.is_empty()
+}
+
+test "a loose count that is within the whole need adds nothing, even once the kits arrive" {
+  report = evening_report([
+    "request Hilltop hygiene=10 soap=20",
+    "count Hilltop soap=60",
+    "dispatch Hilltop hygiene=10",
+    "receipt e3",
+  ])
+
+  soap = row_for(report, "soap")
+  expect (soap.requested, soap.received, soap.open, soap.to_send) == (70, 50, 20, 0)
+  expect soap.hours_waited == 19
+  expect messages(report) == ["e2: leaves out the request for hygiene, so 60 soap is a minimum"]
 }
 
 test "what was lost from kits stays open through a count of the loose item" {

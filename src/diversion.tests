@@ -99,6 +99,41 @@ test "diverted substitutes stand in for the same item, and are rounded again" {
   ]
 }
 
+test "diverted substitutes don't meet the new site's need for themselves, or a later request" {
+  report = evening_report([
+    "dispatch Hilltop tent/tarp=20",
+    "request Riverside tarp=20",
+    "diversion e1 Riverside",
+    "receipt e3",
+    "request Riverside tent=10",
+  ])
+
+  riverside = report.balances.filter(row => row.site == "Riverside")
+  expect riverside.map(row => (row.item, row.open, row.hours_waited, row.surplus_received))
+    == [("tarp", 20, 18, 0), ("tent", 10, 15, 10)]
+  expect report.notices.map(notice => notice.entry) == ["e1", "e3"]
+}
+
+test "substitutes that are diverted away and back aren't rounded with those that had arrived" {
+  report = evening_report([
+    "request Hilltop tent=10",
+    "dispatch Hilltop tent/tarp=20",
+    "receipt e2 tarp=5",
+    "diversion e2 Riverside",
+    "diversion e4 Hilltop",
+    "receipt e5",
+  ])
+
+  tent = report.balances[0]
+  expect (tent.site, tent.received, tent.to_send, tent.lost) == ("Hilltop", 9, 1, 0)
+  expect tent.hours_waited == 19
+  expect messages(report) == [
+    "e4: 15 tarp in place of tent is rounded down to 7 tent",
+    "e4: sent 7 tent more than was open at Riverside",
+    "e5: 15 tarp in place of tent is rounded down to 7 tent",
+  ]
+}
+
 test "goods that were lost before a diversion are recovered for the old site" {
   lines: List<Str> = [
     "request Hilltop tent=10",

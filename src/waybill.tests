@@ -1,6 +1,6 @@
 // A waybill says how much of a shipment was received and how much was lost, and either may be 0.
 import ../relief { Report }
-import ./samples { day, log_of, sample_setup }
+import ./samples { day, evening_report, log_of, row_for, sample_setup }
 
 type Few = Int where 0 <= it <= 3
 
@@ -35,4 +35,20 @@ test "a true waybill is accepted in either order, and a column of zeros changes 
   }
 
   expect report_of(in_full) == report_of(without_zeros)
+}
+
+test "the order of a receipt and a loss can change a wait, though the amounts are the same" {
+  (receipt, loss) = ("receipt e3 tarp=20", "loss e3 tent=5")
+  (fourth, fifth, hours) = each((receipt, loss, 18), (loss, receipt, 19))
+  report = evening_report([
+    "request Hilltop tent=5",
+    "request Hilltop tent=10",
+    "dispatch Hilltop tent=10 tent/tarp=20",
+    fourth,
+    fifth,
+  ])
+
+  tent = row_for(report, "tent")
+  expect (tent.requested, tent.received, tent.traveling, tent.lost) == (15, 10, 5, 5)
+  expect tent.hours_waited == hours
 }
