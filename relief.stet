@@ -8,6 +8,7 @@ import ./src/balance { balance_of, is_balance_of }
 import ./src/entries
 import ./src/ledger { Ledger }
 import ./src/lots
+import ./src/refusal
 import ./src/setup as setups { Catalog }
 import ./src/tracking
 
@@ -34,8 +35,8 @@ pub type Quantity = lots.Quantity
 // Failures.
 pub type BadLine = entries.BadLine
 pub type Problem = setups.Problem
-pub type Refused = ledger.Refused
-pub type Reason = ledger.Reason
+pub type Refused = refusal.Refused
+pub type Reason = refusal.Reason
 
 // The report.
 pub type Balance = balance.Balance

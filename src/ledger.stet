@@ -3,6 +3,7 @@ import json { Json }
 import ./account { Account, Decision }
 import ./entries { Delay, Dispatch, Diversion, Entry, Event, Settlement, SiteGoods }
 import ./lots { Load, Quantity, end_of_time }
+import ./refusal { Reason, Refused }
 import ./setup { Amount, Catalog, Goods, Problem, Substitute }
 import ./shipment {
   Outcome, Part, Settled, Shipment, due_in, has_loads_below, is_undiverted, kit_units_in,
@@ -29,38 +30,6 @@ pub type Ledger {
 pub data Notice { entry: Text, message: Text }
 
 pub Notice is Json
-
-// An entry that can't be true, or can't be understood.
-pub data Refused { entry: Text, reason: Reason }
-
-pub type Reason =
-  | bad_goods(Problem)
-  | id_reused
-  | unknown_shipment(Text)
-  | already_settled(Text)
-  | already_diverted(Text)
-  | already_bound_for(shipment: Text, site: Text)
-  | not_aboard(item: Text, aboard: Quantity)
-  | nothing_lost(Text)
-  | not_lost(item: Text, lost: Quantity)
-  | due_too_early
-
-pub Refused is Shown {
-  fn text(self) -> Text {
-    "entry '{@entry}': " + match @reason {
-      :bad_goods(problem) => "{problem}"
-      :id_reused => "a different entry has the same id"
-      :unknown_shipment(id) => "no shipment '{id}' had been dispatched by then"
-      :already_settled(id) => "all of shipment '{id}' had already arrived or been lost"
-      :already_diverted(id) => "shipment '{id}' had been diverted, and had nothing left on the way"
-      :already_bound_for(id, site) => "shipment '{id}' was already for '{site}'"
-      :not_aboard(item, aboard) => "the shipment had only {aboard} of '{item}' on the way"
-      :nothing_lost(id) => "shipment '{id}' had no lost goods to recover"
-      :not_lost(item, lost) => "the shipment had only {lost} of '{item}' still lost"
-      :due_too_early => "its 'due' is before its 'at'"
-    }
-  }
-}
 
 // Entries take effect in the order in which they happened, whatever order they were logged in. So a
 // count that is reported late is set against what was traveling when it was made, and a receipt
@@ -90,8 +59,6 @@ pub fn fold(catalog: Catalog, log: [Entry]) -> Ledger fails Refused {
         reason: match e {
           Reason(reason) => reason
           Problem(problem) => :bad_goods(problem)
-          shipment.NotAboard(short) => :not_aboard(short.item, short.aboard)
-          shipment.NotLost(short) => :not_lost(short.item, short.lost)
         },
       }
     }

@@ -1,5 +1,6 @@
 // What is physically in a shipment, and what that is worth to the needs that it was sent for.
 import ./lots { Load, Quantity }
+import ./refusal { Reason }
 import ./setup { Amount, Problem, Substitute }
 
 // Goods that are aboard may arrive, be lost or be diverted into another shipment. Lost ones that
@@ -358,9 +359,6 @@ pub spec fn Shipment.has_moved_units(
     }
 }
 
-pub data NotAboard { item: Text, aboard: Quantity }
-pub data NotLost { item: Text, lost: Quantity }
-
 // Settles goods as they were counted, by their own name. If an item was sent for several needs,
 // what arrives serves the first parts and what is lost comes off the last ones, so the order of a
 // receipt and a loss makes no difference. A recovery chooses as a receipt does.
@@ -379,8 +377,8 @@ pub fn Shipment.settle(edit self, outcome: Outcome, item: Str, listed: Amount) -
   available =
     @parts.sum(part => i128(if part.rate.item == item { part.available(outcome) } else { 0 }))
   if goods > available {
-    if outcome is :recovered { fail NotLost { item, lost: Int(available) } }
-    fail NotAboard { item, aboard: Int(available) }
+    if outcome is :recovered { fail Reason.not_lost(item, Int(available)) }
+    fail Reason.not_aboard(item, Int(available))
   }
 
   var settled = List<Settled>(), left = goods

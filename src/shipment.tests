@@ -47,8 +47,8 @@ test "losing half of a pair loses the whole unit, and losing the odd one loses n
 test "more can't be settled than is aboard" {
   var shipment = tarps()
   _ = shipment.settle_loose(:lost, "tarp", 1)
-  expect shipment.settle_loose(:arrived, "tarp", 11) fails NotAboard { item: "tarp", aboard: 10 }
-  expect shipment.settle_loose(:arrived, "tent", 1) fails NotAboard { item: "tent", aboard: 0 }
+  expect shipment.settle_loose(:arrived, "tarp", 11) fails Reason.not_aboard("tarp", 10)
+  expect shipment.settle_loose(:arrived, "tent", 1) fails Reason.not_aboard("tent", 0)
   expect units(shipment.settle_rest(:arrived)) == [4, 3]
 }
 

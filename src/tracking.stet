@@ -1,7 +1,7 @@
 // The shipments that still have goods on the way, how late they are, and who should hear of it.
 import json { Json }
 import ./balance { is_whole_hours, whole_hours }
-import ./ledger { Refused }
+import ./refusal { Refused }
 import ./lots { Quantity }
 import ./setup { Catalog }
 import ./shipment { Shipment, due_in }

@@ -2,7 +2,7 @@
 // repeated ids, entries at the same time, late entries and entries that have to be refused.
 import json
 import random { Rng }
-import ./ledger { Refused }
+import ./refusal { Refused }
 import ./log_model { BadEntry, LogModel, replay }
 import ../relief { Balance, Entry, Report }
 import ./samples { day, log_of }
