@@ -8,6 +8,7 @@ import ./src/balance { balance_of, is_balance_of }
 import ./src/entries
 import ./src/ledger { Ledger }
 import ./src/lots
+import ./src/notice
 import ./src/refusal
 import ./src/setup as setups { Catalog }
 import ./src/tracking
@@ -41,7 +42,7 @@ pub type Reason = refusal.Reason
 // The report.
 pub type Balance = balance.Balance
 pub type ShipmentStatus = tracking.ShipmentStatus
-pub type Notice = ledger.Notice
+pub type Notice = notice.Notice
 
 pub data Report {
   as_of: Moment,

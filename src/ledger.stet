@@ -1,8 +1,8 @@
 // Folds a log into an account for each site and item.
-import json { Json }
 import ./account { Account, Decision }
 import ./entries { Delay, Dispatch, Diversion, Entry, Event, Settlement, SiteGoods }
 import ./lots { Load, Quantity, end_of_time }
+import ./notice { Concern, Notice }
 import ./refusal { Reason, Refused }
 import ./setup { Amount, Catalog, Goods, Problem, Substitute }
 import ./shipment {
@@ -25,11 +25,6 @@ pub type Ledger {
   // Every entry so far, repeats included, in the order in which they took effect.
   pub readonly recorded: ProofOnly<List<Entry>> = proof_only([]),
 }
-
-// Something that the officer should know about an entry that was accepted.
-pub data Notice { entry: Text, message: Text }
-
-pub Notice is Json
 
 // Entries take effect in the order in which they happened, whatever order they were logged in. So a
 // count that is reported late is set against what was traveling when it was made, and a receipt
@@ -123,7 +118,7 @@ fn Ledger.record(edit self, catalog: Catalog, entry: Entry) {
   @recorded = proof_only(@recorded + [entry])
   if @seen.get(entry.id) is some(first) {
     if not is_repeat(entry, first) { fail Reason.id_reused }
-    return @notify(entry, "was logged again, and counts once")
+    return @notify(entry, :logged_again)
   }
 
   @seen[entry.id] = entry
@@ -152,14 +147,12 @@ fn is_repeat(entry: Entry, first: Entry) -> Bool {
     and (entry.at == first.at or entry.event.value is :request(_) | :count(_))
 }
 
-fn Ledger.notify(edit self, entry: Entry, take message: Text) {
-  @notices.push(Notice { entry: entry.id, message })
+fn Ledger.notify(edit self, entry: Entry, concern: Concern) {
+  @notices.push(Notice { entry: entry.id, message: concern.message() })
 }
 
 fn Ledger.notify_of_spare(edit self, entry: Entry, site: Str, item: Str, spare: Quantity) {
-  if spare > 0 {
-    @notify(entry, "sent {spare} {item} more than was open at {site}")
-  }
+  if spare > 0 { @notify(entry, :sent_spare(site, item, spare)) }
 }
 
 // Compares a request with the site's latest one for the same goods, and then takes that one's
@@ -178,9 +171,7 @@ fn Ledger.notify_of_likely_repeat(
       and @accounts[(asked.site, item)].need.lots.has_units_from(:lacking, asked_at)
   })
 
-  if is_still_waiting {
-    @notify(entry, "may repeat {earlier}, but counts as an added need")
-  }
+  if is_still_waiting { @notify(entry, :may_repeat(earlier)) }
 }
 
 fn Ledger.request(edit self, catalog: Catalog, entry: Entry, asked: SiteGoods) {
@@ -237,13 +228,12 @@ fn Ledger.count(edit self, catalog: Catalog, entry: Entry, counted: SiteGoods) {
     for name in left_out {
       invariant identical(@accounts, counted_accounts)
 
-      @notify(entry, "leaves out the request for {name}, so {amount.quantity} {item} is a minimum")
+      @notify(entry, :count_is_minimum(item, amount.quantity, name))
     }
 
     // If goods had arrived and their receipt is dated late, they'll come off the need twice.
     if lowered > 0 and was_traveling > 0 {
-      change = "lowers {item} by {lowered} while {was_traveling} were traveling"
-      @notify(entry, "{change}; check that none had arrived")
+      @notify(entry, :lowered_while_traveling(item, lowered, was_traveling))
     }
   }
 }
@@ -280,15 +270,10 @@ fn Ledger.decide(edit self, catalog: Catalog, entry: Entry, about: SiteGoods, de
     revived = was_declined - account.need.declined
     prove @has_changed_only(before, about.site, item)
     prove @change(old self, about.site, item).is_decision(catalog, about, decision)
-    if revived > 0 {
-      @notify(entry, "approves {revived} {item} that had been declined")
-    }
+    if revived > 0 { @notify(entry, :decline_undone(item, revived)) }
 
     if matched < amount.quantity {
-      @notify(
-        entry,
-        "{about.site} had only {matched} of {amount.quantity} {item} to {decision.name}",
-      )
+      @notify(entry, :too_few(about.site, item, decision, matched, amount.quantity))
     }
   }
 }
@@ -383,8 +368,7 @@ fn Ledger.send(edit self, entry: Entry, destination: Text, due_at: Moment?, line
 
     units = part.expected()
     if rate.rounds_down(quantity) {
-      goods = "{quantity} {rate.item} in place of {rate.wanted}"
-      @notify(entry, "{goods} is rounded down to {units} {rate.wanted}")
+      @notify(entry, :rounded_down(rate.item, quantity, rate.wanted, units))
     }
 
     edit account = @accounts.get_or_insert_by((destination, rate.wanted), Account.new)
@@ -452,9 +436,7 @@ fn Ledger.delay(edit self, entry: Entry, delay: Delay) {
   id = delay.shipment
   edit sent = @shipments.get(id) else fail Reason.unknown_shipment(id)
   check_due(entry.at, delay.due)
-  if sent.is_settled() {
-    return @notify(entry, "changes nothing, since nothing of {id} is still on the way")
-  }
+  if sent.is_settled() { return @notify(entry, :nothing_to_delay(id)) }
 
   sent.due_at = delay.due
 }
