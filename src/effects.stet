@@ -362,27 +362,6 @@ spec fn Change.units_decided(self, catalog: Catalog, goods: Goods, decision: Dec
     .sum(name => @before.cancelable_as(@item, name, catalog.units_as(goods, name, @item) else 0))
 }
 
-// The units of `wanted` in a dispatch: its own, loose or in kits, and what its substitutes are
-// worth.
-spec fn units_sent(catalog: Catalog, dispatch: Dispatch, wanted: Text) -> Int {
-  (if dispatch.goods is some(goods) { catalog.units(goods, wanted) } else { 0 })
-    + if dispatch.in_place_of.get(wanted) is some(goods) {
-      worth_of(catalog, goods, wanted)
-    } else {
-      0
-    }
-}
-
-// The units of `item` that a dispatch sends in one kit. Loose goods and substitutes are in none.
-spec fn units_packed(catalog: Catalog, dispatch: Dispatch, item: Text, kit: Text) -> Int {
-  goods = dispatch.goods else return 0
-  if kit == item { 0 } else { catalog.units_as(goods, kit, item) else 0 }
-}
-
-spec fn worth_of(catalog: Catalog, goods: Goods, wanted: Text) -> Int {
-  goods.entry_list().sum(line => catalog.worth(line.key, wanted, line.value))
-}
-
 // So many more units are on their way, and the need is otherwise as it was.
 spec fn Change.is_dispatch(self, units: Int) -> Bool {
   @after.need.on_the_way() == @before.need.on_the_way() + units

@@ -2,6 +2,10 @@
 import ./account { Account, Decision }
 import ./entries { Delay, Dispatch, Diversion, Entry, Event, Settlement, SiteGoods }
 import ./lots { Load, Quantity, end_of_time }
+import ./manifest {
+  Line, goods_listed, kit_units_listed, lines_dispatched, lines_left, units_listed, units_packed,
+  units_sent,
+}
 import ./notice { Concern, Notice }
 import ./refusal { Reason, Refused }
 import ./setup { Amount, Catalog, Goods, Problem, Substitute }
@@ -286,7 +290,7 @@ fn Ledger.dispatch(edit self, catalog: Catalog, entry: Entry, dispatch: Dispatch
 
   catalog.check_site(dispatch.site)
   due_at = due_time(catalog, entry.at, dispatch.site, dispatch.due)
-  @send(entry, dispatch.site, due_at, manifest(catalog, dispatch))
+  @send(entry, dispatch.site, due_at, lines_dispatched(catalog, dispatch))
 }
 
 // Starts a shipment, which the entry's id names.
@@ -449,100 +453,6 @@ fn check_goods_left(id: Text, sent: Shipment) {
   if not sent.is_settled() { return }
   if sent.has_diverted_goods() { fail Reason.already_diverted(id) }
   fail Reason.already_settled(id)
-}
-
-// The goods of one item that leave for one need, and how many of them are in each kit.
-data Line { rate: Substitute, quantity: Quantity, in_kits: Amount = Amount.new() }
-
-spec fn goods_listed(lines: [Line], item: Text) -> Int {
-  lines.sum(line => if line.rate.item == item { line.quantity } else { 0 })
-}
-
-spec fn units_listed(lines: [Line], wanted: Text) -> Int {
-  lines.sum(line => if line.rate.wanted == wanted { line.rate.worth(line.quantity) } else { 0 })
-}
-
-spec fn kit_units_listed(lines: [Line], wanted: Text, kit: Text) -> Int {
-  lines.sum(line => if line.rate.wanted == wanted { line.in_kits.under(kit) } else { 0 })
-}
-
-// Lists a dispatch's items, each with the need that it's for. Substitutes come last.
-fn manifest(catalog: Catalog, dispatch: Dispatch) -> List<Line> {
-  claim if succeeds {
-    every wanted: Text {
-      units_listed(result, wanted) == units_sent(catalog, dispatch, wanted)
-    }
-  }
-
-  claim if succeeds {
-    every item: Text, kit: Text {
-      kit_units_listed(result, item, kit) == units_packed(catalog, dispatch, item, kit)
-    }
-  }
-
-  var lines = List<Line>()
-  if dispatch.goods is some(goods) {
-    amounts = catalog.unpack(goods)
-    for item, amount in amounts {
-      invariant every wanted: Text {
-        units_listed(lines, wanted)
-          == if _rest.has(wanted) { 0 } else { catalog.units(goods, wanted) }
-      }
-
-      invariant every wanted: Text, kit: Text {
-        kit_units_listed(lines, wanted, kit)
-          == if _rest.has(wanted) { 0 } else { units_packed(catalog, dispatch, wanted, kit) }
-      }
-
-      rate = Substitute { item, wanted: item }
-      lines.push(Line { rate, quantity: amount.quantity, in_kits: amount.without(item) })
-    }
-  }
-
-  for wanted, goods in dispatch.in_place_of {
-    invariant every other: Text {
-      units_listed(lines, other)
-        == units_sent(catalog, dispatch, other)
-          - if _rest.get(other) is some(later) { worth_of(catalog, later, other) } else { 0 }
-    }
-
-    invariant every other: Text, kit: Text {
-      kit_units_listed(lines, other, kit) == units_packed(catalog, dispatch, other, kit)
-    }
-
-    spec earlier = lines
-    for item, quantity in goods {
-      invariant every other: Text {
-        units_listed(lines, other)
-          == units_listed(earlier, other)
-            + if other == wanted {
-              worth_of(catalog, goods, wanted)
-                - _rest.entry_list().sum(line => catalog.worth(line.key, wanted, line.value))
-            } else {
-              0
-            }
-      }
-
-      invariant every other: Text, kit: Text {
-        kit_units_listed(lines, other, kit) == units_packed(catalog, dispatch, other, kit)
-      }
-
-      lines.push(Line { rate: catalog.substitute(item, wanted), quantity })
-    }
-  }
-
-  lines
-}
-
-// Lists what is left of a shipment, in its own order.
-fn lines_left(sent: Shipment) -> List<Line> {
-  claim every item: Text { goods_listed(result, item) == sent.aboard(item) }
-
-  sent.parts.map(part => Line {
-    rate: part.rate,
-    quantity: part.unsettled(),
-    in_kits: part.in_kits,
-  })
 }
 
 fn Ledger.settle(
