@@ -2,9 +2,9 @@
 // asked for under.
 import ./lots { Load, Quantity }
 import ./need { Need }
+import ./parts { Outcome, Settled }
 import ./setup { Amount, Problem }
 import ./shares { Shares }
-import ./shipment { Outcome, Settled }
 
 pub type Account {
   pub readonly need: Need,

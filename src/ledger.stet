@@ -7,12 +7,13 @@ import ./manifest {
   units_sent,
 }
 import ./notice { Concern, Notice }
+import ./parts {
+  Outcome, Part, Settled, due_in, has_loads_below, is_undiverted, kit_units_in, lost_from_kit,
+  lost_in, lost_units_in, packed_in, units_in,
+}
 import ./refusal { Reason, Refused }
 import ./setup { Amount, Catalog, Goods, Problem, Substitute }
-import ./shipment {
-  Outcome, Part, Settled, Shipment, due_in, has_loads_below, is_undiverted, kit_units_in,
-  lost_from_kit, lost_in, lost_units_in, packed_in, units_in,
-}
+import ./shipment { Shipment }
 
 part effects
 
@@ -482,9 +483,9 @@ fn Ledger.settle(
     }
   }
 
-  proof shipment.later_loads_are_empty(sent.parts, @next_load)
+  proof parts.later_loads_are_empty(sent.parts, @next_load)
   settled = settle_goods(edit sent, catalog, settlement.goods, outcome)
-  proof shipment.later_loads_are_empty(sent.parts, @next_load)
+  proof parts.later_loads_are_empty(sent.parts, @next_load)
   @settle_accounts(entry, sent.site, outcome, settled)
 }
 

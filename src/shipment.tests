@@ -1,5 +1,5 @@
 import ./samples { day, sample_setup }
-import ./setup { Catalog }
+import ./setup { Catalog, Substitute }
 
 // Four tarps as themselves, and seven in place of tents at two for one.
 fn tarps() -> Shipment {

@@ -1,10 +1,11 @@
 // The shipments that still have goods on the way, how late they are, and who should hear of it.
 import json { Json }
 import ./balance { is_whole_hours, whole_hours }
-import ./refusal { Refused }
 import ./lots { Quantity }
+import ./parts { due_in }
+import ./refusal { Refused }
 import ./setup { Catalog }
-import ./shipment { Shipment, due_in }
+import ./shipment { Shipment }
 
 pub data ShipmentStatus {
   id: Text,
