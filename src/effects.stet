@@ -79,21 +79,6 @@ spec fn Ledger.has_packed(self, catalog: Catalog, entry: Entry, dispatch: Dispat
     }
 }
 
-spec fn is_due_time(
-  due: Moment?,
-  catalog: Catalog,
-  left_at: Moment,
-  site: Text,
-  given: Moment?,
-) -> Bool {
-  if given is none and catalog.routes.get(site) is some(route) {
-    due is some(time)
-      and time.micros() == min(left_at.micros() + route.hours * 60 * 60 * 1_000_000, end_of_time)
-  } else {
-    due == given
-  }
-}
-
 // The settlement's goods have come off its shipment or gone back on it, and no other has changed.
 // What they're worth has arrived for that site's needs, been lost to them or been recovered, and
 // what arrived from a kit has come off its share.
@@ -107,7 +92,7 @@ spec fn Ledger.has_settled(
   id = settlement.shipment
   was = before.shipments.get(id) else return false
   now = @shipments.get(id) else return false
-  has_moved_listed(now, was, catalog, settlement.goods, outcome)
+  now.has_moved_listed(was, catalog, settlement.goods, outcome)
     and has_kept_kits(now, was, outcome)
     and has_rounded_alike(now, was, outcome)
     and (every other: Text {
@@ -177,23 +162,6 @@ spec fn Ledger.has_settled_accounts(
     }
 }
 
-spec fn has_moved_listed(
-  now: Shipment,
-  was: Shipment,
-  catalog: Catalog,
-  listed: Goods?,
-  outcome: Outcome,
-) -> Bool {
-  now.has_same_trip(was) and every item: Text {
-    now.has_moved_goods(
-      was,
-      outcome,
-      item,
-      if listed is some(goods) { catalog.units(goods, item) } else { was.available(outcome, item) },
-    )
-  }
-}
-
 // Goods stay in their kit until they arrive, so a kit gets back only what was lost from it.
 spec fn has_kept_kits(now: Shipment, was: Shipment, outcome: Outcome) -> Bool {
   every item: Text, kit: Text {
@@ -249,7 +217,7 @@ spec fn Ledger.has_diverted(
     and sent.dispatched_at == entry.at
     and is_due_time(sent.due_at, catalog, entry.at, diversion.site, diversion.due)
     and holds_rest_of(sent.parts, was.parts)
-    and has_moved_listed(emptied, was, catalog, none, :diverted)
+    and emptied.has_moved_listed(was, catalog, none, :diverted)
     and (every other: Text {
       other == id or other == entry.id or @shipments.get(other) == before.shipments.get(other)
     })

@@ -13,7 +13,7 @@ import ./parts {
 }
 import ./refusal { Reason, Refused }
 import ./setup { Amount, Catalog, Goods, Problem, Substitute }
-import ./shipment { Shipment }
+import ./shipment { Shipment, check_due, due_time, is_due_time }
 
 part effects
 
@@ -397,7 +397,7 @@ fn Ledger.divert(edit self, catalog: Catalog, entry: Entry, diversion: Diversion
   Diversion { shipment: id, site, due } = diversion
   sent = @shipments.get(id) else fail Reason.unknown_shipment(id)
   catalog.check_site(site)
-  check_goods_left(id, sent)
+  sent.check_available(id, :diverted)
   if sent.site == site { fail Reason.already_bound_for(id, site) }
   due_at = due_time(catalog, entry.at, site, due)
 
@@ -425,15 +425,6 @@ fn Ledger.divert(edit self, catalog: Catalog, entry: Entry, diversion: Diversion
   prove holds_rest_of(@shipments[entry.id].parts, was.parts)
 }
 
-fn due_time(catalog: Catalog, left_at: Moment, site: Text, given: Moment?) -> Moment? {
-  claim fails == (given is some(time) and time < left_at)
-  claim if succeeds { is_due_time(result, catalog, left_at, site, given) }
-
-  due = given else return catalog.routes.get(site).map(route => left_at + 1h * route.hours)
-  check_due(left_at, due)
-  due
-}
-
 fn Ledger.delay(edit self, entry: Entry, delay: Delay) {
   claim if succeeds { @has_delayed(old self, delay) }
   claim if succeeds and (old self).is_consistent() { @is_consistent() }
@@ -444,16 +435,6 @@ fn Ledger.delay(edit self, entry: Entry, delay: Delay) {
   if sent.is_settled() { return @notify(entry, :nothing_to_delay(id)) }
 
   sent.due_at = delay.due
-}
-
-fn check_due(at: Moment, due: Moment) {
-  if due < at { fail Reason.due_too_early }
-}
-
-fn check_goods_left(id: Text, sent: Shipment) {
-  if not sent.is_settled() { return }
-  if sent.has_diverted_goods() { fail Reason.already_diverted(id) }
-  fail Reason.already_settled(id)
 }
 
 fn Ledger.settle(
@@ -476,15 +457,10 @@ fn Ledger.settle(
 
   id = settlement.shipment
   edit sent = @shipments.get(id) else fail Reason.unknown_shipment(id)
-  if not settlement.lists_only_zeros() {
-    match outcome {
-      :arrived | :lost | :diverted => check_goods_left(id, sent)
-      :recovered => if not sent.has_lost_goods() { fail Reason.nothing_lost(id) }
-    }
-  }
+  if not settlement.lists_only_zeros() { sent.check_available(id, outcome) }
 
   proof parts.later_loads_are_empty(sent.parts, @next_load)
-  settled = settle_goods(edit sent, catalog, settlement.goods, outcome)
+  settled = sent.settle(catalog, settlement.goods, outcome)
   proof parts.later_loads_are_empty(sent.parts, @next_load)
   @settle_accounts(entry, sent.site, outcome, settled)
 }
@@ -518,37 +494,4 @@ fn Ledger.settle_accounts(
 
     @notify_of_spare(entry, site, wanted, spare)
   }
-}
-
-// Settles the goods that are listed, or else all that the outcome can apply to.
-fn settle_goods(
-  edit sent: Shipment,
-  catalog: Catalog,
-  listed: Goods?,
-  outcome: Outcome,
-) -> List<Settled> {
-  claim if succeeds {
-    sent.has_moved_units(old sent, outcome, result)
-      and has_moved_listed(sent, old sent, catalog, listed, outcome)
-  }
-
-  goods = listed else return sent.settle_rest(outcome)
-  var settled = List<Settled>()
-  amounts = catalog.unpack(goods)
-  for item, amount in amounts {
-    invariant every other: Text {
-      sent.has_moved_goods(
-        old sent,
-        outcome,
-        other,
-        if _rest.has(other) { 0 } else { catalog.units(goods, other) },
-      )
-    }
-
-    settled.append(sent.settle(outcome, item, amount))
-  }
-
-  // Spare goods cover whatever reopens first, so the order has to be the shipment's own, as it is
-  // when nothing is listed.
-  settled.sorted_by(one => one.load)
 }

@@ -1,13 +1,42 @@
 // What is physically in a shipment, and what that is worth to the needs that it was sent for.
-import ./lots { Load, Quantity }
+import ./lots { Load, Quantity, end_of_time }
 import ./parts {
   Outcome, Part, Settled, due_in, is_undiverted, kit_units_in, lost_from_kit, lost_in,
   lost_units_in, packed_in, units_in,
 }
 import ./refusal { Reason }
-import ./setup { Amount, Problem }
+import ./setup { Amount, Catalog, Goods, Problem }
 
 pub data Shipment { site: Text, dispatched_at: Moment, due_at: Moment?, parts: List<Part> }
+
+pub spec fn is_due_time(
+  due: Moment?,
+  catalog: Catalog,
+  left_at: Moment,
+  site: Text,
+  given: Moment?,
+) -> Bool {
+  if given is none and catalog.routes.get(site) is some(route) {
+    due is some(time)
+      and time.micros() == min(left_at.micros() + route.hours * 60 * 60 * 1_000_000, end_of_time)
+  } else {
+    due == given
+  }
+}
+
+// A new shipment is due when its entry says, or else by its site's route, if it has one.
+pub fn due_time(catalog: Catalog, left_at: Moment, site: Text, given: Moment?) -> Moment? {
+  claim fails == (given is some(time) and time < left_at)
+  claim if succeeds { is_due_time(result, catalog, left_at, site, given) }
+
+  due = given else return catalog.routes.get(site).map(route => left_at + 1h * route.hours)
+  check_due(left_at, due)
+  due
+}
+
+pub fn check_due(at: Moment, due: Moment) {
+  if due < at { fail Reason.due_too_early }
+}
 
 // The goods of one item that are still on their way.
 pub spec fn Shipment.aboard(self, item: Text) -> Int {
@@ -86,10 +115,65 @@ pub spec fn Shipment.has_moved_units(
     }
 }
 
+// Since `before`, just the listed goods have had this outcome, or with no list, all that could.
+pub spec fn Shipment.has_moved_listed(
+  self,
+  before: Shipment,
+  catalog: Catalog,
+  listed: Goods?,
+  outcome: Outcome,
+) -> Bool {
+  @has_same_trip(before) and every item: Text {
+    @has_moved_goods(
+      before,
+      outcome,
+      item,
+      if listed is some(goods) {
+        catalog.units(goods, item)
+      } else {
+        before.available(outcome, item)
+      },
+    )
+  }
+}
+
+// Settles the goods that are listed, or else all that the outcome can apply to.
+pub fn Shipment.settle(
+  edit self,
+  catalog: Catalog,
+  listed: Goods?,
+  outcome: Outcome,
+) -> List<Settled> {
+  claim if succeeds {
+    @has_moved_units(old self, outcome, result)
+      and @has_moved_listed(old self, catalog, listed, outcome)
+  }
+
+  goods = listed else return @settle_rest(outcome)
+  var settled = List<Settled>()
+  amounts = catalog.unpack(goods)
+  for item, amount in amounts {
+    invariant every other: Text {
+      @has_moved_goods(
+        old self,
+        outcome,
+        other,
+        if _rest.has(other) { 0 } else { catalog.units(goods, other) },
+      )
+    }
+
+    settled.append(@settle_item(outcome, item, amount))
+  }
+
+  // Spare goods cover whatever reopens first, so the order has to be the shipment's own, as it is
+  // when nothing is listed.
+  settled.sorted_by(one => one.load)
+}
+
 // Settles goods as they were counted, by their own name. If an item was sent for several needs,
 // what arrives serves the first parts and what is lost comes off the last ones, so the order of a
 // receipt and a loss makes no difference. A recovery chooses as a receipt does.
-pub fn Shipment.settle(edit self, outcome: Outcome, item: Str, listed: Amount) -> List<Settled> {
+fn Shipment.settle_item(edit self, outcome: Outcome, item: Str, listed: Amount) -> List<Settled> {
   claim fails == (listed.quantity > (old self).available(outcome, item))
   claim if succeeds { @has_moved_units(old self, outcome, result) }
   claim if succeeds {
@@ -132,7 +216,7 @@ pub fn Shipment.settle(edit self, outcome: Outcome, item: Str, listed: Amount) -
 }
 
 // Settles everything that is still on its way, or recovers everything that is still lost.
-pub fn Shipment.settle_rest(edit self, outcome: Outcome) -> List<Settled> {
+fn Shipment.settle_rest(edit self, outcome: Outcome) -> List<Settled> {
   claim @has_moved_units(old self, outcome, result)
   claim every item: Text {
     @has_moved_goods(old self, outcome, item, (old self).available(outcome, item))
@@ -163,9 +247,18 @@ pub fn Shipment.is_settled(self) -> Bool {
   @parts.all(part => part.unsettled() == 0)
 }
 
-pub fn Shipment.has_lost_goods(self) -> Bool { @parts.any(part => part.lost > 0) }
+fn Shipment.has_lost_goods(self) -> Bool { @parts.any(part => part.lost > 0) }
 
-pub fn Shipment.has_diverted_goods(self) -> Bool { @parts.any(part => part.diverted > 0) }
+// Fails unless some of its goods could have this outcome. `id` names it in the refusal.
+pub fn Shipment.check_available(self, id: Str, outcome: Outcome) {
+  match outcome {
+    :recovered => if not @has_lost_goods() { fail Reason.nothing_lost(id) }
+    :arrived | :lost | :diverted => if @is_settled() {
+      if @parts.any(part => part.diverted > 0) { fail Reason.already_diverted(id) }
+      fail Reason.already_settled(id)
+    }
+  }
+}
 
 pub fn Shipment.is_overdue(self, now: Moment) -> Bool {
   @due_at is some(due) and now > due and not @is_settled()

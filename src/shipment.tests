@@ -1,5 +1,5 @@
 import ./samples { day, sample_setup }
-import ./setup { Catalog, Substitute }
+import ./setup { Substitute }
 
 // Four tarps as themselves, and seven in place of tents at two for one.
 fn tarps() -> Shipment {
@@ -20,7 +20,11 @@ fn Shipment.settle_loose(
   item: Text,
   goods: Quantity,
 ) -> List<Settled> {
-  @settle(outcome, item, Catalog.new(sample_setup()).unpack(Map.of_pairs([(item, goods)]))[item])
+  @settle_item(
+    outcome,
+    item,
+    Catalog.new(sample_setup()).unpack(Map.of_pairs([(item, goods)]))[item],
+  )
 }
 
 fn units(settled: [Settled]) -> List<Int> {
