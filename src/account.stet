@@ -1,7 +1,7 @@
 // One site's need for one item, with the goods that were sent for it and the names that it was
 // asked for under.
 import ./lots { Load, Quantity }
-import ./need { Need }
+import ./need { Lowered, Need }
 import ./parts { Outcome, Settled }
 import ./setup { Amount, Problem }
 import ./shares { Shares }
@@ -47,15 +47,18 @@ pub fn Account.request(edit self, item: Str, at: Moment, amount: Amount) {
   @need.add(at, amount.quantity)
 }
 
+// What a count did. The names that it left out make it only a minimum.
+pub data Counted { left_out: List<Text>, lowered: Lowered? }
+
 // A site that asked for kits and for loose soap, and restates only one of them, hasn't withdrawn
-// the other. Returns the names that the count leaves out, which make it only a minimum.
-pub fn Account.count(edit self, item: Str, at: Moment, amount: Amount) -> List<Text> {
+// the other.
+pub fn Account.count(edit self, item: Str, at: Moment, amount: Amount) -> Counted {
   spec added = max(amount.quantity - (old @need).outstanding(), 0)
 
   claim fails == (old @need.requested + added > Int.max_value())
   claim if succeeds {
     every name: Text {
-      result.has(name) == ((old self).share(name) > 0 and not amount.by_name.has(name))
+      result.left_out.has(name) == ((old self).share(name) > 0 and not amount.by_name.has(name))
     }
   }
 
@@ -75,9 +78,9 @@ pub fn Account.count(edit self, item: Str, at: Moment, amount: Amount) -> List<T
   }
 
   // A count is exact once the names that it leaves out have no share, and it cancels none that do.
-  claim if succeeds and result.is_empty() { @need.lacking() == amount.quantity }
+  claim if succeeds and result.left_out.is_empty() { @need.lacking() == amount.quantity }
   claim if succeeds {
-    every name in result {
+    every name in result.left_out {
       @need.lacking() >= min((old self).share(name), (old @need).lacking())
     }
   }
@@ -85,12 +88,12 @@ pub fn Account.count(edit self, item: Str, at: Moment, amount: Amount) -> List<T
   outstanding = @need.lots.total(:any_stage)
   check_room(@need, item, max(amount.quantity - outstanding, 0))
   @shares.forget(amount)
-  @need.restate(at, amount.quantity, @shares.total_up_to(outstanding))
+  lowered = @need.restate(at, amount.quantity, @shares.total_up_to(outstanding))
 
   @shares.limit_to(outstanding)
   left_out = @shares.names()
   @shares.add(amount)
-  left_out
+  Counted { left_out, lowered }
 }
 
 // Every other total of requested units is a part of `requested`, so it fits if that does.

@@ -1,11 +1,12 @@
 // Folds a log into an account for each site and item.
-import ./account { Account, Decision }
+import ./account { Account, Counted, Decision }
 import ./entries { Delay, Dispatch, Diversion, Entry, Event, Settlement, SiteGoods }
 import ./lots { Load, Quantity, end_of_time }
 import ./manifest {
   Line, goods_listed, kit_units_listed, lines_dispatched, lines_left, units_listed, units_packed,
   units_sent,
 }
+import ./need { Lowered }
 import ./notice { Concern, Notice }
 import ./parts {
   Outcome, Part, Settled, due_in, has_loads_below, is_undiverted, kit_units_in, lost_from_kit,

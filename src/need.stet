@@ -163,9 +163,12 @@ pub fn Need.add(edit self, at: Moment, quantity: Quantity) {
   cover_open(edit @lots, edit @spare)
 }
 
+// How many units a count took off what the site lacked, and how many were traveling until then.
+pub data Lowered { units: Quantity, were_traveling: Quantity }
+
 // Records a count: at this time the site is short of `total`, whatever is on its way. It may also
-// be short of up to `left_out` units that it didn't count.
-pub fn Need.restate(edit self, at: Moment, total: Quantity, left_out: Quantity = 0) {
+// be short of up to `left_out` units that it didn't count. Returns none if that lowers nothing.
+pub fn Need.restate(edit self, at: Moment, total: Quantity, left_out: Quantity = 0) -> Lowered? {
   claim @is_after_count(old self, at, total, left_out)
 
   // The need isn't doubled: only what the goods on their way won't cover is left to send, and only
@@ -186,11 +189,16 @@ pub fn Need.restate(edit self, at: Moment, total: Quantity, left_out: Quantity =
 
   @raise_to(at, total)
   uncounted = @lots.total(:lacking) - total
-  if uncounted > left_out { _ = @withdraw(uncounted - left_out) }
+  var lowered: Lowered? = none
+  if uncounted > left_out {
+    were_traveling = @lots.total(:traveling)
+    lowered = Lowered { units: @withdraw(uncounted - left_out), were_traveling }
+  }
 
   // The site has stopped counting the other declined units, so a later need starts afresh.
   dropped = max(@lots.total(:any_stage) - total - left_out, 0)
   _ = @lots.remove_newest(:only(:declined), dropped)
+  lowered
 }
 
 // Records that the site is short of at least `total`. If it's counting units that were declined,

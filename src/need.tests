@@ -97,15 +97,15 @@ test "withdrawing a later need frees its goods for an earlier one" {
 
 test "restating a need neither doubles it nor resets its age" {
   var need = asked_for(100)
-  need.restate(day(4), 100)
-  need.restate(day(6), 100)
+  _ = need.restate(day(4), 100)
+  _ = need.restate(day(6), 100)
   expect (need.requested, need.open()) == (100, (100, day(1)))
 }
 
 test "a count allows for goods that are traveling" {
   var need = asked_for(100)
   _ = need.dispatch(0, 100)
-  need.restate(day(4), 130)
+  _ = need.restate(day(4), 130)
   expect (need.requested, need.open()) == (130, (30, day(4)))
   expect need.lots.oldest(:lacking) == day(1)
 }
@@ -113,14 +113,14 @@ test "a count allows for goods that are traveling" {
 test "a lower count withdraws the difference, and keeps the oldest date" {
   var need = asked_for(100)
   need.add(day(2), 50)
-  need.restate(day(4), 20)
+  _ = need.restate(day(4), 20)
   expect (need.withdrawn, need.open()) == (130, (20, day(1)))
 }
 
 test "a count that includes declined units reopens them with their date" {
   var need = asked_for(100)
   _ = need.decline(100)
-  need.restate(day(4), 100)
+  _ = need.restate(day(4), 100)
   expect (need.requested, need.declined, need.open()) == (100, 0, (100, day(1)))
 }
 
@@ -128,7 +128,7 @@ test "a decline that is settled doesn't lend its date to a later need" {
   var need = asked_for(100)
   _ = need.decline(100)
   match each(0..3) {
-    0 => need.restate(day(2), 0)
+    0 => _ = need.restate(day(2), 0)
     1 => _ = need.withdraw(100)
     else => {
       _ = need.dispatch(0, 100)
@@ -136,6 +136,6 @@ test "a decline that is settled doesn't lend its date to a later need" {
     }
   }
 
-  need.restate(day(90), 40)
+  _ = need.restate(day(90), 40)
   expect (need.declined, need.open()) == (100, (40, day(90)))
 }

@@ -64,10 +64,7 @@ fn Ledger.count(edit self, catalog: Catalog, entry: Entry, counted: SiteGoods) {
     }
 
     edit account = @accounts.get_or_insert_by((counted.site, item), Account.new)
-    was_traveling = account.need.lots.total(:traveling)
-    was_withdrawn = account.need.withdrawn
-    left_out = account.count(item, entry.at, amount)
-    lowered = account.need.withdrawn - was_withdrawn
+    Counted { left_out, lowered } = account.count(item, entry.at, amount)
     spec counted_accounts = @accounts
     prove left_out.is_empty() or left_out.has(left_out[0])
     prove @change(old self, counted.site, item).is_count(catalog, entry.at, counted)
@@ -78,8 +75,8 @@ fn Ledger.count(edit self, catalog: Catalog, entry: Entry, counted: SiteGoods) {
     }
 
     // If goods had arrived and their receipt is dated late, they'll come off the need twice.
-    if lowered > 0 and was_traveling > 0 {
-      @notify(entry, :lowered_while_traveling(item, lowered, was_traveling))
+    if lowered is some(Lowered { units, were_traveling }) and were_traveling > 0 {
+      @notify(entry, :lowered_while_traveling(item, units, were_traveling))
     }
   }
 }
