@@ -1,9 +1,10 @@
 // One site's need for one item, with the goods that were sent for it and the names that it was
 // asked for under.
+import ./amount { Amount }
 import ./lots { Load, Quantity }
 import ./need { Lowered, Need }
 import ./parts { Outcome, Settled }
-import ./setup { Amount, Problem }
+import ./setup { Problem }
 import ./shares { Shares }
 
 pub type Account {

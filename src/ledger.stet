@@ -1,5 +1,6 @@
 // Folds a log into an account for each site and item.
 import ./account { Account, Counted, Decision }
+import ./amount { Amount, is_sum_over }
 import ./entries { Delay, Dispatch, Diversion, Entry, Event, Settlement, SiteGoods }
 import ./lots { Load, Quantity, end_of_time }
 import ./manifest {
@@ -13,7 +14,7 @@ import ./parts {
   lost_in, lost_units_in, packed_in, units_in,
 }
 import ./refusal { Reason, Refused }
-import ./setup { Amount, Catalog, Goods, Problem, Substitute }
+import ./setup { Catalog, Goods, Problem, Substitute }
 import ./shipment { Shipment, check_due, due_time, is_due_time }
 
 part ledger/effects, ledger/requests, ledger/shipping

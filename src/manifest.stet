@@ -1,7 +1,8 @@
 // What a new shipment leaves with: the goods that a dispatch lists, or what a diversion finds left.
+import ./amount { Amount }
 import ./entries { Dispatch }
 import ./lots { Quantity }
-import ./setup { Amount, Catalog, Goods, Substitute }
+import ./setup { Catalog, Goods, Substitute }
 import ./shipment { Shipment }
 
 // The goods of one item that leave for one need, and how many of them are in each kit.

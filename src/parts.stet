@@ -1,6 +1,7 @@
 // The parts of a shipment. Each holds goods of one item, which are worth so many units to one need.
+import ./amount { Amount }
 import ./lots { Load, Quantity }
-import ./setup { Amount, Problem, Substitute }
+import ./setup { Problem, Substitute }
 
 // Goods that are aboard may arrive, be lost or be diverted into another shipment. Lost ones that
 // are recovered are aboard again.
@@ -157,7 +158,7 @@ fn take_from_kits(
   }
 
   prove taken.quantity == from_kits or every kit: Text { in_kits.under(kit) == 0 }
-  proof setup.is_under_some_name(in_kits)
+  proof amount.is_under_some_name(in_kits)
   taken
 }
 

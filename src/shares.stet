@@ -1,7 +1,7 @@
 // The most of one item that a site still needs under each name: the item's own, and those of kits.
 // Shares may overlap, since a site can restate its kits as loose items.
+import ./amount { Amount }
 import ./lots { Quantity }
-import ./setup { Amount }
 
 pub type Shares { by_name: Map<Text, Quantity> = Map() }
 

@@ -1,11 +1,12 @@
 // What is physically in a shipment, and what that is worth to the needs that it was sent for.
+import ./amount { Amount }
 import ./lots { Load, Quantity, end_of_time }
 import ./parts {
   Outcome, Part, Settled, due_in, is_undiverted, kit_units_in, lost_from_kit, lost_in,
   lost_units_in, packed_in, units_in,
 }
 import ./refusal { Reason }
-import ./setup { Amount, Catalog, Goods, Problem }
+import ./setup { Catalog, Goods, Problem }
 
 pub data Shipment { site: Text, dispatched_at: Moment, due_at: Moment?, parts: List<Part> }
 

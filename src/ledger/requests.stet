@@ -105,7 +105,7 @@ fn Ledger.decide(edit self, catalog: Catalog, entry: Entry, about: SiteGoods, de
     spec before = self
     edit account = @accounts.get_or_insert_by((about.site, item), Account.new)
     decided = if decision is :approve { amount } else { account.cancelable(item, amount) }
-    proof setup.is_sum_over(decided, about.goods.keys())
+    proof is_sum_over(decided, about.goods.keys())
     prove decided.quantity
       == before.change(old self, about.site, item).units_decided(catalog, about.goods, decision)
     was_declined = account.need.declined
