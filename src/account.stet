@@ -2,7 +2,7 @@
 // asked for under.
 import ./amount { Amount }
 import ./lots { Load, Quantity }
-import ./need { Lowered, Need }
+import ./need { Decided, Lowered, Need }
 import ./parts { Outcome, Settled }
 import ./setup { Problem }
 import ./shares { Shares }
@@ -163,8 +163,7 @@ pub spec fn Account.is_after_decision(
     }
 }
 
-// Returns how many of the units there were to decide on.
-pub fn Account.decide(edit self, decision: Decision, amount: Amount) -> Quantity {
+pub fn Account.decide(edit self, decision: Decision, amount: Amount) -> Decided {
   claim @is_after_decision(old self, decision, amount.quantity)
   claim if decision is :withdraw {
     every name: Text { @has_lowered_share(old self, name, amount.under(name)) }
@@ -178,11 +177,11 @@ pub fn Account.decide(edit self, decision: Decision, amount: Amount) -> Quantity
 
   match decision {
     :approve => @need.approve(amount.quantity)
-    :decline => @need.decline(amount.quantity)
+    :decline => Decided { units: @need.decline(amount.quantity) }
     :withdraw => {
       @shares.limit_to(@need.lots.total(:any_stage))
       @shares.subtract(amount)
-      @need.withdraw(amount.quantity)
+      Decided { units: @need.withdraw(amount.quantity) }
     }
   }
 }

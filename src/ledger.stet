@@ -7,7 +7,7 @@ import ./manifest {
   Line, goods_listed, kit_units_listed, lines_dispatched, lines_left, units_listed, units_packed,
   units_sent,
 }
-import ./need { Lowered }
+import ./need { Decided, Lowered }
 import ./notice { Concern, Notice }
 import ./parts {
   Outcome, Part, Settled, due_in, has_loads_below, is_undiverted, kit_units_in, lost_from_kit,

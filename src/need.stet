@@ -227,22 +227,24 @@ fn Need.raise_to(edit self, at: Moment, total: Quantity) {
   @add(at, missing - revived)
 }
 
-// Approves the oldest units that await a decision, and then the oldest declined ones. Returns how
-// many there were to approve.
-pub fn Need.approve(edit self, quantity: Quantity) -> Quantity {
-  claim result
+// How many units a decision found to act on, and how many of those it brought back from a decline.
+pub data Decided { units: Quantity, revived: Quantity = 0 }
+
+// Approves the oldest units that await a decision, and then the oldest declined ones.
+pub fn Need.approve(edit self, quantity: Quantity) -> Decided {
+  claim result.units
     == min(quantity, (old @lots).units(:only(:pending)) + (old @lots).units(:only(:declined)))
   claim @lots.units(:only(:approved)) + @lots.units(:traveling)
-    == (old @lots).units(:only(:approved)) + (old @lots).units(:traveling) + result
+    == (old @lots).units(:only(:approved)) + (old @lots).units(:traveling) + result.units
   claim @is_after_approval(old self, quantity)
 
   pending = advance(edit @lots, :pending, :approved, quantity)
-  if pending == quantity or @declined == 0 { return pending }
+  if pending == quantity or @declined == 0 { return Decided { units: pending } }
 
   revived = advance(edit @lots, :declined, :approved, quantity - pending)
   @declined -= revived
   cover_open(edit @lots, edit @spare)
-  pending + revived
+  Decided { units: pending + revived, revived }
 }
 
 // Declines the newest units that await a decision, and then approved ones that haven't left.

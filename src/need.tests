@@ -17,8 +17,8 @@ test "an added need goes on top, and the site has waited since the first" {
 
 test "the same units can't be approved twice" {
   var need = asked_for(100)
-  expect need.approve(70) == 70
-  expect need.approve(70) == 30
+  expect need.approve(70).units == 70
+  expect need.approve(70).units == 30
   expect need.lots.total(:only(:approved)) == 100
 }
 

@@ -108,15 +108,13 @@ fn Ledger.decide(edit self, catalog: Catalog, entry: Entry, about: SiteGoods, de
     proof is_sum_over(decided, about.goods.keys())
     prove decided.quantity
       == before.change(old self, about.site, item).units_decided(catalog, about.goods, decision)
-    was_declined = account.need.declined
-    matched = account.decide(decision, decided)
-    revived = was_declined - account.need.declined
+    Decided { units, revived } = account.decide(decision, decided)
     prove @has_changed_only(before, about.site, item)
     prove @change(old self, about.site, item).is_decision(catalog, about, decision)
     if revived > 0 { @notify(entry, :decline_undone(item, revived)) }
 
-    if matched < amount.quantity {
-      @notify(entry, :too_few(about.site, item, decision, matched, amount.quantity))
+    if units < amount.quantity {
+      @notify(entry, :too_few(about.site, item, decision, units, amount.quantity))
     }
   }
 }
