@@ -1,6 +1,6 @@
 // One site's need for one item, with the goods that were sent for it and the names that it was
 // asked for under.
-import ./amount { Amount }
+import ./amount { Amount, is_under_some_name }
 import ./lots { Load, Quantity }
 import ./need { Decided, Lowered, Need }
 import ./parts { Outcome, Settled }
@@ -109,9 +109,32 @@ pub spec fn Account.cancelable_as(self, item: Text, name: Text, units: Int) -> I
   if name == item { units } else { min(units, @share(name)) }
 }
 
+// The same for all the units of an amount.
+pub spec fn Account.cancelable_units(self, item: Text, listed: Amount) -> Int {
+  listed.by_name.entry_list().sum(line => @cancelable_as(item, line.key, line.value))
+}
+
+// An entry's goods may have more names than one item's amount does, and in another order.
+pub proof fn cancelable_is_sum_over(account: Account, item: Text, listed: Amount, names: [Text]) {
+  require every later in 0..names.size {
+    every earlier in 0..later { names[earlier] != names[later] }
+  }
+
+  require every name: Text { names.has(name) or listed.under(name) == 0 }
+  claim account.cancelable_units(item, listed)
+    == names.sum(name => account.cancelable_as(item, name, listed.under(name)))
+
+  if names.last() is some(last) {
+    cancelable_is_sum_over(account, item, listed.without(last), names[..names.size - 1])
+  } else {
+    is_under_some_name(listed)
+  }
+}
+
 // The part of `listed` that a withdrawal or a decline applies to. Beyond its share, a kit would
 // cancel what the site asked for under other names.
-pub fn Account.cancelable(self, item: Text, listed: Amount) -> Amount {
+fn Account.cancelable(self, item: Text, listed: Amount) -> Amount {
+  claim result.quantity == @cancelable_units(item, listed)
   claim every name: Text {
     result.under(name) == @cancelable_as(item, name, listed.under(name))
   }
@@ -124,6 +147,10 @@ pub fn Account.cancelable(self, item: Text, listed: Amount) -> Amount {
         and part.under(other)
           == if _rest.has(other) { 0 } else { @cancelable_as(item, other, listed.under(other)) }
     }
+
+    invariant part.quantity
+        + _rest.entry_list().sum(line => @cancelable_as(item, line.key, line.value))
+      == @cancelable_units(item, listed)
 
     most = if name == item { units } else { min(@shares.under(name), outstanding) }
     rest.move_to(edit part, name, most)
@@ -163,25 +190,32 @@ pub spec fn Account.is_after_decision(
     }
 }
 
-pub fn Account.decide(edit self, decision: Decision, amount: Amount) -> Decided {
-  claim @is_after_decision(old self, decision, amount.quantity)
+// A withdrawal or a decline takes no more of a kit than its share. An approval isn't limited.
+pub fn Account.decide(edit self, item: Text, decision: Decision, listed: Amount) -> Decided {
+  claim @is_after_decision(
+    old self,
+    decision,
+    if decision is :approve { listed.quantity } else { (old self).cancelable_units(item, listed) },
+  )
+
   claim if decision is :withdraw {
-    every name: Text { @has_lowered_share(old self, name, amount.under(name)) }
+    every name: Text { @has_lowered_share(old self, name, listed.under(name)) }
   }
 
   // What the agency says it will send, and the site still asks for, is to send or on its way.
   claim if decision is :approve {
     @need.lots.units(:only(:approved)) + @need.lots.units(:traveling)
-      >= min(amount.quantity, (old @need).outstanding())
+      >= min(listed.quantity, (old @need).outstanding())
   }
 
   match decision {
-    :approve => @need.approve(amount.quantity)
-    :decline => Decided { units: @need.decline(amount.quantity) }
+    :approve => @need.approve(listed.quantity)
+    :decline => Decided { units: @need.decline(@cancelable(item, listed).quantity) }
     :withdraw => {
+      canceled = @cancelable(item, listed)
       @shares.limit_to(@need.lots.total(:any_stage))
-      @shares.subtract(amount)
-      Decided { units: @need.withdraw(amount.quantity) }
+      @shares.subtract(canceled)
+      Decided { units: @need.withdraw(canceled.quantity) }
     }
   }
 }

@@ -70,18 +70,3 @@ pub fn Amount.move_to(edit self, edit other: Amount, name: Text, most: Quantity)
 pub proof fn is_under_some_name(amount: Amount) {
   claim amount.quantity == 0 or any name, _ in amount.by_name { amount.under(name) > 0 }
 }
-
-pub proof fn is_sum_over(amount: Amount, names: [Text]) {
-  require every later in 0..names.size {
-    every earlier in 0..later { names[earlier] != names[later] }
-  }
-
-  require every name: Text { names.has(name) or amount.under(name) == 0 }
-  claim amount.quantity == names.sum(name => amount.under(name))
-
-  if names.last() is some(last) {
-    is_sum_over(amount.without(last), names[..names.size - 1])
-  } else {
-    is_under_some_name(amount)
-  }
-}

@@ -1,6 +1,6 @@
 // Folds a log into an account for each site and item.
-import ./account { Account, Counted, Decision }
-import ./amount { Amount, is_sum_over }
+import ./account { Account, Counted, Decision, cancelable_is_sum_over }
+import ./amount { Amount }
 import ./entries { Delay, Dispatch, Diversion, Entry, Event, Settlement, SiteGoods }
 import ./lots { Load, Quantity, end_of_time }
 import ./manifest {

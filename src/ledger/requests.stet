@@ -104,11 +104,11 @@ fn Ledger.decide(edit self, catalog: Catalog, entry: Entry, about: SiteGoods, de
 
     spec before = self
     edit account = @accounts.get_or_insert_by((about.site, item), Account.new)
-    decided = if decision is :approve { amount } else { account.cancelable(item, amount) }
-    proof is_sum_over(decided, about.goods.keys())
-    prove decided.quantity
-      == before.change(old self, about.site, item).units_decided(catalog, about.goods, decision)
-    Decided { units, revived } = account.decide(decision, decided)
+    proof cancelable_is_sum_over(account, item, amount, about.goods.keys())
+    prove decision is :approve
+      or account.cancelable_units(item, amount)
+        == before.change(old self, about.site, item).units_decided(catalog, about.goods, decision)
+    Decided { units, revived } = account.decide(item, decision, amount)
     prove @has_changed_only(before, about.site, item)
     prove @change(old self, about.site, item).is_decision(catalog, about, decision)
     if revived > 0 { @notify(entry, :decline_undone(item, revived)) }
