@@ -98,7 +98,7 @@ pub fn reconcile(setup: Setup, log: [Entry], as_of: Moment) -> Report fails Prob
 
     if account.need.requested == 0 and account.sent == 0 { continue }
     on_time = units_on_time.get((site, item)) else 0
-    prove on_time <= folded.due(site, item, none) == account.need.carried(none)
+    prove on_time <= folded.units_to_come(site, item, none) == account.need.carried(none)
     balances.push(balance_of(site, item, account, on_time, setup.escalations, as_of))
   }
 

@@ -143,7 +143,7 @@ pub fn balance_of(
 // What the site is short of on the ground.
 pub fn Balance.lacking(self) -> Quantity { @traveling + @open }
 
-fn is_due(rule: Escalation, site: Str, item: Str, hours_waited: Int) -> Bool {
+fn should_alert(rule: Escalation, site: Str, item: Str, hours_waited: Int) -> Bool {
   hours_waited >= rule.after_hours
     and (rule.sites.is_empty() or rule.sites.has(site))
     and (rule.items.is_empty() or rule.items.has(item))
@@ -158,13 +158,13 @@ fn people_to_alert(
 ) -> List<Text> {
   claim every person: Text {
     result.has(person) == any rule in escalations {
-      rule.alert == person and is_due(rule, site, item, hours_waited)
+      rule.alert == person and should_alert(rule, site, item, hours_waited)
     }
   }
 
   var people = List<Text>()
   for rule in escalations {
-    if is_due(rule, site, item, hours_waited) { people.push_unique(rule.alert) }
+    if should_alert(rule, site, item, hours_waited) { people.push_unique(rule.alert) }
   }
 
   people

@@ -10,8 +10,8 @@ import ./manifest {
 import ./need { Decided, Lowered }
 import ./notice { Concern, Notice }
 import ./parts {
-  Outcome, Part, Settled, due_in, has_loads_below, is_undiverted, kit_units_in, lost_from_kit,
-  lost_in, lost_units_in, packed_in, units_in,
+  Outcome, Part, Settled, units_to_come_in, has_loads_below, is_undiverted, kit_units_in,
+  lost_from_kit, lost_in, lost_units_in, packed_in, units_in,
 }
 import ./refusal { Reason, Refused }
 import ./setup { Catalog, Goods, Problem, Substitute }

@@ -41,7 +41,7 @@ pub fn Part.new(take rate: Substitute, load: Load, sent: Quantity, take in_kits:
   claim if succeeds {
     result.rate == rate
       and result.load == load
-      and result.due() == rate.worth(sent)
+      and result.units_to_come() == rate.worth(sent)
       and result.aboard() == sent
       and result.lost == 0
       and result.diverted == 0
@@ -58,7 +58,7 @@ pub fn Part.new(take rate: Substitute, load: Load, sent: Quantity, take in_kits:
 // The goods that are still on their way, and the wanted units that they'll make up.
 pub spec fn Part.aboard(self) -> Int { @sent - @arrived - @lost - @diverted }
 
-pub spec fn Part.due(self) -> Int {
+pub spec fn Part.units_to_come(self) -> Int {
   claim result >= 0
 
   @rate.worth(@sent - @lost - @diverted) - @rate.worth(@arrived)
@@ -81,7 +81,7 @@ fn worth(rate: Substitute, goods: Quantity) -> Int {
 // How many wanted units this part can still deliver. It's worked out from running totals, so goods
 // that arrive a few at a time are worth as much as if they came together.
 pub fn Part.expected(self) -> Quantity {
-  claim result == @due()
+  claim result == @units_to_come()
 
   worth(@rate, @sent - @lost - @diverted) - worth(@rate, @arrived)
 }
@@ -180,7 +180,7 @@ pub fn Part.settle(edit self, outcome: Outcome, goods: Quantity, listed: Amount)
   claim @rate == old @rate and @load == old @load and @sent == old @sent
   claim @lost == old @lost + outcome.change_lost(goods)
   claim @aboard() == (old self).aboard() + outcome.change_aboard(goods)
-  claim @due() == (old self).due() + outcome.change_aboard(result.units)
+  claim @units_to_come() == (old self).units_to_come() + outcome.change_aboard(result.units)
   claim @lost_worth() == (old self).lost_worth() + outcome.change_lost(result.lost_units)
   claim outcome is :diverted or @diverted == old @diverted
   claim @diverted > 0 or outcome.change_lost(result.lost_units) == outcome.change_lost(result.units)
@@ -223,11 +223,11 @@ pub spec fn has_loads_below(parts: [Part], limit: Load) -> Bool {
 }
 
 // The units of `wanted` that some parts will still deliver: in one load, or with none, in them all.
-pub spec fn due_in(parts: [Part], wanted: Text, load: Load?) -> Int {
+pub spec fn units_to_come_in(parts: [Part], wanted: Text, load: Load?) -> Int {
   claim result >= 0
 
   parts.sum(part => if part.rate.wanted == wanted and (load is none or load == part.load) {
-    part.due()
+    part.units_to_come()
   } else {
     0
   })
@@ -244,7 +244,7 @@ pub spec fn is_undiverted(parts: [Part]) -> Bool {
 
 pub proof fn later_loads_are_empty(parts: [Part], limit: Load) {
   claim if has_loads_below(parts, limit) {
-    every wanted: Text, load: Load { load < limit or due_in(parts, wanted, load) == 0 }
+    every wanted: Text, load: Load { load < limit or units_to_come_in(parts, wanted, load) == 0 }
   }
 }
 

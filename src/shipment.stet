@@ -2,7 +2,7 @@
 import ./amount { Amount }
 import ./lots { Load, Quantity, end_of_time }
 import ./parts {
-  Outcome, Part, Settled, due_in, is_undiverted, kit_units_in, lost_from_kit, lost_in,
+  Outcome, Part, Settled, units_to_come_in, is_undiverted, kit_units_in, lost_from_kit, lost_in,
   lost_units_in, packed_in, units_in,
 }
 import ./refusal { Reason }
@@ -67,9 +67,9 @@ pub spec fn Shipment.has_moved_goods(
     and @lost(item) == before.lost(item) + outcome.change_lost(goods)
 }
 
-pub proof fn nothing_is_due_once_empty(sent: Shipment) {
+pub proof fn nothing_is_to_come_once_empty(sent: Shipment) {
   require every item: Text { sent.aboard(item) == 0 }
-  claim every wanted: Text { due_in(sent.parts, wanted, none) == 0 }
+  claim every wanted: Text { units_to_come_in(sent.parts, wanted, none) == 0 }
 
   prove every part in sent.parts { part.aboard() <= sent.aboard(part.rate.item) }
 }
@@ -100,8 +100,8 @@ pub spec fn Shipment.has_moved_units(
       }
     })
     and (every wanted: Text, load: Load? {
-      due_in(@parts, wanted, load)
-        == due_in(before.parts, wanted, load)
+      units_to_come_in(@parts, wanted, load)
+        == units_to_come_in(before.parts, wanted, load)
           + outcome.change_aboard(units_in(settled, wanted, load))
     })
     and (every wanted: Text, kit: Text {

@@ -2,7 +2,7 @@
 import json { Json }
 import ./balance { is_whole_hours, whole_hours }
 import ./lots { Quantity }
-import ./parts { due_in }
+import ./parts { units_to_come_in }
 import ./refusal { Refused }
 import ./setup { Catalog }
 import ./shipment { Shipment }
@@ -118,7 +118,7 @@ pub spec fn left_without_overdue(
   now: Moment,
 ) -> Int {
   shipments.values().sum(sent => if sent.site == site and not is_past_due(sent, now) {
-    due_in(sent.parts, item, none)
+    units_to_come_in(sent.parts, item, none)
   } else {
     0
   })
@@ -136,7 +136,7 @@ pub fn units_on_time(shipments: Map<Text, Shipment>, now: Moment) -> Map<(Text, 
       (units.get((site, item)) else 0)
           + _rest.entry_list()
             .sum(later => if later.value.site == site and not is_past_due(later.value, now) {
-              due_in(later.value.parts, item, none)
+              units_to_come_in(later.value.parts, item, none)
             } else {
               0
             })
@@ -144,7 +144,7 @@ pub fn units_on_time(shipments: Map<Text, Shipment>, now: Moment) -> Map<(Text, 
     }
 
     prove if sent.is_settled() {
-      every item: Text { due_in(sent.parts, item, none) == 0 }
+      every item: Text { units_to_come_in(sent.parts, item, none) == 0 }
     }
 
     if sent.is_settled() or sent.is_overdue(now) { continue }
@@ -154,7 +154,7 @@ pub fn units_on_time(shipments: Map<Text, Shipment>, now: Moment) -> Map<(Text, 
       invariant every site: Text, item: Text {
         (units.get((site, item)) else 0)
           == (earlier.get((site, item)) else 0)
-            + if site == sent.site { due_in(sent.parts[..at], item, none) } else { 0 }
+            + if site == sent.site { units_to_come_in(sent.parts[..at], item, none) } else { 0 }
       }
 
       units.get_or_insert((sent.site, part.rate.wanted), 0) += part.expected()

@@ -103,7 +103,9 @@ spec fn Ledger.has_settled(
         before.account(site, item),
         outcome,
         if site == was.site {
-          outcome.change_aboard(due_in(now.parts, item, none) - due_in(was.parts, item, none))
+          outcome.change_aboard(
+            units_to_come_in(now.parts, item, none) - units_to_come_in(was.parts, item, none)
+          )
         } else {
           0
         },
@@ -183,7 +185,8 @@ spec fn has_rounded_alike(now: Shipment, was: Shipment, outcome: Outcome) -> Boo
       match outcome {
         :arrived | :diverted => lost_change == 0
         :lost | :recovered => not is_undiverted(was.parts)
-          or lost_change == due_in(was.parts, item, none) - due_in(now.parts, item, none)
+          or lost_change
+            == units_to_come_in(was.parts, item, none) - units_to_come_in(now.parts, item, none)
       }
     }
 }
@@ -225,8 +228,8 @@ spec fn Ledger.has_diverted(
       @account(site, item).lost == before.account(site, item).lost
         and @account(site, item).need.on_the_way()
           == before.account(site, item).need.on_the_way()
-            - (if site == was.site { due_in(was.parts, item, none) } else { 0 })
-            + (if site == sent.site { due_in(sent.parts, item, none) } else { 0 })
+            - (if site == was.site { units_to_come_in(was.parts, item, none) } else { 0 })
+            + (if site == sent.site { units_to_come_in(sent.parts, item, none) } else { 0 })
     }
 }
 
@@ -246,7 +249,7 @@ spec fn holds_lines(parts: [Part], lines: [Line]) -> Bool {
 spec fn is_new_part(part: Part, rate: Substitute, goods: Int, in_kits: Amount) -> Bool {
   part.rate == rate
     and part.aboard() == goods
-    and part.due() == rate.worth(goods)
+    and part.units_to_come() == rate.worth(goods)
     and identical(part.in_kits, in_kits)
     and part.lost == 0
     and part.diverted == 0
@@ -355,14 +358,14 @@ spec fn Ledger.is_ready_for(self, entry: Entry) -> Bool {
 // The goods that a need counts on are just those that are left in its site's shipments.
 pub spec fn Ledger.matches_shipments(self) -> Bool {
   every site: Text, item: Text, load: Load? {
-    @account(site, item).need.carried(load) == @due(site, item, load)
+    @account(site, item).need.carried(load) == @units_to_come(site, item, load)
   }
 }
 
 // The units of an item that a site's shipments will still deliver, in one load or in them all.
-pub spec fn Ledger.due(self, site: Text, item: Text, load: Load?) -> Int {
+pub spec fn Ledger.units_to_come(self, site: Text, item: Text, load: Load?) -> Int {
   @shipments.values()
-    .sum(sent => if sent.site == site { due_in(sent.parts, item, load) } else { 0 })
+    .sum(sent => if sent.site == site { units_to_come_in(sent.parts, item, load) } else { 0 })
 }
 
 spec fn Ledger.has_no_later_loads(self) -> Bool {

@@ -28,7 +28,9 @@ fn Ledger.send(edit self, entry: Entry, destination: Text, due_at: Moment?, line
       and sent.dispatched_at == entry.at
       and sent.due_at == due_at
       and holds_lines(sent.parts, lines)
-      and (every item: Text { due_in(sent.parts, item, none) == units_listed(lines, item) })
+      and (every item: Text {
+        units_to_come_in(sent.parts, item, none) == units_listed(lines, item)
+      })
       and every item: Text, kit: Text {
         packed_in(sent.parts, item, kit) == kit_units_listed(lines, item, kit)
       }
@@ -65,7 +67,7 @@ fn Ledger.send(edit self, entry: Entry, destination: Text, due_at: Moment?, line
     invariant every site: Text, item: Text, load: Load? {
       @account(site, item).need.carried(load)
         == (old self).account(site, item).need.carried(load)
-          + if site == destination { due_in(parts, item, load) } else { 0 }
+          + if site == destination { units_to_come_in(parts, item, load) } else { 0 }
     }
 
     invariant every site: Text, item: Text, load: Load {
@@ -80,7 +82,10 @@ fn Ledger.send(edit self, entry: Entry, destination: Text, due_at: Moment?, line
 
     invariant has_loads_below(parts, @next_load)
     invariant holds_lines(parts, lines[..at])
-    invariant every item: Text { due_in(parts, item, none) == units_listed(lines[..at], item) }
+    invariant every item: Text {
+      units_to_come_in(parts, item, none) == units_listed(lines[..at], item)
+    }
+
     invariant every item: Text {
       parts.sum(part => if part.rate.item == item { part.aboard() } else { 0 })
         == goods_listed(lines[..at], item)
@@ -182,11 +187,11 @@ fn Ledger.divert(edit self, catalog: Catalog, entry: Entry, diversion: Diversion
   lines = lines_left(sent)
   @settle(catalog, entry, Settlement { shipment: id }, :diverted)
 
-  proof shipment.nothing_is_due_once_empty(@shipments[id])
+  proof shipment.nothing_is_to_come_once_empty(@shipments[id])
   prove every place: Text, item: Text {
     @account(place, item).need.on_the_way()
       == (old self).account(place, item).need.on_the_way()
-        - if place == was.site { due_in(was.parts, item, none) } else { 0 }
+        - if place == was.site { units_to_come_in(was.parts, item, none) } else { 0 }
   }
 
   spec emptied = self
@@ -195,8 +200,9 @@ fn Ledger.divert(edit self, catalog: Catalog, entry: Entry, diversion: Diversion
   // This step only makes the proof quicker.
   proof requests_stay_the_same(self, emptied, old self)
   prove every place: Text, item: Text {
-    @change(emptied, place, item)
-      .is_dispatch(if place == site { due_in(@shipments[entry.id].parts, item, none) } else { 0 })
+    @change(emptied, place, item).is_dispatch(
+      if place == site { units_to_come_in(@shipments[entry.id].parts, item, none) } else { 0 }
+    )
   }
 
   prove holds_rest_of(@shipments[entry.id].parts, was.parts)
