@@ -248,13 +248,13 @@ pub spec fn Account.is_after_settlement(
   lost_change: Int,
 ) -> Bool {
   was = before.need
-  @need.on_the_way() == was.on_the_way() + outcome.change_aboard(units)
+  @need.on_the_way() == was.on_the_way() + outcome.change_on_the_way(units)
     and @sent == before.sent
     and @lost == before.lost + lost_change
     and match outcome {
       :lost | :diverted => @need.has_same_request(was)
         and @need.surplus == was.surplus
-        and @need.has_kept_oldest_aboard(was)
+        and @need.has_kept_oldest_traveling(was)
       :recovered => @need.has_same_request(was) and @need.surplus == was.surplus
       :arrived => @need.requested == was.requested
         and @need.declined == was.declined
@@ -289,7 +289,7 @@ pub fn Account.settle(edit self, outcome: Outcome, settled: Settled) -> Quantity
     settled.units,
     outcome.change_lost(settled.lost_units),
   )
-  claim @need.has_load_changed(old @need, settled.load, outcome.change_aboard(settled.units))
+  claim @need.has_load_changed(old @need, settled.load, outcome.change_on_the_way(settled.units))
   claim result
     == if outcome is :recovered { max(settled.units - (old @need).lots.units(:open), 0) } else { 0 }
   claim every name: Text {

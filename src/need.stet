@@ -46,13 +46,13 @@ pub spec fn Need.gain_by(self, at: Moment, total: Int, date: Int) -> Int {
 pub spec fn Need.on_the_way(self) -> Int { @lots.units(:traveling) + @spare.values().sum() }
 
 // The part of those that is in one load.
-pub spec fn Need.aboard(self, load: Load) -> Int {
+pub spec fn Need.on_the_way_in(self, load: Load) -> Int {
   @lots.units(:only(:traveling(load))) + (@spare.get(load) else 0)
 }
 
 // The goods in one load, or with none, in them all.
 pub spec fn Need.carried(self, load: Load?) -> Int {
-  if load is some(number) { @aboard(number) } else { @on_the_way() }
+  if load is some(number) { @on_the_way_in(number) } else { @on_the_way() }
 }
 
 // No goods have left, arrived or been lost since `before`.
@@ -60,7 +60,7 @@ pub spec fn Need.has_same_goods(self, before: Need) -> Bool {
   @received == before.received
     and @surplus == before.surplus
     and @on_the_way() == before.on_the_way()
-    and every load: Load { @aboard(load) == before.aboard(load) }
+    and every load: Load { @on_the_way_in(load) == before.on_the_way_in(load) }
 }
 
 // Since `before`, no unit has been added, met or decided against, and none has changed its date.
@@ -84,16 +84,18 @@ pub spec fn Need.has_settled_declined(self, before: Need, settled: Int) -> Bool 
 // Since `before`, one load has grown by `change`, and the others are as they were.
 pub spec fn Need.has_load_changed(self, before: Need, load: Load, change: Int) -> Bool {
   @on_the_way() == before.on_the_way() + change
-    and @aboard(load) == before.aboard(load) + change
-    and every other: Load { other == load or @aboard(other) == before.aboard(other) }
+    and @on_the_way_in(load) == before.on_the_way_in(load) + change
+    and every other: Load {
+      other == load or @on_the_way_in(other) == before.on_the_way_in(other)
+    }
 }
 
 // Unless there were spare goods to stand in, each load still serves the oldest of the units that it
 // served `before`, as far as what is left of it goes, and serves no others.
-pub spec fn Need.has_kept_oldest_aboard(self, before: Need) -> Bool {
+pub spec fn Need.has_kept_oldest_traveling(self, before: Need) -> Bool {
   before.on_the_way() > before.lacking() or every load: Load, date: Int {
     @lots.by(:only(:traveling(load)), date)
-      == min(before.lots.by(:only(:traveling(load)), date), @aboard(load))
+      == min(before.lots.by(:only(:traveling(load)), date), @on_the_way_in(load))
   }
 }
 
@@ -359,11 +361,11 @@ pub fn Need.lose(edit self, load: Load, quantity: Quantity) {
     every date: Int {
       @lots.by(:open, date)
         == (old @lots).by(:open, date)
-          + max((old @lots).by(:only(:traveling(load)), date) - @aboard(load), 0)
+          + max((old @lots).by(:only(:traveling(load)), date) - @on_the_way_in(load), 0)
     }
   }
 
-  claim @has_kept_oldest_aboard(old self)
+  claim @has_kept_oldest_traveling(old self)
 
   unneeded = min(quantity, @spare.get(load) else 0)
   if unneeded > 0 { @spare[load] -= unneeded }

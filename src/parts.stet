@@ -1,4 +1,5 @@
 // The parts of a shipment. Each holds goods of one item, which are worth so many units to one need.
+// Goods are "aboard", and the units that they'll make up are "to come".
 import ./amount { Amount }
 import ./lots { Load, Quantity }
 import ./setup { Problem, Substitute }
@@ -7,13 +8,13 @@ import ./setup { Problem, Substitute }
 // are recovered are aboard again.
 pub type Outcome = arrived | lost | recovered | diverted
 
-// How the amount that is aboard, and the amount that is lost, change when so much has this outcome.
-pub spec fn Outcome.change_aboard(self, amount: Int) -> Int {
+// How what is on the way, and what is lost, change when so many goods or units have this outcome.
+pub spec fn Outcome.change_on_the_way(self, amount: Int) -> Int {
   if self is :recovered { amount } else { -amount }
 }
 
 pub spec fn Outcome.change_lost(self, amount: Int) -> Int {
-  if self is :arrived | :diverted { 0 } else { -@change_aboard(amount) }
+  if self is :arrived | :diverted { 0 } else { -@change_on_the_way(amount) }
 }
 
 // The goods of one item that were sent for one need. An item that is sent as itself is its own
@@ -179,15 +180,15 @@ pub fn Part.settle(edit self, outcome: Outcome, goods: Quantity, listed: Amount)
   require goods <= @available(outcome)
   claim @rate == old @rate and @load == old @load and @sent == old @sent
   claim @lost == old @lost + outcome.change_lost(goods)
-  claim @aboard() == (old self).aboard() + outcome.change_aboard(goods)
-  claim @units_to_come() == (old self).units_to_come() + outcome.change_aboard(result.units)
+  claim @aboard() == (old self).aboard() + outcome.change_on_the_way(goods)
+  claim @units_to_come() == (old self).units_to_come() + outcome.change_on_the_way(result.units)
   claim @lost_worth() == (old self).lost_worth() + outcome.change_lost(result.lost_units)
   claim outcome is :diverted or @diverted == old @diverted
   claim @diverted > 0 or outcome.change_lost(result.lost_units) == outcome.change_lost(result.units)
   claim result.wanted == @rate.wanted and result.load == @load
   claim every kit: Text {
     @in_kits.under(kit)
-      == (old @in_kits).under(kit) + outcome.change_aboard(result.in_kits.under(kit))
+      == (old @in_kits).under(kit) + outcome.change_on_the_way(result.in_kits.under(kit))
   }
 
   claim every kit: Text {

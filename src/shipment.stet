@@ -63,7 +63,7 @@ pub spec fn Shipment.has_moved_goods(
   item: Text,
   goods: Int,
 ) -> Bool {
-  @aboard(item) == before.aboard(item) + outcome.change_aboard(goods)
+  @aboard(item) == before.aboard(item) + outcome.change_on_the_way(goods)
     and @lost(item) == before.lost(item) + outcome.change_lost(goods)
 }
 
@@ -102,12 +102,12 @@ pub spec fn Shipment.has_moved_units(
     and (every wanted: Text, load: Load? {
       units_to_come_in(@parts, wanted, load)
         == units_to_come_in(before.parts, wanted, load)
-          + outcome.change_aboard(units_in(settled, wanted, load))
+          + outcome.change_on_the_way(units_in(settled, wanted, load))
     })
     and (every wanted: Text, kit: Text {
       packed_in(@parts, wanted, kit)
         == packed_in(before.parts, wanted, kit)
-          + outcome.change_aboard(kit_units_in(settled, wanted, kit))
+          + outcome.change_on_the_way(kit_units_in(settled, wanted, kit))
     })
     and every wanted: Text, kit: Text {
       lost_from_kit(@parts, wanted, kit)

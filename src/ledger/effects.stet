@@ -103,7 +103,7 @@ spec fn Ledger.has_settled(
         before.account(site, item),
         outcome,
         if site == was.site {
-          outcome.change_aboard(
+          outcome.change_on_the_way(
             units_to_come_in(now.parts, item, none) - units_to_come_in(was.parts, item, none)
           )
         } else {
@@ -118,7 +118,9 @@ spec fn Ledger.has_settled(
         outcome,
         name,
         if site == was.site {
-          outcome.change_aboard(packed_in(now.parts, item, name) - packed_in(was.parts, item, name))
+          outcome.change_on_the_way(
+            packed_in(now.parts, item, name) - packed_in(was.parts, item, name)
+          )
         } else {
           0
         },
@@ -146,13 +148,14 @@ spec fn Ledger.has_settled_accounts(
       @account(site, item).need.carried(load)
         == before.account(site, item).need.carried(load)
           + if site == destination {
-            outcome.change_aboard(units_in(settled, item, load))
+            outcome.change_on_the_way(units_in(settled, item, load))
           } else {
             0
           }
     })
     and (outcome is :recovered or every site: Text, item: Text, load: Load {
-      @account(site, item).need.aboard(load) <= before.account(site, item).need.aboard(load)
+      @account(site, item).need.on_the_way_in(load)
+        <= before.account(site, item).need.on_the_way_in(load)
     })
     and every site: Text, item: Text, name: Text {
       @account(site, item).has_settled_as(
@@ -370,7 +373,7 @@ pub spec fn Ledger.units_to_come(self, site: Text, item: Text, load: Load?) -> I
 
 spec fn Ledger.has_no_later_loads(self) -> Bool {
   every site: Text, item: Text, load: Load {
-    load < @next_load or @account(site, item).need.aboard(load) == 0
+    load < @next_load or @account(site, item).need.on_the_way_in(load) == 0
   }
 }
 

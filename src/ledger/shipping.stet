@@ -47,9 +47,9 @@ fn Ledger.send(edit self, entry: Entry, destination: Text, due_at: Moment?, line
   // Its goods join no earlier load, so that losing them can't reopen another shipment's dates.
   claim if succeeds and (old self).has_no_later_loads() {
     @has_no_later_loads() and every site: Text, item: Text, load: Load {
-      (old self).account(site, item).need.aboard(load) == 0
-        or @account(site, item).need.aboard(load)
-          == (old self).account(site, item).need.aboard(load)
+      (old self).account(site, item).need.on_the_way_in(load) == 0
+        or @account(site, item).need.on_the_way_in(load)
+          == (old self).account(site, item).need.on_the_way_in(load)
     }
   }
 
@@ -72,8 +72,8 @@ fn Ledger.send(edit self, entry: Entry, destination: Text, due_at: Moment?, line
 
     invariant every site: Text, item: Text, load: Load {
       old @next_load <= load < @next_load
-        or @account(site, item).need.aboard(load)
-          == (old self).account(site, item).need.aboard(load)
+        or @account(site, item).need.on_the_way_in(load)
+          == (old self).account(site, item).need.on_the_way_in(load)
     }
 
     invariant every item: Text, kit: Text {
