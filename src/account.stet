@@ -236,7 +236,7 @@ pub fn Account.dispatch(edit self, item: Str, load: Load, units: Quantity) -> Qu
   }
 
   @sent = @sent.checked_add(units) else fail Problem.too_many(item)
-  @need.dispatch(load, units)
+  @need.start_expecting(load, units)
 }
 
 // So many units have had this outcome since `before`, and `lost` has changed by `lost_change`.
@@ -305,18 +305,18 @@ pub fn Account.settle(edit self, outcome: Outcome, settled: Settled) -> Quantity
     }
     :lost => {
       // allow(slow-guard): so does this one.
-      @need.lose(load, units)
+      @need.stop_expecting(load, units)
       @lost += lost_units
       @diverted += units - lost_units
     }
     :recovered => {
       @lost -= lost_units
       @diverted -= units - lost_units
-      return @need.dispatch(load, units)
+      return @need.start_expecting(load, units)
     }
     :diverted => {
       // allow(slow-guard): and this one.
-      @need.lose(load, units)
+      @need.stop_expecting(load, units)
       @diverted += units
     }
   }

@@ -1,4 +1,5 @@
 // What one site needs of one item, and what has become of each unit that it asked for.
+// Goods are counted here by the units that they're worth, so two tarps may be one tent.
 import ./lots { Group, Load, Lots, Quantity, Stage }
 
 pub type Need {
@@ -299,9 +300,9 @@ pub fn Need.withdraw(edit self, quantity: Quantity) -> Quantity {
   withdrawn
 }
 
-// Records goods that have left. They cover what is approved and then what is undecided, oldest
-// first. Returns how many of them are spare.
-pub fn Need.dispatch(edit self, load: Load, quantity: Quantity) -> Quantity {
+// Records units that were dispatched, recovered or diverted here. They cover what is approved and
+// then what is undecided, oldest first. Returns how many of them are spare.
+pub fn Need.start_expecting(edit self, load: Load, quantity: Quantity) -> Quantity {
   claim result == max(quantity - (old @lots).units(:open), 0)
   claim @has_load_changed(old self, load, quantity)
   claim @has_same_request(old self) and @surplus == old @surplus
@@ -349,9 +350,9 @@ pub fn Need.receive(edit self, load: Load, quantity: Quantity) {
   @surplus += extra - met
 }
 
-// Records goods that won't arrive. What is left of the load serves its oldest units, and the
-// others open again, as approved.
-pub fn Need.lose(edit self, load: Load, quantity: Quantity) {
+// Records units that were lost or diverted away. What is left of the load serves its oldest units,
+// and the others open again, as approved.
+pub fn Need.stop_expecting(edit self, load: Load, quantity: Quantity) {
   require quantity <= @lots.total(:only(:traveling(load))) + (@spare.get(load) else 0)
   claim @has_load_changed(old self, load, -quantity)
   claim @has_same_request(old self) and @surplus == old @surplus

@@ -41,9 +41,9 @@ test "a withdrawal takes the newest units" {
 test "a dispatch covers what is approved, and the rest of it is spare" {
   var need = asked_for(100)
   _ = need.approve(60)
-  expect need.dispatch(0, 50) == 0
+  expect need.start_expecting(0, 50) == 0
   expect (need.lots.total(:only(:approved)), need.lots.total(:only(:pending))) == (10, 40)
-  expect need.dispatch(1, 80) == 30
+  expect need.start_expecting(1, 80) == 30
   need.receive(0, 50)
   need.receive(1, 80)
   expect (need.received, need.surplus, need.spare_total()) == (100, 30, 0)
@@ -51,46 +51,46 @@ test "a dispatch covers what is approved, and the rest of it is spare" {
 
 test "a loss reopens the date of the lost goods, even after later goods have arrived" {
   var need = asked_for(100)
-  _ = need.dispatch(0, 100)
+  _ = need.start_expecting(0, 100)
   need.add(day(5), 100)
-  _ = need.dispatch(1, 100)
+  _ = need.start_expecting(1, 100)
   need.receive(1, 100)
-  need.lose(0, 40)
+  need.stop_expecting(0, 40)
   expect need.open() == (40, day(1))
   expect need.lots.total(:only(:approved)) == 40
 }
 
 test "losing goods that were withdrawn reopens nothing" {
   var need = asked_for(100)
-  _ = need.dispatch(0, 100)
+  _ = need.start_expecting(0, 100)
   _ = need.withdraw(70)
-  need.lose(0, 80)
+  need.stop_expecting(0, 80)
   expect need.open() == (10, day(1))
 }
 
 test "spare goods meet the next request" {
   var need = asked_for(10)
-  _ = need.dispatch(0, 25)
+  _ = need.start_expecting(0, 25)
   need.add(day(2), 20)
   expect need.open() == (5, day(2))
 }
 
 test "a load that was overtaken by its replacement is spare" {
   var need = asked_for(100)
-  _ = need.dispatch(0, 100)
-  _ = need.dispatch(1, 100)
+  _ = need.start_expecting(0, 100)
+  _ = need.start_expecting(1, 100)
   need.receive(1, 100)
   expect (need.received, need.spare_total()) == (100, 100)
-  need.lose(0, 100)
+  need.stop_expecting(0, 100)
   expect need.open() == (0, none)
 }
 
 test "withdrawing a later need frees its goods for an earlier one" {
   var need = asked_for(50)
-  _ = need.dispatch(0, 50)
+  _ = need.start_expecting(0, 50)
   need.add(day(5), 50)
-  _ = need.dispatch(1, 50)
-  need.lose(0, 50)
+  _ = need.start_expecting(1, 50)
+  need.stop_expecting(0, 50)
   _ = need.withdraw(50)
   expect (need.open().0, need.lots.oldest(:traveling)) == (0, day(1))
 }
@@ -104,7 +104,7 @@ test "restating a need neither doubles it nor resets its age" {
 
 test "a count allows for goods that are traveling" {
   var need = asked_for(100)
-  _ = need.dispatch(0, 100)
+  _ = need.start_expecting(0, 100)
   _ = need.restate(day(4), 130)
   expect (need.requested, need.open()) == (130, (30, day(4)))
   expect need.lots.oldest(:lacking) == day(1)
@@ -131,7 +131,7 @@ test "a decline that is settled doesn't lend its date to a later need" {
     0 => _ = need.restate(day(2), 0)
     1 => _ = need.withdraw(100)
     else => {
-      _ = need.dispatch(0, 100)
+      _ = need.start_expecting(0, 100)
       need.receive(0, 100)
     }
   }
