@@ -136,7 +136,7 @@ pub fn Lots.add(edit self, since: Moment, quantity: Quantity, stage: Stage) {
 }
 
 // Adds the units of `moved` at a new stage, with the dates that they had.
-pub fn Lots.add_all(edit self, moved: Lots, stage: Stage) {
+fn Lots.add_all(edit self, moved: Lots, stage: Stage) {
   claim every group: Group, date: Int {
     @by(group, date)
       == (old self).by(group, date) + if group.has(stage) { moved.by(:any_stage, date) } else { 0 }
@@ -167,6 +167,28 @@ pub fn Lots.remove_newest(edit self, group: Group, amount: Quantity) -> Lots {
   Split { older, newer, others } = split(@list, group, max(@total(group) - amount, 0))
   @list = others + older
   Lots { list: newer }
+}
+
+// Moves up to `amount` of the oldest units from one stage to another, and returns how many.
+pub fn Lots.move_oldest(edit self, from: Stage, to: Stage, amount: Quantity) -> Quantity {
+  claim result == min(amount, (old self).units(:only(from)))
+  claim every group: Group, date: Int {
+    @by(group, date)
+      == (old self).by(group, date)
+        + (if group.has(to) { min(amount, (old self).by(:only(from), date)) } else { 0 })
+        - (if group.has(from) { min(amount, (old self).by(:only(from), date)) } else { 0 })
+  }
+
+  moved = @remove_oldest(:only(from), amount)
+  @add_all(moved, to)
+  moved.total(:any_stage)
+}
+
+// The same, for the newest units.
+pub fn Lots.move_newest(edit self, from: Stage, to: Stage, amount: Quantity) -> Quantity {
+  moved = @remove_newest(:only(from), amount)
+  @add_all(moved, to)
+  moved.total(:any_stage)
 }
 
 // Each unit is in `kept` or in `removed`, with its date and its stage, and only units of `group`

@@ -224,7 +224,7 @@ fn Need.raise_to(edit self, at: Moment, total: Quantity) {
   claim @has_same_goods(old self)
 
   missing = max(total - @lots.total(:lacking), 0)
-  revived = advance(edit @lots, :declined, :pending, missing)
+  revived = @lots.move_oldest(:declined, :pending, missing)
   @declined -= revived
   cover_open(edit @lots, edit @spare)
   @add(at, missing - revived)
@@ -241,10 +241,10 @@ pub fn Need.approve(edit self, quantity: Quantity) -> Decided {
     == (old @lots).units(:only(:approved)) + (old @lots).units(:traveling) + result.units
   claim @is_after_approval(old self, quantity)
 
-  pending = advance(edit @lots, :pending, :approved, quantity)
+  pending = @lots.move_oldest(:pending, :approved, quantity)
   if pending == quantity or @declined == 0 { return Decided { units: pending } }
 
-  revived = advance(edit @lots, :declined, :approved, quantity - pending)
+  revived = @lots.move_oldest(:declined, :approved, quantity - pending)
   @declined -= revived
   cover_open(edit @lots, edit @spare)
   Decided { units: pending + revived, revived }
@@ -277,8 +277,8 @@ pub fn Need.decline(edit self, quantity: Quantity) -> Quantity {
   claim every date: Int { @outstanding_by(date) == (old self).outstanding_by(date) }
   claim @has_same_goods(old self)
 
-  pending = set_back(edit @lots, :pending, :declined, quantity)
-  approved = set_back(edit @lots, :approved, :declined, quantity - pending)
+  pending = @lots.move_newest(:pending, :declined, quantity)
+  approved = @lots.move_newest(:approved, :declined, quantity - pending)
   @declined += pending + approved
   pending + approved
 }
@@ -370,7 +370,7 @@ pub fn Need.stop_expecting(edit self, load: Load, quantity: Quantity) {
 
   unneeded = min(quantity, @spare.get(load) else 0)
   if unneeded > 0 { @spare[load] -= unneeded }
-  _ = set_back(edit @lots, :traveling(load), :approved, quantity - unneeded)
+  _ = @lots.move_newest(:traveling(load), :approved, quantity - unneeded)
   cover_open(edit @lots, edit @spare)
 }
 
@@ -401,8 +401,8 @@ fn cover_open(edit lots: Lots, edit spare: Map<Load, Quantity>) {
     invariant is_reassigned(lots, spare, old lots, old spare)
 
     var left = spare.swap_remove(load) else panic("the key came from the map")
-    left -= advance(edit lots, :approved, :traveling(load), left)
-    left -= advance(edit lots, :pending, :traveling(load), left)
+    left -= lots.move_oldest(:approved, :traveling(load), left)
+    left -= lots.move_oldest(:pending, :traveling(load), left)
     if left > 0 { spare[load] = left }
   }
 }
@@ -426,26 +426,4 @@ spec fn is_reassigned(
     and every date: Int { lots.by(:lacking, date) == old_lots.by(:lacking, date) }
     and (old_spare.values().sum() > 0
       or every group: Group, date: Int { lots.by(group, date) == old_lots.by(group, date) })
-}
-
-// Moves up to `amount` of the oldest units from one stage to another, and returns how many.
-fn advance(edit lots: Lots, from: Stage, to: Stage, amount: Quantity) -> Quantity {
-  claim result == min(amount, (old lots).units(:only(from)))
-  claim every group: Group, date: Int {
-    lots.by(group, date)
-      == (old lots).by(group, date)
-        + (if group.has(to) { min(amount, (old lots).by(:only(from), date)) } else { 0 })
-        - (if group.has(from) { min(amount, (old lots).by(:only(from), date)) } else { 0 })
-  }
-
-  moved = lots.remove_oldest(:only(from), amount)
-  lots.add_all(moved, to)
-  moved.total(:any_stage)
-}
-
-// The same, for the newest units.
-fn set_back(edit lots: Lots, from: Stage, to: Stage, amount: Quantity) -> Quantity {
-  moved = lots.remove_newest(:only(from), amount)
-  lots.add_all(moved, to)
-  moved.total(:any_stage)
 }
