@@ -11,6 +11,10 @@ pub type Account {
   pub readonly need: Need,
   pub readonly sent: Quantity = 0,
   pub readonly lost: Quantity = 0,
+  // The units that left by a diversion, which are kept only to make the sum below exact. `lost` is
+  // rounded as if diverted goods had stayed aboard. So after a diversion, a loss or a recovery of
+  // substitutes can change it by more or less than what is on the way, and the difference goes
+  // here.
   diverted: Quantity = 0,
   shares: Shares,
 }
@@ -297,6 +301,9 @@ pub fn Account.settle(edit self, outcome: Outcome, settled: Settled) -> Quantity
   }
 
   Settled { load, units, lost_units, in_kits, .. } = settled
+
+  // For a loss or a recovery, this is 0 unless a diversion has parted the load's substitutes.
+  rounding = units - lost_units
   match outcome {
     :arrived => {
       // allow(slow-guard): the call reads all of the need's lots anyway.
@@ -307,11 +314,11 @@ pub fn Account.settle(edit self, outcome: Outcome, settled: Settled) -> Quantity
       // allow(slow-guard): so does this one.
       @need.stop_expecting(load, units)
       @lost += lost_units
-      @diverted += units - lost_units
+      @diverted += rounding
     }
     :recovered => {
       @lost -= lost_units
-      @diverted -= units - lost_units
+      @diverted -= rounding
       return @need.start_expecting(load, units)
     }
     :diverted => {
