@@ -129,6 +129,34 @@ pub spec fn Need.is_after_count(self, before: Need, at: Moment, total: Int, left
     }
 }
 
+// These follow from `is_after_count`, and tell a caller nothing more. They're here to check that
+// the rule itself does no harm.
+pub proof fn count_does_no_harm(
+  after: Need,
+  before: Need,
+  at: Moment,
+  total: Quantity,
+  left_out: Quantity,
+) {
+  require after.is_after_count(before, at, total, left_out)
+
+  // The need isn't doubled: only what the goods on their way won't cover is left to send, and only
+  // what the site hadn't asked for yet counts as requested.
+  claim total <= after.lacking() <= after.outstanding() <= total + left_out
+  claim after.lots.units(:open) == max(after.lacking() - before.on_the_way(), 0)
+  claim after.requested == before.requested + max(total - before.outstanding(), 0)
+
+  // Its age isn't reset: up to the total, as many units as before date from any given day.
+  claim every date: Int {
+    after.lacking_by(date) >= min(total + left_out, before.lacking_by(date))
+  }
+
+  // Nor is anything made older than it is, which would alert someone early.
+  claim every date: Int {
+    if date < at.micros() { after.outstanding_by(date) <= before.outstanding_by(date) }
+  }
+}
+
 // The same for an approval. Every unit keeps its date, whether or not it had been declined.
 pub spec fn Need.is_after_approval(self, before: Need, quantity: Int) -> Bool {
   beyond_undecided = max(quantity - before.lots.units(:only(:pending)), 0)
@@ -151,15 +179,7 @@ pub fn Need.spare_total(self) -> Quantity {
 
 // Records a need on top of all that the site has asked for before.
 pub fn Need.add(edit self, at: Moment, quantity: Quantity) {
-  claim @requested == old @requested + quantity
-  claim every date: Int {
-    @lacking_by(date)
-      == (old self).lacking_by(date) + if at.micros() <= date { quantity } else { 0 }
-  }
-
-  claim every date: Int { @declined_by(date) == (old self).declined_by(date) }
-  claim @declined == old @declined and @withdrawn == old @withdrawn
-  claim @has_same_goods(old self)
+  claim @is_after_request(old self, at, quantity)
 
   @requested += quantity
   @lots.add(at, quantity, :pending)
@@ -173,22 +193,6 @@ pub data Lowered { units: Quantity, were_traveling: Quantity }
 // be short of up to `left_out` units that it didn't count. Returns none if that lowers nothing.
 pub fn Need.restate(edit self, at: Moment, total: Quantity, left_out: Quantity = 0) -> Lowered? {
   claim @is_after_count(old self, at, total, left_out)
-
-  // The need isn't doubled: only what the goods on their way won't cover is left to send, and only
-  // what the site hadn't asked for yet counts as requested.
-  claim total <= @lacking() <= @outstanding() <= total + left_out
-  claim @lots.units(:open) == max(@lacking() - (old self).on_the_way(), 0)
-  claim @requested == old @requested + max(total - (old self).outstanding(), 0)
-
-  // Its age isn't reset: up to the total, as many units as before date from any given day.
-  claim every date: Int {
-    @lacking_by(date) >= min(total + left_out, (old self).lacking_by(date))
-  }
-
-  // Nor is anything made older than it is, which would alert someone early.
-  claim every date: Int {
-    if date < at.micros() { @outstanding_by(date) <= (old self).outstanding_by(date) }
-  }
 
   @raise_to(at, total)
   uncounted = @lots.total(:lacking) - total
