@@ -172,10 +172,9 @@ pub fn Shipment.settle(
 }
 
 // Settles goods as they were counted, by their own name. If an item was sent for several needs,
-// what arrives serves the first parts and what is lost comes off the last ones, so a receipt and a
-// loss take from the same parts in either order. Their order can still change a site's wait,
-// since spare goods cover units as soon as a loss reopens them. A recovery chooses as a receipt
-// does.
+// what arrives or is recovered serves the first parts, and what is lost comes off the last ones. So
+// a receipt and a loss take from the same parts in either order. Their order can still change a
+// wait: spare goods that arrive meet the oldest units, unless a loss has put them to newer ones.
 fn Shipment.settle_item(edit self, outcome: Outcome, item: Str, listed: Amount) -> List<Settled> {
   claim fails == (listed.quantity > (old self).available(outcome, item))
   claim if succeeds { @has_moved_units(old self, outcome, result) }
