@@ -1,12 +1,12 @@
 import ./src/samples { day, log_of, sample_setup }
 import ./src/setup { Escalation }
 
-fn report_at(as_of: Moment, lines: [Str]) -> Report {
+fn report_at(as_of: Moment, lines: [Text]) -> Report {
   reconcile(sample_setup(), log_of(lines), as_of)
 }
 
 test "an alert begins at its time, and a restatement doesn't put it off" {
-  log: List<Str> = ["r 1 request south tent=5", "c 2 count south tent=5"]
+  log: List<Text> = ["r 1 request south tent=5", "c 2 count south tent=5"]
   expect report_at(day(3) - 1us, log).balances[0].alert.is_empty()
   expect report_at(day(3), log).balances[0].alert == ["coordinator"]
   expect report_at(day(6), log).balances[0].alert == ["coordinator", "director"]
@@ -30,7 +30,7 @@ test "a person is alerted once, and a time too long to reach alerts nobody" {
 }
 
 test "a site waits until its goods arrive" {
-  log: List<Str> = ["r 1 request south tent=5", "d 2 dispatch south tent=5", "a 4 receipt d"]
+  log: List<Text> = ["r 1 request south tent=5", "d 2 dispatch south tent=5", "a 4 receipt d"]
   waiting = report_at(day(3), log).balances[0]
   expect (waiting.lacking(), waiting.open, waiting.open_since) == (5, 0, none)
   expect waiting.hours_waited == 48 and waiting.alert == ["coordinator"]

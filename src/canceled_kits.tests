@@ -4,8 +4,8 @@ import ../relief { Report }
 import ./samples { day, evening_report, log_of, messages, row_for, sample_setup }
 
 // Hilltop asks for 70 soap, of which 50 are in kits, and 4 of its 10 kits arrive.
-fn after_four_kits(lines: List<Str>) -> Report {
-  start: List<Str> = [
+fn after_four_kits(lines: List<Text>) -> Report {
+  start: List<Text> = [
     "request Hilltop hygiene=10 soap=20",
     "dispatch Hilltop hygiene=4",
     "receipt e2",
@@ -70,8 +70,8 @@ test "kits that are traveling keep their share, so declining them takes loose go
 }
 
 // Hilltop asks for the same, and 4 of its 10 kits are on the road.
-fn while_four_kits_travel(lines: List<Str>) -> Report {
-  start: List<Str> = ["request Hilltop hygiene=10 soap=20", "dispatch Hilltop hygiene=4"]
+fn while_four_kits_travel(lines: List<Text>) -> Report {
+  start: List<Text> = ["request Hilltop hygiene=10 soap=20", "dispatch Hilltop hygiene=4"]
   evening_report(start + lines)
 }
 
@@ -131,7 +131,7 @@ test "canceling kits leaves the loose goods and the other kits on order" (seed: 
     with_decline = lines + ["n {today} decline north {order.name}={canceled}"]
     lines.push("w{today} {today} withdrawal north {order.name}={canceled}")
     for log in [lines, with_decline] {
-      report = relief.reconcile(setup, log_of(log.map(line => line[..])), day(today))
+      report = relief.reconcile(setup, log_of(log), day(today))
       expect report.balances.sum(row => if row.item == "soap" { row.open } else { 0 })
         == loose + orders.sum(kit => kit.awaited * kit.soap)
     }

@@ -9,7 +9,7 @@ fn report_of(lines: [Text]) -> Report {
   setup.kits["family"] = Map.of_pairs([("soap", 3)])
   setup.substitutes.push(Substitute { item: "blanket", wanted: "soap" })
   setup.substitutes.push(Substitute { item: "soap", wanted: "bucket" })
-  relief.reconcile(setup, log_of(lines.map(line => line[..])), day(99))
+  relief.reconcile(setup, log_of(lines), day(99))
 }
 
 // Each of these logs begins with a request for 70 soap, of which 50 are in kits.

@@ -7,8 +7,8 @@ import ./samples {
 }
 
 // Both sites ask for 10 tents, and Hilltop's go to Riverside as e4.
-fn after_diversion(lines: List<Str>) -> Report {
-  start: List<Str> = [
+fn after_diversion(lines: List<Text>) -> Report {
+  start: List<Text> = [
     "request Hilltop tent=10",
     "dispatch Hilltop tent=10",
     "request Riverside tent=10",
@@ -135,7 +135,7 @@ test "substitutes that are diverted away and back aren't rounded with those that
 }
 
 test "goods that were lost before a diversion are recovered for the old site" {
-  lines: List<Str> = [
+  lines: List<Text> = [
     "request Hilltop tent=10",
     "dispatch Hilltop tent/tarp=20",
     "loss e2 tarp=5",
@@ -178,7 +178,7 @@ test "the largest shipment can be diverted, but can't be sent to one site twice"
   }
 }
 
-fn report_of(lines: [Str]) -> Report { relief.reconcile(sample_setup(), log_of(lines), day(9)) }
+fn report_of(lines: [Text]) -> Report { relief.reconcile(sample_setup(), log_of(lines), day(9)) }
 
 test "a diversion takes effect in time order, and may be repeated only exactly" {
   sent = "d 2 dispatch north tent=1"
@@ -187,7 +187,7 @@ test "a diversion takes effect in time order, and may be repeated only exactly" 
   expect goods_left(report_of([sent, "v 10 diversion d south"])) == [`d {"tent":1}`]
   expect report_of([diverted, sent]) fails Refused { entry: "v", reason: :unknown_shipment("d") }
 
-  requests: List<Str> = ["n 1 request north tent=1", "s 1 request south tent=1"]
+  requests: List<Text> = ["n 1 request north tent=1", "s 1 request south tent=1"]
   repeated = report_of(requests + [sent, diverted, diverted])
   expect goods_left(repeated) == [`v {"tent":1}`]
   expect messages(repeated) == ["v: was logged again, and counts once"]
@@ -226,7 +226,7 @@ test "a diversion keeps all goods, and is a loss and a new dispatch with nothing
   lost: Few,
   resent: Few,
 ) {
-  start: List<Text> = [
+  lines: List<Text> = [
     "request Hilltop tent={tents} soap=30",
     "request Hilltop tent=5 hygiene=4",
     "request Riverside tent={tents} hygiene=2",
@@ -238,10 +238,9 @@ test "a diversion keeps all goods, and is a loss and a new dispatch with nothing
 
   left = "tent=4 hygiene={8 - arrived} soap={8 - lost} tent/tarp={9 - arrived - lost}"
   again = "dispatch Riverside {left}"
-  lines = start.map(line => line[..])
   before = evening_report(lines)
   diverted = evening_report(lines + ["diversion e4 Riverside"])
-  retyped = evening_report(lines + [again[..], "loss e4"])
+  retyped = evening_report(lines + [again, "loss e4"])
 
   expect all_on_the_way(diverted) == all_on_the_way(before)
   expect requested_and_received(diverted) == requested_and_received(before)

@@ -31,7 +31,7 @@ fn on_random_log(seed: u64, kinds: [Str], judge: fn(Int, [Int])) {
     }
 
     lines.push(line)
-    report = relief.reconcile(setup, log_of(lines.map(text => text[..])), day(today))
+    report = relief.reconcile(setup, log_of(lines), day(today))
     judge(report.balances.sum(row => if row.item == "soap" { row.lacking() } else { 0 }), said)
   }
 }

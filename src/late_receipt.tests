@@ -4,8 +4,8 @@ import ../relief { Report }
 import ./samples { day, evening_report, log_of, messages, row_for, sample_setup }
 
 // Hilltop asks for 20 tents, and 10 leave.
-fn after_dispatch(lines: List<Str>) -> Report {
-  start: List<Str> = ["request Hilltop tent=20", "dispatch Hilltop tent=10"]
+fn after_dispatch(lines: List<Text>) -> Report {
+  start: List<Text> = ["request Hilltop tent=20", "dispatch Hilltop tent=10"]
   evening_report(start + lines)
 }
 
@@ -76,7 +76,7 @@ test "receipts that are dated late never drop a request without a notice" (seed:
     if rng.below(2) == 0 { lines.push("c{today} {today} count north {item}={lacks}") }
   }
 
-  report = relief.reconcile(sample_setup(), log_of(lines.map(line => line[..])), day(9))
+  report = relief.reconcile(sample_setup(), log_of(lines), day(9))
   expect row_for(report, item).lacking() >= lacks
     or report.notices.any(notice => notice.message.ends_with(advice))
 }

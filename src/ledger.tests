@@ -1,7 +1,7 @@
 import ./need { Need }
 import ./samples { day, log_of, sample_setup }
 
-fn folded(lines: [Str]) -> Ledger { fold(Catalog.new(sample_setup()), log_of(lines)) }
+fn folded(lines: [Text]) -> Ledger { fold(Catalog.new(sample_setup()), log_of(lines)) }
 
 fn Ledger.north(self, item: Text) -> Need { @accounts[("north", item)].need }
 
@@ -83,7 +83,7 @@ test "approving or sending a restated request again is pointed out" {
     == ["b: north had only 2 of 12 tent to approve", "e: sent 10 tent more than was open at north"]
 }
 
-fn refusal(lines: [Str]) -> Text {
+fn refusal(lines: [Text]) -> Text {
   _ = fold(
     Catalog.new(sample_setup()) catch _ { panic("the sample is valid") },
     log_of(lines),
@@ -150,7 +150,7 @@ test "only a request or a count may be sent again at a later time" {
     "loss d",
   )
 
-  start: List<Str> = ["r 1 request north soap=9", "d 1 dispatch north soap=4"]
+  start: List<Text> = ["r 1 request north soap=9", "d 1 dispatch north soap=4"]
   first = "x 2 {words} soap=1"
   expect refusal(start + [first, "x 3 {words} soap=1"])
     == "entry 'x': a different entry has the same id"
@@ -350,7 +350,7 @@ test "delays take effect in time order, and may be repeated only exactly" {
 }
 
 test "a recovery takes effect in time order, and may be repeated only exactly" {
-  start: List<Str> = ["r 1 request north soap=9", "d 1 dispatch north soap=4", "l 2 loss d"]
+  start: List<Text> = ["r 1 request north soap=9", "d 1 dispatch north soap=4", "l 2 loss d"]
   first = "x 3 recovery d soap=1"
   expect folded(start + ["a 4 receipt d", first, first]).open("soap") == (8, day(1))
   expect refusal(start + [first, "x 4 recovery d soap=1"])

@@ -64,7 +64,7 @@ test "no balance depends on the order in which goods are listed" {
   }
 
   for today in 10..14 {
-    expect relief.reconcile(setup, log_of(lines.map(line => line[..])), day(today)).balances
-      == relief.reconcile(setup, log_of(shuffled.map(line => line[..])), day(today)).balances
+    expect relief.reconcile(setup, log_of(lines), day(today)).balances
+      == relief.reconcile(setup, log_of(shuffled), day(today)).balances
   }
 }

@@ -67,7 +67,7 @@ fn play(edit model: UnitModel, today: Int, step: Step) -> Text? {
 
 fn expect_agreement(model: UnitModel, lines: [Text], today: Int) {
   // The library gets the log backward, as if every entry had come in late.
-  log = log_of(lines.map(line => line[..])).reversed()
+  log = log_of(lines).reversed()
   balances = relief.reconcile(sample_setup(), log, day(today)).balances
   if model.is_blank() {
     expect balances.is_empty()

@@ -4,7 +4,7 @@ import ../relief { Refused, Report }
 import ./samples { after_short_delivery, evening_report, goods_left, hour, messages }
 
 test "recovered goods cover what is open, and the rest are pointed out as spare" {
-  lines: List<Str> = ["loss e2", "dispatch Hilltop tent=3 due=23", "recovery e2"]
+  lines: List<Text> = ["loss e2", "dispatch Hilltop tent=3 due=23", "recovery e2"]
   report = after_short_delivery(lines)
   tents = report.balances[0]
   expect (tents.received, tents.traveling, tents.open, tents.lost) == (6, 4, 0, 0)
@@ -17,7 +17,7 @@ test "recovered goods cover what is open, and the rest are pointed out as spare"
 }
 
 test "a recovered substitute is rounded with the rest of its shipment" {
-  lines: List<Str> = [
+  lines: List<Text> = [
     "request Hilltop tent=10",
     "dispatch Hilltop tent/tarp=20",
     "loss e2 tarp=5",
@@ -81,7 +81,7 @@ test "a shipment keeps its due time, even through a delay while it was all lost"
 }
 
 test "with nothing lost, only a recovery of zeros is accepted" {
-  start: List<Str> = ["request Hilltop tent=10", "dispatch Hilltop tent=10", "receipt e2 tent=10"]
+  start: List<Text> = ["request Hilltop tent=10", "dispatch Hilltop tent=10", "receipt e2 tent=10"]
   lines = start + ["delay e2 due=23", "recovery e2 tent=0"]
   report = evening_report(lines)
   expect report.balances == evening_report(start).balances
@@ -124,7 +124,7 @@ fn busy_start(tents: Few, arrived: Few, resent: Few) -> List<Text> {
   ]
 }
 
-fn report_of(lines: [Text]) -> Report { evening_report(lines.map(line => line[..])) }
+fn report_of(lines: [Text]) -> Report { evening_report(lines) }
 
 test "a recovery undoes a loss and no more, and leaves each need and its wait alone" (
   start: (Few, Few, Few),

@@ -184,15 +184,14 @@ test "the accounts show every unit that was sent as arrived, on the road or lost
   on_the_road: Few,
   lost: Few,
 ) {
-  lines = [
+  lines: List<Text> = [
     "request Hilltop tent={asked}",
     "dispatch Hilltop tent={arrived + on_the_road + lost}",
     "receipt e2 tent={arrived}",
     "loss e2 tent={lost}",
   ]
 
-  (_, some(printed)) = render(evening_report(lines.map(line => line[..])))
-      .cut_text("Accounts\n") else {
+  (_, some(printed)) = render(evening_report(lines)).cut_text("Accounts\n") else {
     expect asked + arrived + on_the_road + lost == 0
     return
   }

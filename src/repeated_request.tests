@@ -99,7 +99,7 @@ test "a request that is repeated while the site still waits is always pointed ou
 
   rng.shuffle(edit goods)
   lines.push("again {last_day} request north {goods.join(" ")}")
-  report = relief.reconcile(sample_setup(), log_of(lines.map(line => line[..])), day(last_day))
+  report = relief.reconcile(sample_setup(), log_of(lines), day(last_day))
   expect messages(report).filter(message => message.starts_with("again"))
     == [may_repeat("again", "first")]
 }

@@ -27,13 +27,13 @@ pub fn day(number: Int) -> Moment { Moment.epoch() + 24h * number }
 // Makes a log from short lines such as "d1 3 dispatch north soap=5 tent/tarp=4": an id, a day, a
 // type, a site or a shipment, and the goods. Before a slash is the item that a substitute is for.
 // A word such as "due=5" gives a due time. A diversion names its shipment and then its site.
-pub fn log_of(lines: [Str]) -> List<Entry> { lines.map(line => entry_of(line, day)) }
+pub fn log_of(lines: [Text]) -> List<Entry> { lines.map(line => entry_of(line, day)) }
 
 pub fn hour(number: Int) -> Moment { Moment.epoch() + 1h * number }
 
 // Reports at 20:00 on entries e1, e2 and so on, at 01:00, 02:00 and so on. So the lines begin with
 // their type, and give due times in hours. Hilltop has a route, and Riverside has none.
-pub fn evening_report(lines: [Str]) -> Report {
+pub fn evening_report(lines: [Text]) -> Report {
   setup = Setup {
     ..sample_setup(),
     sites: ["Hilltop", "Riverside"],
@@ -46,8 +46,8 @@ pub fn evening_report(lines: [Str]) -> Report {
 }
 
 // Hilltop signs for 6 of 10 tents.
-pub fn after_short_delivery(lines: List<Str>) -> Report {
-  start: List<Str> = ["request Hilltop tent=10", "dispatch Hilltop tent=10", "receipt e2 tent=6"]
+pub fn after_short_delivery(lines: List<Text>) -> Report {
+  start: List<Text> = ["request Hilltop tent=10", "dispatch Hilltop tent=10", "receipt e2 tent=6"]
   evening_report(start + lines)
 }
 

@@ -2,8 +2,8 @@
 import ../relief { Report }
 import ./samples { evening_report, hour, messages, row_for }
 
-fn after_decline(lines: List<Str>) -> Report {
-  start: List<Str> = ["request Hilltop tent=10", "decline Hilltop tent=10"]
+fn after_decline(lines: List<Text>) -> Report {
+  start: List<Text> = ["request Hilltop tent=10", "decline Hilltop tent=10"]
   evening_report(start + lines)
 }
 

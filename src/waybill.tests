@@ -8,9 +8,7 @@ data Column { kits: Few = 0, soap: Few = 0, tarps: Few = 0 }
 
 fn Column.goods(self) -> Text { "hygiene={@kits} soap={@soap} tarp={@tarps}" }
 
-fn report_of(lines: [Text]) -> Report {
-  relief.reconcile(sample_setup(), log_of(lines.map(line => line[..])), day(9))
-}
+fn report_of(lines: [Text]) -> Report { relief.reconcile(sample_setup(), log_of(lines), day(9)) }
 
 test "a true waybill is accepted in either order, and a column of zeros changes nothing" (
   any_received: Column,

@@ -91,9 +91,7 @@ fn expect_losses_open_what_is_at_risk(setup: Setup, log: List<Entry>, report: Re
   losses = report.shipments
     .filter(row => row.hours_overdue is not none)
     .map(row => "lose.{row.id} {today} loss {row.id}")
-  after = relief.reconcile(setup, log + log_of(losses.map(line => line[..])), day(today)) catch e {
-    panic("{e}")
-  }
+  after = relief.reconcile(setup, log + log_of(losses), day(today)) catch e { panic("{e}") }
 
   expect after.balances.map(row => (row.site, row.item, Int(row.open)))
     == report.balances.map(row => (row.site, row.item, row.open + row.at_risk))
@@ -104,16 +102,17 @@ fn without_risk(row: Balance) -> Text {
 }
 
 fn expect_due_times_change_only_risk(setup: Setup, lines: [Text], today: Int) {
-  undated = lines.filter(line => not line.contains(" delay ")).map(line => line.cut_text(" due=").0)
+  undated: List<Text> =
+    lines.filter(line => not line.contains(" delay ")).map(line => line.cut_text(" due=").0)
   plain = relief.reconcile(Setup { ..setup, routes: [] }, log_of(undated), day(today))
-  dated = relief.reconcile(setup, log_of(lines.map(line => line[..])), day(today))
+  dated = relief.reconcile(setup, log_of(lines), day(today))
   expect plain.balances.map(without_risk) == dated.balances.map(without_risk)
   expect plain.balances.all(row => row.at_risk == 0)
 }
 
 // Returns the model, or fails as it does.
 fn expect_agreement(setup: Setup, lines: [Text], today: Int) -> LogModel fails BadEntry {
-  log = log_of(lines.map(line => line[..]))
+  log = log_of(lines)
   model = replay(setup, log, today) catch bad {
     _ = relief.reconcile(setup, log, day(today)) catch e {
       expect e is Refused(refused) and refused.entry == bad.id and match bad.fault {
