@@ -1,7 +1,7 @@
 // What a withdrawal or a decline of kits takes from a site that also asked for loose goods.
 import random
 import ../relief { Report }
-import ./samples { day, evening_report, log_of, messages, row_for, sample_setup }
+import ./samples { day, evening_report, messages, report_of, row_for }
 
 // Hilltop asks for 70 soap, of which 50 are in kits, and 4 of its 10 kits arrive.
 fn after_four_kits(lines: List<Text>) -> Report {
@@ -112,9 +112,6 @@ test "a withdrawal takes the newest units, whichever name they were asked for un
 data KitOrder { name: Text, soap: Int, awaited: Int = 0 }
 
 test "canceling kits leaves the loose goods and the other kits on order" (seed: u64) {
-  var setup = sample_setup()
-  setup.kits["family"] = Map.of_pairs([("soap", 3)])
-
   var rng = random.new(seed), lines = List<Text>(), loose = 0
   var orders = [KitOrder { name: "hygiene", soap: 5 }, KitOrder { name: "family", soap: 3 }]
   for today in 0..12 {
@@ -131,7 +128,7 @@ test "canceling kits leaves the loose goods and the other kits on order" (seed: 
     with_decline = lines + ["n {today} decline north {order.name}={canceled}"]
     lines.push("w{today} {today} withdrawal north {order.name}={canceled}")
     for log in [lines, with_decline] {
-      report = relief.reconcile(setup, log_of(log), day(today))
+      report = report_of(log, day(today))
       expect report.balances.sum(row => if row.item == "soap" { row.open } else { 0 })
         == loose + orders.sum(kit => kit.awaited * kit.soap)
     }

@@ -1,16 +1,7 @@
 // What a site's count means once some of its kits have arrived.
 import random { Rng }
 import ../relief { Report }
-import ./samples { day, evening_report, log_of, row_for, sample_setup }
-import ./setup { Substitute }
-
-fn report_of(lines: [Text]) -> Report {
-  var setup = sample_setup()
-  setup.kits["family"] = Map.of_pairs([("soap", 3)])
-  setup.substitutes.push(Substitute { item: "blanket", wanted: "soap" })
-  setup.substitutes.push(Substitute { item: "soap", wanted: "bucket" })
-  relief.reconcile(setup, log_of(lines), day(99))
-}
+import ./samples { day, evening_report, messages, report_of, row_for }
 
 // Each of these logs begins with a request for 70 soap, of which 50 are in kits.
 fn after_request(lines: List<Text>) -> Report {
@@ -20,12 +11,8 @@ fn after_request(lines: List<Text>) -> Report {
 
 // How much of an item is received, withdrawn and open.
 fn amounts(report: Report, item: Str) -> (Int, Int, Int) {
-  row = report.balances.first_where(row => row.item == item) else panic("it was requested")
+  row = row_for(report, item)
   (row.received, row.withdrawn, row.open)
-}
-
-fn messages(report: Report) -> List<Text> {
-  report.notices.map(notice => "{notice.entry}: {notice.message}")
 }
 
 const leaves_out_kit = "c: leaves out the request for hygiene, so 0 soap is a minimum"

@@ -3,7 +3,7 @@ import json
 import ../relief { Balance, Refused, Report }
 import ./render { render }
 import ./samples {
-  after_short_delivery, day, evening_report, goods_left, hour, log_of, messages, sample_setup,
+  after_short_delivery, day, evening_report, goods_left, hour, messages, report_of,
 }
 
 // Both sites ask for 10 tents, and Hilltop's go to Riverside as e4.
@@ -178,13 +178,11 @@ test "the largest shipment can be diverted, but can't be sent to one site twice"
   }
 }
 
-fn report_of(lines: [Text]) -> Report { relief.reconcile(sample_setup(), log_of(lines), day(9)) }
-
 test "a diversion takes effect in time order, and may be repeated only exactly" {
   sent = "d 2 dispatch north tent=1"
   diverted = "v 2 diversion d south"
   expect goods_left(report_of(["v 3 diversion d south due=3", sent])) == [`v {"tent":1}`]
-  expect goods_left(report_of([sent, "v 10 diversion d south"])) == [`d {"tent":1}`]
+  expect goods_left(report_of([sent, "v 10 diversion d south"], day(9))) == [`d {"tent":1}`]
   expect report_of([diverted, sent]) fails Refused { entry: "v", reason: :unknown_shipment("d") }
 
   requests: List<Text> = ["n 1 request north tent=1", "s 1 request south tent=1"]

@@ -1,8 +1,7 @@
 // Sets what a site is shown to lack against its own last word on each kit and loose item. It uses
 // neither the library's rules nor the models', so that it can't share a mistake with them.
 import random
-import ../relief
-import ./samples { day, log_of, sample_setup }
+import ./samples { day, report_of }
 
 // The ways to ask for soap, and how much is in one of each.
 const ways: List<(Text, Int)> = [("soap", 1), ("hygiene", 5), ("family", 3)]
@@ -10,9 +9,6 @@ const ways: List<(Text, Int)> = [("soap", 1), ("hygiene", 5), ("family", 3)]
 // Grows a log from entries of these types. After each, `judge` gets the soap that the site lacks,
 // and the soap that it last said it needs in each way.
 fn on_random_log(seed: u64, kinds: [Str], judge: fn(Int, [Int])) {
-  var setup = sample_setup()
-  setup.kits["family"] = Map.of_pairs([("soap", 3)])
-
   var rng = random.new(seed), lines = List<Text>(), said = List.filled(ways.size, 0)
   for today in 0..30 {
     kind = kinds[rng.below(kinds.size)]
@@ -31,7 +27,7 @@ fn on_random_log(seed: u64, kinds: [Str], judge: fn(Int, [Int])) {
     }
 
     lines.push(line)
-    report = relief.reconcile(setup, log_of(lines), day(today))
+    report = report_of(lines, day(today))
     judge(report.balances.sum(row => if row.item == "soap" { row.lacking() } else { 0 }), said)
   }
 }

@@ -1,7 +1,7 @@
 // A count that lowers a need while goods are traveling, which may mean that they had arrived.
 import random
 import ../relief { Report }
-import ./samples { day, evening_report, log_of, messages, row_for, sample_setup }
+import ./samples { day, evening_report, messages, report_of, row_for }
 
 // Hilltop asks for 20 tents, and 10 leave.
 fn after_dispatch(lines: List<Text>) -> Report {
@@ -76,7 +76,7 @@ test "receipts that are dated late never drop a request without a notice" (seed:
     if rng.below(2) == 0 { lines.push("c{today} {today} count north {item}={lacks}") }
   }
 
-  report = relief.reconcile(sample_setup(), log_of(lines), day(9))
+  report = report_of(lines, day(9))
   expect row_for(report, item).lacking() >= lacks
     or report.notices.any(notice => notice.message.ends_with(advice))
 }

@@ -1,5 +1,5 @@
 import ./need { Need }
-import ./samples { day, log_of, sample_setup }
+import ./samples { day, log_of, messages, sample_setup }
 
 fn folded(lines: [Text]) -> Ledger { fold(Catalog.new(sample_setup()), log_of(lines)) }
 

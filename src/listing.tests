@@ -1,8 +1,6 @@
 // An entry's goods are a JSON object, so the order in which they're listed means nothing.
 import random { Rng }
-import ../relief
-import ./samples { day, log_of, sample_setup }
-import ./setup { Substitute }
+import ./samples { day, report_of }
 
 // Entries as their first words, and their goods. A first shipment carries tents and two substitutes
 // for them, so that settling it changes one need several times.
@@ -48,10 +46,7 @@ fn some_kit_entries(edit rng: Rng) -> List<(Text, List<Text>)> {
 }
 
 test "no balance depends on the order in which goods are listed" {
-  var setup = sample_setup(), rng = random.new(each(0..200))
-  setup.substitutes.push(Substitute { item: "blanket", wanted: "tent" })
-  setup.substitutes.push(Substitute { item: "soap", wanted: "bucket" })
-  setup.kits["family"] = Map.of_pairs([("soap", 3)])
+  var rng = random.new(each(0..200))
   entries = if each(false, true) { some_kit_entries(edit rng) } else { some_entries(edit rng) }
 
   var lines = List<Text>(), shuffled = List<Text>()
@@ -64,7 +59,6 @@ test "no balance depends on the order in which goods are listed" {
   }
 
   for today in 10..14 {
-    expect relief.reconcile(setup, log_of(lines), day(today)).balances
-      == relief.reconcile(setup, log_of(shuffled), day(today)).balances
+    expect report_of(lines, day(today)).balances == report_of(shuffled, day(today)).balances
   }
 }

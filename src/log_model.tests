@@ -2,7 +2,7 @@
 // calls none of its code.
 import ./entries { Delay, Dispatch, Diversion, Entry, Settlement, SiteGoods }
 import ./lots { Quantity }
-import ./samples { day }
+import ./samples { day, goods_left }
 import ./setup { Goods, Setup }
 import ./tracking { ShipmentStatus }
 import ./unit_model { Truck, UnitModel }

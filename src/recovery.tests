@@ -124,26 +124,24 @@ fn busy_start(tents: Few, arrived: Few, resent: Few) -> List<Text> {
   ]
 }
 
-fn report_of(lines: [Text]) -> Report { evening_report(lines) }
-
 test "a recovery undoes a loss and no more, and leaves each need and its wait alone" (
   start: (Few, Few, Few),
   lost: (Few, Few, Few, Few),
 ) {
   goods = "tent={lost.0} tarp={lost.1} hygiene={lost.2} soap={lost.3}"
   var lines = busy_start(start.0, start.1, start.2)
-  never_lost = report_of(lines)
+  never_lost = evening_report(lines)
   lines.push("loss e3 {goods}")
-  while_lost = report_of(lines)
+  while_lost = evening_report(lines)
   lines.push("recovery e3 {each(goods, goods.words().list().reversed().join(" "))}")
-  recovered = report_of(lines)
+  recovered = evening_report(lines)
 
   expect recovered.balances.map(row => (row.item, row.lacking(), row.waiting_since))
     == while_lost.balances.map(row => (row.item, row.lacking(), row.waiting_since))
   expect recovered.balances.map(row => [row.traveling, row.at_risk, row.spare_traveling, row.lost])
     == never_lost.balances.map(row => [row.traveling, row.at_risk, row.spare_traveling, row.lost])
   expect recovered.shipments == never_lost.shipments
-  expect report_of(lines + ["recovery e3"]) fails Refused { entry: "e8", .. }
+  expect evening_report(lines + ["recovery e3"]) fails Refused { entry: "e8", .. }
 }
 
 test "the order of a recovery's goods changes nothing" (start: (Few, Few, Few), seed: u64) {
@@ -153,7 +151,7 @@ test "the order of a recovery's goods changes nothing" (start: (Few, Few, Few), 
 
   // What arrives afterward shows which units each of the goods came back to.
   receipt = "receipt e3 {goods[0]}"
-  in_order = report_of(lines + ["recovery e3 {goods.join(" ")}", receipt])
+  in_order = evening_report(lines + ["recovery e3 {goods.join(" ")}", receipt])
   rng.shuffle(edit goods)
-  expect report_of(lines + ["recovery e3 {goods.join(" ")}", receipt]) == in_order
+  expect evening_report(lines + ["recovery e3 {goods.join(" ")}", receipt]) == in_order
 }

@@ -1,8 +1,8 @@
-import ./samples { day, evening_report, log_of, sample_setup }
+import ./samples { day, evening_report, log_of, report_of, sample_setup }
 import ./setup { Route }
 
 test "a report shows shortages, alerts, notices and accounts" {
-  log = log_of([
+  lines: List<Text> = [
     "r 1 request south blanket=100",
     "s 6 request north soap=30",
     "a 2 approval south blanket=80",
@@ -10,9 +10,9 @@ test "a report shows shortages, alerts, notices and accounts" {
     "l 3 loss d blanket=10",
     "e 3 dispatch north tent=2",
     "x 9 receipt d",
-  ])
+  ]
 
-  expect render(relief.reconcile(sample_setup(), log, day(6) + 5h)) == """
+  expect render(report_of(lines, day(6) + 5h)) == """
     As of 1970-01-07T05:00:00Z
     Left out: 1 entry dated later
 
@@ -43,7 +43,7 @@ test "a report shows shortages, alerts, notices and accounts" {
 }
 
 test "each amount is printed under its own heading" {
-  log = log_of([
+  lines: List<Text> = [
     "r 1 request south soap=100",
     "n 1 decline south soap=3",
     "w 1 withdrawal south soap=4",
@@ -53,9 +53,9 @@ test "each amount is printed under its own heading" {
     "l 1 loss d soap=5",
     "e 1 dispatch north tent=9",
     "h 1 receipt e tent=2",
-  ])
+  ]
 
-  expect render(relief.reconcile(sample_setup(), log, day(1) + 23h)) == """
+  expect render(report_of(lines, day(1) + 23h)) == """
     As of 1970-01-02T23:00:00Z
 
     Still lacking
@@ -89,14 +89,14 @@ test "unneeded goods are spare while they travel, and surplus once they arrive" 
 }
 
 test "a site whose goods are all traveling is still listed, and each person's alerts are together" {
-  log = log_of([
+  lines: List<Text> = [
     "r 1 request south soap=5",
     "s 2 request north blanket=1",
     "t 6 request north tent=2",
     "d 6 dispatch south soap=5",
-  ])
+  ]
 
-  (top, _) = render(relief.reconcile(sample_setup(), log, day(7))).cut_text("\nAccounts")
+  (top, _) = render(report_of(lines, day(7))).cut_text("\nAccounts")
   expect top == """
     As of 1970-01-08T00:00:00Z
 
@@ -168,8 +168,7 @@ test "an overdue shipment is chased even if no site lacks anything" {
 }
 
 test "an empty report says so" {
-  expect render(relief.reconcile(sample_setup(), [], day(0)))
-    == "As of 1970-01-01T00:00:00Z\n\nNo site lacks anything.\n"
+  expect render(report_of([], day(0))) == "As of 1970-01-01T00:00:00Z\n\nNo site lacks anything.\n"
 }
 
 test "an id from the field can't forge a line or steer the terminal" {

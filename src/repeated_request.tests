@@ -1,7 +1,6 @@
 // A request under a new id that may repeat an earlier one.
 import random
-import ../relief
-import ./samples { day, evening_report, log_of, messages, row_for, sample_setup }
+import ./samples { day, evening_report, messages, report_of, row_for }
 
 const ten_tents = "request Hilltop tent=10"
 
@@ -55,26 +54,26 @@ test "one item of a kit is enough, and goods in any order get one notice" {
 }
 
 test "an id that was logged again counts from its first time" {
-  log = log_of([
+  lines: List<Text> = [
     "a 1 request north tent=10",
     "b 2 request north tent=10",
     "a 3 request north tent=10",
     "c 4 request north tent=10",
-  ])
+  ]
 
-  expect messages(relief.reconcile(sample_setup(), log, day(4)))
+  expect messages(report_of(lines, day(4)))
     == [may_repeat("b", "a"), "a: was logged again, and counts once", may_repeat("c", "b")]
 }
 
 test "an item that a request lists as 0 isn't one of its goods that the site lacks" {
-  log = log_of([
+  lines: List<Text> = [
     "a 1 request north tent=1 soap=0",
     "b 1 request north soap=5",
     "w 2 withdrawal north tent=1",
     "c 3 request north tent=1 soap=0",
-  ])
+  ]
 
-  expect relief.reconcile(sample_setup(), log, day(3)).notices.is_empty()
+  expect report_of(lines, day(3)).notices.is_empty()
 }
 
 // Nothing arrives or is canceled here, so this needs neither the library's rules nor the models'.
@@ -99,7 +98,7 @@ test "a request that is repeated while the site still waits is always pointed ou
 
   rng.shuffle(edit goods)
   lines.push("again {last_day} request north {goods.join(" ")}")
-  report = relief.reconcile(sample_setup(), log_of(lines), day(last_day))
+  report = report_of(lines, day(last_day))
   expect messages(report).filter(message => message.starts_with("again"))
     == [may_repeat("again", "first")]
 }

@@ -9,8 +9,13 @@ pub const setup_json = """
   \{
     "sites": ["north", "south"],
     "items": ["blanket", "bucket", "soap", "tarp", "tent"],
-    "kits": \{"hygiene": \{"soap": 5, "bucket": 1}},
-    "substitutes": [\{"item": "tarp", "quantity": 2, "for": "tent"}],
+    "kits": \{"hygiene": \{"soap": 5, "bucket": 1}, "family": \{"soap": 3}},
+    "substitutes": [
+      \{"item": "tarp", "quantity": 2, "for": "tent"},
+      \{"item": "blanket", "for": "tent"},
+      \{"item": "blanket", "for": "soap"},
+      \{"item": "soap", "for": "bucket"}
+    ],
     "escalations": [
       \{"after_hours": 48, "alert": "coordinator"},
       \{"after_hours": 120, "alert": "director"},
@@ -28,6 +33,11 @@ pub fn day(number: Int) -> Moment { Moment.epoch() + 24h * number }
 // type, a site or a shipment, and the goods. Before a slash is the item that a substitute is for.
 // A word such as "due=5" gives a due time. A diversion names its shipment and then its site.
 pub fn log_of(lines: [Text]) -> List<Entry> { lines.map(line => entry_of(line, day)) }
+
+// Reports on such lines, with the sample setup. By default, it's as of a day after them all.
+pub fn report_of(lines: [Text], as_of: Moment = day(99)) -> Report {
+  relief.reconcile(sample_setup(), log_of(lines), as_of)
+}
 
 pub fn hour(number: Int) -> Moment { Moment.epoch() + 1h * number }
 

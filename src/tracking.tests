@@ -1,4 +1,4 @@
-import ./samples { after_short_delivery, evening_report, hour }
+import ./samples { after_short_delivery, evening_report, goods_left, hour, messages }
 
 test "a shipment that arrived short is due by its route, and is listed until the rest is settled" {
   expect json.encode(after_short_delivery([]).shipments)
@@ -67,8 +67,7 @@ test "a delay sets the due time, earlier or later, even if there was none" {
 test "a delay of a shipment with nothing left changes nothing, and gets a notice" {
   report = after_short_delivery(["receipt e2", "delay e2 due=23"])
   expect report.balances == after_short_delivery(["receipt e2"]).balances
-  expect report.notices.map(notice => "{notice.entry}: {notice.message}")
-    == ["e5: changes nothing, since nothing of e2 is still on the way"]
+  expect messages(report) == ["e5: changes nothing, since nothing of e2 is still on the way"]
 }
 
 test "a delay of an unknown shipment, or to a time that has passed, is refused" {
@@ -100,6 +99,5 @@ test "spare goods that aren't overdue lower the risk" {
 
   expect report.balances.map(row => (row.traveling, row.spare_traveling, row.at_risk))
     == [(10, 3, 7)]
-  expect report.shipments.map(row => "{row.id} {json.encode(row.goods)}")
-    == [`e2 {"tent":10}`, `e3 {"tarp":7}`]
+  expect goods_left(report) == [`e2 {"tent":10}`, `e3 {"tarp":7}`]
 }

@@ -1,14 +1,11 @@
 // A waybill says how much of a shipment was received and how much was lost, and either may be 0.
-import ../relief { Report }
-import ./samples { day, evening_report, log_of, row_for, sample_setup }
+import ./samples { evening_report, report_of, row_for }
 
 type Few = Int where 0 <= it <= 3
 
 data Column { kits: Few = 0, soap: Few = 0, tarps: Few = 0 }
 
 fn Column.goods(self) -> Text { "hygiene={@kits} soap={@soap} tarp={@tarps}" }
-
-fn report_of(lines: [Text]) -> Report { relief.reconcile(sample_setup(), log_of(lines), day(9)) }
 
 test "a true waybill is accepted in either order, and a column of zeros changes nothing" (
   any_received: Column,

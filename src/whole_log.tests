@@ -5,7 +5,7 @@ import random { Rng }
 import ./refusal { Refused }
 import ./log_model { BadEntry, LogModel, replay }
 import ../relief { Balance, Entry, Report }
-import ./samples { day, log_of }
+import ./samples { day, log_of, messages }
 import ./setup { Setup }
 
 // Tarps go as themselves, in a kit and for two other items, and tents have two substitutes.
@@ -135,8 +135,7 @@ fn expect_agreement(setup: Setup, lines: [Text], today: Int) -> LogModel fails B
 
   report = relief.reconcile(setup, log, day(today)) catch e { panic("{e}, in {lines}") }
   expect report.later_entries == log.count(entry => entry.at > day(today))
-  expect report.notices.map(notice => "{notice.entry}: {notice.message}").sorted()
-    == model.notices.sorted()
+  expect messages(report).sorted() == model.notices.sorted()
   expect report.balances.map(row => (row.site, row.item)).sorted()
     == model.accounts.keys().filter(key => not model.accounts[key].need.is_blank()).sorted()
 
