@@ -1,87 +1,8 @@
-import ./need { Need }
-import ./samples { day, log_of, messages, sample_setup }
+// The fold: the order in which entries take effect, ids that are used again, and refusals.
+import ../relief
+import ./samples { day, log_of, messages, open_in_north, report_of, row_for, sample_setup }
 
 fn folded(lines: [Text]) -> Ledger { fold(Catalog.new(sample_setup()), log_of(lines)) }
-
-fn Ledger.north(self, item: Text) -> Need { @accounts[("north", item)].need }
-
-fn Ledger.open(self, item: Text) -> (Int, Moment?) {
-  lots = @north(item).lots
-  (lots.total(:open), lots.oldest(:open))
-}
-
-fn Ledger.messages(self) -> List<Text> {
-  @notices.map(notice => "{notice.entry}: {notice.message}")
-}
-
-test "a count that is reported after the goods arrive doesn't order them again" {
-  ledger = folded([
-    "r 1 request north blanket=100",
-    "d 2 dispatch north blanket=100",
-    "a 4 receipt d",
-    "c 3 count north blanket=120",
-  ])
-
-  expect ledger.open("blanket") == (20, day(3))
-  expect (ledger.north("blanket").requested, ledger.north("blanket").received) == (120, 100)
-}
-
-test "a count that is made after the goods arrive is a new need" {
-  ledger = folded([
-    "r 1 request north blanket=100",
-    "d 2 dispatch north blanket=100",
-    "a 4 receipt d",
-    "c 4 count north blanket=120",
-  ])
-
-  expect ledger.open("blanket") == (120, day(4))
-}
-
-test "a late count doesn't undo a request that was made after it" {
-  ledger =
-    folded(["r 1 request north soap=9", "s 3 request north soap=5", "c 2 count north soap=9"])
-  expect ledger.open("soap") == (14, day(1))
-}
-
-test "a kit is supplied item by item, and only to its own site" {
-  ledger = folded([
-    "r 1 request north hygiene=10",
-    "s 1 request south hygiene=10",
-    "d 2 dispatch north hygiene=4 soap=30",
-    "e 2 dispatch south hygiene=10",
-    "l 3 loss d bucket=1",
-    "a 3 receipt d",
-  ])
-
-  expect (ledger.open("soap"), ledger.open("bucket")) == ((0, none), (7, day(1)))
-}
-
-test "a substitute meets the need that it was sent for, and its loss reopens that need" {
-  ledger = folded([
-    "r 1 request north tent=10",
-    "d 2 dispatch north tent/tarp=20",
-    "a 5 receipt d tarp=15",
-    "l 6 loss d",
-  ])
-
-  expect (ledger.north("tent").received, ledger.open("tent")) == (7, (3, day(1)))
-  expect ledger.accounts[("north", "tent")].lost == 3
-  expect not ledger.accounts.has(("north", "tarp"))
-}
-
-test "approving or sending a restated request again is pointed out" {
-  ledger = folded([
-    "r 1 request north tent=10",
-    "a 1 approval north tent=10",
-    "d 2 dispatch north tent=10",
-    "c 3 count north tent=12",
-    "b 3 approval north tent=12",
-    "e 4 dispatch north tent=12",
-  ])
-
-  expect ledger.messages()
-    == ["b: north had only 2 of 12 tent to approve", "e: sent 10 tent more than was open at north"]
-}
 
 fn refusal(lines: [Text]) -> Text {
   _ = fold(
@@ -92,6 +13,77 @@ fn refusal(lines: [Text]) -> Text {
   }
 
   "accepted"
+}
+
+test "a count that is reported after the goods arrive doesn't order them again" {
+  report = report_of([
+    "r 1 request north blanket=100",
+    "d 2 dispatch north blanket=100",
+    "a 4 receipt d",
+    "c 3 count north blanket=120",
+  ])
+
+  expect open_in_north(report, "blanket") == (20, day(3))
+  expect (row_for(report, "blanket").requested, row_for(report, "blanket").received) == (120, 100)
+}
+
+test "a count that is made after the goods arrive is a new need" {
+  report = report_of([
+    "r 1 request north blanket=100",
+    "d 2 dispatch north blanket=100",
+    "a 4 receipt d",
+    "c 4 count north blanket=120",
+  ])
+
+  expect open_in_north(report, "blanket") == (120, day(4))
+}
+
+test "a late count doesn't undo a request that was made after it" {
+  report =
+    report_of(["r 1 request north soap=9", "s 3 request north soap=5", "c 2 count north soap=9"])
+  expect open_in_north(report, "soap") == (14, day(1))
+}
+
+test "a kit is supplied item by item, and only to its own site" {
+  report = report_of([
+    "r 1 request north hygiene=10",
+    "s 1 request south hygiene=10",
+    "d 2 dispatch north hygiene=4 soap=30",
+    "e 2 dispatch south hygiene=10",
+    "l 3 loss d bucket=1",
+    "a 3 receipt d",
+  ])
+
+  expect (open_in_north(report, "soap"), open_in_north(report, "bucket"))
+    == ((0, none), (7, day(1)))
+}
+
+test "a substitute meets the need that it was sent for, and its loss reopens that need" {
+  lines: List<Text> = [
+    "r 1 request north tent=10",
+    "d 2 dispatch north tent/tarp=20",
+    "a 5 receipt d tarp=15",
+    "l 6 loss d",
+  ]
+
+  report = report_of(lines)
+  expect (row_for(report, "tent").received, open_in_north(report, "tent")) == (7, (3, day(1)))
+  expect row_for(report, "tent").lost == 3
+  expect not folded(lines).accounts.has(("north", "tarp"))
+}
+
+test "approving or sending a restated request again is pointed out" {
+  report = report_of([
+    "r 1 request north tent=10",
+    "a 1 approval north tent=10",
+    "d 2 dispatch north tent=10",
+    "c 3 count north tent=12",
+    "b 3 approval north tent=12",
+    "e 4 dispatch north tent=12",
+  ])
+
+  expect messages(report)
+    == ["b: north had only 2 of 12 tent to approve", "e: sent 10 tent more than was open at north"]
 }
 
 test "an entry that can't be true is refused" {
@@ -121,7 +113,7 @@ test "totals that can't be held are refused" {
 
 test "a request or a count that is sent again under its id counts once, from its first date" {
   kind = each("request", "count")
-  ledger = folded([
+  report = report_of([
     "r 5 {kind} north soap=9",
     "r 1 {kind} north soap=9",
     "d 2 dispatch north soap=4",
@@ -129,8 +121,8 @@ test "a request or a count that is sent again under its id counts once, from its
     "a 3 receipt d",
   ])
 
-  expect ledger.open("soap") == (5, day(1))
-  expect ledger.messages()
+  expect open_in_north(report, "soap") == (5, day(1))
+  expect messages(report)
     == ["d: was logged again, and counts once", "r: was logged again, and counts once"]
 }
 
@@ -155,40 +147,42 @@ test "only a request or a count may be sent again at a later time" {
   expect refusal(start + [first, "x 3 {words} soap=1"])
     == "entry 'x': a different entry has the same id"
 
-  twice = folded(start + [first, first])
-  expect twice.accounts == folded(start + [first]).accounts
-  expect twice.messages() == ["x: was logged again, and counts once"]
+  twice = start + [first, first]
+  expect folded(twice).accounts == folded(start + [first]).accounts
+  expect messages(report_of(twice)) == ["x: was logged again, and counts once"]
 }
 
 test "restating the kits or the loose items alone drops nothing and doubles nothing" {
-  ledger = folded([
+  report = report_of([
     "r 1 request north hygiene=10 soap=20",
     each("c 2 count north hygiene=10", "c 2 count north soap=20", "c 2 count north soap=70"),
   ])
 
-  expect (ledger.open("soap"), ledger.open("bucket")) == ((70, day(1)), (10, day(1)))
-  expect ledger.notices.size == 1
+  expect (open_in_north(report, "soap"), open_in_north(report, "bucket"))
+    == ((70, day(1)), (10, day(1)))
+  expect report.notices.size == 1
 }
 
 test "kits that are restated as items aren't doubled" {
-  ledger = folded(["r 1 request north hygiene=10", "c 2 count north soap=60"])
-  expect ledger.open("soap") == (60, day(1))
-  expect ledger.messages() == ["c: leaves out the request for hygiene, so 60 soap is a minimum"]
+  report = report_of(["r 1 request north hygiene=10", "c 2 count north soap=60"])
+  expect open_in_north(report, "soap") == (60, day(1))
+  expect messages(report) == ["c: leaves out the request for hygiene, so 60 soap is a minimum"]
 }
 
 test "a count lowers an item if it names each way that the item was asked for" {
-  ledger = folded([
+  report = report_of([
     "r 1 request north hygiene=10 soap=20",
     "c 2 count north hygiene=4 soap=0",
     "d 3 count north hygiene=3",
   ])
 
-  expect (ledger.open("soap"), ledger.open("bucket")) == ((15, day(1)), (3, day(1)))
-  expect ledger.notices.is_empty()
+  expect (open_in_north(report, "soap"), open_in_north(report, "bucket"))
+    == ((15, day(1)), (3, day(1)))
+  expect report.notices.is_empty()
 }
 
 test "a need that has been met doesn't bind later counts" {
-  ledger = folded([
+  report = report_of([
     "r 1 request north hygiene=10",
     "d 2 dispatch north hygiene=10",
     "a 3 receipt d",
@@ -196,27 +190,27 @@ test "a need that has been met doesn't bind later counts" {
     "c 5 count north soap=5",
   ])
 
-  expect ledger.open("soap") == (5, day(4))
+  expect open_in_north(report, "soap") == (5, day(4))
 }
 
 test "what a minimum adds dates from the count" {
-  ledger = folded([
+  report = report_of([
     "r 1 request north hygiene=10",
     "d 2 dispatch north hygiene=10",
     "c 3 count north soap=60",
   ])
 
-  expect ledger.open("soap") == (10, day(3))
+  expect open_in_north(report, "soap") == (10, day(3))
 }
 
 test "a count of a loose item doesn't withdraw what was first asked for by a count in kits" {
-  ledger = folded(["c 1 count north hygiene=10", "d 2 count north soap=5"])
-  expect ledger.open("soap") == (50, day(1))
-  expect ledger.messages() == ["d: leaves out the request for hygiene, so 5 soap is a minimum"]
+  report = report_of(["c 1 count north hygiene=10", "d 2 count north soap=5"])
+  expect open_in_north(report, "soap") == (50, day(1))
+  expect messages(report) == ["d: leaves out the request for hygiene, so 5 soap is a minimum"]
 }
 
 test "a need that has been met doesn't bind one that begins with a count" {
-  ledger = folded([
+  report = report_of([
     "r 1 request north hygiene=10",
     "d 2 dispatch north hygiene=10",
     "a 3 receipt d",
@@ -224,39 +218,39 @@ test "a need that has been met doesn't bind one that begins with a count" {
     "c 5 count north soap=5",
   ])
 
-  expect ledger.open("soap") == (5, day(4))
-  expect ledger.notices.is_empty()
+  expect open_in_north(report, "soap") == (5, day(4))
+  expect report.notices.is_empty()
 }
 
 test "kits that were declined keep their date through a count of a loose item" {
-  ledger = folded([
+  report = report_of([
     "r 1 request north hygiene=10",
     "n 2 decline north hygiene=10",
     "b 3 count north soap=0",
     "c 4 count north hygiene=10",
   ])
 
-  expect (ledger.north("soap").requested, ledger.open("soap")) == (50, (50, day(1)))
-  expect ledger.messages() == ["b: leaves out the request for hygiene, so 0 soap is a minimum"]
+  expect (row_for(report, "soap").requested, open_in_north(report, "soap")) == (50, (50, day(1)))
+  expect messages(report) == ["b: leaves out the request for hygiene, so 0 soap is a minimum"]
 }
 
 test "a site that counts its kits and its loose items apart can still lower its need" {
-  ledger = folded([
+  report = report_of([
     "r 1 request north hygiene=10 soap=20",
     each("b 2 count north hygiene=0", "b 2 withdrawal north hygiene=10"),
     "c 3 count north soap=5",
   ])
 
-  expect ledger.open("soap") == (5, day(1))
+  expect open_in_north(report, "soap") == (5, day(1))
 }
 
 test "a few loose items don't keep alive the kits that a site no longer needs" {
-  ledger = folded(["r 1 request north hygiene=10 soap=1", "c 2 count north hygiene=2"])
-  expect ledger.open("soap") == (11, day(1))
+  report = report_of(["r 1 request north hygiene=10 soap=1", "c 2 count north hygiene=2"])
+  expect open_in_north(report, "soap") == (11, day(1))
 }
 
 test "kits that have mostly arrived account for no more than was left of them" {
-  ledger = folded([
+  report = report_of([
     "r 1 request north hygiene=10",
     "d 2 dispatch north hygiene=9",
     "a 3 receipt d",
@@ -264,7 +258,7 @@ test "kits that have mostly arrived account for no more than was left of them" {
     "c 5 count north soap=0",
   ])
 
-  expect ledger.open("soap") == (5, day(1))
+  expect open_in_north(report, "soap") == (5, day(1))
 }
 
 test "shares that overlap may add up to more than can be held" {
@@ -276,11 +270,11 @@ test "shares that overlap may add up to more than can be held" {
     "b 2 count north bar={most}",
     "c 3 count north hygiene=1",
   ])
-  expect fold(Catalog.new(setup), log).open("soap") == (most, day(1))
+  expect open_in_north(relief.reconcile(setup, log, day(3)), "soap") == (most, day(1))
 }
 
 test "spare goods stand in for the oldest lost units, whichever goods the loss lists first" {
-  ledger = folded([
+  report = report_of([
     "r 1 request north tent=5",
     "s 5 request north tent=5",
     "d 6 dispatch north tent=5 tent/tarp=10",
@@ -289,7 +283,7 @@ test "spare goods stand in for the oldest lost units, whichever goods the loss l
     "a 8 receipt e",
   ])
 
-  expect ledger.open("tent") == (5, day(5))
+  expect open_in_north(report, "tent") == (5, day(5))
 }
 
 test "a count that only restates declined units needs no more room" {
@@ -299,7 +293,7 @@ test "a count that only restates declined units needs no more room" {
 }
 
 test "each shipment's substitutes are rounded down by themselves, with a notice" {
-  ledger = folded([
+  report = report_of([
     "r 1 request north tent=10",
     "d 2 dispatch north tent/tarp=15",
     "e 3 dispatch north tent/tarp=5",
@@ -307,23 +301,23 @@ test "each shipment's substitutes are rounded down by themselves, with a notice"
     "b 5 receipt e",
   ])
 
-  expect (ledger.north("tent").received, ledger.open("tent")) == (9, (1, day(1)))
-  expect ledger.messages() == [
+  expect (row_for(report, "tent").received, open_in_north(report, "tent")) == (9, (1, day(1)))
+  expect messages(report) == [
     "d: 15 tarp in place of tent is rounded down to 7 tent",
     "e: 5 tarp in place of tent is rounded down to 2 tent",
   ]
 }
 
 test "a substitute that is rounded down to nothing gets a notice, and a whole one gets none" {
-  expect folded(["d 1 dispatch north tent/tarp=1"]).messages()
+  expect messages(report_of(["d 1 dispatch north tent/tarp=1"]))
     == ["d: 1 tarp in place of tent is rounded down to 0 tent"]
 
   whole = "d 2 dispatch north tent/tarp={each(0, 2, 20)}"
-  expect folded(["r 1 request north tent=10", whole]).notices.is_empty()
+  expect report_of(["r 1 request north tent=10", whole]).notices.is_empty()
 }
 
 test "the notice of rounding comes just before the one that the same goods are spare" {
-  expect folded(["d 1 dispatch north tent=1 tent/tarp=5"]).messages() == [
+  expect messages(report_of(["d 1 dispatch north tent=1 tent/tarp=5"])) == [
     "d: sent 1 tent more than was open at north",
     "d: 5 tarp in place of tent is rounded down to 2 tent",
     "d: sent 2 tent more than was open at north",
@@ -334,7 +328,8 @@ test "the largest quantity of a substitute is rounded down exactly" {
   var setup = sample_setup()
   setup.substitutes.push(Substitute { item: "tarp", quantity: 4, wanted: "blanket", replaces: 2 })
   most = Int.max_value()
-  expect fold(Catalog.new(setup), log_of(["d 1 dispatch north blanket/tarp={most}"])).messages()[0]
+  log = log_of(["d 1 dispatch north blanket/tarp={most}"])
+  expect messages(relief.reconcile(setup, log, day(1)))[0]
     == "d: {most} tarp in place of blanket is rounded down to {most / 2} blanket"
 }
 
@@ -352,7 +347,7 @@ test "delays take effect in time order, and may be repeated only exactly" {
 test "a recovery takes effect in time order, and may be repeated only exactly" {
   start: List<Text> = ["r 1 request north soap=9", "d 1 dispatch north soap=4", "l 2 loss d"]
   first = "x 3 recovery d soap=1"
-  expect folded(start + ["a 4 receipt d", first, first]).open("soap") == (8, day(1))
+  expect open_in_north(report_of(start + ["a 4 receipt d", first, first]), "soap") == (8, day(1))
   expect refusal(start + [first, "x 4 recovery d soap=1"])
     == "entry 'x': a different entry has the same id"
   expect refusal(start + ["x 1 recovery d"])

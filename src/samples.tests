@@ -65,6 +65,13 @@ pub fn row_for(report: Report, item: Str) -> Balance {
   report.balances.first_where(row => row.item == item) else panic("the item has a balance")
 }
 
+// How much of an item is open there, and since when.
+pub fn open_in_north(report: Report, item: Str) -> (Int, Moment?) {
+  row = report.balances.first_where(row => row.site == "north" and row.item == item)
+    else panic("the item has a balance")
+  (row.open, row.open_since)
+}
+
 pub fn messages(report: Report) -> List<Text> {
   report.notices.map(notice => "{notice.entry}: {notice.message}")
 }
