@@ -6,6 +6,12 @@ import ../relief { Report }
 const example_setup: [u8] = embed "../example/setup.json"
 const example_log: [u8] = embed "../example/log.jsonl"
 
+// Hilltop asks for 10 tents, and they leave as shipment e2.
+const ten_tents_sent = [
+  `{"id":"e1","at":"2027-01-01T01:00:00Z","type":"request","site":"Hilltop","goods":{"tent":10}}`,
+  `{"id":"e2","at":"2027-01-01T02:00:00Z","type":"dispatch","site":"Hilltop","goods":{"tent":10}}`,
+].join("\n")
+
 fn with_example(scene: fn()) {
   scenarios.run(main, autostart: false, () => {
     write_file("setup", example_setup)
@@ -100,11 +106,10 @@ test "a reader that goes away ends the tool with 141" with scenarios {
 
 test "a loss of 0 after a full receipt leaves the report as it was" with scenarios {
   delivered = [
-    `{"id":"r","at":"2027-01-01T01:00:00Z","type":"request","site":"Hilltop","goods":{"tent":10}}`,
-    `{"id":"d","at":"2027-01-01T02:00:00Z","type":"dispatch","site":"Hilltop","goods":{"tent":10}}`,
-    `{"id":"a","at":"2027-01-01T03:00:00Z","type":"receipt","shipment":"d","goods":{"tent":10}}`,
+    ten_tents_sent,
+    `{"id":"e3","at":"2027-01-01T03:00:00Z","type":"receipt","shipment":"e2","goods":{"tent":10}}`,
   ].join("\n")
-  loss = delivered + "\n" + `{"id":"l","at":"2027-01-01T04:00:00Z","type":"loss","shipment":"d"`
+  loss = delivered + "\n" + `{"id":"e4","at":"2027-01-01T04:00:00Z","type":"loss","shipment":"e2"`
   command = "setup - --at 2027-01-02T00:00:00Z"
 
   with_example(() => {
@@ -112,11 +117,11 @@ test "a loss of 0 after a full receipt leaves the report as it was" with scenari
     expect without.exit_code == 0
     expect run_command(command, input: loss + `,"goods":{"tent":0}}`) == without
     expect run_command(command, input: loss + `,"goods":{"tnet":0}}`)
-      == failure(1, "log: entry 'l': 'tnet' isn't one of the setup's items")
+      == failure(1, "log: entry 'e4': 'tnet' isn't one of the setup's items")
 
     for ending in [`,"goods":{"tent":1}}`, `,"goods":{"tent":0,"soap":1}}`, `}`] {
       expect run_command(command, input: loss + ending)
-        == failure(1, "log: entry 'l': all of shipment 'd' had already arrived or been lost")
+        == failure(1, "log: entry 'e4': all of shipment 'e2' had already arrived or been lost")
     }
   })
 }
@@ -130,9 +135,7 @@ test "the example has an overdue shipment" with scenarios {
 
 test "a short delivery is chased, unless a delay gives it until now" with scenarios {
   short = [
-    `{"id":"e1","at":"2027-01-01T01:00:00Z","type":"request","site":"Hilltop","goods":{"tent":10}}`,
-    `{"id":"e2","at":"2027-01-01T02:00:00Z","type":"dispatch","site":"Hilltop",`
-      + `"goods":{"tent":10}}`,
+    ten_tents_sent,
     `{"id":"e3","at":"2027-01-01T03:00:00Z","type":"receipt","shipment":"e2","goods":{"tent":6}}`,
   ].join("\n")
   delay = short + "\n" + `{"id":"e4","at":"2027-01-01T04:00:00Z","type":"delay","shipment":"e2"`
@@ -156,9 +159,7 @@ test "a short delivery is chased, unless a delay gives it until now" with scenar
 
 test "a diversion is reported, and one that can't be true is refused" with scenarios {
   start = [
-    `{"id":"e1","at":"2027-01-01T01:00:00Z","type":"request","site":"Hilltop","goods":{"tent":10}}`,
-    `{"id":"e2","at":"2027-01-01T02:00:00Z","type":"dispatch","site":"Hilltop",`
-      + `"goods":{"tent":10}}`,
+    ten_tents_sent,
     `{"id":"e3","at":"2027-01-01T03:00:00Z","type":"request","site":"Riverside",`
       + `"goods":{"tent":10}}`,
     `{"id":"e4","at":"2027-01-01T04:00:00Z","type":"diversion",`,
