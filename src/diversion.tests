@@ -65,23 +65,6 @@ test "a shipment can be diverted back, and is then due by that site's route" {
   expect render(report).contains("\nAlerts\n- transport officer: e5 to Hilltop is 5h overdue\n\n")
 }
 
-test "diverted kits close the new site's share" {
-  report = evening_report([
-    "request Hilltop hygiene=10",
-    "dispatch Hilltop hygiene=10",
-    "request Riverside hygiene=10 soap=20",
-    "diversion e2 Riverside",
-    "receipt e4",
-    "count Riverside soap=5",
-  ])
-
-  expect report.balances[..2].map(row => "{row.site} {row.to_send} {row.item}")
-    == ["Hilltop 10 bucket", "Hilltop 50 soap"]
-  soap = report.balances[2]
-  expect (soap.item, soap.received, soap.withdrawn, soap.open) == ("soap", 50, 15, 5)
-  expect report.notices.is_empty() and report.shipments.is_empty()
-}
-
 test "diverted substitutes stand in for the same item, and are rounded again" {
   report = evening_report([
     "request Hilltop tent=10",

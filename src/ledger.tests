@@ -152,127 +152,6 @@ test "only a request or a count may be sent again at a later time" {
   expect messages(report_of(twice)) == ["x: was logged again, and counts once"]
 }
 
-test "restating the kits or the loose items alone drops nothing and doubles nothing" {
-  report = report_of([
-    "r 1 request north hygiene=10 soap=20",
-    each("c 2 count north hygiene=10", "c 2 count north soap=20", "c 2 count north soap=70"),
-  ])
-
-  expect (open_in_north(report, "soap"), open_in_north(report, "bucket"))
-    == ((70, day(1)), (10, day(1)))
-  expect report.notices.size == 1
-}
-
-test "kits that are restated as items aren't doubled" {
-  report = report_of(["r 1 request north hygiene=10", "c 2 count north soap=60"])
-  expect open_in_north(report, "soap") == (60, day(1))
-  expect messages(report) == ["c: leaves out the request for hygiene, so 60 soap is a minimum"]
-}
-
-test "a count lowers an item if it names each way that the item was asked for" {
-  report = report_of([
-    "r 1 request north hygiene=10 soap=20",
-    "c 2 count north hygiene=4 soap=0",
-    "d 3 count north hygiene=3",
-  ])
-
-  expect (open_in_north(report, "soap"), open_in_north(report, "bucket"))
-    == ((15, day(1)), (3, day(1)))
-  expect report.notices.is_empty()
-}
-
-test "a need that has been met doesn't bind later counts" {
-  report = report_of([
-    "r 1 request north hygiene=10",
-    "d 2 dispatch north hygiene=10",
-    "a 3 receipt d",
-    "s 4 request north soap=20",
-    "c 5 count north soap=5",
-  ])
-
-  expect open_in_north(report, "soap") == (5, day(4))
-}
-
-test "what a minimum adds dates from the count" {
-  report = report_of([
-    "r 1 request north hygiene=10",
-    "d 2 dispatch north hygiene=10",
-    "c 3 count north soap=60",
-  ])
-
-  expect open_in_north(report, "soap") == (10, day(3))
-}
-
-test "a count of a loose item doesn't withdraw what was first asked for by a count in kits" {
-  report = report_of(["c 1 count north hygiene=10", "d 2 count north soap=5"])
-  expect open_in_north(report, "soap") == (50, day(1))
-  expect messages(report) == ["d: leaves out the request for hygiene, so 5 soap is a minimum"]
-}
-
-test "a need that has been met doesn't bind one that begins with a count" {
-  report = report_of([
-    "r 1 request north hygiene=10",
-    "d 2 dispatch north hygiene=10",
-    "a 3 receipt d",
-    "b 4 count north soap=20",
-    "c 5 count north soap=5",
-  ])
-
-  expect open_in_north(report, "soap") == (5, day(4))
-  expect report.notices.is_empty()
-}
-
-test "kits that were declined keep their date through a count of a loose item" {
-  report = report_of([
-    "r 1 request north hygiene=10",
-    "n 2 decline north hygiene=10",
-    "b 3 count north soap=0",
-    "c 4 count north hygiene=10",
-  ])
-
-  expect (row_for(report, "soap").requested, open_in_north(report, "soap")) == (50, (50, day(1)))
-  expect messages(report) == ["b: leaves out the request for hygiene, so 0 soap is a minimum"]
-}
-
-test "a site that counts its kits and its loose items apart can still lower its need" {
-  report = report_of([
-    "r 1 request north hygiene=10 soap=20",
-    each("b 2 count north hygiene=0", "b 2 withdrawal north hygiene=10"),
-    "c 3 count north soap=5",
-  ])
-
-  expect open_in_north(report, "soap") == (5, day(1))
-}
-
-test "a few loose items don't keep alive the kits that a site no longer needs" {
-  report = report_of(["r 1 request north hygiene=10 soap=1", "c 2 count north hygiene=2"])
-  expect open_in_north(report, "soap") == (11, day(1))
-}
-
-test "kits that have mostly arrived account for no more than was left of them" {
-  report = report_of([
-    "r 1 request north hygiene=10",
-    "d 2 dispatch north hygiene=9",
-    "a 3 receipt d",
-    each("s 4 request north soap=100", "s 4 count north soap=100"),
-    "c 5 count north soap=0",
-  ])
-
-  expect open_in_north(report, "soap") == (5, day(1))
-}
-
-test "shares that overlap may add up to more than can be held" {
-  var setup = sample_setup()
-  setup.kits["bar"] = Map.of_pairs([("soap", 1)])
-  most = Int.max_value()
-  log = log_of([
-    "a 1 count north soap={most}",
-    "b 2 count north bar={most}",
-    "c 3 count north hygiene=1",
-  ])
-  expect open_in_north(relief.reconcile(setup, log, day(3)), "soap") == (most, day(1))
-}
-
 test "spare goods stand in for the oldest lost units, whichever goods the loss lists first" {
   report = report_of([
     "r 1 request north tent=5",

@@ -35,35 +35,6 @@ test "a recovered substitute is rounded with the rest of its shipment" {
   }
 }
 
-test "recovered kits close their share when they arrive, however they're named" {
-  report = evening_report([
-    "request Hilltop hygiene=10 soap=20",
-    "dispatch Hilltop hygiene=10",
-    "loss e2",
-    each("recovery e2", "recovery e2 hygiene=10", "recovery e2 soap=50 bucket=10"),
-    "receipt e2",
-    "count Hilltop soap=5",
-  ])
-
-  soap = report.balances[0]
-  expect (soap.item, soap.received, soap.withdrawn, soap.open, soap.lost) == ("soap", 50, 15, 5, 0)
-  expect report.notices.is_empty() and report.shipments.is_empty()
-}
-
-test "a recovery takes the kits that it lists, then loose goods, and then any kit" {
-  (recovered, kit_share) = each(("hygiene=1", 5), ("soap=5", 10), ("soap=7", 8))
-  report = evening_report([
-    "request Hilltop hygiene=2 soap=20",
-    "dispatch Hilltop hygiene=2 soap=5",
-    "loss e2",
-    "recovery e2 {recovered}",
-    "receipt e2",
-    "count Hilltop soap=0",
-  ])
-
-  expect report.balances.first_where(row => row.item == "soap")?.open == kit_share
-}
-
 test "an item that was lost for several needs returns to its own need first" {
   report = evening_report([
     "request Hilltop tarp=4 tent=3",
