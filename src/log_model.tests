@@ -1,13 +1,13 @@
-// A slow model of a whole log, written from NOTES.md. It reads the library's setup and entries, and
-// calls none of its code.
+// A slow model of a whole log, written from README.md and NOTES.md. It reads the library's setup
+// and entries, and calls none of its code. log_model_agreement.tests compares the two.
 import ./entries { Delay, Dispatch, Diversion, Entry, Settlement, SiteGoods }
 import ./lots { Quantity }
 import ./samples { day, goods_left }
 import ./setup { Goods, Setup }
 import ./tracking { ShipmentStatus }
-import ./unit_model { Truck, UnitModel }
+import ./need_model { NeedModel, Truck }
 
-pub data ModelAccount { need: UnitModel = UnitModel {}, asked_as: Map<Text, Int> = Map() }
+pub data ModelAccount { need: NeedModel = NeedModel {}, asked_as: Map<Text, Int> = Map() }
 
 // The goods of one item that a shipment carries for one need, and that need's truck for them.
 pub data Cargo { shipment: Text, site: Text, item: Text, wanted: Text, truck: Int }

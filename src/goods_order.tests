@@ -1,6 +1,19 @@
 // An entry's goods are a JSON object, so the order in which they're listed means nothing.
 import random { Rng }
-import ./samples { day, report_of }
+import ./samples { day, open_in_north, report_of }
+
+test "spare goods stand in for the oldest lost units, whichever goods the loss lists first" {
+  report = report_of([
+    "r 1 request north tent=5",
+    "s 5 request north tent=5",
+    "d 6 dispatch north tent=5 tent/tarp=10",
+    "e 6 dispatch north tent=5",
+    each("l 7 loss d", "l 7 loss d tent=5 tarp=10", "l 7 loss d tarp=10 tent=5"),
+    "a 8 receipt e",
+  ])
+
+  expect open_in_north(report, "tent") == (5, day(5))
+}
 
 // Entries as their first words, and their goods. A first shipment carries tents and two substitutes
 // for them, so that settling it changes one need several times.

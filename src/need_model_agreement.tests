@@ -2,7 +2,7 @@
 import random
 import ../relief
 import ./samples { day, log_of, sample_setup }
-import ./unit_model { Truck, UnitModel }
+import ./need_model { NeedModel, Truck }
 
 type Few = Int where 0 <= it <= 6
 
@@ -18,7 +18,7 @@ type Step =
   | loss(which: Few, goods: Few)
 
 // Returns the entry's words.
-fn settle(edit model: UnitModel, is_loss: Bool, which: Int, most: Int) -> Text? {
+fn settle(edit model: NeedModel, is_loss: Bool, which: Int, most: Int) -> Text? {
   if model.trucks.is_empty() { return none }
   truck = which % model.trucks.size
   goods = min(most, model.trucks[truck].goods_aboard())
@@ -30,7 +30,7 @@ fn settle(edit model: UnitModel, is_loss: Bool, which: Int, most: Int) -> Text? 
 }
 
 // Takes a step, and returns it as a line of the log, or none if it makes no sense now.
-fn play(edit model: UnitModel, today: Int, step: Step) -> Text? {
+fn play(edit model: NeedModel, today: Int, step: Step) -> Text? {
   var id = "entry{today}"
   words = match step {
     :request(tents) => {
@@ -65,7 +65,7 @@ fn play(edit model: UnitModel, today: Int, step: Step) -> Text? {
   "{id} {today} {words}"
 }
 
-fn expect_agreement(model: UnitModel, lines: [Text], today: Int) {
+fn expect_agreement(model: NeedModel, lines: [Text], today: Int) {
   // The library gets the log backward, as if every entry had come in late.
   log = log_of(lines).reversed()
   balances = relief.reconcile(sample_setup(), log, day(today)).balances
@@ -82,7 +82,7 @@ fn expect_agreement(model: UnitModel, lines: [Text], today: Int) {
 }
 
 test "the report agrees with the model after every step" (steps: List<Step>) {
-  var model = UnitModel {}, lines = List<Text>()
+  var model = NeedModel {}, lines = List<Text>()
   for today, step in steps {
     if play(edit model, today, step) is some(line) { lines.push(line) }
     expect_agreement(model, lines, today)
@@ -91,7 +91,7 @@ test "the report agrees with the model after every step" (steps: List<Step>) {
 
 // Generated logs are short, so these long ones reach states with many loads and dates at once.
 test "the report agrees with the model on long, busy logs" {
-  var rng = random.new(each(0..40)), model = UnitModel {}, lines = List<Text>()
+  var rng = random.new(each(0..40)), model = NeedModel {}, lines = List<Text>()
   for today in 0..60 {
     which = rng.below(7)
     amount = rng.below(7)
@@ -113,7 +113,7 @@ test "the report agrees with the model on long, busy logs" {
 
 // Once a count has settled what is declined, there's nothing left for a repeat of it to change.
 test "a site that keeps repeating its count changes nothing" (steps: List<Step>, total: Few) {
-  var model = UnitModel {}, lines = List<Text>()
+  var model = NeedModel {}, lines = List<Text>()
   for today, step in steps + [:count(total)] {
     if play(edit model, today, step) is some(line) { lines.push(line) }
   }

@@ -1,5 +1,5 @@
 // A slow model of one site's need for one item, which follows each unit by itself. It calls none of
-// the library's code.
+// the library's code, and need_model_agreement.tests compares the two.
 import ./balance { Balance }
 import ./samples { day }
 
@@ -18,7 +18,7 @@ pub data Truck {
   diverted: Int = 0,
 }
 
-pub data UnitModel { units: List<Unit> = [], trucks: List<Truck> = [], surplus: Int = 0 }
+pub data NeedModel { units: List<Unit> = [], trucks: List<Truck> = [], surplus: Int = 0 }
 
 pub fn Truck.goods_aboard(self) -> Int { @sent - @arrived - @lost - @diverted }
 
@@ -43,22 +43,22 @@ fn seniority(unit: Unit) -> (Int, Int) {
   )
 }
 
-fn UnitModel.number(self, is_chosen: fn(State) -> Bool) -> Int {
+fn NeedModel.number(self, is_chosen: fn(State) -> Bool) -> Int {
   @units.count(unit => is_chosen(unit.state))
 }
 
-fn UnitModel.first_day(self, is_chosen: fn(State) -> Bool) -> Moment? {
+fn NeedModel.first_day(self, is_chosen: fn(State) -> Bool) -> Moment? {
   @units.filter(unit => is_chosen(unit.state)).map(unit => day(unit.day)).min()
 }
 
-fn UnitModel.spare(self, truck: Int) -> Int {
+fn NeedModel.spare(self, truck: Int) -> Int {
   @trucks[truck].units() - @number(state => state == :aboard(truck))
 }
 
 type End = oldest | newest
 
 // Changes one unit, and returns false if there's none to change.
-fn UnitModel.change(edit self, end: End, to: State, is_chosen: fn(State) -> Bool) -> Bool {
+fn NeedModel.change(edit self, end: End, to: State, is_chosen: fn(State) -> Bool) -> Bool {
   var chosen = List<Int>()
   for at, unit in @units {
     if is_chosen(unit.state) { chosen.push(at) }
@@ -70,13 +70,13 @@ fn UnitModel.change(edit self, end: End, to: State, is_chosen: fn(State) -> Bool
   true
 }
 
-fn UnitModel.close(edit self, end: End, to: State) -> Bool {
+fn NeedModel.close(edit self, end: End, to: State) -> Bool {
   if @change(end, to, is_lacking) { return true }
   _ = @change(:newest, :dropped, state => state is :declined)
   false
 }
 
-fn UnitModel.assign_spare(edit self) {
+fn NeedModel.assign_spare(edit self) {
   for truck in 0..@trucks.size {
     for _ in 0..@spare(truck) {
       _ = @change(:oldest, :aboard(truck), state => state is :approved)
@@ -85,13 +85,13 @@ fn UnitModel.assign_spare(edit self) {
   }
 }
 
-pub fn UnitModel.request(edit self, today: Int, units: Int) {
+pub fn NeedModel.request(edit self, today: Int, units: Int) {
   for _ in 0..units { @units.push(Unit { day: today, state: :undecided }) }
   @assign_spare()
 }
 
 // The site may be short of up to `left_out` more than `total`.
-pub fn UnitModel.count(edit self, today: Int, total: Int, left_out: Int = 0) {
+pub fn NeedModel.count(edit self, today: Int, total: Int, left_out: Int = 0) {
   while @outstanding() > total + left_out {
     _ = @change(:newest, :dropped, state => state is :declined) or @close(:newest, :withdrawn)
   }
@@ -106,7 +106,7 @@ pub fn UnitModel.count(edit self, today: Int, total: Int, left_out: Int = 0) {
 }
 
 // This and the next two return how many units there were to decide on.
-pub fn UnitModel.approve(edit self, units: Int) -> Int {
+pub fn NeedModel.approve(edit self, units: Int) -> Int {
   var matched = 0
   for _ in 0..units {
     found = @change(:oldest, :approved, state => state is :undecided)
@@ -118,7 +118,7 @@ pub fn UnitModel.approve(edit self, units: Int) -> Int {
   matched
 }
 
-pub fn UnitModel.decline(edit self, units: Int) -> Int {
+pub fn NeedModel.decline(edit self, units: Int) -> Int {
   var matched = 0
   for _ in 0..units {
     found = @change(:newest, :declined, state => state is :undecided)
@@ -129,7 +129,7 @@ pub fn UnitModel.decline(edit self, units: Int) -> Int {
   matched
 }
 
-pub fn UnitModel.withdraw(edit self, units: Int) -> Int {
+pub fn NeedModel.withdraw(edit self, units: Int) -> Int {
   var matched = 0
   for _ in 0..units {
     if @close(:newest, :withdrawn) { matched += 1 }
@@ -140,13 +140,13 @@ pub fn UnitModel.withdraw(edit self, units: Int) -> Int {
 }
 
 // Returns how many of the truck's units nobody is waiting for.
-pub fn UnitModel.dispatch(edit self, truck: Truck) -> Int {
+pub fn NeedModel.dispatch(edit self, truck: Truck) -> Int {
   @trucks.push(truck)
   @assign_spare()
   @spare(@trucks.size - 1)
 }
 
-pub fn UnitModel.settle(edit self, is_loss: Bool, truck: Int, goods: Int) {
+pub fn NeedModel.settle(edit self, is_loss: Bool, truck: Int, goods: Int) {
   before = @trucks[truck].units()
   if is_loss { @trucks[truck].lost += goods } else { @trucks[truck].arrived += goods }
   for _ in 0..before - @trucks[truck].units() {
@@ -163,7 +163,7 @@ pub fn UnitModel.settle(edit self, is_loss: Bool, truck: Int, goods: Int) {
 }
 
 // Returns how many more of the truck's units nobody is waiting for.
-pub fn UnitModel.recover(edit self, truck: Int, goods: Int) -> Int {
+pub fn NeedModel.recover(edit self, truck: Int, goods: Int) -> Int {
   spare_before = @spare(truck)
   @trucks[truck].lost -= goods
   @assign_spare()
@@ -171,7 +171,7 @@ pub fn UnitModel.recover(edit self, truck: Int, goods: Int) -> Int {
 }
 
 // Empties a truck into a new one, which it returns.
-pub fn UnitModel.divert(edit self, truck: Int) -> Truck {
+pub fn NeedModel.divert(edit self, truck: Int) -> Truck {
   edit emptied = @trucks[truck]
   filled = Truck { batch: emptied.batch, worth: emptied.worth, sent: emptied.goods_aboard() }
   emptied.diverted += filled.sent
@@ -184,28 +184,28 @@ pub fn UnitModel.divert(edit self, truck: Int) -> Truck {
 }
 
 // Nothing was ever asked for, and not one whole unit was sent.
-pub fn UnitModel.is_blank(self) -> Bool {
+pub fn NeedModel.is_blank(self) -> Bool {
   @units.is_empty() and @trucks.all(truck => truck.sent * truck.worth < truck.batch)
 }
 
-pub fn UnitModel.lacking(self) -> Int { @number(is_lacking) }
-pub fn UnitModel.traveling(self) -> Int { @number(state => state is :aboard(_)) }
-pub fn UnitModel.undecided(self) -> Int { @number(state => state is :undecided) }
+pub fn NeedModel.lacking(self) -> Int { @number(is_lacking) }
+pub fn NeedModel.traveling(self) -> Int { @number(state => state is :aboard(_)) }
+pub fn NeedModel.undecided(self) -> Int { @number(state => state is :undecided) }
 
 // What is left to deliver or to restate.
-pub fn UnitModel.outstanding(self) -> Int {
+pub fn NeedModel.outstanding(self) -> Int {
   @number(state => is_lacking(state) or state is :declined)
 }
 
-pub fn UnitModel.lacks_unit_from(self, time: Moment) -> Bool {
+pub fn NeedModel.lacks_unit_from(self, time: Moment) -> Bool {
   @units.any(unit => is_lacking(unit.state) and day(unit.day) == time)
 }
 
-pub fn UnitModel.has_waited(self, today: Int, days: Int) -> Bool {
+pub fn NeedModel.has_waited(self, today: Int, days: Int) -> Bool {
   @units.any(unit => is_lacking(unit.state) and today - unit.day >= days)
 }
 
-pub fn UnitModel.expect_amounts_and_dates(self, row: Balance) {
+pub fn NeedModel.expect_amounts_and_dates(self, row: Balance) {
   expect row.requested == @units.size
   expect row.received == @number(state => state is :received)
   expect row.traveling == @number(state => state is :aboard(_))
