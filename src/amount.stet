@@ -16,6 +16,8 @@ pub fn Amount.under(self, name: Text) -> Quantity {
 }
 
 pub fn Amount.add_under(edit self, name: Str, units: Quantity) {
+  proved require @quantity + units <= Int.max_value()
+
   @quantity += units
   @by_name.get_or_insert(name, 0) += units
 }

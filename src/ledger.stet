@@ -1,4 +1,4 @@
-// Folds a log into an account for each site and item.
+// Folds a log into an account for each site and item. What each type of entry does is in ledger/.
 import ./account { Account, Counted, Decision, cancelable_is_sum_over }
 import ./amount { Amount }
 import ./entries { Delay, Dispatch, Diversion, Entry, Event, Settlement, SiteGoods }
@@ -10,8 +10,8 @@ import ./manifest {
 import ./need { Decided, Lowered }
 import ./notice { Concern, Notice }
 import ./parts {
-  Outcome, Part, Settled, units_to_come_in, has_loads_below, is_undiverted, kit_units_in,
-  lost_from_kit, lost_in, lost_units_in, packed_in, units_in,
+  Outcome, Part, Settled, has_loads_below, is_undiverted, kit_units_in, lost_from_kit, lost_in,
+  lost_units_in, packed_in, units_in, units_to_come_in,
 }
 import ./refusal { Reason, Refused }
 import ./setup { Catalog, Goods, Problem, Substitute }

@@ -1,9 +1,9 @@
-// What is physically in a shipment, and what that is worth to the needs that it was sent for.
+// A shipment: when it's due, what is left of it, and which of its parts an entry's goods come from.
 import ./amount { Amount }
 import ./lots { Load, Quantity, end_of_time }
 import ./parts {
-  Outcome, Part, Settled, units_to_come_in, is_undiverted, kit_units_in, lost_from_kit, lost_in,
-  lost_units_in, packed_in, units_in,
+  Outcome, Part, Settled, is_undiverted, kit_units_in, lost_from_kit, lost_in, lost_units_in,
+  packed_in, units_in, units_to_come_in,
 }
 import ./refusal { Reason }
 import ./setup { Catalog, Goods, Problem }
