@@ -1,15 +1,31 @@
 # Outstanding Relief Requests
 
-A library, with a small command, that folds repeated field requests, substitutions, shipments and
-losses into each site's true unmet need. It reports what each site still lacks, how long it has
-waited and who should be alerted, and follows each shipment until it's accounted for.
+Relief camps often repeat a request because the first shipment hasn't arrived. This library and its
+small command help a supply officer to avoid supplying that need twice. They read a log of what was
+asked for, sent, received and lost. They report what each site still lacks, how long it has waited, who
+should be alerted and which shipments are overdue.
+
+A site can say what it needs in two ways, and the program never guesses which it meant:
+- A **request** adds to the need. A site that requests 200 blankets and then requests 230 lacks 430.
+- A **count** restates the need. It gives all that the site is short of on the ground, whatever is on its
+  way. A site that requests 200 blankets and then counts 230 lacks 230, and the first 200 keep their date.
 
 ## Running it
+The command takes a [setup](#the-setup) and a [log](#the-log). These are five of the ten entries in
+[example/log.jsonl](example/log.jsonl):
+
+    {"id":"R1","at":"2027-01-01T08:00:00Z","type":"request","site":"Riverside","goods":{"blanket":200,"tent":30}}
+    {"id":"D1","at":"2027-01-02T06:00:00Z","type":"dispatch","site":"Riverside","goods":{"blanket":200},"in_place_of":{"tent":{"tarp":50}}}
+    {"id":"G1","at":"2027-01-05T11:00:00Z","type":"receipt","shipment":"D1","goods":{"blanket":200,"tarp":38}}
+    {"id":"L1","at":"2027-01-05T11:00:00Z","type":"loss","shipment":"D1"}
+    {"id":"C1","at":"2027-01-04T09:00:00Z","type":"count","site":"Riverside","goods":{"blanket":230}}
+
+Build the command and run it from this folder:
 
     stet release
     out/main example/setup.json example/log.jsonl --at 2027-01-07T12:00:00Z
 
-The report begins like this, and ends with a full account of each site and item:
+It prints this report:
 
     As of 2027-01-07T12:00:00Z
 
@@ -31,38 +47,87 @@ The report begins like this, and ends with a full account of each site and item:
     id  site     due                   overdue  goods
     D2  Hilltop  2027-01-06T20:00:00Z      16h  30 bucket, 150 soap
 
-Riverside counted 230 blankets short while 200 were on the road, and the count was logged after they
-had arrived, so only 30 are new. Its tents were sent as tarps, and those that were lost still date
-from the first request. Hilltop's kits should have taken 10 hours, so they're overdue and at risk.
+    Accounts
+    site       item     requested  received  traveling  declined  withdrawn  open  (lost)  (spare)  (surplus)
+    Hilltop    bucket          40         0         30         0         10     0       0        0          0
+    Hilltop    soap           200         0        150         0          0    50       0        0          0
+    Riverside  blanket        230       200          0         0          0    30       0        0          0
+    Riverside  tent            30        19          0         5          0     6       6        0          0
 
-What is *open* is `to send`, which is approved, plus `to decide`. In "Accounts", `(spare)` shows goods
-that are on the way beyond the need, and `(surplus)` those that arrived unneeded.
+Riverside counted 230 blankets short while 200 were on the road. Those have since arrived, so it lacks
+only 30, even though the count was logged after the receipt. Its tents were sent as tarps, and the 6 that
+were lost still date from the first request. Hilltop's kits should have taken 10 hours, so they're overdue.
 
-Without `--at` the report is as of now, `--json` prints it as JSON, and `-` reads the log from standard
-input. The exit code is 1 for a mistake in the setup or the log, 2 for a bad option or an unreadable
-file, and 3 if output was lost.
+Without `--at`, the report is as of now. It leaves out entries that are dated later, and says how many.
+To read the log from standard input, give `-` as its name. The exit code is 1 for a mistake in the setup
+or the log, 2 for a bad option or an unreadable file, and 3 if output was lost.
+
+## Reading the report
+Kits are shown as the items in them. A substitute counts as the item that it replaces, except in the list
+of shipments, where it goes under its own name.
+
+### As text
+- **Still lacking** shows what hasn't arrived, with the longest wait first. What a site `lacks` is either
+  `traveling`, approved and still `to send`, or left for the agency `to decide`. The last two together are
+  what is *open*. What is `at risk` is the part of `traveling` that would be open again if the overdue
+  shipments were lost. A site has `waited` since it asked for the oldest unit that hasn't arrived.
+- **Alerts** says whom to tell about each long wait and each overdue shipment.
+- **Notices**, which the example has none of, points out entries that were accepted but deserve a look,
+  such as a dispatch of more than was open.
+- **On the way** lists each shipment that has goods left, with the earliest due first. It's *overdue* once
+  its due time has passed, and its goods still count as traveling.
+- **Accounts** shows what became of all that was `requested`, which is the sum of the next five columns.
+  The last three are outside that sum. They show the goods that were `(lost)`, the `(spare)` ones that are
+  on the way beyond the need, and the `(surplus)` that arrived unneeded.
+
+### As JSON
+With `--json`, the report is one object. Times are in UTC, and a time or a number of hours that doesn't
+apply is `null`.
+
+| Field | Meaning |
+|-|-|
+| `as_of` | This is the report's time. |
+| `balances` | Each site and item has an object like the one below. The longest wait comes first, and needs that are met come last. |
+| `shipments` | Each row of "On the way" has `id`, `site`, `dispatched`, `due`, `hours_overdue`, `goods` and `alert`. |
+| `notices` | Each has the id of its `entry`, and a `message`. |
+| `later_entries` | So many entries were left out because they're dated after `as_of`. |
+
+The example's first balance is this one, with its fields put on fewer lines:
+
+    {
+      "site": "Riverside", "item": "tent",
+      "requested": 30, "received": 19, "traveling": 0, "at_risk": 0, "declined": 5, "withdrawn": 0,
+      "open": 6, "to_send": 6, "lost": 6, "spare_traveling": 0, "surplus_received": 0,
+      "waiting_since": "2027-01-01T08:00:00.000Z", "open_since": "2027-01-01T08:00:00.000Z",
+      "hours_waited": 148, "alert": ["shelter lead", "field coordinator", "country director"]
+    }
+
+The site lacks `traveling` plus `open`, and what is to decide is `open` less `to_send`. `waiting_since` is
+the date of the oldest unit that hasn't arrived, and `open_since` is that of the oldest that is open.
 
 ## The setup
-One JSON object, as in [example/setup.json](example/setup.json). The last four fields are optional.
+The setup is one JSON object, as in [example/setup.json](example/setup.json). Only `sites` and `items`
+are required.
 
-| Field | Holds |
+| Field | Meaning |
 |-|-|
-| `sites`, `items` | Every name in use. Any other is refused, so a misspelled repeat can't become a second need. |
-| `kits` | The items in each kit. |
+| `sites`, `items` | These list every name in use. Any other is refused, so a misspelled repeat can't become a second need. |
+| `kits` | Each kit holds so many of each item. It can't hold another kit. |
 | `substitutes` | Each `quantity` of `item` `replaces` so many of the item that it's `for`. Both numbers are 1 if left out. |
-| `escalations` | Whom to `alert` `after_hours` of waiting, optionally just for certain `sites` or `items`. |
-| `routes` | How many `hours`, from 1 to 8,760, a shipment takes to a `site`, and whom to `alert` if it's overdue. A site has at most one. |
+| `escalations` | Each says whom to `alert` `after_hours` of waiting, optionally just for certain `sites` or `items`. |
+| `routes` | Each says how many `hours`, from 1 to 8,760, a shipment takes to a `site`, and whom to `alert` if it's overdue. A site has at most one. |
 
 ## The log
-One JSON object on each line, in any order, as in [example/log.jsonl](example/log.jsonl). Each has an
-`id`, a `type`, and the time `at` which it **happened**: for a count, when it was made and not when it
-was reported. Only entries with the same time have to be in the order in which they happened. `goods`
-gives whole quantities of items or kits.
+The log has one JSON object on each line. Each has an `id`, a `type`, and the time `at` which it
+**happened**, which for a count is when it was made and not when it was reported. The lines may be in any
+order, except that entries with the same time have to be in the order in which they happened. `goods`
+gives whole quantities of items or kits. One bad entry stops the report, such as a receipt for more than
+was on the way.
 
 | `type` | Fields | Meaning |
 |-|-|-|
-| `request` | `site`, `goods` | An added need, on top of all earlier ones. |
-| `count` | `site`, `goods` | A restated total: all that the site is short of, whatever is on its way. |
+| `request` | `site`, `goods` | The site needs these on top of all that it has asked for. |
+| `count` | `site`, `goods` | The site is short of these in all, whatever is on its way. |
 | `approval`, `decline` | `site`, `goods` | The agency will, or won't, send these. |
 | `withdrawal` | `site`, `goods` | The site no longer needs these. |
 | `dispatch` | `site`, and `goods` or `in_place_of` or both, and optionally `due` | A shipment left. Its name is the entry's `id`. |
@@ -71,76 +136,43 @@ gives whole quantities of items or kits.
 | `delay` | `shipment`, `due` | The shipment is now due at this time, earlier or later. |
 | `diversion` | `shipment`, `site`, and optionally `due` | All that is left of the shipment goes to this site instead, as a new shipment. Its name is the entry's `id`. |
 
-Substitutes are rounded down to whole units in each shipment, with a notice on the dispatch.
-[NOTES.md](NOTES.md) has the finer rules.
+Goods count as substitutes only if the dispatch lists them under `in_place_of`, as D1 does above. A
+shipment is due at its entry's `due`, or else its site's route's hours after that entry. With neither, it
+has no due time. If lost goods turn up, log a recovery, and then a receipt when they arrive. After a
+diversion, entries about those goods name the new shipment.
 
-### Taking back a decline
-An approval takes the oldest undecided units, and then the oldest declined ones that a count could still
-bring back. Those keep their dates and come off `declined`, with a notice, and spare goods cover them as
-usual. **An approval that is logged after its goods have left may undo a decline too,** since the units
-that it was meant for are no longer undecided. So give it the time at which it was decided.
+## Limits to watch for
+These are the cases that are likeliest to surprise you. [NOTES.md](NOTES.md) has the finer rules.
 
-### Slips that get a notice
-The log can't show whether these are mistakes, so the amounts stay as logged.
-
-**A receipt that is dated late.** If a site counts after goods arrive, but their receipt is dated after
-the count, they come off its need twice. So a count that lowers what a site lacks of an item gets a notice
-if any of that item was `traveling`, overdue or not. It follows the count's other notices for that item.
-The slip isn't spotted if the need had grown enough that the count lowers nothing.
-
-**A repeat under a new id.** A request is compared with that site's latest earlier one that has the same
-`goods`, in any order. An id that was logged again counts from its first time. If the site still lacks a
-unit of those goods that dates from that request's time, the new one gets a notice that it may be a
-repeat. A repeat with different goods isn't spotted.
-
-### Late and lost shipments
-A shipment is due when its dispatch says, or else its route's hours after it left. With neither, it has
-no due time. A `due` before its own entry's `at` is refused, and a delay of a shipment with nothing left
-only gets a notice. A shipment is *overdue* while it has goods left after its due time. They're still
-traveling, and what is *at risk* is the part of `traveling` that the site's other shipments, which
-aren't overdue, couldn't meet even with their spare goods.
-
-"On the way", or `shipments` in JSON, lists every shipment with goods left. The earliest due comes
-first and those with no due time last, with ties in the order of their dispatch. In JSON each has `id`,
-`site`, `dispatched`, `due`, `hours_overdue`, `goods` and `alert`. Kits are opened, and substitutes go
-under their own names.
-
-If lost goods turn up, log a `recovery`, and then a receipt when they arrive. It chooses among the lost
-goods as a receipt would, and returns them to their kit or need in the same shipment, which keeps its
-due time. Any that are more than was open get a notice, so that a replacement can be stopped.
-
-### Diverted shipments
-If Hilltop's truck goes to Riverside instead, log:
-
-    {"id":"V1","at":"2027-01-07T09:00:00Z","type":"diversion","shipment":"D2","site":"Riverside"}
-
-All that is left of D2 becomes shipment V1, as if it had been dispatched then, in its old order and with
-a dispatch's notices. Goods in kits stay in their kits, and substitutes stand in for the same item. V1 is
-due at `due`, or else its new route's hours after the diversion. With neither, it has no due time. Later
-entries about these goods name V1, which can be diverted too, even back to Hilltop.
-
-D2 has nothing left, and leaves the list. What Hilltop is now short of is open again, as approved, with
-its old dates, and isn't counted as lost. Goods that D2 had already lost return to D2 if they're recovered.
-
-A load can't be split, so `goods` is refused. So is an unknown shipment or site, a shipment that has
-nothing left or is already for that site, and a `due` before the diversion's `at`.
+- **A repeat that is logged as a request under a new id is an added need.** It gets a notice if the site
+  still lacks a unit from the time of its latest request for the same goods. A repeat with different goods
+  isn't spotted.
+- **A receipt that is dated late can drop a need.** If a site counts after goods arrive, but their receipt
+  is dated after the count, they come off its need twice. So a count that lowers a need gets a notice if
+  any of that item was traveling, but the amounts stay as logged. The slip isn't spotted if the need had
+  grown enough that the count lowers nothing.
+- **An approval that is dated after its goods have left may undo a decline.** It takes declined units once
+  the undecided ones run out, and those that it was meant for are no longer undecided. So give it the time
+  at which it was decided.
+- **Substitutes are rounded down to whole units in each shipment,** with a notice.
+- **The order of a receipt and a loss can change a wait,** even if they have the same time.
+- **A diversion can't split a load,** so `goods` is refused. Goods that had been lost before it return to
+  the old shipment and its site if they're recovered.
+- **Surplus isn't set against a later request,** though spare goods are while they travel.
 
 ### Kits and loose goods
-A site may ask for an item loose and in kits. Each name has a *share* of the need, and a count that
-leaves a name out doesn't cancel its share. An item that was dispatched in a kit comes off that kit's
-share as it arrives, however the receipt names it. Lost goods come off no share. Nor do loose goods or
-substitutes, since they may replace what a kit lost. So a site whose request was met by loose goods
-may still have to count both names, the kit and the item, to lower its need.
+A site may ask for an item both loose and in kits. Each of those names has a *share* of the need, which is
+what the site last said of that name. A count that leaves out a name with a share doesn't cancel that
+share, so it's only a minimum, and gets a notice. A withdrawal or a decline takes no more for a kit than
+its share. This has three limits:
 
-In a withdrawal or a decline, a kit counts for no more than its share of each item, even if that's 0. So
-canceling an order of kits that has partly arrived leaves the loose goods open. Loose names and approvals
-aren't limited this way. Declined units stay in a share, so declining or withdrawing kits that were
-already declined can still take loose goods. So can declining kits that are on their way, so decline only
-the kits that haven't left.
-
-One dispatch's `goods` may hold an item under several names. What a receipt or a loss takes of those
-goods comes first from the kits that it lists, up to what it lists and what is left of each. The rest
-comes from the loose item, and then from any kit. In both steps, kits go in sorted order of their names.
+- **Only goods that were dispatched in a kit come off a share,** as they arrive. Loose goods and
+  substitutes don't, since they may replace what a kit lost. So a site whose request was met by loose goods
+  may still have to count both names, the kit and the item, to lower its need.
+- **Kits keep their share while they travel, so decline only the kits that haven't left.** Say that a site
+  asks for 10 hygiene kits and 20 soap, and 4 kits leave. Declining 6 kits leaves the 20 soap open, but
+  declining 10 declines that soap too. An approval of 20 soap brings it back.
+- **Declined kits keep their share too.** So declining or withdrawing them again can take loose goods.
 
 ## The library
 `reconcile`, in relief.stet, takes a setup, a log and a time, and touches no file or clock. In another
@@ -156,7 +188,7 @@ project, run `stet add THIS_FOLDER aid/relief`, and then:
     }
 
 ## What's proved and what's tested
-**Proved** for every setup and log that `reconcile` accepts, and for every site and item:
+These rules are **proved** for every setup and log that `reconcile` accepts, and for every site and item:
 - **A count never doubles a need.** After a count, the site lacks exactly that total. If the count leaves
   out a kit or a loose item that still has a [share](#kits-and-loose-goods), the site keeps what it lacked,
   but no less than the total, and no more than the total plus those shares. Only what it counts beyond
@@ -208,29 +240,28 @@ project, run `stet add THIS_FOLDER aid/relief`, and then:
 - **The risk is exact.** What is open and what is at risk add up to what the site lacks beyond what is
   left in its shipments that aren't overdue. That's what would be open if the others were lost.
 
-src/effects.stet says what each type of entry does, in the terms that these claims use. The proofs
+src/ledger/effects.stet says what each type of entry does, in the terms that these claims use. The proofs
 begin at a parsed setup and log, and end at the `Report`. They say nothing of a run that panics.
 
-**Only tested:**
-- That a valid log is accepted, including a receipt, a loss or a recovery of 0, and that a bad setup
-  or entry is refused, apart from reused ids and more goods than are aboard or lost.
-- Which of a shipment's kits and loose goods a receipt, a loss or a recovery takes. The function that
-  chooses is proved to take listed kits, then loose goods, then any kit. What it's given, and the order
-  among kits, are only tested.
-- How what is open divides into `to send` and `to decide`: for example, that a new request awaits a
-  decision, and that lost or diverted units reopen as approved.
-- That goods which arrive unneeded all show as surplus, and so that the report accounts for every unit
-  that was sent.
-- That a shipment starts with the very substitutes that its dispatch lists, by name and number. What
-  they're worth to the need is proved.
-- Which units a dispatch, a diversion, a recovery or spare goods cover, which ones a loss or a diversion
-  reopens if more was on the way than the site lacked, and which of one date's units a count or a
-  withdrawal takes off.
-- How a receipt, a loss or a recovery is shared when one item went for several needs, and that the
+These are **only tested:**
+- A valid log is accepted, including a receipt, a loss or a recovery of 0, and a bad setup or entry is
+  refused. Just the refusals of reused ids, and of more goods than are aboard or lost, are proved.
+- A receipt, a loss or a recovery takes the right ones of a shipment's kits and loose goods. The function
+  that chooses is proved to take listed kits, then loose goods, then any kit. What it's given, and the
+  order among kits, are only tested.
+- What is open is divided rightly into `to send` and `to decide`. For example, a new request awaits a
+  decision, and lost or diverted units reopen as approved.
+- Goods that arrive unneeded all show as surplus, so the report accounts for every unit that was sent.
+- A shipment starts with the very substitutes that its dispatch lists, by name and number. What they're
+  worth to the need is proved.
+- A dispatch, a diversion, a recovery and spare goods cover the right units. A loss or a diversion reopens
+  the right ones if more was on the way than the site lacked. A count or a withdrawal takes off the right
+  ones among units of one date.
+- A receipt, a loss or a recovery is shared out rightly when one item went for several needs, and the
   order of an entry's `goods` changes no balance.
-- That routes, and a dispatch's or a diversion's `due`, change nothing in a balance except `at_risk`.
-- The order of the balances, of shipments with the same due time, and of each one's goods.
-- The notices, reading the files, printing the report and the exit codes.
+- Routes, and a dispatch's or a diversion's `due`, change nothing in a balance except `at_risk`.
+- The balances, shipments with the same due time, and each shipment's goods are in the right order.
+- The notices are right, the files are read, the report is printed and the exit codes are as given above.
 
 Generated logs are compared with a model that follows each unit by itself. They have two sites, kits
 that overlap, substitutes, repeated ids, and entries that are late, at the same time or wrong. Each is
@@ -240,6 +271,6 @@ receipts and repeated requests get their notices, that a recovery undoes a loss,
 as a loss and a new dispatch would, with nothing lost. The built program is run on three logs of 120,000
 entries or more.
 
-**Checked at run time:** names, the sizes of quantities, that a load's kits hold no more than the load,
-that a receipt, a loss or a diversion takes no more from a need than its load holds, and that a site's
-totals of lost and diverted units don't go below 0.
+A few things are **checked at run time.** Names have to be known, and quantities have to fit. A load's kits
+hold no more than the load, and a receipt, a loss or a diversion takes no more from a need than its load
+holds. A site's totals of lost and diverted units don't go below 0.
