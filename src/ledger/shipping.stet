@@ -130,7 +130,6 @@ fn Ledger.settle(
   edit sent = @shipments.get(id) else fail Reason.unknown_shipment(id)
   if not settlement.lists_only_zeros() { sent.check_available(id, outcome) }
 
-  proof parts.later_loads_are_empty(sent.parts, @next_load)
   settled = sent.settle(catalog, settlement.goods, outcome)
   proof parts.later_loads_are_empty(sent.parts, @next_load)
   @settle_accounts(entry, sent.site, outcome, settled)
