@@ -5,7 +5,7 @@
 2. Goods lost on the way reopen the need with its original date.
 3. For every item, the amount requested equals the amounts received, traveling, declined, withdrawn
    and still open.
-4. Nothing is shown as open while goods that were sent for it, and could meet it, are on their way.
+4. Nothing is shown as open while goods that could meet it are already on their way to that site.
 5. Once a site has waited as long as an escalation time, the person named for it is alerted, and
    not before.
 6. A site never lacks more than all that it last said it needs, loose and in each kit.
